@@ -1,0 +1,50 @@
+// Strokes and tracks for the tests to use.
+import ./stroke { Point, Stroke }
+import ./track { Timing, Track }
+
+// A stroke through these corners, with a point about every 20 units.
+pub fn through(corners: [(Int, Int)]) -> Stroke {
+  places = corners.map(((x, y)) => Point { x, y })
+  var points: List<Point> = [places[0]]
+  for i in 1..places.size {
+    steps = (places[i - 1].distance(places[i]) / 20.0).round().to_int_clamped(1, 1000)
+    for step in 1..=steps {
+      points.push(places[i - 1].toward(places[i], F64(step) / F64(steps)))
+    }
+  }
+
+  Stroke { points }
+}
+
+pub fn line(x1: Int, y1: Int, x2: Int, y2: Int) -> Stroke { through([(x1, y1), (x2, y2)]) }
+
+pub fn tap(x: Int, y: Int) -> Stroke { line(x, y, x, y) }
+
+pub fn track_of(strokes: [Stroke]) -> Track {
+  var drawn = Track()
+  for each in strokes { drawn.draw(each) }
+  drawn
+}
+
+// The numbers are wrapped round to fit the track, so that nearly every generated edit applies.
+pub type Edit = split(u8, u8) | join(u8) | move(u8, u8) | retime(u8, Timing)
+
+pub fn edited(strokes: [Stroke], edits: [Edit]) -> Track {
+  var changed = track_of(strokes)
+  if strokes.is_empty() { return changed }
+  for change in edits {
+    size = changed.clips.size
+    match change {
+      :split(at, steps) => {
+        clip = changed.clips[at % size]
+        choices = clip.to - clip.from - 1
+        if choices > 0 { changed.split(at % size, 1 + steps % choices) }
+      }
+      :join(at) => if changed.is_continuation(at % size) { changed.join(at % size) }
+      :move(from, to) => changed.move(from % size, to % size)
+      :retime(at, timing) => changed.retime(at % size, timing)
+    }
+  }
+
+  changed
+}

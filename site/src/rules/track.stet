@@ -1,0 +1,120 @@
+// The track holds the strokes, and the clips that say in what order and at what pace they're
+// written. Only this file can change one, so no handler can lose or repeat any ink.
+import json { Json }
+import ./stroke { Stroke }
+
+// A percentage of the pen's natural speed.
+pub type Pace = Int where 25 <= it <= 400
+
+// In milliseconds.
+pub type Pause = Int where 0 <= it <= 3000
+
+pub data Timing is Json { pace: Pace = 100, pause: Pause = 0, is_reversed: Bool = false }
+
+// The part of a stroke that lies between two of its points.
+pub data Clip is Json { stroke: Size, from: Size, to: Size, timing: Timing = Timing {} }
+  where from < to
+
+pub fn Clip.covers(self, stroke: Int, step: Int) -> Bool {
+  @stroke == stroke and @from <= step < @to
+}
+
+// Whether the pen can go straight on from this clip into `next`, without leaving the paper.
+pub fn Clip.runs_into(self, next: Clip) -> Bool {
+  @stroke == next.stroke
+    and @timing.is_reversed == next.timing.is_reversed
+    and (if @timing.is_reversed { @from == next.to } else { @to == next.from })
+}
+
+pub type Track { pub readonly strokes: List<Stroke>, pub readonly clips: List<Clip> }
+  // No clip has ink that wasn't drawn.
+  claim every clip in @clips {
+    clip.stroke < @strokes.size and clip.to <= @strokes[clip.stroke].steps()
+  }
+  // Every step of every stroke is in exactly one clip.
+  // allow(slow-guard): A card is drawn by hand, so it has at most a few hundred clips.
+  claim every number, stroke in @strokes {
+    every step in 0..stroke.steps() { @clips.count(clip => clip.covers(number, step)) == 1 }
+  }
+
+pub Track is Json
+
+pub fn Track.new() -> Track { Track { strokes: [], clips: [] } }
+
+// A new stroke is one clip, at the end of the track.
+pub fn Track.draw(edit self, take stroke: Stroke) {
+  claim @strokes == old @strokes + [stroke]
+  claim @clips.size == old @clips.size + 1 and @clips[..old @clips.size] == old @clips
+
+  @clips.push(Clip { stroke: @strokes.size, from: 0, to: stroke.steps() })
+  @strokes.push(stroke)
+}
+
+// Removes a stroke with all its clips. A clip can't be removed alone, as that would leave a gap.
+pub fn Track.erase(edit self, stroke: Size) {
+  require stroke < @strokes.size
+  claim @strokes == old @strokes[..stroke] + old @strokes[stroke + 1..]
+
+  @clips = @clips.filter(clip => clip.stroke != stroke).map(clip => renumbered(clip, stroke))
+  @strokes.remove(stroke)
+}
+
+fn renumbered(clip: Clip, erased: Size) -> Clip {
+  if clip.stroke > erased { Clip { ..clip, stroke: clip.stroke - 1 } } else { clip }
+}
+
+// Cuts a clip in two, after the pen has taken this many of its steps.
+pub fn Track.split(edit self, at: Size, steps: Size) {
+  require at < @clips.size and 0 < steps < @clips[at].to - @clips[at].from
+  claim identical(@strokes, old @strokes)
+  claim @clips.size == old @clips.size + 1 and @clips[at].runs_into(@clips[at + 1])
+
+  clip = @clips[at]
+  timing = Timing { ..clip.timing, pause: 0 }
+  (first, second) = if timing.is_reversed {
+    (Clip { ..clip, from: clip.to - steps }, Clip { ..clip, to: clip.to - steps, timing })
+  } else {
+    (Clip { ..clip, to: clip.from + steps }, Clip { ..clip, from: clip.from + steps, timing })
+  }
+
+  @clips[at] = first
+  @clips.insert(at + 1, second)
+}
+
+// Whether the pen comes to this clip straight from the one before it.
+pub fn Track.is_continuation(self, at: Int) -> Bool {
+  0 < at < @clips.size and @clips[at - 1].runs_into(@clips[at])
+}
+
+// Makes a clip part of the one before it, whose timing it takes.
+pub fn Track.join(edit self, at: Size) {
+  require @is_continuation(at)
+  claim identical(@strokes, old @strokes)
+  claim @clips.size == old @clips.size - 1
+
+  (first, second) = (@clips[at - 1], @clips[at])
+  @clips[at - 1] = Clip {
+    ..first,
+    from: min(first.from, second.from),
+    to: max(first.to, second.to),
+  }
+
+  @clips.remove(at)
+}
+
+pub fn Track.move(edit self, from: Size, to: Size) {
+  require from < @clips.size and to < @clips.size
+  claim identical(@strokes, old @strokes)
+  claim @clips.size == old @clips.size and @clips[to] == old @clips[from]
+
+  clip = @clips.remove(from)
+  @clips.insert(to, clip)
+}
+
+pub fn Track.retime(edit self, at: Size, timing: Timing) {
+  require at < @clips.size
+  claim identical(@strokes, old @strokes)
+  claim @clips.size == old @clips.size and @clips[at].timing == timing
+
+  @clips[at].timing = timing
+}
