@@ -1,7 +1,7 @@
 // The track holds the strokes, and the clips that say in what order and at what pace they're
 // written. Only this file can change one, so no handler can lose or repeat any ink.
 import json { Json }
-import ./stroke { Stroke }
+import ./stroke { Point, Stroke }
 
 // A percentage of the pen's natural speed.
 pub type Pace = Int where 25 <= it <= 400
@@ -40,6 +40,19 @@ pub type Track { pub readonly strokes: List<Stroke>, pub readonly clips: List<Cl
 pub Track is Json
 
 pub fn Track.new() -> Track { Track { strokes: [], clips: [] } }
+
+// A clip's points, in the order in which the pen visits them.
+pub fn Track.points_of(self, clip: Clip) -> List<Point> {
+  require clip.stroke < @strokes.size and clip.to <= @strokes[clip.stroke].steps()
+  claim result.size == clip.to - clip.from + 1
+  claim every i, point in result {
+    spec place = if clip.timing.is_reversed { clip.to - i } else { clip.from + i }
+    point == @strokes[clip.stroke].points[place]
+  }
+
+  points = @strokes[clip.stroke].points[clip.from..clip.to + 1]
+  if clip.timing.is_reversed { points.reversed() } else { points.list() }
+}
 
 // A new stroke is one clip, at the end of the track.
 pub fn Track.draw(edit self, take stroke: Stroke) {
