@@ -1,0 +1,61 @@
+// What's on the card at one moment: the ink so far, and the pen.
+import math { pi }
+import ./schedule { Pass, Schedule }
+import ./stroke { Point }
+
+pub fn points_reached(pass: Pass, time: Int) -> Size {
+  claim result <= pass.times.size
+  claim every i, arrival in pass.times { (i < result) == (arrival <= time) }
+
+  pass.times.partition_point(arrival => arrival <= time)
+}
+
+// The line that a pass has drawn so far, which may end partway along a step.
+pub fn ink(pass: Pass, time: Int) -> List<Point> {
+  claim result.is_empty() == (time < pass.start())
+  claim if time >= pass.end() { result == pass.points }
+
+  reached = points_reached(pass, time)
+  var line = pass.points[..reached].list()
+  if 0 < reached < pass.points.size {
+    share = share_between(pass.times[reached - 1], pass.times[reached], time)
+    line.push(pass.points[reached - 1].toward(pass.points[reached], share))
+  }
+
+  line
+}
+
+// The clip that's being written, or that the pen is on its way to. At the end it's the last one.
+pub fn clip_at(schedule: Schedule, time: Int) -> Size? {
+  claim if result is some(at) { at < schedule.passes.size } else { schedule.passes.is_empty() }
+
+  if schedule.passes.is_empty() { return none }
+  schedule.passes.find_where(pass => time < pass.end()) else (schedule.passes.size - 1)
+}
+
+// `height` is 0 on the paper, and 1 at the top of a lift.
+pub data Pen { tip: Point, height: F64 }
+
+// There's no pen once the writing is done.
+pub fn pen(schedule: Schedule, time: Int) -> Pen? {
+  at = try clip_at(schedule, time)
+  if time >= schedule.length { return none }
+  pass = schedule.passes[at]
+  if ink(pass, time).last() is some(tip) { return Pen { tip, height: 0.0 } }
+
+  share = share_between(pass.lifts_at, pass.start(), time)
+  if at == 0 { return Pen { tip: pass.points[0], height: 1.0 - share } }
+  takeoff = try schedule.passes[at - 1].points.last()
+  eased = share * share * (3.0 - 2.0 * share)
+  Pen { tip: takeoff.toward(pass.points[0], eased), height: (pi * share).sin() }
+}
+
+// How many steps would go in the first part of a split, if that leaves some for both parts.
+pub fn split_at(pass: Pass, time: Int) -> Size? {
+  claim if result is some(steps) { 0 < steps < pass.points.size - 1 }
+
+  steps = points_reached(pass, time) - 1
+  if 0 < steps < pass.points.size - 1 { steps } else { none }
+}
+
+fn share_between(start: Int, end: Int, time: Int) -> F64 { F64(time - start) / F64(end - start) }
