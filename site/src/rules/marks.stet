@@ -1,0 +1,109 @@
+// Recognizes dots and crossbars by their shapes and places, whatever order they were drawn in.
+import ./bounds { Bounds }
+import ./stroke { Point, Stroke, distances_along }
+
+// This is large enough to take in an accent, or a dot that's drawn as a little ring.
+const largest_dot = 170
+
+// Anything this small is a dot, however small its stem is.
+const speck = 50
+
+// How far above its stem a dot may float.
+const highest_dot = 420
+
+pub type Kind = dot | crossbar
+
+// `stem` is the stroke that the mark belongs to.
+pub data Mark { kind: Kind, stem: Size }
+
+// Each mark belongs to a stroke that isn't itself a mark.
+pub spec fn have_stems(marks: [Mark?]) -> Bool {
+  every found in marks {
+    if found is some(mark) { mark.stem < marks.size and marks[mark.stem] is none }
+  }
+}
+
+// For each stroke, the mark that it is, or none if it's the body of a letter.
+pub fn find(strokes: [Stroke]) -> List<Mark?> {
+  claim result.size == strokes.size and have_stems(result)
+
+  boxes = strokes.map(stroke => Bounds.around(stroke.points))
+  smallest_first = boxes.sorted_indexes((a, b) => a.extent() < b.extent())
+  var marks: List<Mark?> = List.filled(strokes.size, none)
+
+  // Crossbars go first, so that a dot isn't given to one that passes under it. Small strokes go
+  // before large ones, so that a short stem gets its dot before it can be taken for one.
+  for kind in [Kind.crossbar, Kind.dot] {
+    invariant marks.size == strokes.size and have_stems(marks)
+
+    for number in smallest_first {
+      invariant marks.size == strokes.size and have_stems(marks)
+
+      if marks[number] is not none or marks.any(mark => mark?.stem == number) { continue }
+      stems = match kind {
+        :crossbar => stems_crossed(number, strokes, boxes)
+        :dot => stems_below(number, strokes, boxes)
+      }
+
+      stem = stems.first_where(other => other != number and marks[other] is none) else continue
+      marks[number] = Mark { kind, stem }
+    }
+  }
+
+  marks
+}
+
+// The strokes that this one crosses as a bar, tallest first.
+fn stems_crossed(number: Int, strokes: [Stroke], boxes: [Bounds]) -> List<Size> {
+  var stems = List<Size>()
+  if not is_level_dash(strokes[number], boxes[number]) { return stems }
+  for other, box in boxes {
+    is_near = box.gap_across(boxes[number]) <= speck and box.gap_down(boxes[number]) <= speck
+    is_taller = box.height() > boxes[number].height() + speck
+    if is_near and is_taller and meets_upright(strokes[number], strokes[other]) {
+      stems.push(other)
+    }
+  }
+
+  stems.sorted_by(stem => -boxes[stem].height())
+}
+
+fn is_level_dash(stroke: Stroke, box: Bounds) -> Bool {
+  length = distances_along(stroke.points)[stroke.steps()]
+  box.width() > speck and box.height() * 5 <= box.width() * 3 and length <= 1.35 * F64(box.width())
+}
+
+// Whether a bar touches a part of another stroke that's nearer upright than level.
+fn meets_upright(bar: Stroke, other: Stroke) -> Bool {
+  for step in 0..other.steps() {
+    (from, to) = (other.points[step], other.points[step + 1])
+    if (to.y - from.y).abs() <= (to.x - from.x).abs() { continue }
+    if bar.points.any(point => point.distance(from) <= F64(speck)) { return true }
+  }
+
+  false
+}
+
+// The strokes that this one could be the dot of, likeliest first.
+fn stems_below(number: Int, strokes: [Stroke], boxes: [Bounds]) -> List<Size> {
+  dot = boxes[number]
+  if dot.extent() > largest_dot { return [] }
+  var stems = List<(Int, Size)>()
+  for other, box in boxes {
+    if box.height() <= speck or dot.extent() > max(speck, box.height() * 2 / 3) { continue }
+    reach = min(highest_dot, box.height() * 3 / 2)
+    misfit =
+      strokes[other].points.filter_map(point => misfit_under(dot, point, reach)).min() else continue
+    stems.push((misfit, other))
+  }
+
+  stems.sorted().map(((_, stem)) => stem)
+}
+
+// How far a point is from lying just under a dot, or none if it isn't under it at all. Writing
+// slants, so a point that's further down may be further to one side.
+fn misfit_under(dot: Bounds, point: Point, reach: Int) -> Int? {
+  drop = point.y - dot.bottom
+  offset = (point.x - (dot.left + dot.right) / 2).abs()
+  if 0 < drop <= reach and offset <= speck + drop * 2 / 3 { drop + 2 * offset } else { none }
+}
