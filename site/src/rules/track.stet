@@ -131,3 +131,10 @@ pub fn Track.retime(edit self, at: Size, timing: Timing) {
 
   @clips[at].timing = timing
 }
+
+pub fn Track.rearrange(edit self, take clips: List<Clip>) {
+  proved require is_permutation(clips, @clips)
+  claim identical(@strokes, old @strokes) and identical(@clips, clips)
+
+  @clips = clips
+}
