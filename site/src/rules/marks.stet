@@ -87,7 +87,7 @@ fn meets_upright(bar: Stroke, other: Stroke) -> Bool {
 // The strokes that this one could be the dot of, likeliest first.
 fn stems_below(number: Int, strokes: [Stroke], boxes: [Bounds]) -> List<Size> {
   dot = boxes[number]
-  if dot.extent() > largest_dot { return [] }
+  if dot.extent() > largest_dot or boxes.any(box => is_at_foot(dot, box)) { return [] }
   var stems = List<(Int, Size)>()
   for other, box in boxes {
     if box.height() <= speck or dot.extent() > max(speck, box.height() * 2 / 3) { continue }
@@ -98,6 +98,13 @@ fn stems_below(number: Int, strokes: [Stroke], boxes: [Bounds]) -> List<Size> {
   }
 
   stems.sorted().map(((_, stem)) => stem)
+}
+
+// What sits just after the foot of a letter is a full stop, even if there's another line under it.
+fn is_at_foot(dot: Bounds, letter: Bounds) -> Bool {
+  letter.height() > max(largest_dot, 2 * dot.height())
+    and dot.top - speck <= letter.bottom <= dot.bottom + speck
+    and (dot.left - letter.right).abs() <= largest_dot
 }
 
 // How far a point is from lying just under a dot, or none if it isn't under it at all. Writing

@@ -28,6 +28,10 @@ test "a full stop, a colon, a hyphen and an underline belong to nothing" {
   expect roles([stem(), line(700, 1500, 1300, 1500)]) == ["body", "body"]
 }
 
+test "a full stop isn't the dot of something on the next line" {
+  expect roles([line(900, 400, 900, 800), tap(1000, 800), stem()]) == ["body", "body", "body"]
+}
+
 test "a crossbar may cross its stem, slope, or sit on top of it" {
   expect roles([stem(), line(850, 1120, 1150, 1120)]) == ["body", "crossbar of 0"]
   expect roles([line(1150, 1080, 850, 1180), stem()]) == ["crossbar of 1", "body"]
