@@ -1,0 +1,47 @@
+// The moment that's on show, and playing.
+import ../rules/frame
+import ./document
+
+// This is none while the playhead rests at the end, so that it stays there when the end moves.
+var position: Int? = none
+
+pub var is_playing = false
+
+pub live time = min(@position else document.timed.length, document.timed.length)
+
+// The place on the track of the clip that's under the playhead.
+pub live clip = frame.clip_at(document.timed, @time)
+
+pub fn go_to(moment: Int) {
+  @is_playing = false
+  @position = if moment < document.timed.length { max(0, moment) } else { none }
+}
+
+pub fn go_to_end() { go_to(document.timed.length) }
+
+pub fn play_from(moment: Int) {
+  go_to(moment)
+  @is_playing = @position is not none
+}
+
+pub fn pause() { @is_playing = false }
+
+pub fn play_or_pause() {
+  if @is_playing { return pause() }
+  play_from(if @time < document.timed.length { @time } else { 0 })
+}
+
+task advance {
+  run while @is_playing
+
+  var last_frame = await Window.next_frame()
+  loop {
+    now = await Window.next_frame()
+
+    // A hidden tab gets no frames, and should go on from where it was.
+    elapsed = min(now - last_frame, 100.0)
+    last_frame = now
+    next = @time + (elapsed * 1000.0).to_int_clamped(0)
+    if next < document.timed.length { @position = next } else { go_to_end() }
+  }
+}

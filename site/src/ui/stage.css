@@ -1,0 +1,23 @@
+.stage {
+  container-type: size;
+  display: grid;
+  place-items: center;
+}
+
+/* The pointer's place is worked out from this box, so it has to keep the card's exact shape. */
+#card {
+  width: min(100cqw, 100cqh * 5 / 3);
+  aspect-ratio: 5 / 3;
+  border-radius: 3px;
+  box-shadow: 0 1px 3px #2b170b30, 0 14px 30px -12px #2b170b55;
+  fill: none;
+  stroke-linecap: round;
+  stroke-linejoin: round;
+}
+
+.unwritten { opacity: 0.11 }
+
+.pen .shadow { fill: #0002 }
+.pen .holder { fill: #3a2327; stroke: #fff5; stroke-width: 5 }
+.pen .nib { fill: #dcb45e; stroke: #8a6724; stroke-width: 6 }
+.pen .slit { stroke: #6b4e17; stroke-width: 7 }

@@ -1,0 +1,58 @@
+// The card, as it is at the playhead.
+import ../rules/border
+import ../rules/frame
+import ../rules/look { Nib }
+import ../rules/schedule { Pass }
+import ../rules/stroke { card_height, card_width }
+import ./document
+import ./playhead
+
+pub view Stage() {
+  live paper = document.look.paper
+  live nib = document.look.nib
+
+  <div class="stage">
+    <svg id="card" viewBox="0 0 {card_width} {card_height}" role="img" aria-label="The card">
+      <rect width={card_width} height={card_height} fill={@paper.color}/>
+      <path
+        class="border"
+        d={border.path(document.look.border)}
+        stroke={@paper.trim}
+        stroke-width={border.line_width}
+      />
+      <g transform={@nib.transform()} stroke={@paper.ink} stroke-width={@nib.stretched_width()}>
+        for at, pass in document.timed.passes key at { <Ink pass={pass} nib={@nib}/> }
+      </g>
+      <Pen/>
+    </svg>
+  </div>
+}
+
+// A clip's ink so far, over a faint trace of what's still to come.
+view Ink(pass: Pass, nib: Nib) {
+  // This changes only while the pen is on the clip, so a frame redraws just one of them.
+  live time = playhead.time.clamp(pass.start() - 1, pass.end())
+
+  if @time < pass.end() { <path class="unwritten" d={nib.path(pass.points)}/> }
+  if @time >= pass.start() { <path class="ink" d={nib.path(frame.ink(pass, @time))}/> }
+}
+
+// The pen rises away from its shadow when it's lifted.
+view Pen() {
+  pen = frame.pen(document.timed, playhead.time) else return
+
+  <g class="pen" transform="translate({pen.tip.x} {pen.tip.y})">
+    <path class="shadow" transform="rotate(68)" d="M0 0L-44 -190L-30 -760H30L44 -190Z"/>
+    <g transform="translate({pen.height * 30.0} {pen.height * -150.0}) rotate(38)">
+      <path
+        class="holder"
+        d="M-42 -300Q-66 -420 -44 -600L-16 -1050Q0 -1085 16 -1050L44 -600Q66 -420 42 -300Z"
+      />
+      <path
+        class="nib"
+        d="M0 0Q-16 -100 -58 -165L-34 -280H-46V-320H46V-280H34L58 -165Q16 -100 0 0Z"
+      />
+      <path class="slit" d="M0 -20V-160a12 12 0 1 1 1 0"/>
+    </g>
+  </g>
+}
