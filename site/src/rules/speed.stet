@@ -3,7 +3,7 @@ import math { tau }
 import ./stroke { Point, Stroke, distances_along }
 
 // In units a second, along a straight line.
-pub const top_speed = 4000.0
+pub const top_speed = 6000.0
 
 // A curve of this radius or more is taken at top speed.
 const gentle_radius = 1200.0

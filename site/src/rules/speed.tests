@@ -16,9 +16,9 @@ fn speed_round(radius: F64) -> F64 {
 
 test "a straight line starts gently, and reaches top speed" {
   straight = line(0, 0, 2000, 0)
-  expect speed_at(straight, 0).is_near(1080.0, 0.001)
-  expect speed_at(straight, 50).is_near(4000.0, 0.001)
-  expect speed_at(straight, 99).is_near(1080.0, 0.001)
+  expect speed_at(straight, 0).is_near(1620.0, 0.001)
+  expect speed_at(straight, 50).is_near(6000.0, 0.001)
+  expect speed_at(straight, 99).is_near(1620.0, 0.001)
 }
 
 test "a curve that's eight times as tight is taken at half the speed" {
@@ -28,7 +28,7 @@ test "a curve that's eight times as tight is taken at half the speed" {
 test "the pen brakes before a corner, and speeds up after it" {
   corner = through([(0, 0), (1000, 0), (1000, 1000)])
   expect speed_at(corner, 25) > speed_at(corner, 42) > speed_at(corner, 49)
-  expect speed_at(corner, 49) < 1600.0
+  expect speed_at(corner, 49) < 2400.0
   expect speed_at(corner, 50) < speed_at(corner, 57) < speed_at(corner, 75)
 }
 
