@@ -28,10 +28,13 @@
 }
 
 .top-bar h1 {
-  margin: 0;
+  margin: 0 0.6rem 0 0;
   color: var(--primary-text);
   font: italic 600 1.6rem var(--font-heading);
 }
+
+.top-bar p { margin: 0.3rem 0 0 }
+.top-bar .end { margin-inline-start: auto }
 
 .desk {
   grid-area: desk;

@@ -1,10 +1,51 @@
+import icons { Icon }
+import widgets/toasts
+import widgets/tooltips
+import ./ui/document
+import ./ui/drawing
+import ./ui/playhead
 import ./ui/stage { Stage }
+import ./ui/toolbar { Toolbar }
 import ./ui/transport { Transport }
 
+// The quickest way to explain the page is to show it at work.
+task play_sample {
+  if document.is_sample and not Window.matches_media("(prefers-reduced-motion: reduce)") {
+    playhead.play_from(0)
+  }
+}
+
 view Page() {
-  <main class="editor">
-    <header class="top-bar"><h1>"Inkling"</h1></header>
-    <section class="desk" aria-label="Card"><Stage/></section>
+  <main class="editor" on.keydown.escape={drawing.abandon()}>
+    <TopBar/>
+    <section class="desk" aria-label="Card"><Toolbar/><Stage/></section>
     <section class="track-panel" aria-label="Track"><Transport/></section>
+    <toasts.ToastList/>
+    <tooltips.Tooltips/>
   </main>
+}
+
+view TopBar() {
+  <header class="top-bar">
+    <h1>"Inkling"</h1>
+    <p class="muted wide-only">"Your handwriting, writing itself"</p>
+    <button
+      class="ghost icon end"
+      aria-label="Undo"
+      data-tip="Undo"
+      disabled={not document.can_undo}
+      on.click={document.undo()}
+    >
+      <Icon name={icons.undo_2}/>
+    </button>
+    <button
+      class="ghost icon"
+      aria-label="Redo"
+      data-tip="Redo"
+      disabled={not document.can_redo}
+      on.click={document.redo()}
+    >
+      <Icon name={icons.redo_2}/>
+    </button>
+  </header>
 }

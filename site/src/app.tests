@@ -4,7 +4,6 @@ with test_tabs
 
 test "the sample writes itself, and the pen leaves when it's done" {
   tab = open_tab("/")
-  tab.click("Play")
   wait(400ms)
   expect tab.count(css(".ink")) == 1 and tab.count(css(".pen")) == 1
   wait(30s)

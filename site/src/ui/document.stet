@@ -1,11 +1,54 @@
-// The card that's being edited, and what follows from it.
+// The card that's being edited, its history, and what follows from it.
+import storage
+import extra/undo { History }
 import ../rules/card { Card }
 import ../rules/sample
 import ../rules/schedule { Schedule }
 
-pub var current = Card { track: sample.lettering() }
+live first_card = Card { track: sample.lettering() }
+live saved = storage.slot("card", @first_card, on.outside_change: take_saved())
+
+// The card has a var of its own, so that a person can go on working if the storage is full.
+pub var current: Card = @saved.value
+var history = History<Card>.new(max_steps: 200)
 
 pub live track = @current.track
+pub live strokes = @track.strokes
 pub live look = @current.look
 pub live tempo = @current.tempo
 pub live timed = Schedule(@track, @tempo)
+
+pub live is_blank = @strokes.is_empty()
+pub live is_sample = @strokes == @first_card.track.strokes
+pub live can_undo = @history.can_undo()
+pub live can_redo = @history.can_redo()
+
+// Makes a change that Undo takes back in one step.
+pub fn change(make_change: fn(edit Card)) {
+  var changed = @current
+  make_change(edit changed)
+  if changed == @current { return }
+  @history.record(@current)
+  keep(changed)
+}
+
+pub fn undo() {
+  var earlier = @current
+  if @history.undo(edit earlier) { keep(earlier) }
+}
+
+pub fn redo() {
+  var later = @current
+  if @history.redo(edit later) { keep(later) }
+}
+
+fn keep(take changed: Card) {
+  @saved.set(changed)
+  @current = changed
+}
+
+// The history goes, or Undo would erase what the other tab did.
+fn take_saved() {
+  @current = @saved.value
+  @history.clear()
+}

@@ -10,11 +10,25 @@
   aspect-ratio: 5 / 3;
   border-radius: 3px;
   box-shadow: 0 1px 3px #2b170b30, 0 14px 30px -12px #2b170b55;
+  cursor: crosshair;
+  touch-action: none;
+  user-select: none;
   fill: none;
   stroke-linecap: round;
   stroke-linejoin: round;
 }
 
+.welcome {
+  font-family: var(--font-heading);
+  font-style: italic;
+  text-anchor: middle;
+  opacity: 0.65;
+}
+
+/* What's on the card comes and goes, and mustn't take a finger's touch away with it. */
+#card > * { pointer-events: none }
+
+.guides { stroke-width: 7; opacity: 0.25 }
 .unwritten { opacity: 0.11 }
 
 .pen .shadow { fill: #0002 }

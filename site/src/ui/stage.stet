@@ -5,6 +5,7 @@ import ../rules/look { Nib }
 import ../rules/schedule { Pass }
 import ../rules/stroke { card_height, card_width }
 import ./document
+import ./drawing
 import ./playhead
 
 pub view Stage() {
@@ -12,7 +13,16 @@ pub view Stage() {
   live nib = document.look.nib
 
   <div class="stage">
-    <svg id="card" viewBox="0 0 {card_width} {card_height}" role="img" aria-label="The card">
+    <svg
+      id="card"
+      viewBox="0 0 {card_width} {card_height}"
+      role="img"
+      aria-label="The card"
+      on.pointerdown={if event.button == 0 { drawing.press(event) }}
+      on.pointermove={drawing.move(event)}
+      on.pointerup={drawing.lift(event)}
+      on.pointercancel={drawing.interrupt(event)}
+    >
       <rect width={card_width} height={card_height} fill={@paper.color}/>
       <path
         class="border"
@@ -20,12 +30,42 @@ pub view Stage() {
         stroke={@paper.trim}
         stroke-width={border.line_width}
       />
-      <g transform={@nib.transform()} stroke={@paper.ink} stroke-width={@nib.stretched_width()}>
+      if drawing.shows_guides { <Guides/> }
+      if document.is_blank and drawing.wet_ink.is_empty() { <Welcome/> }
+      <g
+        id="writing"
+        transform={@nib.transform()}
+        stroke={@paper.ink}
+        stroke-width={@nib.stretched_width()}
+      >
         for at, pass in document.timed.passes key at { <Ink pass={pass} nib={@nib}/> }
+        if not drawing.wet_ink.is_empty() {
+          // The empty step at the end makes a single point show as a dot.
+          <path class="wet" d="{@nib.path(drawing.wet_ink)}h0"/>
+        }
       </g>
       <Pen/>
     </svg>
   </div>
+}
+
+view Welcome() {
+  <g class="welcome" fill={document.look.paper.ink}>
+    <text x="3000" y="1720" font-size="300">"Write your names here"</text>
+    <text x="3000" y="2020" font-size="150">
+      "Go as slowly as you like. The pen will find its own rhythm."
+    </text>
+  </g>
+}
+
+// Each line of writing has a baseline, and a dashed line for the tops of its small letters.
+view Guides() {
+  <g class="guides" stroke={document.look.paper.ink}>
+    for baseline in [1500, 2700] {
+      <path d="M500 {baseline}H{card_width - 500}"/>
+      <path d="M500 {baseline - 350}H{card_width - 500}" stroke-dasharray="30 50"/>
+    }
+  </g>
 }
 
 // A clip's ink so far, over a faint trace of what's still to come.
@@ -33,8 +73,10 @@ view Ink(pass: Pass, nib: Nib) {
   // This changes only while the pen is on the clip, so a frame redraws just one of them.
   live time = playhead.time.clamp(pass.start() - 1, pass.end())
 
-  if @time < pass.end() { <path class="unwritten" d={nib.path(pass.points)}/> }
-  if @time >= pass.start() { <path class="ink" d={nib.path(frame.ink(pass, @time))}/> }
+  <g>
+    if @time < pass.end() { <path class="unwritten" d={nib.path(pass.points)}/> }
+    if @time >= pass.start() { <path class="ink" d={nib.path(frame.ink(pass, @time))}/> }
+  </g>
 }
 
 // The pen rises away from its shadow when it's lifted.

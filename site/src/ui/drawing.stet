@@ -1,0 +1,60 @@
+// The stroke that a person is drawing now.
+import ../rules/sketch { Sketch }
+import ../rules/stroke { Point, card_height, card_width }
+import ./document
+import ./playhead
+
+const steadying_slack = 60.0
+
+// `pointer` tells the finger that's drawing from any other that touches the card.
+data Gesture { pointer: Int, line: Sketch }
+
+var gesture: Gesture? = none
+
+pub var is_steadied = false
+pub var shows_guides = false
+
+pub live wet_ink: List<Point> = @gesture?.line.points else []
+
+pub fn toggle_steadying() { @is_steadied = not @is_steadied }
+
+pub fn toggle_guides() { @shows_guides = not @shows_guides }
+
+pub fn place_of(event: PointerEvent) -> Point {
+  Point.nearest(event.x * F64(card_width) / event.width, event.y * F64(card_height) / event.height)
+}
+
+pub fn press(event: PointerEvent) {
+  // If this pointer is already drawing, then the page never heard it being lifted.
+  interrupt(event)
+  if @gesture is not none { return }
+  playhead.go_to_end()
+  slack = if @is_steadied { steadying_slack } else { 0.0 }
+  @gesture = Gesture { pointer: event.id, line: Sketch(place_of(event), slack: slack) }
+}
+
+pub fn move(event: PointerEvent) {
+  if edit @gesture is some(gesture) and gesture.pointer == event.id {
+    gesture.line.follow(place_of(event))
+  }
+}
+
+pub fn lift(event: PointerEvent) {
+  line = release(event) else return
+  document.change(card => card.track.draw(line.finish(place_of(event))))
+}
+
+// A careful stroke is too much work to lose to a phone call, so what's been drawn is kept. A touch
+// that never moved was most likely a palm.
+pub fn interrupt(event: PointerEvent) {
+  line = release(event) else return
+  tip = line.points[1..].last() else return
+  document.change(card => card.track.draw(line.finish(tip)))
+}
+
+pub fn abandon() { @gesture = none }
+
+// Ends the gesture and gives its line, if it's this pointer's.
+fn release(event: PointerEvent) -> Sketch? {
+  if @gesture?.pointer == event.id { @gesture.take()?.line } else { none }
+}

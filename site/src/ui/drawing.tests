@@ -1,0 +1,78 @@
+import test_tabs { css, open_tab, wait }
+import ./person { begin_stroke, blank_card, card, draw, ink }
+
+with test_tabs
+
+test "strokes and taps appear where they're drawn" {
+  tab = blank_card()
+  expect tab.is_visible("Write your names here") and tab.is_disabled("Play")
+  draw(tab, [(1000, 1000), (2000, 1500), (3000, 500)])
+  draw(tab, [(4000, 3000)])
+  expect ink(tab) == ["10,10 to 30,5", "40,30 to 40,30"]
+  expect not tab.is_visible("Write your names here")
+}
+
+test "a hesitant stroke plays for as long as a brisk one" {
+  tab = blank_card()
+  draw(tab, [(1000, 1000), (2000, 1500), (3000, 500)])
+  brisk = tab.texts(css(".clock"))
+  tab.click("Undo")
+  expect tab.texts(css(".clock")) == ["0.00 / 0.00 s"]
+  begin_stroke(tab, [(1000, 1000), (2000, 1500)])
+  wait(1m)
+  tab.point_at(card(), 3000.0, 500.0)
+  tab.pointer_up()
+  expect tab.texts(css(".clock")) == brisk
+}
+
+test "a stroke that runs off the card stops at its edge" {
+  tab = blank_card()
+  draw(tab, [(5000, 1000), (6400, 1000)])
+  expect ink(tab) == ["50,10 to 60,10"]
+}
+
+test "Escape abandons a stroke" {
+  tab = blank_card()
+  begin_stroke(tab, [(1000, 1000), (2000, 1000)])
+  expect tab.count(css(".wet")) == 1
+  tab.press("escape")
+  tab.pointer_up()
+  expect tab.count(css(".wet, .ink")) == 0
+}
+
+test "a second finger doesn't draw, and an interrupted stroke is kept" {
+  tab = blank_card()
+  tab.finger_down(card(), 1000.0, 1000.0)
+  tab.finger_down(card(), 4000.0, 3000.0, finger: 2)
+  tab.finger_move(card(), 4500.0, 3000.0, finger: 2)
+  tab.finger_up(finger: 2)
+  tab.finger_move(card(), 2000.0, 1000.0)
+  tab.cancel_touch()
+  expect ink(tab) == ["10,10 to 20,10"]
+}
+
+test "drawing stops the playing, and shows the whole card" {
+  tab = open_tab("/")
+  expect tab.is_visible("Pause")
+  draw(tab, [(1000, 3000), (1500, 3000)])
+  expect tab.is_visible("Play") and tab.count(css(".ink")) == 23
+}
+
+test "a steady hand leaves out a twitch" {
+  tab = blank_card()
+  twitch = [(1000, 1000), (1050, 1000), (1000, 1000)]
+  draw(tab, twitch)
+  expect tab.attribute(css(".ink"), "d")?.bytes.count(byte => byte == 'L') == 4
+  tab.click("Undo")
+  tab.click("Steady hand")
+  draw(tab, twitch)
+  expect tab.attribute(css(".ink"), "d")?.bytes.count(byte => byte == 'L') == 1
+}
+
+test "the guides come and go" {
+  tab = blank_card()
+  tab.click("Guides")
+  expect tab.count(css(".guides")) == 1
+  tab.click("Guides")
+  expect tab.count(css(".guides")) == 0
+}

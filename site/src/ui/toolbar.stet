@@ -1,0 +1,36 @@
+// The controls above the card.
+import icons { Icon }
+import ./document
+import ./drawing
+import ./edits
+
+pub view Toolbar() {
+  <div class="row toolbar">
+    <button
+      class="ghost small"
+      aria-pressed={drawing.is_steadied}
+      data-tip="The ink trails your pointer a little, which smooths out a tremble"
+      on.click={drawing.toggle_steadying()}
+    >
+      <Icon name={icons.spline}/>"Steady hand"
+    </button>
+    <button
+      class="ghost small"
+      aria-pressed={drawing.shows_guides}
+      data-tip="Lines to write on, which aren't in the animation"
+      on.click={drawing.toggle_guides()}
+    >
+      <Icon name={icons.ruler}/>"Guides"
+    </button>
+    <div class="row end">
+      if document.is_blank {
+        <button class="ghost small" on.click={edits.show_sample()}>"Show the sample"</button>
+      } else if document.is_sample {
+        <span class="muted">"This is a sample."</span>
+        <button class="small invitation" on.click={edits.clear_card()}>"Start your own"</button>
+      } else {
+        <button class="ghost small" on.click={edits.clear_card()}>"Clear the card"</button>
+      }
+    </div>
+  </div>
+}
