@@ -1,16 +1,17 @@
 import icons { Icon }
 import widgets/toasts
 import widgets/tooltips
-import ./ui/document
+import ./ui/work
 import ./ui/drawing
 import ./ui/playhead
 import ./ui/stage { Stage }
+import ./ui/timeline { Timeline }
 import ./ui/toolbar { Toolbar }
 import ./ui/transport { Transport }
 
 // The quickest way to explain the page is to show it at work.
 task play_sample {
-  if document.is_sample and not Window.matches_media("(prefers-reduced-motion: reduce)") {
+  if work.is_sample and not Window.matches_media("(prefers-reduced-motion: reduce)") {
     playhead.play_from(0)
   }
 }
@@ -19,7 +20,7 @@ view Page() {
   <main class="editor" on.keydown.escape={drawing.abandon()}>
     <TopBar/>
     <section class="desk" aria-label="Card"><Toolbar/><Stage/></section>
-    <section class="track-panel" aria-label="Track"><Transport/></section>
+    <section class="track-panel" aria-label="Track"><Transport/><Timeline/></section>
     <toasts.ToastList/>
     <tooltips.Tooltips/>
   </main>
@@ -33,8 +34,8 @@ view TopBar() {
       class="ghost icon end"
       aria-label="Undo"
       data-tip="Undo"
-      disabled={not document.can_undo}
-      on.click={document.undo()}
+      disabled={not work.can_undo}
+      on.click={work.undo()}
     >
       <Icon name={icons.undo_2}/>
     </button>
@@ -42,8 +43,8 @@ view TopBar() {
       class="ghost icon"
       aria-label="Redo"
       data-tip="Redo"
-      disabled={not document.can_redo}
-      on.click={document.redo()}
+      disabled={not work.can_redo}
+      on.click={work.redo()}
     >
       <Icon name={icons.redo_2}/>
     </button>

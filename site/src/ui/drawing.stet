@@ -1,7 +1,7 @@
 // The stroke that a person is drawing now.
 import ../rules/sketch { Sketch }
-import ../rules/stroke { Point, card_height, card_width }
-import ./document
+import ../rules/stroke { Point, Stroke, card_height, card_width }
+import ./work
 import ./playhead
 
 const steadying_slack = 60.0
@@ -41,7 +41,7 @@ pub fn move(event: PointerEvent) {
 
 pub fn lift(event: PointerEvent) {
   line = release(event) else return
-  document.change(card => card.track.draw(line.finish(place_of(event))))
+  add(line.finish(place_of(event)))
 }
 
 // A careful stroke is too much work to lose to a phone call, so what's been drawn is kept. A touch
@@ -49,10 +49,12 @@ pub fn lift(event: PointerEvent) {
 pub fn interrupt(event: PointerEvent) {
   line = release(event) else return
   tip = line.points[1..].last() else return
-  document.change(card => card.track.draw(line.finish(tip)))
+  add(line.finish(tip))
 }
 
 pub fn abandon() { @gesture = none }
+
+fn add(drawn: Stroke) { work.change(card => card.track.draw(drawn)) }
 
 // Ends the gesture and gives its line, if it's this pointer's.
 fn release(event: PointerEvent) -> Sketch? {

@@ -1,5 +1,5 @@
 import test_tabs { css, open_tab, wait }
-import ./person { begin_stroke, blank_card, card, draw, ink }
+import ./person { begin_stroke, blank_card, draw, ink, paper }
 
 with test_tabs
 
@@ -20,7 +20,7 @@ test "a hesitant stroke plays for as long as a brisk one" {
   expect tab.texts(css(".clock")) == ["0.00 / 0.00 s"]
   begin_stroke(tab, [(1000, 1000), (2000, 1500)])
   wait(1m)
-  tab.point_at(card(), 3000.0, 500.0)
+  tab.point_at(paper(), 3000.0, 500.0)
   tab.pointer_up()
   expect tab.texts(css(".clock")) == brisk
 }
@@ -42,11 +42,11 @@ test "Escape abandons a stroke" {
 
 test "a second finger doesn't draw, and an interrupted stroke is kept" {
   tab = blank_card()
-  tab.finger_down(card(), 1000.0, 1000.0)
-  tab.finger_down(card(), 4000.0, 3000.0, finger: 2)
-  tab.finger_move(card(), 4500.0, 3000.0, finger: 2)
+  tab.finger_down(paper(), 1000.0, 1000.0)
+  tab.finger_down(paper(), 4000.0, 3000.0, finger: 2)
+  tab.finger_move(paper(), 4500.0, 3000.0, finger: 2)
   tab.finger_up(finger: 2)
-  tab.finger_move(card(), 2000.0, 1000.0)
+  tab.finger_move(paper(), 2000.0, 1000.0)
   tab.cancel_touch()
   expect ink(tab) == ["10,10 to 20,10"]
 }

@@ -2,19 +2,24 @@
 import widgets/toasts
 import ../rules/sample
 import ../rules/track { Track }
-import ./document
+import ./work
 import ./playhead
 
 pub fn clear_card() {
-  if not document.is_sample {
+  if not work.is_sample {
     toasts.show("The card is clear. Undo brings your lettering back.")
   }
 
-  document.change(card => card.track = Track())
+  work.change(card => card.track = Track())
   playhead.go_to_end()
 }
 
 pub fn show_sample() {
-  document.change(card => card.track = sample.lettering())
+  work.change(card => card.track = sample.lettering())
   playhead.play_from(0)
+}
+
+pub fn move(from: Size, to: Size) {
+  work.change(card => card.track.move(from, to))
+  playhead.go_to_clip(to)
 }

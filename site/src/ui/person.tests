@@ -1,7 +1,11 @@
 // What a person does and sees, for the page tests.
-import test_tabs { BrowserTab, css, open_tab }
+import json
+import test_tabs { BrowserTab, css, open_blank_tab, open_tab }
+import ../rules/card { Card }
+import ../rules/shapes { tap, track_of }
+import ../rules/stroke { Stroke }
 
-pub fn card() -> Text { css("#card") }
+pub fn paper() -> Text { css("#card") }
 
 pub fn blank_card() -> BrowserTab {
   tab = open_tab("/")
@@ -12,7 +16,7 @@ pub fn blank_card() -> BrowserTab {
 // Puts the pointer down and takes it through these places, without lifting it.
 pub fn begin_stroke(tab: BrowserTab, places: [(Int, Int)]) {
   for i, (x, y) in places {
-    tab.point_at(card(), F64(x), F64(y))
+    tab.point_at(paper(), F64(x), F64(y))
     if i == 0 { tab.pointer_down() }
   }
 }
@@ -34,4 +38,21 @@ pub fn ink(tab: BrowserTab) -> List<Text> {
 fn unstretched(place: Str) -> Text {
   [along, across] = place.words().list().filter_map(word => word.to_int()) else panic("not a place")
   "{(along / 2 + across / 8 + 50) / 100},{(across / 8 - along / 2 + 50) / 100}"
+}
+
+pub fn clips(tab: BrowserTab) -> List<Text> { tab.texts(css(".clip")) }
+
+pub fn clock(tab: BrowserTab) -> Text { tab.texts(css(".clock"))[0] }
+
+// Opens the page on a card that was drawn earlier.
+pub fn open_with(strokes: [Stroke]) -> BrowserTab {
+  tab = open_blank_tab()
+  tab.store(:local, "card", json.encode(Card { track: track_of(strokes) }))
+  tab.visit("/")
+  tab
+}
+
+// Three taps, which the pen writes from 0.12 to 0.2 s, from 0.42 to 0.5 s, and from 1.12 to 1.2 s.
+pub fn open_with_taps() -> BrowserTab {
+  open_with([tap(1000, 1000), tap(1600, 1000), tap(4600, 1000)])
 }

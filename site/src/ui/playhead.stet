@@ -1,23 +1,28 @@
 // The moment that's on show, and playing.
 import ../rules/frame
-import ./document
+import ./work
 
 // This is none while the playhead rests at the end, so that it stays there when the end moves.
 var position: Int? = none
 
 pub var is_playing = false
 
-pub live time = min(@position else document.timed.length, document.timed.length)
+pub live time = min(@position else work.timed.length, work.timed.length)
 
 // The place on the track of the clip that's under the playhead.
-pub live clip = frame.clip_at(document.timed, @time)
+pub live clip = frame.clip_at(work.timed, @time)
 
 pub fn go_to(moment: Int) {
   @is_playing = false
-  @position = if moment < document.timed.length { max(0, moment) } else { none }
+  @position = if moment < work.timed.length { max(0, moment) } else { none }
 }
 
-pub fn go_to_end() { go_to(document.timed.length) }
+pub fn go_to_end() { go_to(work.timed.length) }
+
+pub fn go_to_clip(at: Size) {
+  pass = work.timed.passes[at]
+  go_to((pass.start() + pass.end()) / 2)
+}
 
 pub fn play_from(moment: Int) {
   go_to(moment)
@@ -28,7 +33,7 @@ pub fn pause() { @is_playing = false }
 
 pub fn play_or_pause() {
   if @is_playing { return pause() }
-  play_from(if @time < document.timed.length { @time } else { 0 })
+  play_from(if @time < work.timed.length { @time } else { 0 })
 }
 
 task advance {
@@ -42,6 +47,6 @@ task advance {
     elapsed = min(now - last_frame, 100.0)
     last_frame = now
     next = @time + (elapsed * 1000.0).to_int_clamped(0)
-    if next < document.timed.length { @position = next } else { go_to_end() }
+    if next < work.timed.length { @position = next } else { go_to_end() }
   }
 }

@@ -4,13 +4,13 @@ import ../rules/frame
 import ../rules/look { Nib }
 import ../rules/schedule { Pass }
 import ../rules/stroke { card_height, card_width }
-import ./document
+import ./work
 import ./drawing
 import ./playhead
 
 pub view Stage() {
-  live paper = document.look.paper
-  live nib = document.look.nib
+  live paper = work.look.paper
+  live nib = work.look.nib
 
   <div class="stage">
     <svg
@@ -26,19 +26,19 @@ pub view Stage() {
       <rect width={card_width} height={card_height} fill={@paper.color}/>
       <path
         class="border"
-        d={border.path(document.look.border)}
+        d={border.path(work.look.border)}
         stroke={@paper.trim}
         stroke-width={border.line_width}
       />
       if drawing.shows_guides { <Guides/> }
-      if document.is_blank and drawing.wet_ink.is_empty() { <Welcome/> }
+      if work.is_blank and drawing.wet_ink.is_empty() { <Welcome/> }
       <g
         id="writing"
         transform={@nib.transform()}
         stroke={@paper.ink}
         stroke-width={@nib.stretched_width()}
       >
-        for at, pass in document.timed.passes key at { <Ink pass={pass} nib={@nib}/> }
+        for at, pass in work.timed.passes key at { <Ink pass={pass} nib={@nib}/> }
         if not drawing.wet_ink.is_empty() {
           // The empty step at the end makes a single point show as a dot.
           <path class="wet" d="{@nib.path(drawing.wet_ink)}h0"/>
@@ -50,7 +50,7 @@ pub view Stage() {
 }
 
 view Welcome() {
-  <g class="welcome" fill={document.look.paper.ink}>
+  <g class="welcome" fill={work.look.paper.ink}>
     <text x="3000" y="1720" font-size="300">"Write your names here"</text>
     <text x="3000" y="2020" font-size="150">
       "Go as slowly as you like. The pen will find its own rhythm."
@@ -60,7 +60,7 @@ view Welcome() {
 
 // Each line of writing has a baseline, and a dashed line for the tops of its small letters.
 view Guides() {
-  <g class="guides" stroke={document.look.paper.ink}>
+  <g class="guides" stroke={work.look.paper.ink}>
     for baseline in [1500, 2700] {
       <path d="M500 {baseline}H{card_width - 500}"/>
       <path d="M500 {baseline - 350}H{card_width - 500}" stroke-dasharray="30 50"/>
@@ -81,7 +81,7 @@ view Ink(pass: Pass, nib: Nib) {
 
 // The pen rises away from its shadow when it's lifted.
 view Pen() {
-  pen = frame.pen(document.timed, playhead.time) else return
+  pen = frame.pen(work.timed, playhead.time) else return
 
   <g class="pen" transform="translate({pen.tip.x} {pen.tip.y})">
     <path class="shadow" transform="rotate(68)" d="M0 0L-44 -190L-30 -760H30L44 -190Z"/>

@@ -1,7 +1,8 @@
 .toolbar { --gap: 0.5rem }
 
 .invitation {
-  border-color: var(--primary-text);
+  border: 1px solid var(--primary-text);
+  background: var(--background);
   color: var(--primary-text);
   font-weight: 600;
 }

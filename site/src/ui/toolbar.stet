@@ -1,6 +1,6 @@
 // The controls above the card.
 import icons { Icon }
-import ./document
+import ./work
 import ./drawing
 import ./edits
 
@@ -23,9 +23,9 @@ pub view Toolbar() {
       <Icon name={icons.ruler}/>"Guides"
     </button>
     <div class="row end">
-      if document.is_blank {
+      if work.is_blank {
         <button class="ghost small" on.click={edits.show_sample()}>"Show the sample"</button>
-      } else if document.is_sample {
+      } else if work.is_sample {
         <span class="muted">"This is a sample."</span>
         <button class="small invitation" on.click={edits.clear_card()}>"Start your own"</button>
       } else {

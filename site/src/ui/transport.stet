@@ -1,10 +1,11 @@
 import icons { Icon }
-import ../rules/schedule { in_seconds }
-import ./document
+import ../rules/names
+import ./work
 import ./playhead
+import ./timeline { Zoom }
 
 pub view Transport() {
-  live is_blank = document.track.clips.is_empty()
+  live is_blank = work.track.clips.is_empty()
 
   <div class="row transport">
     <button class="play" disabled={@is_blank} on.click={playhead.play_or_pause()}>
@@ -15,8 +16,9 @@ pub view Transport() {
       }
     </button>
     <span class="clock">
-      {in_seconds(playhead.time).to_fixed(2)}
-      <span class="muted">" / {in_seconds(document.timed.length).to_fixed(2)} s"</span>
+      {names.seconds(playhead.time)}
+      <span class="muted">" / {names.seconds(work.timed.length)} s"</span>
     </span>
+    <div class="row end"><Zoom/></div>
   </div>
 }

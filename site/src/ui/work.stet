@@ -2,6 +2,8 @@
 import storage
 import extra/undo { History }
 import ../rules/card { Card }
+import ../rules/names
+import ../rules/reading { Reading }
 import ../rules/sample
 import ../rules/schedule { Schedule }
 
@@ -17,6 +19,8 @@ pub live strokes = @track.strokes
 pub live look = @current.look
 pub live tempo = @current.tempo
 pub live timed = Schedule(@track, @tempo)
+pub live reading = Reading(@strokes)
+pub live clip_names = @track.clips.map(clip => names.clip_name(clip, @track, @reading))
 
 pub live is_blank = @strokes.is_empty()
 pub live is_sample = @strokes == @first_card.track.strokes

@@ -1,0 +1,20 @@
+// What the page calls things.
+import ./reading { Reading }
+import ./schedule
+import ./track { Clip, Track }
+
+// No two clips have the same name, and a move doesn't change one.
+pub fn clip_name(clip: Clip, track: Track, reading: Reading) -> Text {
+  kind = match reading.marks[clip.stroke]?.kind {
+    none => "Stroke"
+    some(:dot) => "Dot"
+    some(:crossbar) => "Crossbar"
+  }
+
+  name = "{kind} {clip.stroke + 1}"
+  parts = track.clips.filter(other => other.stroke == clip.stroke)
+  if parts.size == 1 { return name }
+  "{name}, part {parts.count(other => other.from <= clip.from)}"
+}
+
+pub fn seconds(time: Int) -> Text { schedule.in_seconds(time).to_fixed(2) }
