@@ -55,3 +55,27 @@
   padding: 0.6rem 1rem 0.2rem;
   border-top: 1px solid var(--border);
 }
+
+.side-panel {
+  grid-area: side;
+  display: flex;
+  flex-direction: column;
+  gap: 0.8rem;
+  padding: 0.5rem 1rem 1rem;
+  overflow-y: auto;
+  border-left: 1px solid var(--border);
+}
+
+.side-panel > * { flex: none }
+.side-panel h2 { margin: 0; font-size: 1.2rem }
+
+.figure {
+  min-width: 2.4rem;
+  color: var(--muted-foreground);
+  font-variant-numeric: tabular-nums;
+  text-align: end;
+}
+
+.transport .inline-slider { grid-auto-flow: column; align-items: center; gap: 0.5rem }
+.inline-slider + .inline-slider { margin-left: 1rem }
+.inline-slider input { width: 7rem }

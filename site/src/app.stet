@@ -3,6 +3,7 @@ import widgets/toasts
 import widgets/tooltips
 import ./ui/work
 import ./ui/drawing
+import ./ui/inspector { Inspector }
 import ./ui/playhead
 import ./ui/stage { Stage }
 import ./ui/timeline { Timeline }
@@ -20,6 +21,7 @@ view Page() {
   <main class="editor" on.keydown.escape={drawing.abandon()}>
     <TopBar/>
     <section class="desk" aria-label="Card"><Toolbar/><Stage/></section>
+    <aside class="side-panel"><Inspector/></aside>
     <section class="track-panel" aria-label="Track"><Transport/><Timeline/></section>
     <toasts.ToastList/>
     <tooltips.Tooltips/>

@@ -58,4 +58,17 @@ pub fn split_at(pass: Pass, time: Int) -> Size? {
   if 0 < steps < pass.points.size - 1 { steps } else { none }
 }
 
+// How much of a clip's time has gone, from 0 to 1.
+pub fn share_written(pass: Pass, time: Int) -> F64 {
+  share_between(pass.start(), pass.end(), time).clamp(0.0, 1.0)
+}
+
+// The reverse of `share_written`. It stops short of the very end, which belongs to the next clip.
+pub fn time_within(pass: Pass, share: F64) -> Int {
+  claim pass.start() <= result < pass.end()
+
+  duration = pass.end() - pass.start()
+  pass.start() + (F64(duration) * share).to_int_clamped(0, duration - 1)
+}
+
 fn share_between(start: Int, end: Int, time: Int) -> F64 { F64(time - start) / F64(end - start) }

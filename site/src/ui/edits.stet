@@ -1,7 +1,8 @@
 // The changes that a person can ask for, and where each one leaves the playhead.
 import widgets/toasts
+import ../rules/frame
 import ../rules/sample
-import ../rules/track { Track }
+import ../rules/track { Pace, Pause, Timing, Track }
 import ./work
 import ./playhead
 
@@ -22,4 +23,58 @@ pub fn show_sample() {
 pub fn move(from: Size, to: Size) {
   work.change(card => card.track.move(from, to))
   playhead.go_to_clip(to)
+}
+
+// The steps before the playhead in its clip, if the clip can be split there.
+pub live split_point: Size? = if playhead.clip is some(at) {
+  frame.split_at(work.timed.passes[at], playhead.time)
+} else {
+  none
+}
+
+pub fn split() {
+  at = playhead.clip else return
+  steps = @split_point else return
+  work.change(card => card.track.split(at, steps))
+  playhead.go_to(work.timed.passes[at + 1].start())
+}
+
+pub fn join() {
+  at = playhead.clip else return
+  if not work.track.is_continuation(at) { return }
+  work.change(card => card.track.join(at))
+  playhead.go_to_clip(at - 1)
+}
+
+// Moves the clip under the playhead by this many places.
+pub fn shift(places: Int) {
+  at = playhead.clip else return
+  if 0 <= at + places < work.track.clips.size { move(at, at + places) }
+}
+
+pub fn erase() {
+  at = playhead.clip else return
+  work.change(card => card.track.erase(card.track.clips[at].stroke))
+  playhead.go_to(playhead.time)
+}
+
+pub fn reverse() {
+  work.end_slide()
+  retime(timing => timing.is_reversed = not timing.is_reversed)
+  work.end_slide()
+}
+
+pub fn set_pace(pace: Pace) { retime(timing => timing.pace = pace) }
+
+pub fn set_pause(pause: Pause) { retime(timing => timing.pause = pause) }
+
+pub fn set_tempo(tempo: Pace) {
+  playhead.keep_place(() => work.slide(card => card.tempo = tempo))
+}
+
+fn retime(change: fn(edit Timing)) {
+  at = playhead.clip else return
+  var timing = copy work.track.clips[at].timing
+  change(edit timing)
+  playhead.keep_place(() => work.slide(card => card.track.retime(at, timing)))
 }

@@ -19,9 +19,20 @@ pub fn go_to(moment: Int) {
 
 pub fn go_to_end() { go_to(work.timed.length) }
 
-pub fn go_to_clip(at: Size) {
-  pass = work.timed.passes[at]
-  go_to((pass.start() + pass.end()) / 2)
+pub fn go_to_clip(at: Size) { go_to(frame.time_within(work.timed.passes[at], 0.5)) }
+
+// Makes a change of timing, and keeps the playhead as far through its clip as it was. Otherwise a
+// clip could slide out from under the playhead while it's being adjusted.
+pub fn keep_place(retime: fn()) {
+  at = @clip else return retime()
+  if @time == work.timed.length {
+    go_to_end()
+    return retime()
+  }
+
+  share = frame.share_written(work.timed.passes[at], @time)
+  retime()
+  go_to(frame.time_within(work.timed.passes[at], share))
 }
 
 pub fn play_from(moment: Int) {

@@ -29,6 +29,7 @@
 #card > * { pointer-events: none }
 
 .guides { stroke-width: 7; opacity: 0.25 }
+.halo { stroke-width: 150; opacity: 0.3 }
 .unwritten { opacity: 0.11 }
 
 .pen .shadow { fill: #0002 }

@@ -1,7 +1,7 @@
 // The card, as it is at the playhead.
 import ../rules/border
 import ../rules/frame
-import ../rules/look { Nib }
+import ../rules/look { Nib, plain_path }
 import ../rules/schedule { Pass }
 import ../rules/stroke { card_height, card_width }
 import ./work
@@ -32,6 +32,7 @@ pub view Stage() {
       />
       if drawing.shows_guides { <Guides/> }
       if work.is_blank and drawing.wet_ink.is_empty() { <Welcome/> }
+      <Halo/>
       <g
         id="writing"
         transform={@nib.transform()}
@@ -47,6 +48,15 @@ pub view Stage() {
       <Pen/>
     </svg>
   </div>
+}
+
+// Shows which clip the controls would change. The last frame is left as it will be saved.
+view Halo() {
+  live is_paused_partway = not playhead.is_playing and playhead.time < work.timed.length
+
+  if @is_paused_partway and playhead.clip is some(at) {
+    <path class="halo" stroke={work.look.paper.trim} d={plain_path(work.timed.passes[at].points)}/>
+  }
 }
 
 view Welcome() {

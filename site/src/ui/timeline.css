@@ -14,9 +14,6 @@
   border-radius: var(--radius);
 }
 
-.zoom { display: flex; align-items: center; gap: 0.5rem }
-.zoom input { width: 6rem }
-
 .lanes { position: relative }
 
 .ruler {

@@ -20,7 +20,7 @@ var pixels_a_second = 160
 fn pixels(time: Int) -> F64 { in_seconds(time) * F64(@pixels_a_second) }
 
 pub view Zoom() {
-  <label class="zoom wide-only">
+  <label class="inline-slider wide-only">
     "Zoom" <input type="range" min="60" max="600" step="20" value={edit @pixels_a_second}/>
   </label>
 }

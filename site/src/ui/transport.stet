@@ -1,6 +1,7 @@
 import icons { Icon }
 import ../rules/names
 import ./work
+import ./edits
 import ./playhead
 import ./timeline { Zoom }
 
@@ -19,6 +20,20 @@ pub view Transport() {
       {names.seconds(playhead.time)}
       <span class="muted">" / {names.seconds(work.timed.length)} s"</span>
     </span>
-    <div class="row end"><Zoom/></div>
+    <label class="inline-slider end">
+      "Tempo"
+      <input
+        type="range"
+        aria-label="Tempo"
+        min="25"
+        max="400"
+        step="5"
+        value={work.tempo}
+        on.input={edits.set_tempo(value)}
+        on.change={work.end_slide()}
+      />
+      <span class="figure">"{work.tempo}%"</span>
+    </label>
+    <Zoom/>
   </div>
 }

@@ -14,6 +14,9 @@ live saved = storage.slot("card", @first_card, on.outside_change: take_saved())
 pub var current: Card = @saved.value
 var history = History<Card>.new(max_steps: 200)
 
+// Whether the latest step of the history belongs to a slider that's still being dragged.
+var is_sliding = false
+
 pub live track = @current.track
 pub live strokes = @track.strokes
 pub live look = @current.look
@@ -29,12 +32,22 @@ pub live can_redo = @history.can_redo()
 
 // Makes a change that Undo takes back in one step.
 pub fn change(make_change: fn(edit Card)) {
+  end_slide()
+  slide(make_change)
+  end_slide()
+}
+
+// Makes one of a slider's changes. Undo takes back all of them together, up to `end_slide`.
+pub fn slide(make_change: fn(edit Card)) {
   var changed = @current
   make_change(edit changed)
   if changed == @current { return }
-  @history.record(@current)
+  if not @is_sliding { @history.record(@current) }
   keep(changed)
+  @is_sliding = true
 }
+
+pub fn end_slide() { @is_sliding = false }
 
 pub fn undo() {
   var earlier = @current
@@ -49,10 +62,12 @@ pub fn redo() {
 fn keep(take changed: Card) {
   @saved.set(changed)
   @current = changed
+  end_slide()
 }
 
 // The history goes, or Undo would erase what the other tab did.
 fn take_saved() {
   @current = @saved.value
   @history.clear()
+  end_slide()
 }
