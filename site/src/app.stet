@@ -4,6 +4,7 @@ import widgets/tooltips
 import ./ui/work
 import ./ui/drawing
 import ./ui/inspector { Inspector }
+import ./ui/offer { Offer }
 import ./ui/playhead
 import ./ui/stage { Stage }
 import ./ui/timeline { Timeline }
@@ -21,7 +22,7 @@ view Page() {
   <main class="editor" on.keydown.escape={drawing.abandon()}>
     <TopBar/>
     <section class="desk" aria-label="Card"><Toolbar/><Stage/></section>
-    <aside class="side-panel"><Inspector/></aside>
+    <aside class="side-panel"><Inspector/><Offer/></aside>
     <section class="track-panel" aria-label="Track"><Transport/><Timeline/></section>
     <toasts.ToastList/>
     <tooltips.Tooltips/>

@@ -1,4 +1,5 @@
 // What the page calls things.
+import ./marks { Kind }
 import ./reading { Reading }
 import ./schedule
 import ./track { Clip, Track }
@@ -18,3 +19,14 @@ pub fn clip_name(clip: Clip, track: Track, reading: Reading) -> Text {
 }
 
 pub fn seconds(time: Int) -> Text { schedule.in_seconds(time).to_fixed(2) }
+
+// Says what these strokes are, as in "2 dots and 1 crossbar".
+pub fn mark_count(strokes: [Size], reading: Reading) -> Text {
+  var counts = List<Text>()
+  for kind in Kind.all {
+    count = strokes.count(stroke => reading.marks[stroke]?.kind == kind)
+    if count > 0 { counts.push(count.with_noun(kind.name, "{kind.name}s")) }
+  }
+
+  counts.join(" and ")
+}

@@ -78,3 +78,8 @@ fn retime(change: fn(edit Timing)) {
   change(edit timing)
   playhead.keep_place(() => work.slide(card => card.track.retime(at, timing)))
 }
+
+pub fn save_marks_for_last() {
+  work.change(card => work.reading.save_marks_for_last(edit card.track))
+  playhead.play_from(0)
+}

@@ -6,6 +6,7 @@ import ../rules/schedule { Pass }
 import ../rules/stroke { card_height, card_width }
 import ./work
 import ./drawing
+import ./offer { OfferedMarks }
 import ./playhead
 
 pub view Stage() {
@@ -33,6 +34,7 @@ pub view Stage() {
       if drawing.shows_guides { <Guides/> }
       if work.is_blank and drawing.wet_ink.is_empty() { <Welcome/> }
       <Halo/>
+      <OfferedMarks/>
       <g
         id="writing"
         transform={@nib.transform()}

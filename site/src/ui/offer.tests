@@ -1,0 +1,35 @@
+import test_tabs { css, open_tab }
+import ../rules/shapes { line, tap }
+import ./person { clips, open_with, open_with_taps }
+
+with test_tabs
+
+const accept = "Save them for each word’s end"
+
+test "the sample's marks move only when the offer is accepted, and Undo puts them back" {
+  tab = open_tab("/")
+  as_drawn = clips(tab)
+  expect as_drawn[..4] == ["Stroke 1", "Crossbar 2", "Stroke 3", "Dot 4"]
+  expect tab.has_text(css(".offer"), "That would move 2 dots and 2 crossbars.")
+  tab.hover(accept)
+  expect tab.count(css(".offered")) == 4
+  tab.click(accept)
+  expect clips(tab)[..7]
+    == ["Stroke 1", "Stroke 3", "Stroke 5", "Stroke 7", "Crossbar 2", "Dot 4", "Crossbar 6"]
+  expect clips(tab)[7..12] == ["Stroke 8", "Stroke 9", "Stroke 11", "Dot 10", "Crossbar 12"]
+  expect tab.count(css(".offer")) == 0 and tab.count(css(".settled")) == 1
+  tab.click("Undo")
+  expect clips(tab) == as_drawn and tab.count(css(".offered")) == 0
+}
+
+test "a dot that was drawn before its stem is pointed out, and the offer mends it" {
+  tab = open_with([tap(1000, 850), line(1000, 1000, 1000, 1400)])
+  expect tab.has_text(css(".offer"), "That would move 1 dot.")
+  expect tab.is_visible("Dot 1 comes before the stroke that it belongs to.")
+  tab.click(accept)
+  expect clips(tab) == ["Stroke 2", "Dot 1"]
+}
+
+test "there's no offer if there are no marks" {
+  expect open_with_taps().count(css(".offer, .settled")) == 0
+}
