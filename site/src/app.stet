@@ -1,4 +1,5 @@
 import icons { Icon }
+import widgets/tabs
 import widgets/toasts
 import widgets/tooltips
 import ./ui/work
@@ -7,6 +8,7 @@ import ./ui/inspector { Inspector }
 import ./ui/offer { Offer }
 import ./ui/playhead
 import ./ui/stage { Stage }
+import ./ui/stationery { Stationery }
 import ./ui/timeline { Timeline }
 import ./ui/toolbar { Toolbar }
 import ./ui/transport { Transport }
@@ -22,11 +24,41 @@ view Page() {
   <main class="editor" on.keydown.escape={drawing.abandon()}>
     <TopBar/>
     <section class="desk" aria-label="Card"><Toolbar/><Stage/></section>
-    <aside class="side-panel"><Inspector/><Offer/></aside>
+    <SidePanel/>
     <section class="track-panel" aria-label="Track"><Transport/><Timeline/></section>
     <toasts.ToastList/>
     <tooltips.Tooltips/>
   </main>
+}
+
+table Tab    | label: Str {
+  timing     | "Timing"
+  stationery | "Stationery"
+}
+
+view SidePanel() {
+  var open = Tab.timing
+
+  <aside class="side-panel">
+    <tabs.Tabs
+      id="side"
+      aria-label="Settings"
+      items={Tab.all}
+      selected={@open}
+      on.select={@open = value}
+    >
+      view label(tab) { {tab.label} }
+    </tabs.Tabs>
+    <tabs.Panel id="side" class="stack">
+      match @open {
+        :timing => {
+          <Inspector/>
+          <Offer/>
+        }
+        :stationery => <Stationery/>
+      }
+    </tabs.Panel>
+  </aside>
 }
 
 view TopBar() {
