@@ -76,6 +76,6 @@
   text-align: end;
 }
 
-.transport .inline-slider { grid-auto-flow: column; align-items: center; gap: 0.5rem }
+.inline-slider { display: flex; align-items: center; gap: 0.5rem }
 .inline-slider + .inline-slider { margin-left: 1rem }
 .inline-slider input { width: 7rem }

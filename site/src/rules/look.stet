@@ -6,6 +6,7 @@ pub table Paper | label: Str | color: Literal | ink: Literal | trim: Literal {
   ivory         | "Ivory"    | "#fffaf0"      | "#25283d"    | "#c2a05c"
   blush         | "Blush"    | "#fbe9e4"      | "#7a2339"    | "#d4958c"
   sage          | "Sage"     | "#e9eee0"      | "#27463a"    | "#8fa681"
+  sky           | "Sky"      | "#e6eff7"      | "#1f3f6b"    | "#8ba7c4"
   midnight      | "Midnight" | "#171f38"      | "#efd596"    | "#7c7454"
   claret        | "Claret"   | "#531626"      | "#fdeede"    | "#b07d5f"
 }

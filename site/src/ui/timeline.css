@@ -89,7 +89,7 @@
   position: absolute;
   inset: auto 0 0 auto;
   z-index: 1;
-  width: min(100%, 14px);
+  width: min(100%, 24px);
   min-width: 0;
   height: 24px;
   min-height: 0;

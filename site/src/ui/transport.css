@@ -1,3 +1,5 @@
+.transport { align-items: center }
+
 .play {
   width: 6rem;
   border-color: transparent;
