@@ -72,3 +72,17 @@ pub fn time_within(pass: Pass, share: F64) -> Int {
 }
 
 fn share_between(start: Int, end: Int, time: Int) -> F64 { F64(time - start) / F64(end - start) }
+
+// When the pen passes nearest to a place, if it ever comes within `reach`.
+pub fn time_near(schedule: Schedule, place: Point, reach: F64) -> Int? {
+  var nearest = reach, found: Int? = none
+  for pass in schedule.passes {
+    for i, point in pass.points {
+      if point.distance(place) >= nearest { continue }
+      nearest = point.distance(place)
+      found = min(pass.times[i], pass.end() - 1)
+    }
+  }
+
+  found
+}

@@ -1,26 +1,40 @@
-// The stroke that a person is drawing now.
+// What the pointer does on the card: it draws a stroke, or picks a moment of the writing.
+import ../rules/frame
 import ../rules/sketch { Sketch }
 import ../rules/stroke { Point, Stroke, card_height, card_width }
 import ./work
 import ./playhead
 
 const steadying_slack = 60.0
+const picking_reach = 220.0
+
+pub type Tool = draw | pick
 
 // `pointer` tells the finger that's drawing from any other that touches the card.
 data Gesture { pointer: Int, line: Sketch }
 
 var gesture: Gesture? = none
 
+pub var tool = Tool.draw
 pub var is_steadied = false
 pub var shows_guides = false
 
 pub live wet_ink: List<Point> = @gesture?.line.points else []
 
+// An empty card has nothing to pick, and asks to be written on.
+task draw_on_an_empty_card {
+  run while work.is_blank
+
+  @tool = :draw
+}
+
+pub fn choose(chosen: Tool) { @tool = chosen }
+
 pub fn toggle_steadying() { @is_steadied = not @is_steadied }
 
 pub fn toggle_guides() { @shows_guides = not @shows_guides }
 
-pub fn place_of(event: PointerEvent) -> Point {
+fn place_of(event: PointerEvent) -> Point {
   Point.nearest(event.x * F64(card_width) / event.width, event.y * F64(card_height) / event.height)
 }
 
@@ -28,6 +42,7 @@ pub fn press(event: PointerEvent) {
   // If this pointer is already drawing, then the page never heard it being lifted.
   interrupt(event)
   if @gesture is not none { return }
+  if @tool == :pick { return pick(event) }
   playhead.go_to_end()
   slack = if @is_steadied { steadying_slack } else { 0.0 }
   @gesture = Gesture { pointer: event.id, line: Sketch(place_of(event), slack: slack) }
@@ -36,7 +51,13 @@ pub fn press(event: PointerEvent) {
 pub fn move(event: PointerEvent) {
   if edit @gesture is some(gesture) and gesture.pointer == event.id {
     gesture.line.follow(place_of(event))
+  } else if @tool == :pick and event.pressure > 0.0 {
+    pick(event)
   }
+}
+
+fn pick(event: PointerEvent) {
+  playhead.go_to(frame.time_near(work.timed, place_of(event), picking_reach) else return)
 }
 
 pub fn lift(event: PointerEvent) {

@@ -18,6 +18,8 @@
   stroke-linejoin: round;
 }
 
+#card.picking { cursor: pointer }
+
 .welcome {
   font-family: var(--font-heading);
   font-style: italic;

@@ -16,6 +16,7 @@ pub view Stage() {
   <div class="stage">
     <svg
       id="card"
+      class.picking={drawing.tool == :pick}
       viewBox="0 0 {card_width} {card_height}"
       role="img"
       aria-label="The card"

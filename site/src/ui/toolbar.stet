@@ -6,6 +6,19 @@ import ./edits
 
 pub view Toolbar() {
   <div class="row toolbar">
+    <div class="segmented" role="group" aria-label="Tool">
+      <button aria-pressed={drawing.tool == :draw} on.click={drawing.choose(:draw)}>
+        <Icon name={icons.pen_tool}/>"Draw"
+      </button>
+      <button
+        aria-pressed={drawing.tool == :pick}
+        disabled={work.is_blank}
+        data-tip="Touch the lettering to bring the playhead there"
+        on.click={drawing.choose(:pick)}
+      >
+        <Icon name={icons.mouse_pointer_2}/>"Pick"
+      </button>
+    </div>
     <button
       class="ghost small"
       aria-pressed={drawing.is_steadied}
