@@ -47,6 +47,15 @@
 
 .desk .stage { flex: 1 }
 
+.paper {
+  aspect-ratio: 5 / 3;
+  border-radius: 3px;
+  box-shadow: 0 1px 3px #2b170b30, 0 14px 30px -12px #2b170b55;
+  fill: none;
+  stroke-linecap: round;
+  stroke-linejoin: round;
+}
+
 .track-panel {
   grid-area: track;
   display: grid;

@@ -7,6 +7,7 @@ import ./ui/drawing
 import ./ui/inspector { Inspector }
 import ./ui/offer { Offer }
 import ./ui/playhead
+import ./ui/saving
 import ./ui/stage { Stage }
 import ./ui/stationery { Stationery }
 import ./ui/timeline { Timeline }
@@ -26,6 +27,7 @@ view Page() {
     <section class="desk" aria-label="Card"><Toolbar/><Stage/></section>
     <SidePanel/>
     <section class="track-panel" aria-label="Track"><Transport/><Timeline/></section>
+    if saving.is_open { <saving.SaveDialog/> }
     <toasts.ToastList/>
     <tooltips.Tooltips/>
   </main>
@@ -82,6 +84,9 @@ view TopBar() {
       on.click={work.redo()}
     >
       <Icon name={icons.redo_2}/>
+    </button>
+    <button class="primary" disabled={work.is_blank} on.click={saving.open()}>
+      "Save animation"
     </button>
   </header>
 }

@@ -30,3 +30,21 @@ pub fn mark_count(strokes: [Size], reading: Reading) -> Text {
 
   counts.join(" and ")
 }
+
+// A title as the first part of a file's name.
+pub fn file_stem(title: Str) -> Text {
+  var spaced = ""
+  for char in title.replace("&", " and ").chars {
+    is_kept = char is 'a'..='z' | 'A'..='Z' | '0'..='9' or Int(char) > 127
+    spaced.push_char(if is_kept { char } else { ' ' })
+  }
+
+  if spaced.is_blank() {
+    "announcement"
+  } else {
+    spaced.words().list().map(word => Text(word)).join("-")
+  }
+}
+
+expect file_stem("Zoë & Li: 12/6") == "Zoë-and-Li-12-6"
+expect file_stem("../") == "announcement"

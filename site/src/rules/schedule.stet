@@ -6,6 +6,9 @@ import ./track { Clip, Pace, Track }
 
 pub const one_second = 1_000_000
 
+// How long the finished card stays, if the animation repeats.
+pub const rest = 3 * one_second
+
 // A lift takes this many seconds, and the time to fly to the next clip at `air_speed`.
 const lift_seconds = 0.12
 const air_speed = 6000.0

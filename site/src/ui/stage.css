@@ -7,15 +7,9 @@
 /* The pointer's place is worked out from this box, so it has to keep the card's exact shape. */
 #card {
   width: min(100cqw, 100cqh * 5 / 3);
-  aspect-ratio: 5 / 3;
-  border-radius: 3px;
-  box-shadow: 0 1px 3px #2b170b30, 0 14px 30px -12px #2b170b55;
   cursor: crosshair;
   touch-action: none;
   user-select: none;
-  fill: none;
-  stroke-linecap: round;
-  stroke-linejoin: round;
 }
 
 #card.picking { cursor: pointer }

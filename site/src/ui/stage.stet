@@ -1,21 +1,18 @@
 // The card, as it is at the playhead.
-import ../rules/border
 import ../rules/frame
-import ../rules/look { Nib, plain_path }
-import ../rules/schedule { Pass }
+import ../rules/look { plain_path }
 import ../rules/stroke { card_height, card_width }
 import ./work
 import ./drawing
 import ./offer { OfferedMarks }
 import ./playhead
+import ./card_parts
 
 pub view Stage() {
-  live paper = work.look.paper
-  live nib = work.look.nib
-
   <div class="stage">
     <svg
       id="card"
+      class="paper"
       class.picking={drawing.tool == :pick}
       viewBox="0 0 {card_width} {card_height}"
       role="img"
@@ -25,29 +22,17 @@ pub view Stage() {
       on.pointerup={drawing.lift(event)}
       on.pointercancel={drawing.interrupt(event)}
     >
-      <rect width={card_width} height={card_height} fill={@paper.color}/>
-      <path
-        class="border"
-        d={border.path(work.look.border)}
-        stroke={@paper.trim}
-        stroke-width={border.line_width}
-      />
+      <card_parts.PaperAndBorder/>
       if drawing.shows_guides { <Guides/> }
       if work.is_blank and drawing.wet_ink.is_empty() { <Welcome/> }
       <Halo/>
       <OfferedMarks/>
-      <g
-        id="writing"
-        transform={@nib.transform()}
-        stroke={@paper.ink}
-        stroke-width={@nib.stretched_width()}
-      >
-        for at, pass in work.timed.passes key at { <Ink pass={pass} nib={@nib}/> }
+      <card_parts.Writing id="writing" time={playhead.time}>
         if not drawing.wet_ink.is_empty() {
           // The empty step at the end makes a single point show as a dot.
-          <path class="wet" d="{@nib.path(drawing.wet_ink)}h0"/>
+          <path class="wet" d="{work.look.nib.path(drawing.wet_ink)}h0"/>
         }
-      </g>
+      </card_parts.Writing>
       <Pen/>
     </svg>
   </div>
@@ -78,17 +63,6 @@ view Guides() {
       <path d="M500 {baseline}H{card_width - 500}"/>
       <path d="M500 {baseline - 350}H{card_width - 500}" stroke-dasharray="30 50"/>
     }
-  </g>
-}
-
-// A clip's ink so far, over a faint trace of what's still to come.
-view Ink(pass: Pass, nib: Nib) {
-  // This changes only while the pen is on the clip, so a frame redraws just one of them.
-  live time = playhead.time.clamp(pass.start() - 1, pass.end())
-
-  <g>
-    if @time < pass.end() { <path class="unwritten" d={nib.path(pass.points)}/> }
-    if @time >= pass.start() { <path class="ink" d={nib.path(frame.ink(pass, @time))}/> }
   </g>
 }
 

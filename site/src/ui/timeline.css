@@ -92,6 +92,7 @@
   width: min(100%, 24px);
   min-width: 0;
   height: 24px;
+  padding: 0;
   min-height: 0;
   margin: 0;
 }

@@ -1,0 +1,1 @@
+.preview :global(.unwritten) { display: none }

@@ -1,0 +1,51 @@
+import test_tabs { css, wait }
+import ./person { blank_card, open_with_taps }
+
+with test_tabs
+
+test "an empty card can't be saved" { expect blank_card().is_disabled("Save animation") }
+
+test "the preview plays, rests and starts again" {
+  tab = open_with_taps()
+  tab.click("Save animation")
+  wait(800ms)
+  expect tab.count(css(".preview .ink")) == 2
+  wait(3s)
+  expect tab.count(css(".preview .ink")) == 3
+  wait(700ms)
+  expect tab.count(css(".preview .ink")) == 1
+}
+
+test "the saved picture has the card's order, timing and look" {
+  tab = open_with_taps()
+  tab.click("Earlier")
+  tab.type("Tempo", "200")
+  for choice in ["Stationery", "Claret", "Fine", "Save animation", "SVG picture"] {
+    tab.click(choice)
+  }
+
+  tab.type("Title", "Ana & Bo")
+  expect tab.has_text(css("figcaption"), "0.85 seconds")
+  tab.click("Download")
+  [file] = tab.downloads() else panic("there should be one download")
+  expect file.name == "Ana-and-Bo.svg"
+  paths = file.text().split_text("<path ").list().map(piece => Text(piece))
+  expect paths[0].contains(`fill="#531626"`)
+    and paths[0].contains(`begin="0s;clock.end" dur="3.850000s"`)
+  expect paths[3].starts_with(`d="M4600 1000`) and paths[3].contains("clock.begin+0.460000s")
+  expect paths[4].starts_with(`d="M1600 1000`) and paths[4].contains("clock.begin+0.810000s")
+}
+
+test "a web page can be saved to play just once, and Cancel saves nothing" {
+  tab = open_with_taps()
+  for choice in ["Save animation", "Web page", "Repeat after a short rest", "Cancel"] {
+    tab.click(choice)
+  }
+
+  expect tab.downloads().is_empty()
+  tab.click("Save animation")
+  tab.click("Download")
+  [file] = tab.downloads() else panic("there should be one download")
+  expect file.name == "Our-announcement.html"
+  expect file.text().starts_with("<!doctype html>") and file.text().contains(`begin="0s" `)
+}
