@@ -5,6 +5,7 @@ import ./stroke { Point }
 import ./track { Clip, Pace, Track }
 
 pub const one_second = 1_000_000
+pub const hundredth = one_second / 100
 
 // How long the finished card stays, if the animation repeats.
 pub const rest = 3 * one_second

@@ -1,8 +1,8 @@
 // The dialog that previews the animation, and saves it as a file.
-import browser
 import icons { Icon }
 import widgets/dialog
 import widgets/toasts
+import ../files/gif_file
 import ../files/svg_file
 import ../rules/names
 import ./playhead
@@ -10,13 +10,14 @@ import ./preview { Preview }
 import ./work
 
 table Format | label: Str    | extension: Str | content_type: Str | purpose: Str {
+  gif        | "GIF"         | "gif"          | "image/gif"       | "For a message or an email."
   page       | "Web page"    | "html"         | "text/html"       | "Opens in a browser, and fills the window."
   svg        | "SVG picture" | "svg"          | "image/svg+xml"   | "For a wedding website. Sharp at any size."
 }
 
 pub var is_open = false
 
-var format = Format.page
+var format = Format.gif
 var typed_title = ""
 var repeats = true
 
@@ -29,8 +30,9 @@ pub fn open() {
 
 fn file_in(kind: Format) -> File {
   contents = match kind {
-    :page => svg_file.web_page(work.timed, work.look, @title, @repeats)
-    :svg => svg_file.picture(work.timed, work.look, @title, @repeats)
+    :gif => gif_file.picture(work.timed, work.look, @repeats)
+    :page => svg_file.web_page(work.timed, work.look, @title, @repeats).into_bytes()
+    :svg => svg_file.picture(work.timed, work.look, @title, @repeats).into_bytes()
   }
 
   Files.from_bytes("{names.file_stem(@title)}.{kind.extension}", kind.content_type, contents)

@@ -49,3 +49,12 @@ test "a web page can be saved to play just once, and Cancel saves nothing" {
   expect file.name == "Our-announcement.html"
   expect file.text().starts_with("<!doctype html>") and file.text().contains(`begin="0s" `)
 }
+
+test "a GIF is saved unless another format is chosen" {
+  tab = open_with_taps()
+  tab.click("Save animation")
+  tab.click("Download")
+  [file] = tab.downloads() else panic("there should be one download")
+  expect file.name == "Our-announcement.gif" and file.body.starts_with("GIF89a")
+  expect file.body.le16(6) == 1200 and file.body.le16(8) == 720 and file.body.contains("NETSCAPE")
+}

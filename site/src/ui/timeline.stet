@@ -4,7 +4,7 @@ import extra/sortable { Sortable }
 import ../rules/clip_pictures
 import ../rules/look { plain_path }
 import ../rules/names
-import ../rules/schedule { Pass, in_seconds, one_second }
+import ../rules/schedule { Pass, hundredth, in_seconds, one_second }
 import ../rules/stroke { Stroke }
 import ./work
 import ./edits
@@ -12,8 +12,6 @@ import ./playhead
 
 // How near the playhead may come to either edge before the track scrolls, in pixels.
 const scroll_margin = 12.0
-
-const hundredth = one_second / 100
 
 var pixels_a_second = 160
 
