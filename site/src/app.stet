@@ -3,8 +3,8 @@ import widgets/tabs
 import widgets/toasts
 import widgets/tooltips
 import ./ui/work
-import ./ui/drawing
 import ./ui/inspector { Inspector }
+import ./ui/keys
 import ./ui/offer { Offer }
 import ./ui/playhead
 import ./ui/saving
@@ -22,12 +22,13 @@ task play_sample {
 }
 
 view Page() {
-  <main class="editor" on.keydown.escape={drawing.abandon()}>
+  <main class="editor" on.keydown={keys.press(event)}>
     <TopBar/>
     <section class="desk" aria-label="Card"><Toolbar/><Stage/></section>
     <SidePanel/>
     <section class="track-panel" aria-label="Track"><Transport/><Timeline/></section>
     if saving.is_open { <saving.SaveDialog/> }
+    <keys.Help/>
     <toasts.ToastList/>
     <tooltips.Tooltips/>
   </main>
@@ -84,6 +85,14 @@ view TopBar() {
       on.click={work.redo()}
     >
       <Icon name={icons.redo_2}/>
+    </button>
+    <button
+      class="ghost icon wide-only"
+      aria-label="Keyboard shortcuts"
+      data-tip="Keyboard shortcuts"
+      on.click={keys.show_help()}
+    >
+      <Icon name={icons.keyboard}/>
     </button>
     <button class="primary" disabled={work.is_blank} on.click={saving.open()}>
       "Save animation"

@@ -21,6 +21,11 @@ pub fn go_to_end() { go_to(work.timed.length) }
 
 pub fn go_to_clip(at: Size) { go_to(frame.time_within(work.timed.passes[at], 0.5)) }
 
+pub fn skip(clips: Int) {
+  at = @clip else return
+  go_to_clip((at + clips).clamp(0, work.timed.passes.size - 1))
+}
+
 // Makes a change of timing, and keeps the playhead as far through its clip as it was. Otherwise a
 // clip could slide out from under the playhead while it's being adjusted.
 pub fn keep_place(retime: fn()) {

@@ -1,0 +1,72 @@
+// The keyboard's shortcuts, and the dialog that lists them.
+import page
+import widgets/dialog
+import widgets/shortcuts { Command }
+import ../rules/schedule { hundredth }
+import ./drawing
+import ./edits
+import ./playhead
+import ./saving
+import ./work
+
+table Shortcut | label: Str                          | keys: Str {
+  play         | "Play or pause"                     | "space"
+  step_back    | "Playhead back a little"            | ","
+  step_on      | "Playhead on a little"              | "."
+  previous     | "Previous clip"                     | "["
+  next         | "Next clip"                         | "]"
+  split        | "Split at the playhead"             | "s"
+  join         | "Join to the part before"           | "j"
+  turn         | "Reverse the clip"                  | "r"
+  erase        | "Erase the stroke"                  | "backspace"
+  draw         | "Draw"                              | "d"
+  pick         | "Pick"                              | "p"
+  abandon      | "Give up the stroke you're drawing" | "escape"
+  undo         | "Undo"                              | "mod+z"
+  redo         | "Redo"                              | "mod+shift+z"
+  save         | "Save the animation"                | "mod+s"
+  help         | "Show this list"                    | "?"
+}
+
+live commands = Shortcut.all.map(id => Command { id, label: id.label, keys: id.keys })
+
+var listener = shortcuts.Listener()
+var shows_help = false
+
+pub fn show_help() { @shows_help = true }
+
+pub fn press(event: KeyEvent) {
+  // Space belongs to a button that has the focus.
+  if event.key == " " and page.exists("button:focus") { return }
+  run(@listener.press(event, @commands) else return)
+}
+
+fn run(shortcut: Shortcut) {
+  match shortcut {
+    :play => playhead.play_or_pause()
+    :step_back => playhead.go_to(playhead.time - 2 * hundredth)
+    :step_on => playhead.go_to(playhead.time + 2 * hundredth)
+    :previous => playhead.skip(-1)
+    :next => playhead.skip(1)
+    :split => edits.split()
+    :join => edits.join()
+    :turn => edits.reverse()
+    :erase => edits.erase()
+    :draw => drawing.choose(:draw)
+    :pick => if not work.is_blank { drawing.choose(:pick) }
+    :abandon => drawing.abandon()
+    :undo => work.undo()
+    :redo => work.redo()
+    :save => saving.open()
+    :help => show_help()
+  }
+}
+
+pub view Help() {
+  if not @shows_help { return }
+  <dialog.Dialog aria-label="Shortcuts" on.close={@shows_help = false}>
+    <h2>"Shortcuts"</h2>
+    <shortcuts.Sheet commands={@commands}/>
+    <footer><button on.click={@shows_help = false}>"Close"</button></footer>
+  </dialog.Dialog>
+}
