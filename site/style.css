@@ -88,3 +88,16 @@
 .inline-slider { display: flex; align-items: center; gap: 0.5rem }
 .inline-slider + .inline-slider { margin-left: 1rem }
 .inline-slider input { width: 7rem }
+
+/* On a phone, either way up, the card takes the whole width and the page scrolls. */
+@media (max-width: 50rem), (max-height: 32rem) {
+  .editor {
+    grid-template: "top" "desk" "track" "side" 1fr / minmax(0, 1fr);
+    height: auto;
+  }
+
+  .desk { padding-inline: 0.6rem }
+  .desk .stage { flex: none; width: 100%; aspect-ratio: 5 / 3; max-height: 85svh }
+  .side-panel { border-left: 0 }
+  .inline-slider input { width: 5rem }
+}

@@ -87,14 +87,19 @@
 
 #timeline :global(.sortable-handle) {
   position: absolute;
-  inset: auto 0 0 auto;
+  inset: auto 1px 0 auto;
   z-index: 1;
-  width: min(100%, 24px);
+  width: min(100%, 12px);
   min-width: 0;
   height: 24px;
-  padding: 0;
   min-height: 0;
   margin: 0;
+  padding: 6px 0;
+  opacity: 0;
+}
+
+#timeline :global(.sortable-row:is(:hover, :focus-within, :has(.current)) .sortable-handle) {
+  opacity: 1;
 }
 
 .word-0 { --hue: 10 }
