@@ -36,7 +36,9 @@ view Ink(pass: Pass, nib: Nib, time: Int) {
   live moment = time.clamp(pass.start() - 1, pass.end())
 
   <g>
-    if @moment < pass.end() { <path class="unwritten" d={nib.path(pass.points)}/> }
+    if @moment < pass.end() {
+      <path class="unwritten" opacity="0.11" d={nib.path(pass.points)}/>
+    }
     if @moment >= pass.start() { <path class="ink" d={nib.path(frame.ink(pass, @moment))}/> }
   </g>
 }

@@ -26,7 +26,6 @@
 
 .guides { stroke-width: 7; opacity: 0.25 }
 .halo { stroke-width: 150; opacity: 0.3 }
-.unwritten { opacity: 0.11 }
 
 .pen .shadow { fill: #0002 }
 .pen .holder { fill: #3a2327; stroke: #fff5; stroke-width: 5 }

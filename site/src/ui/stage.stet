@@ -49,8 +49,8 @@ view Halo() {
 
 view Welcome() {
   <g class="welcome" fill={work.look.paper.ink}>
-    <text x="3000" y="1720" font-size="300">"Write your names here"</text>
-    <text x="3000" y="2020" font-size="150">
+    <text x="3000" y="1500" font-size="300">"Write your names here"</text>
+    <text x="3000" y="1900" font-size="150">
       "Go as slowly as you like. The pen will find its own rhythm."
     </text>
   </g>

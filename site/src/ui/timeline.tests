@@ -20,6 +20,7 @@ test "scrubbing shows what has been written by then" {
   tab.type("Playhead", "43")
   expect ink(tab) == ["10,10 to 10,10", "16,10 to 16,10"]
   expect tab.attribute(css(".pen"), "transform") == "translate(1600 1000)"
+  expect tab.count(css(".unwritten[opacity='0.11']")) == 2
   expect tab.texts(css(".current")) == ["Stroke 2"]
 }
 

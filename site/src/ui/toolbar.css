@@ -1,5 +1,11 @@
 .toolbar { --gap: 0.5rem }
 
+.toolbar > [aria-pressed=true] {
+  background: var(--background);
+  box-shadow: inset 0 0 0 1px;
+  color: var(--primary-text);
+}
+
 .invitation {
   border: 1px solid var(--primary-text);
   background: var(--background);
