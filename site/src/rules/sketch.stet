@@ -1,4 +1,4 @@
-// A stroke that's still being drawn. What it shows meanwhile is exactly what it keeps.
+// A stroke that's still being drawn. Ink that it has shown is never moved or smoothed afterward.
 import ./stroke { Point, Stroke }
 
 // A resting hand adds no points, since each has to be this far from the last.
@@ -6,6 +6,9 @@ const shortest_step = 16.0
 
 // A quick move is filled in with points, so that it can be split anywhere.
 const longest_step = 32.0
+
+// A tap draws a step of this much across and down, since a flat nib at rest leaves only a sliver.
+const dab = 14.0
 
 pub type Sketch { pub readonly points: List<Point>, slack: F64 }
   claim @points.size >= 1
@@ -24,7 +27,12 @@ pub fn Sketch.follow(edit self, pointer: Point) {
 pub fn Sketch.finish(take self, pointer: Point) -> Stroke {
   claim result.points.starts_with(old @points)
 
-  if @points.size == 1 or @tip() != pointer { @reach(pointer) }
+  if @points.size == 1 and @tip().distance(pointer) < shortest_step {
+    @reach(Point.nearest(F64(@tip().x) + dab, F64(@tip().y) + dab))
+  } else if @tip() != pointer {
+    @reach(pointer)
+  }
+
   Stroke { points: @points }
 }
 

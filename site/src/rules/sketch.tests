@@ -5,7 +5,10 @@ fn drawn(moves: [(Int, Int)], slack: F64 = 0.0) -> List<(Int, Int)> {
   sketch.finish(places[places.size - 1]).points.map(point => (Int(point.x), Int(point.y)))
 }
 
-test "a tap is kept" { expect drawn([(5, 5)]) == [(5, 5), (5, 5)] }
+test "a tap draws a dab" {
+  expect drawn([(5, 5)]) == [(5, 5), (19, 19)]
+  expect drawn([(6000, 3600)]) == [(6000, 3600), (6000, 3600)]
+}
 
 test "a hand that hesitates draws the same stroke as one that doesn't" {
   expect drawn([(0, 0), (30, 0), (31, 2), (29, 1), (30, 0), (60, 0)]) == [(0, 0), (30, 0), (60, 0)]

@@ -26,7 +26,7 @@ pub fn Point.toward(self, other: Point, share: F64) -> Point {
   Point.nearest(F64(@x) + F64(other.x - @x) * share, F64(@y) + F64(other.y - @y) * share)
 }
 
-// A tap is a stroke whose two points are the same.
+// Even a dot has two points, though they may be the same.
 pub data Stroke is Json { points: List<Point> } where points.size >= 2
 
 // Step n of a stroke is the short straight line from its point n to the next.
