@@ -1,3 +1,4 @@
+import ./sample
 import ./shapes { Edit, edited, line, tap, track_of }
 
 // The words "it il", with each dot and crossbar drawn as soon as its stem, or before it.
@@ -55,4 +56,22 @@ test "after any edits, the offer is made just when it would change something" (e
   expect reading.marks_out_of_place(after.clips).is_empty()
   expect after.clips.filter(clip => not reading.is_mark(clip))
     == before.clips.filter(clip => not reading.is_mark(clip))
+}
+
+// The claims take the page's word for which stem a mark has. Here a person says.
+test "in whatever order the sample is drawn, its marks end up after their true stems" (
+  swaps: List<(u8, u8)>,
+) {
+  lettering = sample.lettering().strokes
+  var shuffled = copy lettering
+  for (a, b) in swaps { shuffled.swap(a % shuffled.size, b % shuffled.size) }
+  written = order(tidied(track_of(shuffled))).filter_map(number => lettering.find(shuffled[number]))
+  for (mark, stem) in [(1, 0), (3, 2), (5, 4), (9, 8), (11, 10)] {
+    expect written.filter(number => number == mark or number == stem) == [stem, mark]
+  }
+}
+
+test "a bar across two stems waits for both" {
+  strokes = [line(500, 700, 500, 1400), line(400, 950, 1200, 950), line(1100, 800, 1100, 1400)]
+  expect order(tidied(track_of(strokes))) == [0, 2, 1]
 }
