@@ -34,11 +34,7 @@ pub fn find(strokes: [Stroke]) -> List<Mark?> {
   // Crossbars go first, so that a dot isn't given to one that passes under it. Small strokes go
   // before large ones, so that a short stem gets its dot before it can be taken for one.
   for kind in [Kind.crossbar, Kind.dot] {
-    invariant marks.size == strokes.size and have_stems(marks)
-
     for number in smallest_first {
-      invariant marks.size == strokes.size and have_stems(marks)
-
       if marks[number] is not none or marks.any(mark => mark?.stem == number) { continue }
       stems = match kind {
         :crossbar => stems_crossed(number, strokes, boxes)

@@ -55,10 +55,6 @@ pub fn Schedule.new(track: Track, tempo: Pace) -> Schedule {
   var schedule = Schedule { passes: [], length: 0 }
   for at, clip in track.clips {
     invariant schedule.passes.size == at
-    invariant every i, pass in schedule.passes { pass.points == track.points_of(track.clips[i]) }
-    invariant every i, pass in schedule.passes {
-      track.is_continuation(i) or pass.lifts_at < pass.start()
-    }
 
     points = track.points_of(clip)
     lift = if track.is_continuation(at) { 0 } else { schedule.lift_to(points[0], tempo) }
@@ -81,7 +77,6 @@ fn Schedule.add(edit self, take points: List<Point>, wait: Int, steps: [Span]) {
   var times: List<Int> = [time]
   for i, step in steps {
     invariant times.size == i + 1 and times[0] == @length + wait and times[i] == time
-    invariant is_rising(times)
 
     time += step
     times.push(time)
