@@ -24,6 +24,7 @@ test "a stroke is split under the playhead, and its parts change places" {
   tab.click("Split")
   expect clips(tab) == ["Stroke 1, part 1", "Stroke 1, part 2"] and clock(tab) == "0.34 / 0.56 s"
   expect tab.is_disabled("Split") and tab.is_disabled("Later")
+  expect tab.attribute(css(".current .part"), "d")?.starts_with("M2000 1000L2020 1000") == true
   tab.click("Earlier")
   expect clips(tab) == ["Stroke 1, part 2", "Stroke 1, part 1"]
   expect tab.is_disabled("Join") and tab.is_disabled("Earlier")
@@ -83,6 +84,17 @@ test "each drag of a slider is one step for Undo" {
   expect tab.value("Speed") == "400"
   tab.click("Undo")
   expect tab.value("Speed") == "50"
+}
+
+test "reaching for a control stops the playing, before another clip comes under it" {
+  tab = open_with_taps()
+  tab.click("Play")
+  wait(300ms)
+  tab.hover("Erase")
+  tab.pointer_down()
+  wait(500ms)
+  tab.pointer_up()
+  expect last_frame(tab) == ["10,10 to 10,10", "46,10 to 46,10"]
 }
 
 test "an edit stops the playing" {

@@ -26,6 +26,8 @@ test "a dot that was drawn before its stem is pointed out, and the offer mends i
   tab = open_with([tap(1000, 850), line(1000, 1000, 1000, 1400)])
   expect tab.has_text(css(".offer"), "That would move 1 dot.")
   expect tab.is_visible("Dot 1 comes before the stroke that it belongs to.")
+  tab.hover(accept)
+  expect tab.attribute(css(".offered"), "d") == "M1000 850L1000 850"
   tab.click(accept)
   expect clips(tab) == ["Stroke 2", "Dot 1"]
 }

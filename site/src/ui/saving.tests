@@ -57,4 +57,6 @@ test "a GIF is saved unless another format is chosen" {
   [file] = tab.downloads() else panic("there should be one download")
   expect file.name == "Our-announcement.gif" and file.body.starts_with("GIF89a")
   expect file.body.le16(6) == 1200 and file.body.le16(8) == 720 and file.body.contains("NETSCAPE")
+  for choice in ["Save animation", "Repeat after a short rest", "Download"] { tab.click(choice) }
+  expect not tab.downloads()[1].body.contains("NETSCAPE")
 }

@@ -12,6 +12,11 @@ test "each stroke becomes a clip, which is named for what it is" {
   expect clips(tab) == ["Stroke 1", "Crossbar 2", "Dot 3"]
 }
 
+test "the clips of a word share a color" {
+  tab = open_tab("/")
+  expect List.filled_by(5, word => tab.count(css(".word-{word}"))) == [7, 1, 4, 9, 1]
+}
+
 test "scrubbing shows what has been written by then" {
   tab = open_with_taps()
   expect clock(tab) == "1.20 / 1.20 s"
