@@ -2,7 +2,6 @@ import icons { Icon }
 import widgets/tabs
 import widgets/toasts
 import widgets/tooltips
-import ./ui/work
 import ./ui/inspector { Inspector }
 import ./ui/keys
 import ./ui/offer { Offer }
@@ -13,6 +12,7 @@ import ./ui/stationery { Stationery }
 import ./ui/timeline { Timeline }
 import ./ui/toolbar { Toolbar }
 import ./ui/transport { Transport }
+import ./ui/work
 
 // The quickest way to explain the page is to show it at work.
 task play_sample {

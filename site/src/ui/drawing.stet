@@ -2,8 +2,8 @@
 import ../rules/frame
 import ../rules/sketch { Sketch }
 import ../rules/stroke { Point, Stroke, card_height, card_width }
-import ./work
 import ./playhead
+import ./work
 
 const steadying_slack = 60.0
 const picking_reach = 220.0

@@ -3,8 +3,8 @@ import widgets/toasts
 import ../rules/frame
 import ../rules/sample
 import ../rules/track { Pace, Pause, Timing, Track }
-import ./work
 import ./playhead
+import ./work
 
 pub fn clear_card() {
   if not work.is_sample {

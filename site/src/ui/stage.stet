@@ -2,11 +2,11 @@
 import ../rules/frame
 import ../rules/look { plain_path }
 import ../rules/stroke { card_height, card_width }
-import ./work
+import ./card_parts { PaperAndBorder, Writing }
 import ./drawing
 import ./offer { OfferedMarks }
 import ./playhead
-import ./card_parts
+import ./work
 
 pub view Stage() {
   <div class="stage">
@@ -22,17 +22,17 @@ pub view Stage() {
       on.pointerup={drawing.lift(event)}
       on.pointercancel={drawing.interrupt(event)}
     >
-      <card_parts.PaperAndBorder/>
+      <PaperAndBorder/>
       if drawing.shows_guides { <Guides/> }
       if work.is_blank and drawing.wet_ink.is_empty() { <Welcome/> }
       <Halo/>
       <OfferedMarks/>
-      <card_parts.Writing id="writing" time={playhead.time}>
+      <Writing id="writing" time={playhead.time}>
         if not drawing.wet_ink.is_empty() {
           // The empty step at the end makes a single point show as a dot.
           <path class="wet" d="{work.look.nib.path(drawing.wet_ink)}h0"/>
         }
-      </card_parts.Writing>
+      </Writing>
       <Pen/>
     </svg>
   </div>

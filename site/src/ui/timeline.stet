@@ -6,9 +6,9 @@ import ../rules/look { plain_path }
 import ../rules/names
 import ../rules/schedule { Pass, hundredth, in_seconds, one_second }
 import ../rules/stroke { Stroke }
-import ./work
 import ./edits
 import ./playhead
+import ./work
 
 // How near the playhead may come to either edge before the track scrolls, in pixels.
 const scroll_margin = 12.0

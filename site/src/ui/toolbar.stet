@@ -1,8 +1,8 @@
 // The controls above the card.
 import icons { Icon }
-import ./work
 import ./drawing
 import ./edits
+import ./work
 
 pub view Toolbar() {
   <div class="row toolbar">

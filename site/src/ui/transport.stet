@@ -1,9 +1,9 @@
 import icons { Icon }
 import ../rules/names
-import ./work
 import ./edits
 import ./playhead
 import ./timeline { Zoom }
+import ./work
 
 pub view Transport() {
   live is_blank = work.track.clips.is_empty()
