@@ -89,6 +89,11 @@
 .inline-slider + .inline-slider { margin-left: 1rem }
 .inline-slider input { width: 7rem }
 
+/* In a short window, the side panel needs the whole height to show the offer. */
+@media (max-height: 47rem) {
+  .editor { grid-template-areas: "top top" "desk side" "track side" }
+}
+
 /* On a phone, either way up, the card takes the whole width and the page scrolls. */
 @media (max-width: 50rem), (max-height: 32rem) {
   .editor {

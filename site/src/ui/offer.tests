@@ -35,3 +35,10 @@ test "a dot that was drawn before its stem is pointed out, and the offer mends i
 test "there's no offer if there are no marks" {
   expect open_with_taps().count(css(".offer, .settled")) == 0
 }
+
+test "the whole offer shows on a small laptop" {
+  tab = open_tab("/")
+  tab.resize(1366, 640)
+  (offer, panel) = (tab.bounding_box(css(".offer")), tab.bounding_box(css(".side-panel")))
+  expect offer.y + offer.height <= panel.y + panel.height <= 640.0
+}
