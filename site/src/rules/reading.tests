@@ -1,5 +1,5 @@
 import ./sample
-import ./shapes { Edit, edited, line, tap, track_of }
+import ./shapes { Edit, edited, line, scaled, tap, through, track_of }
 
 // The words "it il", with each dot and crossbar drawn as soon as its stem, or before it.
 fn two_words() -> List<Stroke> {
@@ -74,4 +74,55 @@ test "in whatever order the sample is drawn, its marks end up after their true s
 test "a bar across two stems waits for both" {
   strokes = [line(500, 700, 500, 1400), line(400, 950, 1200, 950), line(1100, 800, 1100, 1400)]
   expect order(tidied(track_of(strokes))) == [0, 2, 1]
+}
+
+// The strokes that are marks, and the order once the offer is accepted. Both count from 1, as the
+// track does.
+fn marks_and_order(strokes: [Stroke]) -> (List<Int>, List<Int>) {
+  var found = List<Int>()
+  for number, mark in Reading(strokes).marks {
+    if mark is not none { found.push(number + 1) }
+  }
+
+  (found, order(tidied(track_of(strokes))).map(number => number + 1))
+}
+
+fn ll_below() -> List<Stroke> { [line(1080, 1180, 1080, 1450), line(1160, 1180, 1160, 1450)] }
+
+fn ivl() -> List<Stroke> {
+  [
+    line(940, 850, 940, 1000),
+    tap(940, 780),
+    through([(1020, 850), (1075, 1000), (1130, 850)]),
+    line(1210, 730, 1210, 1000),
+  ]
+}
+
+test "the stem of a slanted i isn't saved for the line below" {
+  lil: List<Stroke> = [
+    line(1080, 730, 1000, 1000),
+    line(1125, 850, 1080, 1000),
+    tap(1180, 770),
+    line(1240, 730, 1160, 1000),
+  ]
+  strokes = scaled(lil + ll_below(), each(100, 200, 50, 25))
+  expect marks_and_order(strokes) == ([3], [1, 2, 4, 3, 5, 6])
+}
+
+test "a small v isn't saved for the line below" {
+  strokes = scaled(ivl() + ll_below(), each(100, 200, 50, 25))
+  expect marks_and_order(strokes) == ([2], [1, 3, 4, 2, 5, 6])
+}
+
+test "a dot that was remembered a line late goes back to its small word" {
+  var strokes = ivl() + ll_below()
+  dot = strokes.remove(1)
+  strokes.push(dot)
+  expect marks_and_order(strokes) == ([6], [1, 2, 3, 6, 4, 5])
+}
+
+test "an accent that's level with a tall letter waits for its word" {
+  v = through([(1000, 1150), (1120, 1500), (1240, 1150)])
+  expect marks_and_order([v, line(1180, 920, 1080, 1050), line(1400, 900, 1400, 1500)])
+    == ([2], [1, 3, 2])
 }

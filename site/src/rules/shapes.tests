@@ -20,6 +20,12 @@ pub fn line(x1: Int, y1: Int, x2: Int, y2: Int) -> Stroke { through([(x1, y1), (
 
 pub fn tap(x: Int, y: Int) -> Stroke { line(x, y, x, y) }
 
+pub fn scaled(strokes: [Stroke], percent: Int) -> List<Stroke> {
+  strokes.map(each => Stroke {
+    points: each.points.map(point => Point { x: point.x * percent / 100, y: point.y * percent / 100 }),
+  })
+}
+
 pub fn track_of(strokes: [Stroke]) -> Track {
   var drawn = Track()
   for each in strokes { drawn.draw(each) }
