@@ -1,3 +1,4 @@
+import ./printing { HandSize, Printed, any_card }
 import ./sample
 import ./shapes { Edit, edited, line, scaled, tap, through, track_of }
 
@@ -125,4 +126,38 @@ test "an accent that's level with a tall letter waits for its word" {
   v = through([(1000, 1150), (1120, 1500), (1240, 1150)])
   expect marks_and_order([v, line(1180, 920, 1080, 1050), line(1400, 900, 1400, 1500)])
     == ([2], [1, 3, 2])
+}
+
+const alphabet = "adeghiklmnoprvxyéôüKMP"
+
+// The strokes as the pen writes them once the offer is accepted.
+fn rewritten(card: [Printed]) -> List<Printed> {
+  order(tidied(track_of(card.map(part => part.stroke)))).map(number => card[number])
+}
+
+test "in any hand, the marks that are found are just those that the writer meant" (
+  size: HandSize,
+  seed: u64,
+) {
+  card = any_card(alphabet, size, seed)
+  found = Reading(card.map(part => part.stroke)).marks
+  expect found.map(mark => mark?.kind) == card.map(part => part.kind)
+  for number, role in found {
+    if role is some(mark) { expect card[mark.stem].row == card[number].row }
+  }
+}
+
+test "in any hand and order, letters keep their order, and a mark follows its true letter" (
+  size: HandSize,
+  seed: u64,
+  swaps: List<(u8, u8)>,
+) {
+  var card = any_card(alphabet, size, seed)
+  for (a, b) in swaps { card.swap(a % card.size, b % card.size) }
+  written = rewritten(card)
+  expect written.filter(part => part.kind is none) == card.filter(part => part.kind is none)
+  for at, part in written {
+    if part.kind is none { continue }
+    expect not written[at..].any(later => later.letter == part.letter and later.kind is none)
+  }
 }

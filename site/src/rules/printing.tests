@@ -1,0 +1,98 @@
+// Prints cards in a plain hand. Each stroke comes with what its writer meant it to be, so that
+// tests can judge the page's guesses.
+import random
+import ./marks { Kind }
+import ./shapes { through }
+import ./stroke { Stroke }
+
+// A letter's strokes are parted by commas, and each goes straight from corner to corner. Letters
+// stand on y = 0, and a small one is 100 high. A mark follows the strokes that it belongs to.
+table glyph(letter: Char) -> Str {
+  'a'  => "70 90 35 100 0 65 0 25 30 0 70 30 70 100 70 0"
+  'd'  => "70 90 35 100 0 65 0 25 30 0 70 20, 70 180 70 0"
+  'e'  => "0 50 70 55 60 90 35 100 5 80 0 30 30 0 70 10"
+  'g'  => "70 90 35 100 0 65 0 25 30 0 70 30 70 100 70 -55 40 -80 0 -65"
+  'h'  => "0 180 0 0 0 70 35 100 70 75 70 0"
+  'i'  => "0 100 0 0, dot 0 150 0 150"
+  'k'  => "0 180 0 0, 60 100 0 45, 0 45 65 0"
+  'l'  => "0 180 0 0"
+  'm'  => "0 100 0 0 0 70 30 100 55 75 55 0 55 70 85 100 110 75 110 0"
+  'n'  => "0 100 0 0, 0 70 35 100 70 75 70 0"
+  'o'  => "35 100 0 75 0 25 35 0 70 25 70 75 35 100"
+  'p'  => "0 100 0 -80, 0 80 35 100 70 75 70 25 35 0 0 15"
+  'r'  => "0 100 0 0 0 65 25 100 55 95"
+  'v'  => "0 100 37 0 74 100"
+  'x'  => "0 100 70 0, 70 100 0 0"
+  'y'  => "0 100 37 0, 74 100 10 -80"
+  'é'  => "0 50 70 55 60 90 35 100 5 80 0 30 30 0 70 10, dot 55 165 25 128"
+  'ô'  => "35 100 0 75 0 25 35 0 70 25 70 75 35 100, dot 10 125 35 158 60 125"
+  'ü'  => "0 100 0 25 35 0 70 30 70 100 70 0, dot 15 160 15 132, dot 55 160 55 132"
+  'K'  => "0 180 0 0, 90 180 0 85, 0 85 95 0"
+  'M'  => "0 0 0 180 65 60 130 180 130 0"
+  'P'  => "0 180 0 0, 0 180 55 178 85 155 85 115 55 92 0 90"
+  '-'  => "0 55 60 55"
+  ' '  => ""
+  else => panic("this hand has no such letter")
+}
+
+// `size` is the height of a small letter, in the card's units. The rest are percentages of that.
+pub data Hand { size: Int, slant: Int = 0, spacing: Int = 45, leading: Int = 333, wobble: Int = 0 }
+
+// `letter` counts through the text, so the strokes of one letter have the same number.
+pub data Printed { stroke: Stroke, kind: Kind?, row: Int, letter: Int }
+
+pub fn print(lines: [Text], hand: Hand, seed: u64 = 0) -> List<Printed> {
+  var printed = List<Printed>(), chance = random.new(seed), letter = 0
+  for row, line in lines {
+    var left = 100
+    for char in line.chars {
+      baseline = 250 + row * hand.leading + chance.below(2 * hand.wobble + 1)
+      var width = if char == ' ' { 60 } else { 0 }
+      for part in glyph(char).split(',') {
+        if part.is_empty() { continue }
+        numbers = part.words().list().filter_map(word => word.to_int())
+        slip = chance.below(2 * hand.wobble + 1) - hand.wobble
+        var corners = List<(Int, Int)>()
+        for i in 0..numbers.size by 2 {
+          (x, y) = (numbers[i], numbers[i + 1])
+          across = left + slip + x + y * hand.slant / 100
+          corners.push((across * hand.size / 100, (baseline - y) * hand.size / 100))
+          width = max(width, x)
+        }
+
+        kind = Kind.all.first_where(each => part.contains(each.name))
+        printed.push(Printed { stroke: through(corners), kind, row, letter })
+      }
+
+      left += width + hand.spacing
+      letter += 1
+    }
+  }
+
+  printed
+}
+
+// Three lines of the largest hand fill the card. In a hand under 60, the stem of an i is a speck.
+pub type HandSize = Int where 60 <= it <= 280
+
+// Three lines of these letters, with a few spaces and hyphens between them.
+pub fn any_card(letters: Str, size: Int, seed: u64) -> List<Printed> {
+  var chance = random.new(seed), choices = List<Char>(), lines = List.filled(3, Text(""))
+  for char in letters.chars { choices.push(char) }
+  for edit line in lines {
+    for at in 0..3 + chance.below(5) {
+      if at > 0 and chance.below(4) == 0 { line.add(if chance.below(3) == 0 { "-" } else { " " }) }
+      line.push_char(choices[chance.below(choices.size)])
+    }
+  }
+
+  hand = Hand {
+    size,
+    slant: chance.below(31),
+    spacing: 35 + chance.below(21),
+    leading: 300 + chance.below(101),
+    wobble: chance.below(6),
+  }
+
+  print(lines, hand, seed: seed)
+}
