@@ -33,6 +33,17 @@ These are only tested:
 - the controls, Undo, storage, and drawing the frames on the page
 - that the saved files follow those frames. The tests read the files' contents, and playing the SVG and the GIF in Chromium was checked by hand.
 
+## Telling marks from letters
+
+Where the page can't tell, it treats a stroke as a letter, and leaves it in its place. Sizes here are in the card's units, of which it's 6000 across.
+
+**A stroke that stands in a line of writing, beside the letters of that line, is a letter.** It's never the dot of something on the line below, however small the hand is. Nor is a stroke that starts or ends at a taller upright a dot, as the bowl of a P isn't. A dot or an accent may be level with a tall letter, so long as it's much shorter than that letter and its stem is in the same line. The limits are:
+
+- A small letter with no other beside it, within about three times its own size, makes no line. It can be taken for an accent of what's under it.
+- So can a word whose every stroke looks like an accent, such as "oo" or "x", if the letters under it are very close or at least two and a half times as tall. Over such tall letters, any stroke of 50 or less looks like a dot, as does one of up to 80 that's near them.
+- A dot or an accent that's level with the tip of a tail from the line above can be taken for a letter. So can the dot of a stem that's 50 high or less.
+- A full stop just over the tail of a y or a p can be taken for its dot.
+
 ## Where the brief was silent
 
 - The order that you draw or drag in is your own. If it has a dot before its stem, the page says so and offers to mend it, but moves nothing unasked.

@@ -1,5 +1,8 @@
 import ./stroke { Point, card_height, card_width }
 
+// A stroke this small has no shape to speak of, and a gap this small may be a slip of the hand.
+pub const speck = 50
+
 pub data Bounds { left: Int, top: Int, right: Int, bottom: Int }
 
 pub fn Bounds.around(points: [Point]) -> Bounds {
@@ -20,6 +23,26 @@ pub fn Bounds.height(self) -> Int { @bottom - @top }
 
 pub fn Bounds.extent(self) -> Int { max(@width(), @height()) }
 
+// Halfway across, and halfway down.
+pub fn Bounds.center(self) -> Int { (@left + @right) / 2 }
+
+pub fn Bounds.middle(self) -> Int { (@top + @bottom) / 2 }
+
+pub fn Bounds.is_level(self) -> Bool { @height() * 5 <= @width() * 3 }
+
+pub fn Bounds.nearest_to(self, point: Point) -> Point {
+  Point { x: min(max(point.x, @left), @right), y: min(max(point.y, @top), @bottom) }
+}
+
+pub fn Bounds.including(self, other: Bounds) -> Bounds {
+  Bounds {
+    left: min(@left, other.left),
+    top: min(@top, other.top),
+    right: max(@right, other.right),
+    bottom: max(@bottom, other.bottom),
+  }
+}
+
 pub fn Bounds.grown(self, margin: Int) -> Bounds {
   Bounds {
     left: @left - margin,
@@ -36,4 +59,8 @@ pub fn Bounds.gap_across(self, other: Bounds) -> Int {
 
 pub fn Bounds.gap_down(self, other: Bounds) -> Int {
   max(@top, other.top) - min(@bottom, other.bottom)
+}
+
+pub fn Bounds.is_near(self, other: Bounds, gap: Int) -> Bool {
+  @gap_across(other) <= gap and @gap_down(other) <= gap
 }

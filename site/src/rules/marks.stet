@@ -1,12 +1,10 @@
 // Recognizes dots and crossbars by their shapes and places, whatever order they were drawn in.
-import ./bounds { Bounds }
+import ./bounds { Bounds, speck }
+import ./lines
 import ./stroke { Point, Stroke, distances_along }
 
 // This is large enough to take in an accent, or a dot that's drawn as a little ring.
 const largest_dot = 170
-
-// Anything this small is a dot, however small its stem is.
-const speck = 50
 
 // How far above its stem a dot may float.
 const highest_dot = 420
@@ -29,6 +27,10 @@ pub fn find(strokes: [Stroke]) -> List<Mark?> {
 
   boxes = strokes.map(stroke => Bounds.around(stroke.points))
   smallest_first = boxes.sorted_indexes((a, b) => a.extent() < b.extent())
+  crossed = List.filled_by(strokes.size, number => stems_crossed(number, strokes, boxes))
+  below = List.filled_by(strokes.size, number => stems_below(number, strokes, boxes))
+  likeliest = below.map(stems => stems.first_where(stem => crossed[stem].is_empty()))
+  is_letter = lines.find_letters(strokes, boxes, likeliest)
   var marks: List<Mark?> = List.filled(strokes.size, none)
 
   // Crossbars go first, so that a dot isn't given to one that passes under it. Small strokes go
@@ -37,8 +39,9 @@ pub fn find(strokes: [Stroke]) -> List<Mark?> {
     for number in smallest_first {
       if marks[number] is not none or marks.any(mark => mark?.stem == number) { continue }
       stems = match kind {
-        :crossbar => stems_crossed(number, strokes, boxes)
-        :dot => stems_below(number, strokes, boxes)
+        :crossbar => crossed[number]
+        :dot if is_letter[number] => continue
+        :dot => below[number]
       }
 
       stem = stems.first_where(other => other != number and marks[other] is none) else continue
@@ -54,7 +57,7 @@ fn stems_crossed(number: Int, strokes: [Stroke], boxes: [Bounds]) -> List<Size> 
   var stems = List<Size>()
   if not is_level_dash(strokes[number], boxes[number]) { return stems }
   for other, box in boxes {
-    is_near = box.gap_across(boxes[number]) <= speck and box.gap_down(boxes[number]) <= speck
+    is_near = box.is_near(boxes[number], speck)
     is_taller = box.height() > boxes[number].height() + speck
     if is_near and is_taller and meets_upright(strokes[number], strokes[other]) {
       stems.push(other)
@@ -66,7 +69,7 @@ fn stems_crossed(number: Int, strokes: [Stroke], boxes: [Bounds]) -> List<Size> 
 
 fn is_level_dash(stroke: Stroke, box: Bounds) -> Bool {
   length = distances_along(stroke.points)[stroke.steps()]
-  box.width() > speck and box.height() * 5 <= box.width() * 3 and length <= 1.35 * F64(box.width())
+  box.width() > speck and box.is_level() and length <= 1.35 * F64(box.width())
 }
 
 // Whether a bar touches a part of another stroke that's nearer upright than level.
@@ -87,6 +90,7 @@ fn stems_below(number: Int, strokes: [Stroke], boxes: [Bounds]) -> List<Size> {
   var stems = List<(Int, Size)>()
   for other, box in boxes {
     if box.height() <= speck or dot.extent() > max(speck, box.height() * 2 / 3) { continue }
+    if is_punctuation_beside(dot, box) { continue }
     reach = min(highest_dot, box.height() * 3 / 2)
     misfit =
       strokes[other].points.filter_map(point => misfit_under(dot, point, reach)).min() else continue
@@ -94,6 +98,14 @@ fn stems_below(number: Int, strokes: [Stroke], boxes: [Bounds]) -> List<Size> {
   }
 
   stems.sorted().map(((_, stem)) => stem)
+}
+
+// A hyphen or a full stop may be higher than the foot of a letter beside it, but isn't over it.
+fn is_punctuation_beside(dot: Bounds, letter: Bounds) -> Bool {
+  is_flat = dot.height() * 3 < dot.width()
+  is_outside = dot.left < letter.left or dot.right > letter.right
+  fifths_down = if is_flat and is_outside { 1 } else { 4 }
+  dot.top >= letter.top + letter.height() * fifths_down / 5
 }
 
 // What sits just after the foot of a letter is a full stop, even if there's another line under it.
@@ -107,6 +119,6 @@ fn is_at_foot(dot: Bounds, letter: Bounds) -> Bool {
 // slants, so a point that's further down may be further to one side.
 fn misfit_under(dot: Bounds, point: Point, reach: Int) -> Int? {
   drop = point.y - dot.bottom
-  offset = (point.x - (dot.left + dot.right) / 2).abs()
+  offset = (point.x - dot.center()).abs()
   if 0 < drop <= reach and offset <= speck + drop * 2 / 3 { drop + 2 * offset } else { none }
 }

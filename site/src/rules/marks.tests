@@ -1,4 +1,5 @@
-import ./shapes { line, tap }
+import ./printing { Hand, Printed, print }
+import ./shapes { line, scaled, tap, through }
 
 fn stem() -> Stroke { line(1000, 1000, 1000, 1400) }
 
@@ -29,7 +30,8 @@ test "a full stop, a colon, a hyphen and an underline belong to nothing" {
 }
 
 test "a full stop isn't the dot of something on the next line" {
-  expect roles([line(900, 400, 900, 800), tap(1000, 800), stem()]) == ["body", "body", "body"]
+  strokes = scaled([line(900, 400, 900, 800), tap(1000, 800), stem()], each(100, 30))
+  expect roles(strokes) == ["body", "body", "body"]
 }
 
 test "a crossbar may cross its stem, slope, or sit on top of it" {
@@ -49,4 +51,57 @@ test "a dot isn't given to a crossbar that passes under it" {
 
 test "a tiny i above a tall letter isn't taken for its dot" {
   expect roles([line(1000, 700, 1000, 820), tap(1000, 640), stem()]) == ["body", "dot of 0", "body"]
+}
+
+// The letters that have a stroke which is misread, counted from 0 through the text.
+fn misread(card: [Printed]) -> List<Int> {
+  var letters = List<Int>()
+  for number, mark in find(card.map(part => part.stroke)) {
+    if mark?.kind != card[number].kind { letters.push_unique(card[number].letter) }
+  }
+
+  letters
+}
+
+test "small letters make a line without the help of a tall one" {
+  text: Text = each("are", "ii", "oo", "a v", "gry", "éé")
+  expect misread(print([text, "lhlk"], Hand { size: each(60, 100, 150) })) == []
+}
+
+test "letters that are no larger than specks still make a line" {
+  expect misread(print(["over", "hold"], Hand { size: each(30, 40, 50) })) == []
+}
+
+test "a small line isn't taken for the accents of a large one" {
+  text: Text = each("are", "in", "a love", "marié")
+  small = print([text], Hand { size: each(100, 150) })
+  large = print(["", "Mlh"], Hand { size: 300, leading: 130 })
+  expect misread(small + large) == []
+}
+
+test "the bowl of a small P and the arms of a K aren't the dots of their own uprights" {
+  expect misread(print(["PéKi"], Hand { size: each(100, 150) })) == []
+}
+
+test "marks that stand side by side don't make a line of their own" {
+  pair = each(
+    [line(940, 800, 940, 910), line(1060, 800, 1060, 910)],
+    [line(990, 790, 910, 920), line(1110, 790, 1030, 920)],
+    [ring(940), ring(1060)],
+  )
+  expect roles([stem(), pair[0], pair[1]]) == ["body", "dot of 0", "dot of 0"]
+}
+
+fn ring(x: Int) -> Stroke {
+  through([(x, 800), (x - 45, 845), (x, 890), (x + 45, 845), (x, 800)])
+}
+
+test "a dot stays a dot beside a tail from the line above" {
+  tail = line(1100, 300, 1100, each(950, 1050))
+  expect roles([tail, stem(), tap(1000, 850)]) == ["body", "body", "dot of 1"]
+}
+
+test "an accent may hang past the end of a joined-up word" {
+  word = through([(900, 700), (700, 1400), (1100, 1100), (1050, 1400)])
+  expect roles([word, line(1190, 900, 1110, 1010)]) == ["body", "dot of 0"]
 }
