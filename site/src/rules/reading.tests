@@ -161,3 +161,31 @@ test "in any hand and order, letters keep their order, and a mark follows its tr
     expect not written[at..].any(later => later.letter == part.letter and later.kind is none)
   }
 }
+
+test "an E is finished before the next letter is begun" {
+  eil: List<Stroke> = [
+    line(1000, 900, 1000, 1500),
+    line(1000, 900, 1300, 900),
+    line(1000, 1200, 1250, 1200),
+    line(1000, 1500, 1300, 1500),
+    line(1450, 1150, 1450, 1500),
+    tap(1450, 1000),
+    line(1620, 900, 1620, 1500),
+  ]
+  expect marks_and_order(scaled(eil, each(100, 200, 45, 20))) == ([6], [1, 2, 3, 4, 5, 7, 6])
+}
+
+test "the bars of an H and a t wait for their word" {
+  hitl: List<Stroke> = [
+    line(1000, 900, 1000, 1500),
+    line(1350, 900, 1350, 1500),
+    line(1000, 1200, 1350, 1200),
+    line(1520, 1150, 1520, 1500),
+    tap(1520, 1000),
+    line(1750, 950, 1750, 1500),
+    line(1640, 1150, 1860, 1150),
+    line(1980, 900, 1980, 1500),
+  ]
+  expect marks_and_order(scaled(hitl, each(100, 200, 45, 25)))
+    == ([3, 5, 7], [1, 2, 4, 6, 8, 3, 5, 7])
+}
