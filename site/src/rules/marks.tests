@@ -105,3 +105,27 @@ test "an accent may hang past the end of a joined-up word" {
   word = through([(900, 700), (700, 1400), (1100, 1100), (1050, 1400)])
   expect roles([word, line(1190, 900, 1110, 1010)]) == ["body", "dot of 0"]
 }
+
+type Height = Int where 120 <= it <= 1500
+type Percent = Int where 0 <= it <= 100
+
+// In percent of the stroke's length. It's negative where the stroke stops short of the upright.
+type Overshoot = Int where -5 <= it <= 15
+
+test "a level stroke is an arm on one side of any upright, and a crossbar on both" (
+  height: Height,
+  down: Percent,
+  overshoot: Overshoot,
+  is_slanted: Bool,
+  goes_left: Bool,
+  is_drawn_inward: Bool,
+) {
+  lean = if is_slanted { height * 3 / 10 } else { 0 }
+  upright = line(3000, 500, 3000 - lean, 500 + height)
+  (x, y) = (3000 - lean * down / 100, 500 + height * down / 100)
+  length = if goes_left { -height / 2 } else { height / 2 }
+  (root, tip) = (x - length * overshoot / 100, x + length)
+  arm = if is_drawn_inward { line(tip, y, root, y) } else { line(root, y, tip, y) }
+  expect roles([upright, arm]) == ["body", "body"]
+  expect roles([upright, line(x - length / 2, y, tip, y)]) == ["body", "crossbar of 0"]
+}

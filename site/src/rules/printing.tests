@@ -30,6 +30,14 @@ table glyph(letter: Char) -> Str {
   'K'  => "0 180 0 0, 90 180 0 85, 0 85 95 0"
   'M'  => "0 0 0 180 65 60 130 180 130 0"
   'P'  => "0 180 0 0, 0 180 55 178 85 155 85 115 55 92 0 90"
+  't'  => "32 160 32 0, crossbar 0 105 72 105"
+  'A'  => "0 0 60 180 120 0, crossbar 20 60 100 60"
+  'H'  => "0 180 0 0, 100 180 100 0, crossbar 0 90 100 90"
+  'T'  => "55 178 55 0, crossbar 0 180 110 180"
+  'E'  => "0 180 0 0, 0 180 90 180, 0 90 75 90, 90 0 0 0"
+  'F'  => "0 180 0 0, -8 180 90 186, -8 95 70 98"
+  'L'  => "0 180 0 0, 0 0 85 0"
+  '5'  => "15 180 8 100 45 112 80 80 80 30 45 0 0 15, 15 180 85 184"
   '-'  => "0 55 60 55"
   ' '  => ""
   else => panic("this hand has no such letter")

@@ -128,7 +128,7 @@ test "an accent that's level with a tall letter waits for its word" {
     == ([2], [1, 3, 2])
 }
 
-const alphabet = "adeghiklmnoprvxyéôüKMP"
+const alphabet = "adeghiklmnoprtvxyéôüAEFHKLMPT5"
 
 // The strokes as the pen writes them once the offer is accepted.
 fn rewritten(card: [Printed]) -> List<Printed> {
