@@ -44,6 +44,11 @@ Where the page can't tell, it treats a stroke as a letter, and leaves it in its 
 - A dot or an accent that's level with the tip of a tail from the line above can be taken for a letter. So can the dot of a stem that's 50 high or less.
 - A full stop just over the tail of a y or a p can be taken for its dot.
 
+**A level stroke that starts or ends at an upright, and sticks out on one side only, is part of its letter.** So the arms of an E or an F and the top of a 5 stay where they were drawn. A bar that stands out on both sides, as on a t or a T, is a crossbar. So is one that joins two sides partway up, as in an A or an H. The limits are:
+
+- An overshoot is slight if it's within a quarter of the stroke's length, and within 50 or an eighth of the upright's height, whichever is more. An arm that overshoots further is a crossbar, and the bar of a t that stands out less is an arm.
+- A stroke may stop short of an upright by a third of its length, or by a sixth if it's to join two sides, and never by more than 50. So a middle arm that all but touches the next letter's upright is taken for the bar of an H.
+
 ## Where the brief was silent
 
 - The order that you draw or drag in is your own. If it has a dot before its stem, the page says so and offers to mend it, but moves nothing unasked.

@@ -3,6 +3,9 @@ import ./stroke { Point, card_height, card_width }
 // A stroke this small has no shape to speak of, and a gap this small may be a slip of the hand.
 pub const speck = 50
 
+// The dab that a tap leaves is smaller than this.
+pub const largest_tap = 20
+
 pub data Bounds { left: Int, top: Int, right: Int, bottom: Int }
 
 pub fn Bounds.around(points: [Point]) -> Bounds {
@@ -29,10 +32,6 @@ pub fn Bounds.center(self) -> Int { (@left + @right) / 2 }
 pub fn Bounds.middle(self) -> Int { (@top + @bottom) / 2 }
 
 pub fn Bounds.is_level(self) -> Bool { @height() * 5 <= @width() * 3 }
-
-pub fn Bounds.nearest_to(self, point: Point) -> Point {
-  Point { x: min(max(point.x, @left), @right), y: min(max(point.y, @top), @bottom) }
-}
 
 pub fn Bounds.including(self, other: Bounds) -> Bounds {
   Bounds {

@@ -1,11 +1,8 @@
 // Tells small letters from dots by the company that they keep. A stroke that stands in a line of
 // writing, beside the letters of that line, is a letter.
-import ./bounds { Bounds, speck }
+import ./bounds { Bounds, largest_tap, speck }
 import ./stroke { Stroke, distances_along }
 import ./uprights
-
-// A tap is no taller than this, and doesn't show where a line is.
-const tallest_tap = 20
 
 // A dot that's scribbled in may be this large, and of any shape.
 const largest_blob = 80
@@ -53,7 +50,7 @@ fn widest_gap(box: Bounds, stem: Bounds, is_like_dot: Bool) -> Int {
 // A dot may be level with a tall letter too. But it's much shorter than that letter, and its stem
 // is in the same line.
 fn stands_beside(box: Bounds, letter: Bounds, stem: Bounds) -> Bool {
-  letter.height() > max(tallest_tap, box.height() / 3)
+  letter.height() > max(largest_tap, box.height() / 3)
     and is_level_with(box, letter)
     and (not is_much_shorter(box, letter) or stem.top > letter.bottom)
 }

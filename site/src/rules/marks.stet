@@ -1,7 +1,8 @@
 // Recognizes dots and crossbars by their shapes and places, whatever order they were drawn in.
-import ./bounds { Bounds, speck }
+import ./bounds { Bounds, largest_tap, speck }
 import ./lines
 import ./stroke { Point, Stroke, distances_along }
+import ./uprights
 
 // This is large enough to take in an accent, or a dot that's drawn as a little ring.
 const largest_dot = 170
@@ -54,33 +55,21 @@ pub fn find(strokes: [Stroke]) -> List<Mark?> {
 
 // The strokes that this one crosses as a bar, tallest first.
 fn stems_crossed(number: Int, strokes: [Stroke], boxes: [Bounds]) -> List<Size> {
-  var stems = List<Size>()
-  if not is_level_dash(strokes[number], boxes[number]) { return stems }
+  bar = boxes[number]
+  if not is_level_dash(strokes[number], bar) { return [] }
+  var nearby = List<Size>()
   for other, box in boxes {
-    is_near = box.is_near(boxes[number], speck)
-    is_taller = box.height() > boxes[number].height() + speck
-    if is_near and is_taller and meets_upright(strokes[number], strokes[other]) {
-      stems.push(other)
-    }
+    is_taller = box.height() > bar.height() + speck
+    is_underlined = bar.top - box.bottom > largest_tap
+    if box.is_near(bar, speck) and is_taller and not is_underlined { nearby.push(other) }
   }
 
-  stems.sorted_by(stem => -boxes[stem].height())
+  uprights.holding_bar(number, strokes, boxes, nearby).sorted_by(stem => -boxes[stem].height())
 }
 
 fn is_level_dash(stroke: Stroke, box: Bounds) -> Bool {
   length = distances_along(stroke.points)[stroke.steps()]
-  box.width() > speck and box.is_level() and length <= 1.35 * F64(box.width())
-}
-
-// Whether a bar touches a part of another stroke that's nearer upright than level.
-fn meets_upright(bar: Stroke, other: Stroke) -> Bool {
-  for step in 0..other.steps() {
-    (from, to) = (other.points[step], other.points[step + 1])
-    if (to.y - from.y).abs() <= (to.x - from.x).abs() { continue }
-    if bar.points.any(point => point.distance(from) <= F64(speck)) { return true }
-  }
-
-  false
+  box.width() > largest_tap and box.is_level() and length <= 1.35 * F64(box.width())
 }
 
 // The strokes that this one could be the dot of, likeliest first.
@@ -104,8 +93,8 @@ fn stems_below(number: Int, strokes: [Stroke], boxes: [Bounds]) -> List<Size> {
 fn is_punctuation_beside(dot: Bounds, letter: Bounds) -> Bool {
   is_flat = dot.height() * 3 < dot.width()
   is_outside = dot.left < letter.left or dot.right > letter.right
-  fifths_down = if is_flat and is_outside { 1 } else { 4 }
-  dot.top >= letter.top + letter.height() * fifths_down / 5
+  tenths_down = if is_flat and is_outside { 1 } else { 8 }
+  dot.top >= letter.top + letter.height() * tenths_down / 10
 }
 
 // What sits just after the foot of a letter is a full stop, even if there's another line under it.

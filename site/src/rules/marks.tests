@@ -27,6 +27,7 @@ test "a full stop, a colon, a hyphen and an underline belong to nothing" {
   expect roles([tap(500, 500), tap(500, 700)]) == ["body", "body"]
   expect roles([stem(), line(1100, 1200, 1300, 1200)]) == ["body", "body"]
   expect roles([stem(), line(700, 1500, 1300, 1500)]) == ["body", "body"]
+  expect roles([stem(), line(700, 1440, 1300, 1440)]) == ["body", "body"]
 }
 
 test "a full stop isn't the dot of something on the next line" {
@@ -128,4 +129,55 @@ test "a level stroke is an arm on one side of any upright, and a crossbar on bot
   arm = if is_drawn_inward { line(tip, y, root, y) } else { line(root, y, tip, y) }
   expect roles([upright, arm]) == ["body", "body"]
   expect roles([upright, line(x - length / 2, y, tip, y)]) == ["body", "crossbar of 0"]
+}
+
+test "the top of a 5 may slope, and stop short" {
+  five =
+    through([(1050, 900), (1030, 1150), (1200, 1120), (1280, 1300), (1150, 1500), (1000, 1450)])
+  top = each(line(1050, 900, 1300, 830), line(1085, 885, 1300, 885), line(1010, 900, 1300, 900))
+  expect roles(scaled([five, top], each(100, 45))) == ["body", "body"]
+}
+
+fn capital_e() -> List<Stroke> {
+  [stem(), line(1000, 1000, 1200, 1000), line(1000, 1200, 1160, 1200), line(1000, 1400, 1200, 1400)]
+}
+
+test "an E keeps its arms under an accent, and close to the next letter" {
+  expect roles(capital_e() + [line(1140, 870, 1080, 970)])
+    == ["body", "body", "body", "body", "dot of 0"]
+  expect roles(capital_e() + [line(1220, 1000, 1220, 1400)]).all(role => role == "body")
+}
+
+test "the bar of an H may stop a little short of its sides, or run past one" {
+  (from, to) = each((1030, 1270), (1000, 1420), (970, 1330))
+  expect roles([stem(), line(1300, 1000, 1300, 1400), line(from, 1200, to, 1200)])
+    == ["body", "body", "crossbar of 0"]
+}
+
+test "the bar of a t may end at the next letter" {
+  expect roles([stem(), line(1120, 1020, 1120, 1400), line(880, 1130, 1120, 1130)])
+    == ["body", "body", "crossbar of 0"]
+}
+
+test "a small hand's hyphen isn't the crossbar of the letter beside it" {
+  expect misread(print(["d-l", "lhl"], Hand { size: each(85, 100, 150) })) == []
+}
+
+test "a small bar may be off center, at the top or the foot of its stem" {
+  y = each(500, 605)
+  expect roles([line(3000, 500, 3000, 620), line(2970, y, 3060, y)]) == ["body", "crossbar of 0"]
+}
+
+test "a small arm may overshoot by a full quarter, even on a slant" {
+  expect roles([line(524, 70, 476, 250), line(488, 155, 567, 152)]) == ["body", "body"]
+  expect roles([line(484, 345, 483, 489), line(468, 413, 531, 411)]) == ["body", "body"]
+}
+
+test "the bar of a small T isn't given to a tail from the line above" {
+  strokes = [line(1000, 960, 1000, 815), line(1000, 1000, 1000, 1108), line(967, 1000, 1033, 1000)]
+  expect roles(strokes) == ["body", "body", "crossbar of 1"]
+}
+
+test "a high hyphen isn't the dot of the p beside it" {
+  expect roles([line(1053, 589, 1121, 589), line(1162, 549, 1162, 754)]) == ["body", "body"]
 }

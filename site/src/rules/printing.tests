@@ -89,7 +89,10 @@ pub fn any_card(letters: Str, size: Int, seed: u64) -> List<Printed> {
   for char in letters.chars { choices.push(char) }
   for edit line in lines {
     for at in 0..3 + chance.below(5) {
-      if at > 0 and chance.below(4) == 0 { line.add(if chance.below(3) == 0 { "-" } else { " " }) }
+      if at > 0 and chance.below(4) == 0 {
+        line.add(if chance.below(3) == 0 { "-" } else { " " })
+      }
+
       line.push_char(choices[chance.below(choices.size)])
     }
   }

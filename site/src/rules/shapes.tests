@@ -22,7 +22,10 @@ pub fn tap(x: Int, y: Int) -> Stroke { line(x, y, x, y) }
 
 pub fn scaled(strokes: [Stroke], percent: Int) -> List<Stroke> {
   strokes.map(each => Stroke {
-    points: each.points.map(point => Point { x: point.x * percent / 100, y: point.y * percent / 100 }),
+    points: each.points.map(point => Point {
+      x: point.x * percent / 100,
+      y: point.y * percent / 100,
+    }),
   })
 }
 

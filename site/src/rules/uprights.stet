@@ -3,7 +3,7 @@
 import ./bounds { Bounds, speck }
 import ./stroke { Point, Stroke }
 
-// The taller stroke that this one starts or ends at, as the bowl of a P does.
+// The taller stroke that this one starts or ends at, as the arm of an E or the bowl of a P does.
 pub fn joined_to(number: Int, strokes: [Stroke], boxes: [Bounds]) -> Size? {
   (stroke, box) = (strokes[number], boxes[number])
   ends = [stroke.points[0], stroke.points[stroke.steps()]]
@@ -19,6 +19,36 @@ pub fn joined_to(number: Int, strokes: [Stroke], boxes: [Bounds]) -> Size? {
   none
 }
 
+// Those of the `nearby` strokes that make a bar of a level stroke. Either it stands out on both
+// sides of one, as on a t, or it joins two sides, as in an H. An arm sticks out on one side, so has
+// none.
+pub fn holding_bar(number: Int, strokes: [Stroke], boxes: [Bounds], nearby: [Size]) -> List<Size> {
+  bar = boxes[number]
+  root = joined_to(number, strokes, boxes)
+  var crossed = List<Size>(), left_sides = List<Size>(), right_sides = List<Size>()
+  for other in nearby {
+    letter = boxes[other]
+    margin = letter.height() / 8
+    overshoot = min(bar.width().ceil_div(4), max(speck, margin))
+    goes_below = letter.bottom - margin > bar.middle()
+
+    // The accent of an É doesn't make a bar of the arm that's under it.
+    is_over_arm = not goes_below and root is not none and root != other
+
+    // Nor does the next letter, by coming close to a top or bottom arm.
+    is_partway_up = goes_below and letter.top + margin < bar.middle()
+    for x in meetings(strokes[number].points, bar, strokes[other]) {
+      shorter_side = min(x - bar.left, bar.right - x)
+      if shorter_side > overshoot and not is_over_arm { crossed.push(other) }
+      if is_partway_up and shorter_side >= -bar.width() / 6 {
+        if x < bar.center() { left_sides.push(other) } else { right_sides.push(other) }
+      }
+    }
+  }
+
+  if left_sides.is_empty() or right_sides.is_empty() { crossed } else { left_sides + right_sides }
+}
+
 // How far a stroke may stop short of an upright, and still be meant to touch it.
 fn reach(box: Bounds) -> Int { min(speck, box.extent() / 3) }
 
@@ -27,17 +57,24 @@ fn reach(box: Bounds) -> Int { min(speck, box.extent() / 3) }
 fn meetings(points: [Point], box: Bounds, other: Stroke) -> List<Int> {
   var closest = Map<Int, (F64, Int)>(), upright = 0, was_falling = false
   for step in 0..other.steps() {
+    (from, to) = (other.points[step], other.points[step + 1])
+
     // Each turn, such as the top of an A, begins another upright.
-    is_falling = other.points[step + 1].y > other.points[step].y
+    is_falling = to.y > from.y
     if is_falling != replace(edit was_falling, is_falling) { upright += 1 }
     piece = Bounds.around(other.points[step..step + 2])
     if piece.height() <= piece.width() or not piece.is_near(box, reach(box)) { continue }
     for point in points {
-      place = piece.nearest_to(point)
+      place = nearest_on_step(from, to, point)
       gap = place.distance(point)
       if gap <= (closest.get(upright)?.0 else F64(reach(box))) { closest[upright] = (gap, place.x) }
     }
   }
 
   closest.values().map(((_, x)) => x)
+}
+
+fn nearest_on_step(from: Point, to: Point, point: Point) -> Point {
+  along = (point.x - from.x) * (to.x - from.x) + (point.y - from.y) * (to.y - from.y)
+  from.toward(to, (F64(along) / from.distance(to).powi(2)).clamp(0.0, 1.0))
 }

@@ -1,6 +1,7 @@
 import test_tabs { css, open_tab }
+import ../rules/printing { Hand, print }
 import ../rules/shapes { line, tap }
-import ./person { clips, open_with, open_with_taps }
+import ./person { blank_card, clips, draw, open_with, open_with_taps }
 
 with test_tabs
 
@@ -30,6 +31,29 @@ test "a dot that was drawn before its stem is pointed out, and the offer mends i
   expect tab.attribute(css(".offered"), "d") == "M1000 850L1000 850"
   tab.click(accept)
   expect clips(tab) == ["Stroke 2", "Dot 1"]
+}
+
+test "the offer leaves an E whole" {
+  tab = blank_card()
+  draw(tab, [(1000, 900), (1000, 1500)])
+  draw(tab, [(1000, 900), (1300, 900)])
+  draw(tab, [(1000, 1200), (1250, 1200)])
+  draw(tab, [(1000, 1500), (1300, 1500)])
+  draw(tab, [(1450, 1150), (1450, 1500)])
+  draw(tab, [(1450, 1000)])
+  draw(tab, [(1620, 900), (1620, 1500)])
+  expect tab.has_text(css(".offer"), "That would move 1 dot.")
+  tab.click(accept)
+  expect clips(tab)
+    == ["Stroke 1", "Stroke 2", "Stroke 3", "Stroke 4", "Stroke 5", "Stroke 7", "Dot 6"]
+}
+
+test "the offer keeps small letters in their words" {
+  tab = open_with(print(["Martin", "are tying"], Hand { size: 150 }).map(part => part.stroke))
+  expect tab.has_text(css(".offer"), "That would move 2 dots and 2 crossbars.")
+  tab.click(accept)
+  expect clips(tab)[..7] == [1, 2, 3, 4, 6, 8, 9].map(number => "Stroke {number}")
+  expect clips(tab)[7..12] == ["Crossbar 5", "Dot 7", "Stroke 10", "Stroke 11", "Stroke 12"]
 }
 
 test "there's no offer if there are no marks" {
