@@ -181,3 +181,9 @@ test "the bar of a small T isn't given to a tail from the line above" {
 test "a high hyphen isn't the dot of the p beside it" {
   expect roles([line(1053, 589, 1121, 589), line(1162, 549, 1162, 754)]) == ["body", "body"]
 }
+
+test "a dot isn't given to the accent beside it" {
+  (i, o) = (line(243, 238, 203, 390), line(355, 237, 315, 389))
+  circumflex = through([(322, 199), (373, 148), (398, 199)])
+  expect roles([i, tap(273, 162), o, circumflex]) == ["body", "dot of 0", "body", "dot of 2"]
+}
