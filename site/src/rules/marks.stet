@@ -42,7 +42,8 @@ pub fn find(strokes: [Stroke]) -> List<Mark?> {
       stems = match kind {
         :crossbar => crossed[number]
         :dot if is_letter[number] => continue
-        :dot => below[number]
+        :dot =>
+          below[number].filter(other => is_letter[other] or is_over(boxes[number], boxes[other]))
       }
 
       stem = stems.first_where(other => other != number and marks[other] is none) else continue
@@ -88,6 +89,9 @@ fn stems_below(number: Int, strokes: [Stroke], boxes: [Bounds]) -> List<Size> {
 
   stems.sorted().map(((_, stem)) => stem)
 }
+
+// What may itself be an accent is the stem only of a dot that's plainly over it.
+fn is_over(dot: Bounds, stem: Bounds) -> Bool { dot.gap_down(stem) > max(0, dot.gap_across(stem)) }
 
 // A hyphen or a full stop may be higher than the foot of a letter beside it, but isn't over it.
 fn is_punctuation_beside(dot: Bounds, letter: Bounds) -> Bool {
