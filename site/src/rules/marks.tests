@@ -187,3 +187,8 @@ test "a dot isn't given to the accent beside it" {
   circumflex = through([(322, 199), (373, 148), (398, 199)])
   expect roles([i, tap(273, 162), o, circumflex]) == ["body", "dot of 0", "body", "dot of 2"]
 }
+
+test "an accent that's wholly below the tip of a tail isn't a full stop" {
+  strokes = [line(343, 151, 343, 322), line(460, 431, 460, 526), line(491, 369, 459, 404)]
+  expect roles(strokes) == ["body", "body", "dot of 1"]
+}
