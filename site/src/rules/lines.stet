@@ -58,10 +58,13 @@ fn stands_beside(box: Bounds, letter: Bounds, stem: Bounds) -> Bool {
 // A letter's lowest quarter may be a tail among the next line's dots, so there only its foot
 // counts.
 fn is_level_with(box: Bounds, letter: Bounds) -> Bool {
-  slack = min(speck, letter.height() / 6)
-  is_at_foot = min(box.top, box.middle() - slack) <= letter.bottom <= box.bottom + slack
+  is_at_foot = is_level_with_foot(box, letter, min(speck, letter.height() / 6))
   overlaps = -box.gap_down(letter) >= min(box.height(), letter.height()) / 2
   is_at_foot or (overlaps and box.top <= letter.bottom - letter.height() / 4)
+}
+
+pub fn is_level_with_foot(box: Bounds, letter: Bounds, slack: Int) -> Bool {
+  min(box.top, box.middle() - slack) <= letter.bottom <= box.bottom + slack
 }
 
 // The two halves of an umlaut stand side by side as letters do, but mustn't pass for a line. The

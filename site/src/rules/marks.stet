@@ -104,7 +104,7 @@ fn is_punctuation_beside(dot: Bounds, letter: Bounds) -> Bool {
 // What sits just after the foot of a letter is a full stop, even if there's another line under it.
 fn is_at_foot(dot: Bounds, letter: Bounds) -> Bool {
   letter.height() > max(largest_dot, 2 * dot.height())
-    and dot.top - speck <= letter.bottom <= dot.bottom + speck
+    and lines.is_level_with_foot(dot, letter, speck)
     and (dot.left - letter.right).abs() <= largest_dot
 }
 
