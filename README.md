@@ -22,14 +22,14 @@ The card is kept in this browser. A saved animation can't be opened for editing 
 
 **One pen never draws two strokes at once, or skips part of one.** It's proved that a clip has ink only once all the clips before it are complete, that the pen reaches a clip's points one by one, and that it takes time to lift unless the next clip carries straight on.
 
-**A dot or crossbar is never automatically placed before its stroke.** The offer is the page's only automatic change of order. It's proved that it leaves each mark that was found after every part of the stroke that it was matched with, and after the rest of that word's letters. Finding marks, their strokes and words goes by shape and place, can be wrong, and is only tested.
+**A dot or crossbar is never automatically placed before its stroke.** The offer is the page's only automatic change of order. It's proved that it leaves each mark that was found after every part of the stroke that it was matched with, and after the rest of that word's letters, and that the clips that weren't taken for marks keep their order. Finding marks, their strokes and words goes by shape and place, can be wrong, and is only tested. The tests print cards in hands of many sizes and slants, and compare what's found with what was meant.
 
 The claims are in site/src/rules: promises.stet, track.stet, schedule.stet and reading.stet. They cover calls that return, and don't rule out a panic.
 
 These are only tested:
 
 - turning the pointer's moves into strokes, and the pen's speed in curves
-- that the offer leaves other clips in order, and keeps a mark waiting no longer than its word
+- that the offer keeps a mark waiting no longer than its word
 - the controls, Undo, storage, and drawing the frames on the page
 - that the saved files follow those frames. The tests read the files' contents, and playing the SVG and the GIF in Chromium was checked by hand.
 

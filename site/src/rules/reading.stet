@@ -49,6 +49,10 @@ pub fn Reading.save_marks_for_last(self, edit track: Track) {
   claim identical(track.strokes, old track.strokes) and is_permutation(track.clips, old track.clips)
   claim marks_wait(self, track.clips)
 
+  // Only dots and crossbars move. All the other clips keep their order.
+  claim track.clips.filter(clip => not @is_mark(clip))
+    == (old track.clips).filter(clip => not @is_mark(clip))
+
   // No part of a mark is ever put before any part of the stroke that it belongs to.
   claim every at, clip in track.clips {
     every later in at..track.clips.size { @marks[clip.stroke]?.stem != track.clips[later].stroke }
@@ -60,6 +64,7 @@ pub fn Reading.save_marks_for_last(self, edit track: Track) {
   for placed, mark in waiting {
     invariant is_permutation(arranged, letters + waiting[..placed])
     invariant arranged.all(clip => clip.stroke < @marks.size) and marks_wait(self, arranged)
+    invariant arranged.filter(clip => not @is_mark(clip)) == letters
 
     end = arranged.find_last_where(clip => @word(clip) == @word(mark))
       else panic("a mark's stem has a clip, and is in its word")
