@@ -18,6 +18,7 @@ test "the sample's marks move only when the offer is accepted, and Undo puts the
   expect clips(tab)[..7]
     == ["Stroke 1", "Stroke 3", "Stroke 5", "Stroke 7", "Crossbar 2", "Dot 4", "Crossbar 6"]
   expect clips(tab)[7..12] == ["Stroke 8", "Stroke 9", "Stroke 11", "Dot 10", "Crossbar 12"]
+  expect clips(tab)[12..] == as_drawn[12..]
   expect tab.count(css(".offer")) == 0 and tab.count(css(".settled")) == 1
   tab.click("Undo")
   expect clips(tab) == as_drawn and tab.count(css(".offered")) == 0
