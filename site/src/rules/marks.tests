@@ -192,3 +192,9 @@ test "an accent that's wholly below the tip of a tail isn't a full stop" {
   strokes = [line(343, 151, 343, 322), line(460, 431, 460, 526), line(491, 369, 459, 404)]
   expect roles(strokes) == ["body", "body", "dot of 1"]
 }
+
+test "an arm under a tail doesn't bring the line above down to the next dot" {
+  (tail, upright, arm) = (line(177, 273, 125, 381), line(71, 404, 57, 512), line(66, 404, 125, 400))
+  expect roles([tail, upright, arm, line(150, 452, 142, 512), tap(157, 416)])
+    == ["body", "body", "body", "body", "dot of 3"]
+}
