@@ -3,20 +3,22 @@
 import ./bounds { Bounds, speck }
 import ./stroke { Point, Stroke }
 
-// The taller stroke that this one starts or ends at, as the arm of an E or the bowl of a P does.
+// The nearest taller stroke that this one starts or ends at, as the arm of an E or the bowl of a P
+// does.
 pub fn joined_to(number: Int, strokes: [Stroke], boxes: [Bounds]) -> Size? {
   (stroke, box) = (strokes[number], boxes[number])
   ends = [stroke.points[0], stroke.points[stroke.steps()]]
+  var joined = List<Size>()
   for other, letter in boxes {
     // An accent may come down as far as its letter, but most of it is above.
     is_alongside = box.is_level() or letter.top <= box.middle() <= letter.bottom
     if letter.height() * 2 < box.height() * 3 or not is_alongside { continue }
     if box.is_near(letter, reach(box)) and not meetings(ends, box, strokes[other]).is_empty() {
-      return other
+      joined.push(other)
     }
   }
 
-  none
+  joined.min_by(other => max(box.gap_across(boxes[other]), box.gap_down(boxes[other])))
 }
 
 // Those of the `nearby` strokes that make a bar of a level stroke. Either it stands out on both
