@@ -169,6 +169,7 @@ test "a small bar may be off center, at the top or the foot of its stem" {
 }
 
 test "a small arm may overshoot by a full quarter, even on a slant" {
+  expect roles([line(353, 269, 322, 379), line(327, 321, 375, 319)]) == ["body", "body"]
   expect roles([line(524, 70, 476, 250), line(488, 155, 567, 152)]) == ["body", "body"]
   expect roles([line(484, 345, 483, 489), line(468, 413, 531, 411)]) == ["body", "body"]
 }

@@ -67,7 +67,7 @@ fn meetings(points: [Point], box: Bounds, other: Stroke) -> List<Int> {
     piece = Bounds.around(other.points[step..step + 2])
     if piece.height() <= piece.width() or not piece.is_near(box, reach(box)) { continue }
     for point in points {
-      place = nearest_on_step(from, to, point)
+      place = level_with(point, from, to)
       gap = place.distance(point)
       if gap <= (closest.get(upright)?.0 else F64(reach(box))) { closest[upright] = (gap, place.x) }
     }
@@ -76,7 +76,7 @@ fn meetings(points: [Point], box: Bounds, other: Stroke) -> List<Int> {
   closest.values().map(((_, x)) => x)
 }
 
-fn nearest_on_step(from: Point, to: Point, point: Point) -> Point {
-  along = (point.x - from.x) * (to.x - from.x) + (point.y - from.y) * (to.y - from.y)
-  from.toward(to, (F64(along) / from.distance(to).powi(2)).clamp(0.0, 1.0))
+// The place on an upright step that's level with a point, or else the step's nearer end.
+fn level_with(point: Point, from: Point, to: Point) -> Point {
+  from.toward(to, (F64(point.y - from.y) / F64(to.y - from.y)).clamp(0.0, 1.0))
 }
