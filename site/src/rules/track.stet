@@ -57,7 +57,7 @@ pub fn Track.points_of(self, clip: Clip) -> List<Point> {
 // A new stroke is one clip, at the end of the track.
 pub fn Track.draw(edit self, take stroke: Stroke) {
   claim @strokes == old @strokes + [stroke]
-  claim @clips.size == old @clips.size + 1 and @clips[..old @clips.size] == old @clips
+  claim @clips == old @clips + [Clip { stroke: old @strokes.size, from: 0, to: stroke.steps() }]
 
   @clips.push(Clip { stroke: @strokes.size, from: 0, to: stroke.steps() })
   @strokes.push(stroke)
@@ -67,6 +67,14 @@ pub fn Track.draw(edit self, take stroke: Stroke) {
 pub fn Track.erase(edit self, stroke: Size) {
   require stroke < @strokes.size
   claim @strokes == old @strokes[..stroke] + old @strokes[stroke + 1..]
+
+  // The other strokes' clips keep their order, their ink and their timing.
+  spec kept = (old @clips).filter(clip => clip.stroke != stroke)
+  claim @clips.size == kept.size
+  claim every at, clip in @clips {
+    spec number = if clip.stroke < stroke { clip.stroke } else { clip.stroke + 1 }
+    kept[at] == Clip { ..clip, stroke: number } and @strokes[clip.stroke] == (old @strokes)[number]
+  }
 
   @clips = @clips.filter(clip => clip.stroke != stroke).map(clip => renumbered(clip, stroke))
   @strokes.remove(stroke)
@@ -82,6 +90,15 @@ pub fn Track.split(edit self, at: Size, steps: Size) {
   claim identical(@strokes, old @strokes)
   claim @clips.size == old @clips.size + 1 and @clips[at].runs_into(@clips[at + 1])
 
+  // The other clips keep their order and their timing.
+  claim @clips[..at] == old @clips[..at] and @clips[at + 2..] == old @clips[at + 1..]
+
+  // The pen takes the same way at the same pace, and pauses only before the first part.
+  spec whole = old @clips[at]
+  claim are_parts_of(whole, @clips[at], @clips[at + 1]) and @clips[at].to - @clips[at].from == steps
+  claim @clips[at].timing == whole.timing
+  claim @clips[at + 1].timing == Timing { ..whole.timing, pause: 0 }
+
   clip = @clips[at]
   timing = Timing { ..clip.timing, pause: 0 }
   (first, second) = if timing.is_reversed {
@@ -94,6 +111,13 @@ pub fn Track.split(edit self, at: Size, steps: Size) {
   @clips.insert(at + 1, second)
 }
 
+// Whether writing `first` and then `second` takes the pen just where `whole` does.
+spec fn are_parts_of(whole: Clip, first: Clip, second: Clip) -> Bool {
+  (low, high) = if whole.timing.is_reversed { (second, first) } else { (first, second) }
+  first.stroke == whole.stroke == second.stroke
+    and (low.from, low.to, high.to) == (whole.from, high.from, whole.to)
+}
+
 // Whether the pen comes to this clip straight from the one before it.
 pub fn Track.is_continuation(self, at: Int) -> Bool {
   0 < at < @clips.size and @clips[at - 1].runs_into(@clips[at])
@@ -104,6 +128,11 @@ pub fn Track.join(edit self, at: Size) {
   require @is_continuation(at)
   claim identical(@strokes, old @strokes)
   claim @clips.size == old @clips.size - 1
+  claim are_parts_of(@clips[at - 1], old @clips[at - 1], old @clips[at])
+  claim @clips[at - 1].timing == old @clips[at - 1].timing
+
+  // The other clips keep their order and their timing.
+  claim @clips[..at - 1] == old @clips[..at - 1] and @clips[at..] == old @clips[at + 1..]
 
   (first, second) = (@clips[at - 1], @clips[at])
   @clips[at - 1] = Clip {
@@ -120,6 +149,9 @@ pub fn Track.move(edit self, from: Size, to: Size) {
   claim identical(@strokes, old @strokes)
   claim @clips.size == old @clips.size and @clips[to] == old @clips[from]
 
+  // The other clips keep their order and their timing.
+  claim @clips.without(to) == (old @clips).without(from)
+
   clip = @clips.remove(from)
   @clips.insert(to, clip)
 }
@@ -127,7 +159,9 @@ pub fn Track.move(edit self, from: Size, to: Size) {
 pub fn Track.retime(edit self, at: Size, timing: Timing) {
   require at < @clips.size
   claim identical(@strokes, old @strokes)
-  claim @clips.size == old @clips.size and @clips[at].timing == timing
+
+  // Nothing changes but this clip's timing.
+  claim @clips == (old @clips).with_item_at(at, Clip { ..old @clips[at], timing })
 
   @clips[at].timing = timing
 }
