@@ -1,7 +1,7 @@
 // What's on the card at one moment: the ink so far, and the pen.
 import math { pi }
 import ./schedule { Pass, Schedule }
-import ./stroke { Point }
+import ./stroke { Across, Point }
 
 pub fn points_reached(pass: Pass, time: Int) -> Size {
   claim result <= pass.times.size
@@ -14,15 +14,34 @@ pub fn points_reached(pass: Pass, time: Int) -> Size {
 pub fn ink(pass: Pass, time: Int) -> List<Point> {
   claim result.is_empty() == (time < pass.start())
   claim if time >= pass.end() { result == pass.points }
+  claim never panics
 
   reached = points_reached(pass, time)
   var line = pass.points[..reached].list()
   if 0 < reached < pass.points.size {
-    share = share_between(pass.times[reached - 1], pass.times[reached], time)
-    line.push(pass.points[reached - 1].toward(pass.points[reached], share))
+    (from, to) = (pass.points[reached - 1], pass.points[reached])
+    (gone, whole) = (time - pass.times[reached - 1], pass.times[reached] - pass.times[reached - 1])
+    line.push(Point {
+      x: partway(from.x, to.x, gone, whole),
+      y: partway(from.y, to.y, gone, whole),
+    })
   }
 
   line
+}
+
+fn partway(from: Across, to: Across, gone: Int, whole: Int) -> Int {
+  require 0 <= gone < whole
+  claim is_partway(result, from, to, gone, whole)
+
+  weighted = i128(from) * (whole - gone) + i128(to) * gone
+  Int((2 * weighted + whole) / (2 * i128(whole)))
+}
+
+// Whether `at` is between two numbers, and `gone / whole` of the way along, to the nearest unit.
+pub spec fn is_partway(at: Int, from: Int, to: Int, gone: Int, whole: Int) -> Bool {
+  min(from, to) <= at <= max(from, to)
+    and -whole <= 2 * ((at - from) * whole - (to - from) * gone) <= whole
 }
 
 // The clip that's being written, or that the pen is on its way to. At the end it's the last one.

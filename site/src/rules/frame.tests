@@ -31,6 +31,12 @@ test "halfway through a step, the ink ends halfway along it" {
     == [0, 20, 40, 50]
 }
 
+test "the tip is rounded to the nearest unit, whichever way the step goes" {
+  pass = Schedule(track_of([line(100, 100, 93, 111)]), 100).passes[0]
+  tips = [0, 1, 3].map(quarters => ink(pass, pass.start() + quarters * 20_000)[1])
+  expect tips.map(tip => (Int(tip.x), Int(tip.y))) == [(100, 100), (98, 103), (95, 108)]
+}
+
 test "the pen rises and flies between two strokes" {
   timed = Schedule(track_of([tap(0, 0), tap(600, 0)]), 100)
   expect pen(timed, 0) == Pen { tip: Point { x: 0, y: 0 }, height: 1.0 }

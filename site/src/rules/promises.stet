@@ -1,5 +1,5 @@
 // The brief's rules about frames, for every track and tempo that there can be.
-import ./frame { ink }
+import ./frame { ink, is_partway }
 import ./schedule { Pass, Schedule }
 import ./stroke { Point }
 import ./track { Pace, Track }
@@ -59,4 +59,36 @@ pub proof fn pen_skips_nothing(pass: Pass, time: Size) {
   spec line = ink(pass, time)
   claim line.size <= pass.points.size and every i in 0..line.size - 1 { line[i] == pass.points[i] }
   claim 0 <= frame.points_reached(pass, time + 1) - frame.points_reached(pass, time) <= 1
+}
+
+// During a step, the ink ends on that step, and as far along it as the step's time has gone.
+pub proof fn tip_is_on_its_step(pass: Pass, step: Size, time: Int) {
+  require step < pass.points.size - 1 and pass.times[step] <= time < pass.times[step + 1]
+
+  spec line = ink(pass, time)
+  spec (from, to) = (pass.points[step], pass.points[step + 1])
+  spec (gone, whole) = (time - pass.times[step], pass.times[step + 1] - pass.times[step])
+  claim line.size == step + 2
+  claim is_partway(line[step + 1].x, from.x, to.x, gone, whole)
+  claim is_partway(line[step + 1].y, from.y, to.y, gone, whole)
+}
+
+// While a clip is being written, the editor's pen is on the paper, at the end of that clip's ink.
+pub proof fn pen_is_at_the_tip(timed: Schedule, at: Size, time: Int) {
+  require at < timed.passes.size and timed.passes[at].start() <= time < timed.passes[at].end()
+  claim frame.pen(timed, time) is some(pen)
+    and pen.height == 0.0
+    and ink(timed.passes[at], time).last() == pen.tip
+}
+
+// A clip that starts the moment the one before it ends is in the same stroke, and at the same
+// place.
+pub proof fn pen_never_jumps(track: Track, tempo: Pace, at: Size) {
+  require 0 < at < track.clips.size
+
+  spec passes = Schedule(track, tempo).passes
+  claim if passes[at].start() <= passes[at - 1].end() {
+    track.clips[at].stroke == track.clips[at - 1].stroke
+      and passes[at - 1].points.last() == passes[at].points[0]
+  }
 }
