@@ -1,7 +1,7 @@
 // What the page makes of the lettering, and the one change of order that it offers to make.
 import ./marks { Mark }
 import ./stroke { Stroke }
-import ./track { Clip, Track }
+import ./track { Clip, Track, every_stroke_has_a_clip }
 import ./words
 
 // Both lists have an entry for each stroke.
@@ -45,9 +45,10 @@ pub fn Reading.marks_out_of_place(self, clips: [Clip]) -> List<Size> {
 
 // Moves each dot and crossbar to the end of its word.
 pub fn Reading.save_marks_for_last(self, edit track: Track) {
-  require @marks.size == track.strokes.size
+  proved require @marks.size == track.strokes.size
   claim identical(track.strokes, old track.strokes) and is_permutation(track.clips, old track.clips)
   claim marks_wait(self, track.clips)
+  claim never panics
 
   // Only dots and crossbars move. All the other clips keep their order.
   claim track.clips.filter(clip => not @is_mark(clip))
@@ -61,17 +62,29 @@ pub fn Reading.save_marks_for_last(self, edit track: Track) {
   var arranged = track.clips.filter(clip => not @is_mark(clip))
   waiting = track.clips.filter(clip => @is_mark(clip))
   spec letters = arranged
+  proof every_word_has_a_letter(self, track)
   for placed, mark in waiting {
     invariant is_permutation(arranged, letters + waiting[..placed])
     invariant arranged.all(clip => clip.stroke < @marks.size) and marks_wait(self, arranged)
     invariant arranged.filter(clip => not @is_mark(clip)) == letters
 
-    end = arranged.find_last_where(clip => @word(clip) == @word(mark))
-      else panic("a mark's stem has a clip, and is in its word")
+    end = arranged.find_last_where(clip => @word(clip) == @word(mark)) else never
     arranged.insert(end + 1, mark)
   }
 
   track.rearrange(arranged)
+}
+
+// A mark's stem is a letter of its word, and is on the track.
+proof fn every_word_has_a_letter(reading: Reading, track: Track) {
+  require reading.marks.size == track.strokes.size
+  claim every clip in track.clips {
+    track.clips.any(
+      other => not reading.is_mark(other) and reading.word(other) == reading.word(clip)
+    )
+  } by {
+    if reading.marks[clip.stroke] is some(mark) { every_stroke_has_a_clip(track, mark.stem) }
+  }
 }
 
 // Whatever follows a mark in its own word is another mark.
