@@ -47,8 +47,10 @@ pub fn Reading.marks_out_of_place(self, clips: [Clip]) -> List<Size> {
 pub fn Reading.save_marks_for_last(self, edit track: Track) {
   proved require @marks.size == track.strokes.size
   claim identical(track.strokes, old track.strokes) and is_permutation(track.clips, old track.clips)
-  claim marks_wait(self, track.clips)
   claim never panics
+
+  // A mark waits for all of its word's letters, and no longer.
+  claim marks_wait(self, track.clips) and marks_stay_with_words(self, track.clips)
 
   // Only dots and crossbars move. All the other clips keep their order.
   claim track.clips.filter(clip => not @is_mark(clip))
@@ -66,6 +68,7 @@ pub fn Reading.save_marks_for_last(self, edit track: Track) {
   for placed, mark in waiting {
     invariant is_permutation(arranged, letters + waiting[..placed])
     invariant arranged.all(clip => clip.stroke < @marks.size) and marks_wait(self, arranged)
+    invariant marks_stay_with_words(self, arranged)
     invariant arranged.filter(clip => not @is_mark(clip)) == letters
 
     end = arranged.find_last_where(clip => @word(clip) == @word(mark)) else never
@@ -95,5 +98,12 @@ spec fn marks_wait(reading: Reading, clips: [Clip]) -> Bool {
         reading.is_mark(clips[later])
       }
     }
+  }
+}
+
+// Each mark comes straight after a clip of its own word.
+spec fn marks_stay_with_words(reading: Reading, clips: [Clip]) -> Bool {
+  every at, clip in clips {
+    if reading.is_mark(clip) { at > 0 and reading.word(clips[at - 1]) == reading.word(clip) }
   }
 }
