@@ -4,6 +4,8 @@ import ./stroke { Stroke }
 import ./track { Clip, Track, every_stroke_has_a_clip }
 import ./words
 
+part proofs/reading
+
 // Both lists have an entry for each stroke.
 pub type Reading { pub readonly marks: List<Mark?>, pub readonly words: List<Size> }
   claim @marks.size == @words.size and marks.have_stems(@marks)
@@ -30,11 +32,20 @@ pub fn Reading.is_ahead_of_stem(self, clips: [Clip], at: Int) -> Bool {
 
 // The dots and crossbars that aren't at the end of their word, as the numbers of their strokes.
 pub fn Reading.marks_out_of_place(self, clips: [Clip]) -> List<Size> {
+  require clips.all(clip => clip.stroke < @marks.size)
+  claim if words_have_letters(self, clips) { result.is_empty() == is_settled(self, clips) }
+  claim never panics
+
   var strays = List<Size>()
   for at, clip in clips {
+    invariant if words_have_letters(self, clips) {
+      strays.is_empty() == every earlier in 0..at { is_in_place(self, clips, earlier) }
+    }
+
     if not @is_mark(clip) { continue }
     end = clips.find_last_where(other => not @is_mark(other) and @word(other) == @word(clip))
       else continue
+    proof marks_run_on(self, clips, end, at)
     if at < end or clips[end..at].any(other => @word(other) != @word(clip)) {
       strays.push_unique(clip.stroke)
     }
@@ -48,9 +59,14 @@ pub fn Reading.save_marks_for_last(self, edit track: Track) {
   proved require @marks.size == track.strokes.size
   claim identical(track.strokes, old track.strokes) and is_permutation(track.clips, old track.clips)
   claim never panics
+  claim is_settled(self, track.clips)
 
-  // A mark waits for all of its word's letters, and no longer.
-  claim marks_wait(self, track.clips) and marks_stay_with_words(self, track.clips)
+  // The offer is made just when accepting it would change something, and then it goes.
+  claim if @marks_out_of_place(old track.clips) returns strays {
+    strays.is_empty() == (track.clips == old track.clips)
+  }
+
+  claim if @marks_out_of_place(track.clips) returns strays { strays.is_empty() }
 
   // Only dots and crossbars move. All the other clips keep their order.
   claim track.clips.filter(clip => not @is_mark(clip))
@@ -61,33 +77,38 @@ pub fn Reading.save_marks_for_last(self, edit track: Track) {
     every later in at..track.clips.size { @marks[clip.stroke]?.stem != track.clips[later].stroke }
   }
 
-  var arranged = track.clips.filter(clip => not @is_mark(clip))
-  waiting = track.clips.filter(clip => @is_mark(clip))
-  spec letters = arranged
   proof every_word_has_a_letter(self, track)
-  for placed, mark in waiting {
-    invariant is_permutation(arranged, letters + waiting[..placed])
-    invariant arranged.all(clip => clip.stroke < @marks.size) and marks_wait(self, arranged)
-    invariant marks_stay_with_words(self, arranged)
-    invariant arranged.filter(clip => not @is_mark(clip)) == letters
+  track.rearrange(@with_marks_last(track.clips))
+  proof every_word_has_a_letter(self, track)
+}
 
+fn Reading.with_marks_last(self, clips: [Clip]) -> List<Clip> {
+  proved require clips.all(clip => clip.stroke < @marks.size) and words_have_letters(self, clips)
+  claim is_permutation(result, clips) and is_settled(self, result)
+  claim result.filter(clip => not @is_mark(clip)) == clips.filter(clip => not @is_mark(clip))
+  claim if is_settled(self, clips) { result == clips }
+
+  var arranged = clips.filter(clip => not @is_mark(clip))
+  spec letters = arranged
+  proof filter_all(letters, clip => not @is_mark(clip))
+  for at, mark in clips {
+    invariant is_permutation(arranged, letters + clips[..at].filter(clip => @is_mark(clip)))
+    invariant arranged.all(clip => clip.stroke < @marks.size) and is_settled(self, arranged)
+    invariant arranged.filter(clip => not @is_mark(clip)) == letters
+    invariant if is_settled(self, clips) { is_rebuilt_up_to(self, clips, at, arranged) }
+
+    proof settled_clip_stays(self, clips, at, arranged)
+    if not @is_mark(mark) { continue }
     end = arranged.find_last_where(clip => @word(clip) == @word(mark)) else never
     arranged.insert(end + 1, mark)
   }
 
-  track.rearrange(arranged)
+  arranged
 }
 
-// A mark's stem is a letter of its word, and is on the track.
-proof fn every_word_has_a_letter(reading: Reading, track: Track) {
-  require reading.marks.size == track.strokes.size
-  claim every clip in track.clips {
-    track.clips.any(
-      other => not reading.is_mark(other) and reading.word(other) == reading.word(clip)
-    )
-  } by {
-    if reading.marks[clip.stroke] is some(mark) { every_stroke_has_a_clip(track, mark.stem) }
-  }
+// Each mark waits for all of its word's letters, and no longer.
+spec fn is_settled(reading: Reading, clips: [Clip]) -> Bool {
+  marks_wait(reading, clips) and marks_stay_with_words(reading, clips)
 }
 
 // Whatever follows a mark in its own word is another mark.
@@ -105,5 +126,12 @@ spec fn marks_wait(reading: Reading, clips: [Clip]) -> Bool {
 spec fn marks_stay_with_words(reading: Reading, clips: [Clip]) -> Bool {
   every at, clip in clips {
     if reading.is_mark(clip) { at > 0 and reading.word(clips[at - 1]) == reading.word(clip) }
+  }
+}
+
+// No word is made of marks alone.
+spec fn words_have_letters(reading: Reading, clips: [Clip]) -> Bool {
+  every clip in clips {
+    clips.any(other => not reading.is_mark(other) and reading.word(other) == reading.word(clip))
   }
 }

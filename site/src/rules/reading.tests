@@ -59,6 +59,51 @@ test "after any edits, the offer is made just when it would change something" (e
     == before.clips.filter(clip => not reading.is_mark(clip))
 }
 
+// A plain model of the offer. After a word's last letter come its marks, in the order they had.
+fn modeled(reading: Reading, clips: [Clip]) -> List<Clip> {
+  var expected = List<Clip>()
+  for at, clip in clips {
+    if reading.marks[clip.stroke] is not none { continue }
+    expected.push(clip)
+    word = reading.words[clip.stroke]
+    rest_of_word = clips[at + 1..].filter(other => reading.words[other.stroke] == word)
+    if rest_of_word.any(other => reading.marks[other.stroke] is none) { continue }
+    for other in clips {
+      is_mark = reading.marks[other.stroke] is not none
+      if is_mark and reading.words[other.stroke] == word { expected.push(other) }
+    }
+  }
+
+  expected
+}
+
+test "on any card, after any edits, the offer and what it does agree with a plain model" (
+  size: HandSize,
+  seed: u64,
+  edits: List<Edit>,
+  was_accepted: Bool,
+) {
+  // Few cards are drawn with their marks last, so half of these start from an accepted offer.
+  card = any_card(alphabet, size, seed)
+  drawn = if was_accepted { rewritten(card) } else { card }
+  before = edited(drawn.map(part => part.stroke), edits)
+  reading = Reading(before.strokes)
+  expected = modeled(reading, before.clips)
+  expect tidied(before).clips == expected
+  expect reading.marks_out_of_place(before.clips).is_empty() == (expected == before.clips)
+}
+
+test "a mark that's in two parts is counted once, and only if a part is out of place" {
+  var drawn = tidied(track_of(two_words()))
+  reading = Reading(drawn.strokes)
+  drawn.split(3, 5)
+  expect reading.marks_out_of_place(drawn.clips) == []
+  drawn.move(4, 7)
+  expect reading.marks_out_of_place(drawn.clips) == [2]
+  drawn.move(3, 0)
+  expect reading.marks_out_of_place(drawn.clips) == [2]
+}
+
 // The claims take the page's word for which stem a mark has. Here a person says.
 test "in whatever order the sample is drawn, its marks end up after their true stems" (
   swaps: List<(u8, u8)>,

@@ -34,6 +34,19 @@ test "a dot that was drawn before its stem is pointed out, and the offer mends i
   expect clips(tab) == ["Stroke 2", "Dot 1"]
 }
 
+test "the offer comes and goes as a dot is moved, and as its word grows and shrinks" {
+  tab = open_with([line(1000, 1000, 1000, 1400), tap(1000, 850)])
+  expect not tab.is_visible(accept)
+  tab.click("Earlier")
+  expect tab.is_visible(accept)
+  tab.click("Later")
+  expect not tab.is_visible(accept)
+  draw(tab, [(1200, 800), (1200, 1400)])
+  expect tab.is_visible(accept) and clips(tab) == ["Stroke 1", "Dot 2", "Stroke 3"]
+  tab.click("Erase")
+  expect not tab.is_visible(accept) and clips(tab) == ["Stroke 1", "Dot 2"]
+}
+
 test "the offer leaves an E whole" {
   tab = blank_card()
   draw(tab, [(1000, 900), (1000, 1500)])
