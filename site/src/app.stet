@@ -2,6 +2,8 @@ import icons { Icon }
 import widgets/tabs
 import widgets/toasts
 import widgets/tooltips
+import ./rules/reading { Reading }
+import ./rules/track { Track }
 import ./ui/inspector { Inspector }
 import ./ui/keys
 import ./ui/offer { Offer }
@@ -13,6 +15,11 @@ import ./ui/timeline { Timeline }
 import ./ui/toolbar { Toolbar }
 import ./ui/transport { Transport }
 import ./ui/work
+
+// Clips change places only by the offer, or by the controls with which a person moves one.
+claim never uses Track.rearrange except [Reading.save_marks_for_last]
+claim never uses Reading.save_marks_for_last except [Offer]
+claim never uses Track.move except [Inspector, Timeline]
 
 // The quickest way to explain the page is to show it at work.
 task play_sample {
