@@ -50,6 +50,12 @@ pub fn Schedule.new(track: Track, tempo: Pace) -> Schedule {
     track.is_continuation(at) or result.passes[at].lifts_at < result.passes[at].start()
   }
 
+  // However a stroke is cut up and turned, each step takes the time that its shape calls for, at
+  // its clip's pace and the card's tempo.
+  claim every at, clip in track.clips {
+    keeps_pace(result.passes[at].times, clip, speed.step_seconds(track.strokes[clip.stroke]), tempo)
+  }
+
   // Whole strokes are timed, and not clips, so that a split alone changes nothing.
   seconds = track.strokes.map(speed.step_seconds)
   var schedule = Schedule { passes: [], length: 0 }
@@ -65,6 +71,16 @@ pub fn Schedule.new(track: Track, tempo: Pace) -> Schedule {
   schedule
 }
 
+spec fn keeps_pace(times: [Int], clip: Clip, stroke_seconds: [F64], tempo: Pace) -> Bool {
+  rate = F64(tempo * clip.timing.pace) / 10_000.0
+  times.size == clip.to - clip.from + 1
+    and clip.to <= stroke_seconds.size
+    and every i in 0..times.size - 1 {
+      step = if clip.timing.is_reversed { clip.to - 1 - i } else { clip.from + i }
+      times[i + 1] - times[i] == span(stroke_seconds[step], rate)
+    }
+}
+
 type Span = Int where it >= 1
 
 fn Schedule.add(edit self, take points: List<Point>, wait: Int, steps: [Span]) {
@@ -72,6 +88,7 @@ fn Schedule.add(edit self, take points: List<Point>, wait: Int, steps: [Span]) {
   spec at = old @passes.size
   claim @passes.size == at + 1 and every i in 0..at { identical(@passes[i], old @passes[i]) }
   claim @passes[at].points == points and @passes[at].start() == @passes[at].lifts_at + wait
+  claim every i, step in steps { @passes[at].times[i + 1] - @passes[at].times[i] == step }
 
   var time = @length + wait
   var times: List<Int> = [time]
