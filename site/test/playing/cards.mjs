@@ -1,0 +1,50 @@
+// The cards that are saved and played, in the form that the page stores.
+
+// A stroke through these corners, with a point about every 25 units.
+function through(...corners) {
+  const points = [{ x: corners[0][0], y: corners[0][1] }];
+  for (const [toX, toY] of corners.slice(1)) {
+    const { x, y } = points.at(-1);
+    const steps = Math.max(1, Math.round(Math.hypot(toX - x, toY - y) / 25));
+    for (let step = 1; step <= steps; step++) {
+      points.push({ x: Math.round(x + ((toX - x) * step) / steps), y: Math.round(y + ((toY - y) * step) / steps) });
+    }
+  }
+  return { points };
+}
+
+const strokes = [
+  through([400, 1500], [1400, 500], [1400, 1500], [600, 600]), // It crosses itself.
+  through([2000, 600], [2000, 1500], [2000, 1000], [2500, 900]), // It doubles back.
+  through([3000, 400], [3014, 414]), // A tap.
+  through([3600, 400], [3600, 400]), // A dot with no length.
+  through([5200, 3600], [6000, 3600], [6000, 2900]), // It follows the card's edge.
+  through([3000, 2000], [3400, 2400], [3000, 2800], [2600, 2400], [3000, 2000]), // It closes.
+];
+
+function clip(stroke, { from = 0, to = strokes[stroke].points.length - 1, ...timing } = {}) {
+  return { stroke, from, to, timing: { pace: 100, pause: 0, is_reversed: false, ...timing } };
+}
+
+const asDrawn = strokes.map((_, stroke) => clip(stroke));
+
+const edited = [
+  clip(0, { from: 70, is_reversed: true }),
+  clip(3),
+  clip(5, { to: 40, pace: 50 }),
+  clip(5, { from: 40, pace: 200 }),
+  clip(1, { is_reversed: true, pause: 300 }),
+  clip(0, { to: 70 }),
+  clip(4),
+  clip(2, { pace: 400 }),
+];
+
+function card(clips, tempo, paper, nib) {
+  return { track: { strokes, clips }, tempo, look: { paper, nib, border: "plain" } };
+}
+
+export const trials = [
+  { name: "edited", card: card(edited, 100, "ivory", "italic"), repeats: true },
+  { name: "hurried", card: card(edited, 400, "midnight", "fine"), repeats: false },
+  { name: "untouched", card: card(asDrawn, 150, "ivory", "bold"), repeats: false },
+];
