@@ -5,10 +5,14 @@
 import markup
 import ../rules/border
 import ../rules/look { Look, Nib }
-import ../rules/schedule { Pass, Schedule, in_seconds, rest }
+import ../rules/schedule { Schedule, one_second, rest }
 import ../rules/stroke { card_height, card_width }
+import ./animated_path { AnimatedPath, last_key_time }
 
 pub fn picture(timed: Schedule, look: Look, title: Str, repeats: Bool) -> Text {
+  // Every clip's path is there, and nothing is drawn over them.
+  claim result.ends_with(elements(timed, look.nib).join("\n") + "\n</g>\n</svg>")
+
   heading: Html = "<title>{title}</title>"
   again = if repeats { ";clock.end" } else { "" }
   """
@@ -19,7 +23,7 @@ pub fn picture(timed: Schedule, look: Look, title: Str, repeats: Bool) -> Text {
     </rect>
     <path d="{border.path(look.border)}" stroke="{look.paper.trim}" stroke-width="{border.line_width}"/>
     <g transform="{look.nib.transform()}" stroke="{look.paper.ink}" stroke-width="{look.nib.stretched_width()}">
-    {timed.passes.map(pass => animated_path(pass, look.nib)).join("\n")}
+    {elements(timed, look.nib).join("\n")}
     </g>
     </svg>
     """
@@ -27,6 +31,8 @@ pub fn picture(timed: Schedule, look: Look, title: Str, repeats: Bool) -> Text {
 
 // The same picture in a page of its own, which fills the window with the paper's color.
 pub fn web_page(timed: Schedule, look: Look, title: Str, repeats: Bool) -> Text {
+  claim result.ends_with(picture(timed, look, title, repeats))
+
   heading: Html = "<title>{title}</title>"
   """
     <!doctype html>
@@ -38,34 +44,31 @@ pub fn web_page(timed: Schedule, look: Look, title: Str, repeats: Bool) -> Text 
     """
 }
 
-// The path is hidden until the pen lands, and is then one dash that grows from point to point.
-fn animated_path(pass: Pass, nib: Nib) -> Text {
-  duration = pass.end() - pass.start()
-  lengths = dash_lengths(pass, nib)
-  gap = lengths[lengths.size - 1] + 1000
-  dashes = lengths.map(length => "{length} {gap}").join(";")
-  shares = pass.times.map(time => (F64(time - pass.start()) / F64(duration)).to_fixed(5)).join(";")
+pub fn paths(timed: Schedule, nib: Nib) -> List<AnimatedPath> {
+  timed.passes.map(pass => AnimatedPath(pass, nib))
+}
+
+fn elements(timed: Schedule, nib: Nib) -> List<Text> {
+  claim result.size == timed.passes.size
+  claim every at, text in result { text == element(paths(timed, nib)[at], nib) }
+
+  paths(timed, nib).map(path => element(path, nib))
+}
+
+fn element(path: AnimatedPath, nib: Nib) -> Text {
+  dashes = path.dashes.map(length => "{length} {path.gap}").join(";")
+  shares = path.key_times.map(share).join(";")
   """
-    <path d="{nib.path(pass.points)}">
-    <set attributeName="visibility" to="hidden" begin="clock.begin" dur="{seconds(pass.start())}"/>
-    <animate attributeName="stroke-dasharray" begin="clock.begin+{seconds(pass.start())}" dur="{seconds(duration)}" values="{dashes}" keyTimes="{shares}"/>
+    <path d="{nib.path(path.points)}">
+    <set attributeName="visibility" to="hidden" begin="clock.begin" dur="{seconds(path.hidden_for)}"/>
+    <animate attributeName="stroke-dasharray" begin="clock.begin+{seconds(path.begin)}" dur="{seconds(path.duration)}" values="{dashes}" keyTimes="{shares}"/>
     </path>
     """
 }
 
-// Dashes are measured on the nib's stretched card.
-fn dash_lengths(pass: Pass, nib: Nib) -> List<Int> {
-  places = pass.points.map(point => nib.stretch(point))
-  var lengths = List<Int>(), total = 0.0
-  for i, (x, y) in places {
-    if i > 0 {
-      total += F64(x - places[i - 1].0).hypot(F64(y - places[i - 1].1))
-    }
+// Times are written to their last digit, so no rounding can make two paths overlap.
+fn seconds(time: Int) -> Text { "{time / one_second}.{(time % one_second).zero_pad(6)}s" }
 
-    lengths.push(total.round().to_int_clamped())
-  }
-
-  lengths
+fn share(key_time: Int) -> Text {
+  "{key_time / last_key_time}.{(key_time % last_key_time).zero_pad(5)}"
 }
-
-fn seconds(time: Int) -> Text { "{in_seconds(time).to_fixed(6)}s" }

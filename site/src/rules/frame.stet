@@ -1,7 +1,7 @@
 // What's on the card at one moment: the ink so far, and the pen.
 import math { pi }
 import ./schedule { Pass, Schedule }
-import ./stroke { Across, Point }
+import ./stroke { Point }
 
 pub fn points_reached(pass: Pass, time: Int) -> Size {
   claim result <= pass.times.size
@@ -30,8 +30,8 @@ pub fn ink(pass: Pass, time: Int) -> List<Point> {
   line
 }
 
-fn partway(from: Across, to: Across, gone: Int, whole: Int) -> Int {
-  require 0 <= gone < whole
+pub fn partway(from: Size, to: Size, gone: Int, whole: Int) -> Int {
+  require 0 <= gone <= whole and whole > 0
   claim is_partway(result, from, to, gone, whole)
 
   weighted = i128(from) * (whole - gone) + i128(to) * gone

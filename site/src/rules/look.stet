@@ -47,15 +47,30 @@ pub fn Nib.transform(self) -> Text {
 
 // The SVG path of a line of ink.
 pub fn Nib.path(self, points: [Point]) -> Text {
+  claim result == unbroken_line(points.map(point => @stretch(point)))
+
   path_through(points.map(point => @stretch(point)))
 }
 
 pub fn plain_path(points: [Point]) -> Text { Nib.fine.path(points) }
 
 fn path_through(places: [(Int, Int)]) -> Text {
+  claim result == unbroken_line(places)
+
   var path = ""
-  for i, (x, y) in places { path.add("{if i == 0 { "M" } else { "L" }}{x} {y}") }
+  for i, (x, y) in places {
+    invariant path == unbroken_line(places[..i])
+
+    path.add("{if i == 0 { "M" } else { "L" }}{x} {y}")
+  }
+
   path
+}
+
+// It moves to the first place, and draws on to each of the others.
+spec fn unbroken_line(places: [(Int, Int)]) -> [u8] {
+  first = places.first() else return []
+  "M{first.0} {first.1}".bytes + places[1..].flat_map(place => "L{place.0} {place.1}".bytes)
 }
 
 expect Nib.bold.path([Point { x: 30, y: 10 }, Point { x: 5, y: 5 }]) == "M30 10L5 5"
