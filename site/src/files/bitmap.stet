@@ -12,21 +12,118 @@ const height = card_height / units_a_pixel
 const trim_shades = 8
 const ink_shades = palette_size / trim_shades
 
+type Column = Int where 0 <= it < width
+type Row = Int where 0 <= it < height
+
+// The claims ask whether a pixel has ink of at least some shade.
+pub data Spot { x: Column, y: Row, shade: Int } where shade >= 1
+
 pub type Bitmap { pixels: List<u8> }
+  claim @pixels.size == width * height
+
+pub spec fn Bitmap.has_ink(self, spot: Spot) -> Bool {
+  @pixels[spot.y * width + spot.x] / trim_shades >= spot.shade
+}
 
 pub fn Bitmap.new(style: Border) -> Bitmap {
-  var pixels = List.filled(width * height, u8(0))
-  cover(border.lines(style), Tip { width: border.line_width, flatness: 1.0 }, (at, share) => {
-    pixels[at] = max(pixels[at], shade(share, trim_shades))
-  })
+  claim every spot: Spot { not result.has_ink(spot) }
 
-  Bitmap { pixels }
+  var bitmap = Bitmap { pixels: List.filled(width * height, u8(0)) }
+  tip = Tip { width: border.line_width, flatness: 1.0 }
+  for line in border.lines(style) { bitmap.paint_line(line, tip, :trim) }
+  bitmap
 }
 
 pub fn Bitmap.write(edit self, lines: [List<Point>], nib: Nib) {
-  cover(lines, Tip { width: nib.width, flatness: F64(nib.flatness) }, (at, share) => {
-    @pixels[at] =
-      max(@pixels[at], shade(share, ink_shades) * trim_shades + @pixels[at] % trim_shades)
+  // It adds the ink of every step of these lines, and no other, and takes none away.
+  claim every spot: Spot {
+    @has_ink(spot)
+      == ((old self).has_ink(spot) or any line in lines { line_inks(line, Tip(nib), spot) })
+  }
+
+  for done, line in lines {
+    invariant every spot: Spot {
+      @has_ink(spot)
+        == ((old self).has_ink(spot) or any at in 0..done { line_inks(lines[at], Tip(nib), spot) })
+    }
+
+    @paint_line(line, Tip(nib), :ink)
+  }
+}
+
+pub spec fn line_inks(line: [Point], tip: Tip, spot: Spot) -> Bool {
+  any step in 0..line.size - 1 { step_inks(line[step], line[step + 1], tip, spot) }
+}
+
+// Which pixels one step inks is taken from the code, and is only tested.
+pub spec fn step_inks(from: Point, to: Point, tip: Tip, spot: Spot) -> Bool {
+  share = tip.share_covered(from, to, spot.x, spot.y)
+  is_within(spot.x, spot.y, tip.pixels_near(from, to))
+    and share > 0.0
+    and shade(share, ink_shades) >= spot.shade
+}
+
+spec fn is_within(x: Int, y: Int, box: Bounds) -> Bool {
+  box.left <= x < box.right and box.top <= y < box.bottom
+}
+
+type Layer = trim | ink
+
+fn Bitmap.paint_line(edit self, line: [Point], tip: Tip, layer: Layer) {
+  claim every spot: Spot {
+    @has_ink(spot) == ((old self).has_ink(spot) or (layer == :ink and line_inks(line, tip, spot)))
+  }
+
+  for step in 0..line.size - 1 {
+    invariant every spot: Spot {
+      @has_ink(spot)
+        == ((old self).has_ink(spot)
+          or (layer == :ink and any at in 0..step { step_inks(line[at], line[at + 1], tip, spot) }))
+    }
+
+    @paint_step(line[step], line[step + 1], tip, layer)
+  }
+}
+
+fn Bitmap.paint_step(edit self, from: Point, to: Point, tip: Tip, layer: Layer) {
+  claim every spot: Spot {
+    @has_ink(spot)
+      == ((old self).has_ink(spot) or (layer == :ink and step_inks(from, to, tip, spot)))
+  }
+
+  box = tip.pixels_near(from, to)
+  for y in box.top..box.bottom {
+    invariant every spot: Spot {
+      @has_ink(spot)
+        == ((old self).has_ink(spot)
+          or (spot.y < y and layer == :ink and step_inks(from, to, tip, spot)))
+    }
+
+    for x in box.left..box.right {
+      invariant every spot: Spot {
+        spec is_done = spot.y < y or (spot.y == y and spot.x < x)
+        @has_ink(spot)
+          == ((old self).has_ink(spot)
+            or (is_done and layer == :ink and step_inks(from, to, tip, spot)))
+      }
+
+      share = tip.share_covered(from, to, x, y)
+      if share > 0.0 { @paint_pixel(x, y, share, layer) }
+    }
+  }
+}
+
+fn Bitmap.paint_pixel(edit self, x: Column, y: Row, share: F64, layer: Layer) {
+  claim every spot: Spot {
+    spec is_inked =
+      layer == :ink and spot.x == x and spot.y == y and shade(share, ink_shades) >= spot.shade
+    @has_ink(spot) == ((old self).has_ink(spot) or is_inked)
+  }
+
+  pixel = @pixels[y * width + x]
+  @pixels[y * width + x] = max(pixel, match layer {
+    :trim => shade(share, trim_shades)
+    :ink => shade(share, ink_shades) * trim_shades + pixel % trim_shades
   })
 }
 
@@ -77,25 +174,19 @@ fn in_pixels(area: Bounds) -> Bounds {
   }
 }
 
-data Tip { width: F64, flatness: F64 }
+pub type Tip { width: F64, flatness: F64 }
 
-// Calls `paint` with each pixel that a step of these lines touches, and the share that it covers.
-fn cover(lines: [List<Point>], tip: Tip, paint: fn(Int, F64)) {
-  reach = (tip.width / 2.0).to_int_clamped() + units_a_pixel
-  for line in lines {
-    for step in 0..line.size - 1 {
-      box = in_pixels(Bounds.around(line[step..step + 2]).grown(reach))
-      for y in box.top..box.bottom {
-        for x in box.left..box.right {
-          share = 0.5
-            - tip.distance_outside(line[step], line[step + 1], middle(x), middle(y)) / F64(
-              units_a_pixel
-            )
-          if share > 0.0 { paint(y * width + x, share) }
-        }
-      }
-    }
-  }
+pub fn Tip.new(nib: Nib) -> Tip { Tip { width: nib.width, flatness: F64(nib.flatness) } }
+
+fn Tip.reach(self) -> Int { (@width / 2.0).to_int_clamped(0, card_width) + units_a_pixel }
+
+fn Tip.pixels_near(self, from: Point, to: Point) -> Bounds {
+  in_pixels(Bounds.around([from, to]).grown(@reach()))
+}
+
+// How much of a pixel one step's ink covers. It goes below 0 outside the ink, and above 1 inside.
+fn Tip.share_covered(self, from: Point, to: Point, x: Int, y: Int) -> F64 {
+  0.5 - @distance_outside(from, to, middle(x), middle(y)) / F64(units_a_pixel)
 }
 
 fn middle(pixel: Int) -> F64 { (F64(pixel) + 0.5) * F64(units_a_pixel) }

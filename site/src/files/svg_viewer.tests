@@ -46,7 +46,9 @@ fn animate(edit line: List<Place>, tag: Tag, now: Int) {
 fn value_at(animation: Tag, share: F64) -> List<F64> {
   keys = numbers(animation.get("keyTimes").replace(";", " "))
   values = animation.get("values").split(';').list().map(each => numbers(each))
-  is_valid = keys.size == values.size and keys[0] == 0.0 and keys.last() == 1.0
+  is_valid = keys.size == values.size
+    and keys[0] == 0.0
+    and keys.last() == 1.0
     and every i in 1..keys.size { keys[i - 1] <= keys[i] }
   if not is_valid { panic("a viewer would drop this animation") }
 
@@ -75,7 +77,8 @@ fn dashed(line: [Place], pattern: [F64]) -> List<Place> {
 
 fn transformed(place: Place, transform: Str) -> Place {
   if transform == "scale(1)" { return place }
-  [a, b, c, d, e, f] = numbers(transform.replace("matrix(", "").replace(")", "")) else panic("an unknown transform")
+  [a, b, c, d, e, f] =
+    numbers(transform.replace("matrix(", "").replace(")", "")) else panic("an unknown transform")
   Place { x: a * place.x + c * place.y + e, y: b * place.x + d * place.y + f }
 }
 
@@ -83,7 +86,10 @@ fn read_tag(source: Str) -> Tag {
   (name, rest) = source.cut(' ')
   pieces = (rest else "").split('"').list()
   var attributes = Map<Text, Text>()
-  for i in 0..pieces.size - 1 by 2 { attributes[pieces[i].trim().replace("=", "")] = pieces[i + 1] }
+  for i in 0..pieces.size - 1 by 2 {
+    attributes[pieces[i].trim().replace("=", "")] = pieces[i + 1]
+  }
+
   Tag { name, attributes }
 }
 

@@ -9,6 +9,13 @@ pub const largest_tap = 20
 pub data Bounds { left: Int, top: Int, right: Int, bottom: Int }
 
 pub fn Bounds.around(points: [Point]) -> Bounds {
+  claim every point in points {
+    result.left <= point.x <= result.right and result.top <= point.y <= result.bottom
+  }
+
+  claim 0 <= result.left <= card_width and 0 <= result.right <= card_width
+  claim 0 <= result.top <= card_height and 0 <= result.bottom <= card_height
+
   var bounds = Bounds { left: card_width, top: card_height, right: 0, bottom: 0 }
   for point in points {
     bounds.left = min(bounds.left, point.x)
