@@ -57,6 +57,8 @@ pub spec fn line_inks(line: [Point], tip: Tip, spot: Spot) -> Bool {
 
 // Which pixels one step inks is taken from the code, and is only tested.
 pub spec fn step_inks(from: Point, to: Point, tip: Tip, spot: Spot) -> Bool {
+  opaque
+
   share = tip.share_covered(from, to, spot.x, spot.y)
   is_within(spot.x, spot.y, tip.pixels_near(from, to))
     and share > 0.0
@@ -129,9 +131,22 @@ fn Bitmap.paint_pixel(edit self, x: Column, y: Row, share: F64, layer: Layer) {
 
 // The pixels of a part of the card.
 pub fn Bitmap.patch(self, area: Bounds) -> Patch {
+  claim result.pixels.size == Int(result.width) * result.height
+  claim every spot: Spot {
+    ink_in(result, spot) == if is_in(spot, area) { some(@has_ink(spot)) } else { none }
+  }
+
   box = in_pixels(area)
   var pixels = List<u8>()
   for y in box.top..box.bottom {
+    invariant pixels.size == (y - box.top) * box.width()
+    invariant every spot: Spot {
+      if spot.y < y and is_within(spot.x, spot.y, box) {
+        pixels.get((spot.y - box.top) * box.width() + spot.x - box.left)
+          == @pixels[spot.y * width + spot.x]
+      }
+    }
+
     pixels.extend(@pixels[y * width + box.left..y * width + box.right])
   }
 
@@ -142,6 +157,26 @@ pub fn Bitmap.patch(self, area: Bounds) -> Patch {
     height: u16(box.height()),
     pixels,
   }
+}
+
+// Whether a patch has ink at a spot, or none if the spot is outside it.
+pub spec fn ink_in(patch: Patch, spot: Spot) -> Bool? {
+  (x, y) = (spot.x - patch.left, spot.y - patch.top)
+  if not (0 <= x < patch.width and 0 <= y < patch.height) { return none }
+  (try patch.pixels.get(y * patch.width + x)) / trim_shades >= spot.shade
+}
+
+pub spec fn is_in(spot: Spot, area: Bounds) -> Bool { is_within(spot.x, spot.y, in_pixels(area)) }
+
+// A part of the card that takes in all the ink of these lines.
+pub fn inked_area(lines: [List<Point>], nib: Nib) -> Bounds {
+  claim every spot: Spot {
+    every line in lines {
+      if line_inks(line, Tip(nib), spot) { is_in(spot, result) }
+    }
+  }
+
+  Bounds.around(lines.flatten()).grown(Tip(nib).reach())
 }
 
 pub fn palette(paper: Paper) -> List<u8> {
