@@ -1,5 +1,7 @@
+import ../rules/sample
 import ../rules/shapes { edited, line, tap, through, track_of }
 import ../rules/track { Timing }
+import ./gif_reader { read_frames }
 
 // What a viewer shows once it has painted all these frames.
 fn played(all: [Frame]) -> List<u8> {
@@ -29,6 +31,17 @@ test "the frames add up to the drawn strokes, however they were cut up and hurri
   is_same =
     played(frames(Schedule(track, each(100, 400)), Look {})) == drawn.patch(whole_card).pixels
   expect is_same
+}
+
+test "the sample's saved file starts as a bare card, and ends with its strokes and its border" {
+  set_time_limit(120s)
+  lettering = sample.lettering()
+  saved = read_frames(picture(Schedule(lettering, 100), Look {}, true))
+  var card = Bitmap(:sprigs)
+  starts_bare = played(saved[..1]) == card.patch(whole_card).pixels
+  card.write(lettering.strokes.map(each => each.points), :italic)
+  ends_whole = played(saved) == card.patch(whole_card).pixels
+  expect starts_bare and ends_whole
 }
 
 test "the frames last as long as the writing, and then rest" {

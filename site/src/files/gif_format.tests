@@ -1,31 +1,5 @@
 import random
-
-// A plain decoder, written from the format's description.
-fn expand(bytes: [u8]) -> List<u8> {
-  var runs = List<List<u8>>(), previous = List<u8>(), pixels = List<u8>()
-  var width = 8, position = 0
-  loop {
-    var code = 0
-    for bit in 0..width {
-      code += ((Int(bytes[(position + bit) / 8]) >> ((position + bit) % 8)) & 1) << bit
-    }
-
-    position += width
-    if code == 129 { return pixels }
-    if code == 128 {
-      runs = List.filled_by(130, color => List.filled(1, u8(color)))
-      previous.clear()
-      width = 8
-      continue
-    }
-
-    run: List<u8> = if code < runs.size { copy runs[code] } else { previous + [previous[0]] }
-    if not previous.is_empty() and runs.size < 4096 { runs.push(previous + [run[0]]) }
-    if runs.size == 1 << width and width < 12 { width += 1 }
-    pixels.extend(run)
-    previous = run
-  }
-}
+import ./gif_reader { expand, read_frames }
 
 fn noise(count: Int, colors: Int) -> List<u8> {
   var numbers = random.new(7)
@@ -40,6 +14,35 @@ test "pixels read back, at each length round where the codes first widen" {
 test "pixels read back after the codes have run out and started over" {
   pixels = noise(15_000, 128)
   expect expand(compress(pixels)) == pixels
+}
+
+// No two pixels come next to each other twice, so each one takes a code of its own.
+fn unrepeating(count: Int) -> List<u8> {
+  List.filled_by(count, i => u8(i * (i / 128 * 2 + 1) % 128))
+}
+
+test "pixels read back if they end just where the codes widen, or run out" {
+  pixels = unrepeating(each(512, 1024, 2048, 4096) - 130 + each(-2..4))
+  is_same = expand(compress(pixels)) == pixels
+  expect is_same
+}
+
+type Side = u16 where 1 <= it <= 40
+type Colors = Int where 1 <= it <= 128
+
+test "any frames read back from the file" (
+  places: List<(u16, u16, Side, Side)>,
+  colors: Colors,
+  hundredths: u16,
+  repeats: Bool,
+) {
+  if places.is_empty() { return }
+  frames = places.map(((left, top, width, height)) => Frame {
+    patch: Patch { left, top, width, height, pixels: noise(width * height, colors) },
+    hundredths,
+  })
+
+  expect read_frames(encode(List.filled(384, u8(';')), frames, repeats)) == frames
 }
 
 test "a picture of two pixels is laid out as the format says" {

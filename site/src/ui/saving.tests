@@ -1,5 +1,6 @@
 import test_tabs { css, wait }
-import ./person { blank_card, open_with_taps }
+import ../files/svg_viewer { shown }
+import ./person { blank_card, draw, open_with_taps }
 
 with test_tabs
 
@@ -34,6 +35,24 @@ test "the saved picture has the card's order, timing and look" {
     and paths[0].contains(`begin="0s;clock.end" dur="3.850000s"`)
   expect paths[3].starts_with(`d="M4600 1000`) and paths[3].contains("clock.begin+0.460000s")
   expect paths[4].starts_with(`d="M1600 1000`) and paths[4].contains("clock.begin+0.810000s")
+}
+
+test "a stroke goes from the pointer to the last frame whole, on the page and in the file" {
+  tab = blank_card()
+  for choice in ["Stationery", "Fine", "Timing"] { tab.click(choice) }
+  draw(tab, [(1000, 1000), (1060, 1000), (1060, 1060)])
+
+  // This splits it one step past its middle, and reverses the second part.
+  for key in ["[", ".", "s", "r"] { tab.press(key) }
+  tab.click("Earlier")
+  tab.press_in("Playhead", "end")
+  on_page =
+    [1, 2].map(number => tab.attribute(css("#writing > :nth-child({number}) > .ink"), "d") else "")
+  expect on_page == ["M1060 1060L1060 1030", "M1000 1000L1030 1000L1060 1000L1060 1030"]
+
+  for choice in ["Save animation", "Web page", "Download"] { tab.click(choice) }
+  in_file = shown(tab.downloads()[0].text(), 3_000_000)
+  expect in_file.map(line => "M" + line.map(place => "{place.x} {place.y}").join("L")) == on_page
 }
 
 test "a web page can be saved to play just once, and Cancel saves nothing" {
