@@ -44,9 +44,10 @@ function serve({ url }, response) {
 
 async function saveAndPlay({ name, card, repeats }) {
   await judge.run(async (card) => {
-    localStorage.setItem("card", JSON.stringify(card));
     window.judge = new (await import("/judge.mjs")).Judge(card);
   }, card);
+  await editor.visit(`${site}/blank.html`);
+  await editor.run((card) => localStorage.setItem("card", JSON.stringify(card)), card);
   await editor.visit(site);
   const clock = await until("the editor", () => editor.run(() => document.querySelector(".clock")?.textContent));
   const seconds = parseFloat(clock.split("/")[1]);
