@@ -45,17 +45,46 @@ pub fn AnimatedPath.new(pass: Pass, nib: Nib) -> AnimatedPath {
   claim result.key_times[0] == 0 and result.key_times.last() == 100_000
   claim never_falls(result.key_times)
 
-  duration = pass.end() - pass.start()
   dashes = dash_lengths(pass.points, nib)
   AnimatedPath {
     points: pass.points,
     hidden_for: pass.start(),
     begin: pass.start(),
-    duration,
-    key_times: pass.times.map(time => partway(0, last_key_time, time - pass.start(), duration)),
+    duration: pass.end() - pass.start(),
+    key_times: key_times_of(pass),
     gap: dashes[dashes.size - 1] + spare_gap,
     dashes,
   }
+}
+
+fn key_times_of(pass: Pass) -> List<Int> {
+  claim result.size == pass.times.size and never_falls(result)
+  claim every at, key_time in result {
+    is_partway(key_time, 0, last_key_time, pass.times[at] - pass.start(), pass.end() - pass.start())
+  }
+
+  duration = pass.end() - pass.start()
+  keys = pass.times.map(time => partway(0, last_key_time, time - pass.start(), duration))
+  prove every later in 0..keys.size {
+    every earlier in 0..later { keys[earlier] <= keys[later] }
+  } by {
+    rounding_keeps_order(
+      keys[earlier],
+      keys[later],
+      pass.times[earlier] - pass.start(),
+      pass.times[later] - pass.start(),
+      duration,
+    )
+  }
+
+  keys
+}
+
+proof fn rounding_keeps_order(first: Int, second: Int, sooner: Int, later: Int, whole: Int) {
+  require whole > 0 and sooner < later
+  require is_partway(first, 0, last_key_time, sooner, whole)
+  require is_partway(second, 0, last_key_time, later, whole)
+  claim first <= second
 }
 
 spec fn never_falls(numbers: [Int]) -> Bool {
