@@ -41,14 +41,7 @@ pub fn Bitmap.write(edit self, lines: [List<Point>], nib: Nib) {
       == ((old self).has_ink(spot) or any line in lines { line_inks(line, Tip(nib), spot) })
   }
 
-  for done, line in lines {
-    invariant every spot: Spot {
-      @has_ink(spot)
-        == ((old self).has_ink(spot) or any at in 0..done { line_inks(lines[at], Tip(nib), spot) })
-    }
-
-    @paint_line(line, Tip(nib), :ink)
-  }
+  for line in lines { @paint_line(line, Tip(nib), :ink) }
 }
 
 pub spec fn line_inks(line: [Point], tip: Tip, spot: Spot) -> Bool {
@@ -76,15 +69,7 @@ fn Bitmap.paint_line(edit self, line: [Point], tip: Tip, layer: Layer) {
     @has_ink(spot) == ((old self).has_ink(spot) or (layer == :ink and line_inks(line, tip, spot)))
   }
 
-  for step in 0..line.size - 1 {
-    invariant every spot: Spot {
-      @has_ink(spot)
-        == ((old self).has_ink(spot)
-          or (layer == :ink and any at in 0..step { step_inks(line[at], line[at + 1], tip, spot) }))
-    }
-
-    @paint_step(line[step], line[step + 1], tip, layer)
-  }
+  for step in 0..line.size - 1 { @paint_step(line[step], line[step + 1], tip, layer) }
 }
 
 fn Bitmap.paint_step(edit self, from: Point, to: Point, tip: Tip, layer: Layer) {
@@ -95,12 +80,6 @@ fn Bitmap.paint_step(edit self, from: Point, to: Point, tip: Tip, layer: Layer) 
 
   box = tip.pixels_near(from, to)
   for y in box.top..box.bottom {
-    invariant every spot: Spot {
-      @has_ink(spot)
-        == ((old self).has_ink(spot)
-          or (spot.y < y and layer == :ink and step_inks(from, to, tip, spot)))
-    }
-
     for x in box.left..box.right {
       invariant every spot: Spot {
         spec is_done = spot.y < y or (spot.y == y and spot.x < x)

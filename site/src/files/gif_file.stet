@@ -7,8 +7,6 @@ import ../rules/stroke { Point, card_height, card_width }
 import ./bitmap { Bitmap, Spot, Tip, ink_in, line_inks, step_inks }
 import ./gif_format { Frame, Patch }
 
-part proofs/gif_file
-
 pub const frame_time = 3 * hundredth
 
 const whole_card = Bounds { left: 0, top: 0, right: card_width, bottom: card_height }
@@ -54,16 +52,9 @@ pub fn frames(timed: Schedule, look: Look) -> List<Frame> {
   ]
   for latest in 0..timed.length.ceil_div(frame_time) {
     invariant all.size == latest + 1
-    invariant every spot: Spot {
-      card.has_ink(spot) == is_written(timed, look.nib, latest * frame_time, spot)
-    }
 
+    // The card has what a viewer would show by now, so a frame needs only what changes on it.
     invariant every spot: Spot { card.has_ink(spot) == shows(all, spot) }
-    invariant every number in 0..all.size {
-      every spot: Spot {
-        shows(all[..number + 1], spot) == is_written(timed, look.nib, number * frame_time, spot)
-      }
-    }
 
     time = latest * frame_time
     patch = write_on(edit card, timed, look.nib, time, time + frame_time)
@@ -86,8 +77,6 @@ fn write_on(edit card: Bitmap, timed: Schedule, nib: Nib, after: Int, until: Int
   lines = timed.passes.filter_map(pass => written_between(pass, after, until))
   prove every pass in timed.passes {
     is_the_rest(written_between(pass, after, until), pass, nib, after, until)
-  } by {
-    nothing_is_missed(pass, nib, after, until)
   }
 
   card.write(lines, nib)
@@ -97,4 +86,13 @@ fn write_on(edit card: Bitmap, timed: Schedule, nib: Nib, after: Int, until: Int
 fn written_between(pass: Pass, after: Int, until: Int) -> List<Point>? {
   (from, to) = (max(1, points_reached(pass, after)), points_reached(pass, until))
   if from < to { pass.points[from - 1..to].list() } else { none }
+}
+
+// Whether `new` has just the ink that a pass gains between two times.
+spec fn is_the_rest(new: List<Point>?, pass: Pass, nib: Nib, after: Int, until: Int) -> Bool {
+  every spot: Spot {
+    has_written(pass, nib, until, spot)
+      == (has_written(pass, nib, after, spot)
+        or (new is some(line) and line_inks(line, Tip(nib), spot)))
+  }
 }

@@ -13,11 +13,6 @@ pub proof fn last_frame_is_the_track(timed: Schedule, look: Look, spot: Spot) {
 
   if frames(timed, look) returns all {
     spec end = (all.size - 1) * frame_time
-    prove every pass in timed.passes {
-      every step in 0..pass.points.size - 1 { pass.times[step + 1] <= end }
-    }
-
-    prove shows(all[..all.size], spot) == is_written(timed, look.nib, end, spot)
     prove all[..all.size] == all
     prove is_written(timed, look.nib, end, spot) == is_drawn
   }
@@ -46,7 +41,6 @@ pub proof fn no_ink_beyond_an_unfinished_step(
   spec now = number * frame_time
   if number < all.size {
     prove shows(all[..number + 1], missing) == is_written(timed, look.nib, now, missing)
-    prove shows(all[..number + 1], shown) == is_written(timed, look.nib, now, shown)
   }
 }
 

@@ -58,12 +58,7 @@ fn path_through(places: [(Int, Int)]) -> Text {
   claim result == unbroken_line(places)
 
   var path = ""
-  for i, (x, y) in places {
-    invariant path == unbroken_line(places[..i])
-
-    path.add("{if i == 0 { "M" } else { "L" }}{x} {y}")
-  }
-
+  for i, (x, y) in places { path.add("{if i == 0 { "M" } else { "L" }}{x} {y}") }
   path
 }
 

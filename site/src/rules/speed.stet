@@ -44,13 +44,8 @@ pub fn step_seconds(stroke: Stroke) -> List<F64> {
     seconds_over(along[step + 1] - along[step], shares[step], shares[step + 1])
   })
 
-  spec is_sound = is_measured_soundly(stroke.points, along)
-  prove if is_sound {
-    every step in 0..seconds.size { 0.0 <= along[step + 1] - along[step] <= 10_000.0 }
-  }
-
-  prove if is_sound { seconds.all(each => 0.0 <= each <= 100.0) }
   padding = padding_for(seconds)
+  spec is_sound = is_measured_soundly(stroke.points, along)
   prove every step, each in seconds {
     spec length = along[step + 1] - along[step]
     if is_sound and length <= each * top_speed * 0.5015 + 0.0001 {

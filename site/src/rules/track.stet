@@ -42,9 +42,6 @@ pub Track is Json
 pub proof fn every_stroke_has_a_clip(track: Track, stroke: Size) {
   require stroke < track.strokes.size
   claim track.clips.any(clip => clip.stroke == stroke)
-
-  prove track.strokes[stroke].steps() > 0
-  prove track.clips.count(clip => clip.covers(stroke, 0)) == 1
 }
 
 pub fn Track.new() -> Track { Track { strokes: [], clips: [] } }
