@@ -4,6 +4,8 @@ Inkling turns lettering that you draw into an announcement that writes itself. I
 
     stet run --watch    # serves the page, and needs Node 22.15 or later
     stet test           # the page's tests need Chromium
+    stet test --scripts # also plays the saved files
+    stet prove          # proves the claims
     stet release        # writes the site to site/dist
 
 ## Using it
@@ -20,18 +22,40 @@ The card is kept in this browser. A saved animation can't be opened for editing 
 
 **The last frame shows exactly the strokes that were drawn.** It's proved that every step of every stroke is in exactly one clip, and that splitting, joining, moving and retiming change no stroke. For any track and tempo, it's proved that the ink worked out for the last frame has every step of the strokes, and no other.
 
-**One pen never draws two strokes at once, or skips part of one.** It's proved that a clip has ink only once all the clips before it are complete, that the pen reaches a clip's points one by one, and that it takes time to lift unless the next clip carries straight on.
+**One pen never draws two strokes at once, or skips part of one.** It's proved that a clip has ink only once all the clips before it are complete, and that the pen reaches a clip's points one by one. Between two points, the ink's tip and the editor's pen are on that step, as far along as the time has gone, to the nearest unit. The pen takes time to lift, unless the next clip carries on in the same stroke from the same place.
 
-**A dot or crossbar is never automatically placed before its stroke.** The offer is the page's only automatic change of order. It's proved that it leaves each mark that was found after every part of the stroke that it was matched with, and after the rest of that word's letters, and that the clips that weren't taken for marks keep their order. Finding marks, their strokes and words goes by shape and place, can be wrong, and is only tested. The tests print cards in hands of many sizes and slants, and compare what's found with what was meant.
+**The saved files keep both of those rules.** These proofs stop just short of the files' bytes.
 
-The claims are in site/src/rules: promises.stet, track.stet, schedule.stet and reading.stet. They cover calls that return, and don't rule out a panic.
+- For the SVG picture, it's proved that there's one path for each clip, through all its points. All start hidden and end whole, and none shows until those before it are whole. Each grows as one dash, which never shrinks, and which reaches each point when the pen does, give or take rounding. The web page holds that same picture. That's for one playing, by a short model of how viewers time an animation. Writing the numbers into tags, the nib's transform and repeating are only tested.
+- For the GIF, it's proved that the frames, painted one over another, show the ink of just the steps that are finished by each one's time, pixel for pixel. So the first has none, the last has every clip's, and none has ink beyond an unfinished step. Which pixels one step inks is only tested, as are the colors, the border, the delays and packing the frames into bytes.
 
-These are only tested:
+**A dot or crossbar is never automatically placed before its stroke.** The offer is the page's only automatic change of order, and the compiler checks that nothing but the offer, the track and the clip's buttons can move a clip. It's proved that:
 
-- turning the pointer's moves into strokes, and the pen's speed in curves
-- that the offer keeps a mark waiting no longer than its word
-- the controls, Undo, storage, and drawing the frames on the page
-- that the saved files follow those frames. The tests read the files' contents, and playing the SVG and the GIF in Chromium was checked by hand.
+- The offer leaves each mark that was found after every part of the stroke that it was matched with.
+- A mark waits for all of its word's letters, and no longer, since no other word comes between.
+- The clips that weren't taken for marks keep their order, and no clip's timing changes.
+- The list of marks that are out of place, by which the offer is shown, is empty just when accepting would change nothing. It's empty after accepting.
+- Moving the marks can't panic.
+
+Finding marks, their strokes and words goes by shape and place, can be wrong, and is only tested. The tests print cards in hands of many sizes and slants, and compare what's found with what was meant.
+
+**An edit changes only what it's about.** It's proved that drawing, erasing, splitting, joining, moving and retiming leave all other clips with their order and their own speed, pause and direction. The parts of a split keep the clip's speed and direction, and only the first has its pause. Joined parts take the timing of the first.
+
+**The pen slows in tight curves.** Where the page measures a radius of 150 or less at both ends of a step, it's proved that the pen's natural speed is at most about half of its top speed. However a stroke is split or reversed, each step takes that natural time, scaled by its clip's speed and the tempo. The first proof supposes that the steps' lengths are in range and that Stet's cube root is right, which is only tested. So are measuring lengths and radii, the scaling itself, and that the pen is fast on a straight line.
+
+The claims are in site/src: the three files named for promises, and beside the code in app.stet, rules/ and files/. They cover calls that return, and rule out a panic only where they say so.
+
+These are checked at run time:
+
+- that a stored card has every step in exactly one clip. One that doesn't is refused.
+- that an edit names a clip that's there, and a place where it can be split or joined
+
+These are only tested, besides what's named above:
+
+- turning the pointer's moves into strokes, and how long lifts and pauses last
+- which marks the offer counts, and that a word's marks keep their own order
+- the controls, Undo, storage, and drawing the frames and the offer on the page
+- that the saved files play. Plain readers in the tests play the SVG's text on generated cards, and read frames back from the GIF's bytes. site/test/play_saved_files.mjs saves three cards from the built page in all three formats, plays them in Chromium, and judges their pixels by the strokes alone. No other browser, and no mail or message app, has been tried.
 
 ## Telling marks from letters
 
