@@ -29,7 +29,7 @@ The card is kept in this browser. A saved animation can't be opened for editing 
 - For the SVG picture, it's proved that there's one path for each clip, through all its points. All start hidden and end whole, and none shows until those before it are whole. Each grows as one dash, which never shrinks, and which reaches each point when the pen does, give or take rounding. The web page holds that same picture. That's for one playing, by a short model of how viewers time an animation. Writing the numbers into tags, the nib's transform and repeating are only tested.
 - For the GIF, it's proved that the frames, painted one over another, show the ink of just the steps that are finished by each one's time, pixel for pixel. So the first has none, the last has every clip's, and none has ink beyond an unfinished step. Which pixels one step inks is only tested, as are the colors, the border, the delays and packing the frames into bytes.
 
-**A dot or crossbar is never automatically placed before its stroke.** The offer is the page's only automatic change of order, and the compiler checks that nothing but the offer, the track and the clip's buttons can move a clip. It's proved that:
+**A dot or crossbar is never automatically placed before its stroke.** The offer is the page's only automatic change of order, and the compiler checks that nothing but the offer, the track and the clip's buttons can move a clip, short of replacing the whole track, as Undo does. It's proved that:
 
 - The offer leaves each mark that was found after every part of the stroke that it was matched with.
 - A mark waits for all of its word's letters, and no longer, since no other word comes between.
