@@ -234,3 +234,30 @@ test "the bars of an H and a t wait for their word" {
   expect marks_and_order(scaled(hitl, each(100, 200, 45, 25)))
     == ([3, 5, 7], [1, 2, 4, 6, 8, 3, 5, 7])
 }
+
+test "a dot isn't taken back to the line above by a tail that loops round it" {
+  tail = through([(1000, 500), (1000, 1450), (900, 1550), (800, 1400), (1200, 800)])
+  strokes = scaled([tail, line(1060, 1480, 1060, 1830), tap(1030, 1300)], each(100, 50))
+  expect order(tidied(track_of(strokes))) == [0, 1, 2]
+}
+
+// The dot is level with the tip of a tail, so it passes for a full stop.
+fn dotted_beside_a_tail(stem: Stroke) -> List<Stroke> {
+  [line(1140, 700, 1140, 1150), stem, tap(1260, 1150)]
+}
+
+test "a small i isn't saved as an accent while its dot stays behind" {
+  strokes = dotted_beside_a_tail(line(1260, 1230, 1260, 1380)) + [line(1260, 1430, 1260, 1700)]
+  expect order(tidied(track_of(strokes))) == [0, 1, 2, 3]
+}
+
+test "a wide i isn't saved as a crossbar while its dot stays behind" {
+  i = dotted_beside_a_tail(through([(1000, 1480), (1260, 1300), (1520, 1480)]))
+  strokes = i + [line(1000, 1200, 1000, 1600), line(1520, 1200, 1520, 1600)]
+  expect order(tidied(track_of(strokes))) == [0, 1, 2, 3, 4]
+}
+
+test "a tiny t isn't saved as a dot while its bar stays behind" {
+  strokes = [line(1000, 952, 1000, 1000), line(989, 968, 1011, 968), line(1000, 1060, 1000, 1114)]
+  expect order(tidied(track_of(strokes))) == [0, 1, 2]
+}
