@@ -14,6 +14,7 @@ table glyph(letter: Char) -> Str {
   'g'  => "70 90 35 100 0 65 0 25 30 0 70 30 70 100 70 -55 40 -80 0 -65"
   'h'  => "0 180 0 0 0 70 35 100 70 75 70 0"
   'i'  => "0 100 0 0, dot 0 150 0 150"
+  'j'  => "30 100 30 -80 0 -130 -50 -120, dot 30 150 30 150"
   'k'  => "0 180 0 0, 60 100 0 45, 0 45 65 0"
   'l'  => "0 180 0 0"
   'm'  => "0 100 0 0 0 70 30 100 55 75 55 0 55 70 85 100 110 75 110 0"
@@ -24,6 +25,7 @@ table glyph(letter: Char) -> Str {
   'v'  => "0 100 37 0 74 100"
   'x'  => "0 100 70 0, 70 100 0 0"
   'y'  => "0 100 37 0, 74 100 10 -80"
+  'z'  => "0 100 65 100 20 10 70 -10 70 -110 40 -140 10 -110 30 -50 110 20"
   'é'  => "0 50 70 55 60 90 35 100 5 80 0 30 30 0 70 10, dot 55 165 25 128"
   'ô'  => "35 100 0 75 0 25 35 0 70 25 70 75 35 100, dot 10 125 35 158 60 125"
   'ü'  => "0 100 0 25 35 0 70 30 70 100 70 0, dot 15 160 15 132, dot 55 160 55 132"
@@ -83,8 +85,9 @@ pub fn print(lines: [Text], hand: Hand, seed: u64 = 0) -> List<Printed> {
 // Three lines of the largest hand fill the card. In a hand under 60, the stem of an i is a speck.
 pub type HandSize = Int where 60 <= it <= 280
 
-// Three lines of these letters, with a few spaces and hyphens between them.
-pub fn any_card(letters: Str, size: Int, seed: u64) -> List<Printed> {
+// Three lines of these letters, with a few spaces and hyphens between them. With less than 260 for
+// `least_leading`, even a short tail can reach the next line's tall letters.
+pub fn any_card(letters: Str, size: Int, seed: u64, least_leading: Int = 300) -> List<Printed> {
   var chance = random.new(seed), choices = List<Char>(), lines = List.filled(3, Text(""))
   for char in letters.chars { choices.push(char) }
   for edit line in lines {
@@ -101,7 +104,7 @@ pub fn any_card(letters: Str, size: Int, seed: u64) -> List<Printed> {
     size,
     slant: chance.below(31),
     spacing: 35 + chance.below(21),
-    leading: 300 + chance.below(101),
+    leading: least_leading + chance.below(101),
     wobble: chance.below(6),
   }
 

@@ -207,6 +207,25 @@ test "in any hand and order, letters keep their order, and a mark follows its tr
   }
 }
 
+type TinyToLarge = Int where 25 <= it <= 250
+
+// On such cards the page can't always tell a mark from a letter. However it errs, the harm that the
+// brief names mustn't follow.
+test "on a crowded card, the offer puts no mark ahead of a stroke of its letter that it followed" (
+  size: TinyToLarge,
+  seed: u64,
+  swaps: List<(u8, u8)>,
+) {
+  var card = any_card("iiijjzzgyptlhoôéüTA", size, seed, least_leading: each(180, 220))
+  for (a, b) in swaps { card.swap(a % card.size, b % card.size) }
+  written = order(tidied(track_of(card.map(part => part.stroke))))
+  for at, mark in written {
+    if card[mark].kind is none { continue }
+    overtaken = written[at..].filter(later => later < mark).map(number => card[number])
+    expect not overtaken.any(part => part.letter == card[mark].letter and part.kind is none)
+  }
+}
+
 test "an E is finished before the next letter is begun" {
   eil: List<Stroke> = [
     line(1000, 900, 1000, 1500),
