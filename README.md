@@ -68,6 +68,8 @@ Where the page can't tell, it treats a stroke as a letter, and leaves it in its 
 - A dot or an accent that's level with the tip of a tail from the line above can be taken for a letter. So can the dot of a stem that's 50 high or less.
 - A full stop just over the tail of a y or a p can be taken for its dot.
 
+**A guess that could put a mark before its stem isn't acted on.** A dot stays where it was drawn if it's among the tails of one line and over a letter of the next, or if something else stands between it and its supposed stem. So does a stroke that seems a mark but has a smaller dot over it or bar across it, since that may be a small i or t. So where lines are crowded, the offer misses more marks.
+
 **A level stroke that starts or ends at an upright, and sticks out on one side only, is part of its letter.** So the arms of an E or an F and the top of a 5 stay where they were drawn. A bar that stands out on both sides, as on a t or a T, is a crossbar. So is one that joins two sides partway up, as in an A or an H. The limits are:
 
 - An overshoot is slight if it's within a quarter of the stroke's length, and within 50 or an eighth of the upright's height, whichever is more. An arm that overshoots further is a crossbar, and the bar of a t that stands out less is an arm.

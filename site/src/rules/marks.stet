@@ -47,11 +47,48 @@ pub fn find(strokes: [Stroke]) -> List<Mark?> {
       }
 
       stem = stems.first_where(other => other != number and marks[other] is none) else continue
+      if kind == :dot and has_rival(boxes[number], boxes[stem], strokes, boxes) { continue }
       marks[number] = Mark { kind, stem }
     }
   }
 
+  for number in smallest_first {
+    if marks[number] is not none and may_be_stem(number, marks, strokes, boxes) {
+      marks[number] = none
+    }
+  }
+
   marks
+}
+
+// Whether a letter in another line lies under a dot too, so that there's no telling whose it is.
+// Either the dot is so low that its supposed stem may be a tail from above, or there's something
+// between the two.
+fn has_rival(dot: Bounds, stem: Bounds, strokes: [Stroke], boxes: [Bounds]) -> Bool {
+  for other, box in boxes {
+    is_in_next_line = dot.bottom > stem.middle() and box.middle() > stem.bottom
+    is_between = is_over(dot, box) and box.bottom < stem.top and box.height() > dot.extent()
+    if (is_in_next_line or is_between) and misfit(dot, strokes[other], box) is not none {
+      return true
+    }
+  }
+
+  false
+}
+
+// What seems a mark may be a letter with a dot or a bar of its own, which would be written first if
+// the letter were saved for later. But a true crossbar often has a neighbor's dot over it.
+fn may_be_stem(number: Int, marks: [Mark?], strokes: [Stroke], boxes: [Bounds]) -> Bool {
+  stem = boxes[number]
+  if stem.height() <= largest_tap { return false }
+  for other, box in boxes {
+    if marks[number]?.kind == :crossbar and marks[other] is not none { continue }
+    if box.extent() >= stem.height() { continue }
+    is_dot = is_over(box, stem) and misfit(box, strokes[number], stem) is not none
+    if is_dot or (box.is_level() and box.is_near(stem, 0)) { return true }
+  }
+
+  false
 }
 
 // The strokes that this one crosses as a bar, tallest first.
@@ -81,10 +118,7 @@ fn stems_below(number: Int, strokes: [Stroke], boxes: [Bounds]) -> List<Size> {
   for other, box in boxes {
     if box.height() <= speck or dot.extent() > max(speck, box.height() * 2 / 3) { continue }
     if is_punctuation_beside(dot, box) { continue }
-    reach = min(highest_dot, box.height() * 3 / 2)
-    misfit =
-      strokes[other].points.filter_map(point => misfit_under(dot, point, reach)).min() else continue
-    stems.push((misfit, other))
+    stems.push((misfit(dot, strokes[other], box) else continue, other))
   }
 
   stems.sorted().map(((_, stem)) => stem)
@@ -108,8 +142,13 @@ fn is_at_foot(dot: Bounds, letter: Bounds) -> Bool {
     and (dot.left - letter.right).abs() <= largest_dot
 }
 
-// How far a point is from lying just under a dot, or none if it isn't under it at all. Writing
-// slants, so a point that's further down may be further to one side.
+// How far the stroke in `box` is from lying just under a dot, or none if it isn't under it at all.
+fn misfit(dot: Bounds, stroke: Stroke, box: Bounds) -> Int? {
+  reach = min(highest_dot, box.height() * 3 / 2)
+  stroke.points.filter_map(point => misfit_under(dot, point, reach)).min()
+}
+
+// Writing slants, so a point that's further down may be further to one side.
 fn misfit_under(dot: Bounds, point: Point, reach: Int) -> Int? {
   drop = point.y - dot.bottom
   offset = (point.x - dot.center()).abs()
