@@ -280,3 +280,13 @@ test "a tiny t isn't saved as a dot while its bar stays behind" {
   strokes = [line(1000, 952, 1000, 1000), line(989, 968, 1011, 968), line(1000, 1060, 1000, 1114)]
   expect order(tidied(track_of(strokes))) == [0, 1, 2]
 }
+
+test "a frame round the card, or a swash under the names, doesn't keep their marks waiting" {
+  ornament = each(
+    through([(300, 400), (5700, 400), (5700, 3300), (300, 3300), (300, 400)]),
+    through([(300, 1200), (250, 1600), (500, 1800), (5500, 1800)]),
+  )
+  lettering = sample.lettering().strokes
+  expect order(tidied(track_of(lettering + [ornament])))
+    == order(tidied(track_of(lettering))) + [lettering.size]
+}
