@@ -48,11 +48,11 @@ table glyph(letter: Char) -> Str {
 // `size` is the height of a small letter, in the card's units. The rest are percentages of that.
 pub data Hand { size: Int, slant: Int = 0, spacing: Int = 45, leading: Int = 333, wobble: Int = 0 }
 
-// `letter` counts through the text, so the strokes of one letter have the same number.
-pub data Printed { stroke: Stroke, kind: Kind?, row: Int, letter: Int }
+// `letter` and `word` count through the text, so the strokes of one have the same number.
+pub data Printed { stroke: Stroke, kind: Kind?, row: Int, letter: Int, word: Int }
 
 pub fn print(lines: [Text], hand: Hand, seed: u64 = 0) -> List<Printed> {
-  var printed = List<Printed>(), chance = random.new(seed), letter = 0
+  var printed = List<Printed>(), chance = random.new(seed), letter = 0, word = 0
   for row, line in lines {
     var left = 100
     for char in line.chars {
@@ -60,7 +60,7 @@ pub fn print(lines: [Text], hand: Hand, seed: u64 = 0) -> List<Printed> {
       var width = if char == ' ' { 60 } else { 0 }
       for part in glyph(char).split(',') {
         if part.is_empty() { continue }
-        numbers = part.words().list().filter_map(word => word.to_int())
+        numbers = part.words().list().filter_map(each => each.to_int())
         slip = chance.below(2 * hand.wobble + 1) - hand.wobble
         var corners = List<(Int, Int)>()
         for i in 0..numbers.size by 2 {
@@ -71,12 +71,15 @@ pub fn print(lines: [Text], hand: Hand, seed: u64 = 0) -> List<Printed> {
         }
 
         kind = Kind.all.first_where(each => part.contains(each.name))
-        printed.push(Printed { stroke: through(corners), kind, row, letter })
+        printed.push(Printed { stroke: through(corners), kind, row, letter, word })
       }
 
       left += width + hand.spacing
       letter += 1
+      if char == ' ' { word += 1 }
     }
+
+    word += 1
   }
 
   printed

@@ -1,3 +1,4 @@
+import ./printing { Hand, print }
 import ./shapes { line, tap, through }
 
 fn words_of(strokes: [Stroke]) -> List<Size> { group(strokes, marks.find(strokes)) }
@@ -36,4 +37,50 @@ test "a tall letter doesn't widen the spaces of joined-up writing" {
     (x + 500, 1100),
   ]))
   expect words_of(joined) == [0, 1]
+}
+
+// In a smaller hand, a space is no wider than a slip.
+type Legible = Int where 100 <= it <= 200
+type Slant = Int where 0 <= it <= 20
+type Margin = Int where 150 <= it <= 300
+
+type Ornament = frame | heart | swash
+
+// The ornament keeps `margin` away from the lettering, except that a frame may be as close as 60.
+fn ornament_round(kind: Ornament, lettering: Bounds, margin: Int) -> Stroke {
+  Bounds { left, top, right, bottom } =
+    lettering.grown(if kind == :frame { margin - 90 } else { margin })
+  center = lettering.center()
+  through(match kind {
+    :frame => [(left, top), (right, top), (right, bottom), (left, bottom), (left, top)]
+    :heart => [
+      (center, top),
+      (right, top - 100),
+      (right, bottom),
+      (center, bottom + 600),
+      (left, bottom),
+      (left, top - 100),
+      (center, top),
+    ]
+    :swash => [(left, lettering.middle()), (left, bottom), (right, bottom)]
+  })
+}
+
+test "in any hand, with or without an ornament, the words are those that the writer meant" (
+  size: Legible,
+  slant: Slant,
+  kind: Ornament?,
+  margin: Margin,
+) {
+  lines: List<Text> = ["", "Emil Anita", "are in love", "at the mill"]
+  card = print(lines.map(line => "  {line}"), Hand { size, slant, spacing: 35 })
+  var strokes = card.map(part => part.stroke)
+  lettering = Bounds.around(strokes.flat_map(stroke => stroke.points))
+  if kind is some(chosen) { strokes.push(ornament_round(chosen, lettering, margin)) }
+  found = words_of(strokes)
+  for at, part in card {
+    expect card.map(other => other.word == part.word)
+      == found[..card.size].map(word => word == found[at])
+    if kind is not none { expect found[card.size] != found[at] }
+  }
 }
