@@ -8,7 +8,7 @@ import ./uprights
 const largest_dot = 170
 
 // How far above its stem a dot may float.
-const highest_dot = 420
+pub const highest_dot = 420
 
 pub type Kind = dot | crossbar
 

@@ -290,3 +290,15 @@ test "a frame round the card, or a swash under the names, doesn't keep their mar
   expect order(tidied(track_of(lettering + [ornament])))
     == order(tidied(track_of(lettering))) + [lettering.size]
 }
+
+test "a mark that's taken for a frame's or a swash's still follows its own stem" {
+  frame = through([(900, 900), (5000, 900), (5000, 3000), (900, 3000), (900, 900)])
+  swash = through([(300, 1600), (300, 900), (3000, 900)])
+  (ornament, stem, mark) = each(
+    (frame, line(1100, 1000, 1100, 1500), line(820, 1150, 1300, 1150)),
+    (frame, line(1500, 1000, 1500, 1400), tap(1500, 820)),
+    (swash, line(1500, 1000, 1500, 1400), tap(1500, 820)),
+  )
+  written = order(tidied(track_of([ornament, stem, mark, line(2500, 1200, 2500, 1600)])))
+  expect written.filter(number => number == 1 or number == 2) == [1, 2]
+}

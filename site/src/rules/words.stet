@@ -1,6 +1,6 @@
 // Groups strokes into words by where they are on the card.
-import ./bounds { Bounds }
-import ./marks { Mark }
+import ./bounds { Bounds, speck }
+import ./marks { Mark, highest_dot }
 import ./stroke { Stroke }
 
 // Strokes this close together are in one word, however small the letters are.
@@ -35,12 +35,20 @@ fn neighborhoods(strokes: [Stroke], found: [Mark?]) -> List<Int> {
   runs = strokes.map(rises_and_falls)
   heights = runs.map(each => median(each))
   usual_height = median(runs.flatten())
+  shapes = List.filled_by(strokes.size, number => shape_of(number, strokes, boxes, found))
   var labels = List.filled_by(strokes.size, number => number)
   for b in 0..strokes.size {
     for a in 0..b {
       if found[a]?.kind == :dot or found[b]?.kind == :dot { continue }
       letter_height = min(usual_height, max(heights[a], heights[b]))
-      if not are_neighbors(boxes[a], boxes[b], letter_height) { continue }
+      space = max(narrowest_space, letter_height * 3 / 5)
+      if not are_neighbors(boxes[a], boxes[b], space) { continue }
+      is_in_reach = [(a, b), (b, a)].all(((one, other)) => {
+        reaches(strokes[one], shapes[one], boxes[other], space)
+          or has_mark_near(one, boxes[other], boxes, found)
+      })
+
+      if not is_in_reach { continue }
       (kept, merged) = (labels[a], labels[b])
       labels = labels.map(label => if label == merged { kept } else { label })
     }
@@ -49,10 +57,57 @@ fn neighborhoods(strokes: [Stroke], found: [Mark?]) -> List<Int> {
   labels
 }
 
-fn are_neighbors(a: Bounds, b: Bounds, letter_height: Int) -> Bool {
+fn are_neighbors(a: Bounds, b: Bounds, space: Int) -> Bool {
   // A tail may hang into the line below, so a small overlap isn't enough.
   shares_line = -a.gap_down(b) >= min(a.height(), b.height()) / 2 - narrowest_space / 2
-  shares_line and a.gap_across(b) <= max(narrowest_space, letter_height * 3 / 5)
+  shares_line and a.gap_across(b) <= space
+}
+
+// A swash sweeps past letters without touching them, and a frame goes both over and under them. The
+// box of either takes in words that it's no part of.
+type Shape = compact | swash | frame
+
+fn shape_of(number: Int, strokes: [Stroke], boxes: [Bounds], found: [Mark?]) -> Shape {
+  (stroke, whole) = (strokes[number], boxes[number])
+  var shape = Shape.compact
+  for other, box in boxes {
+    is_letter = found[other] is none and box.height() > speck
+    is_spanned = whole.left < box.left and box.right < whole.right and whole.gap_down(box) < 0
+    if not is_letter or not is_spanned or comes_near(stroke, box, speck) { continue }
+    passing = stroke.points.filter(point => (point.x - box.center()).abs() <= speck)
+    is_over = passing.any(point => point.y < box.top)
+    if is_over and passing.any(point => point.y > box.bottom) { return :frame }
+    shape = :swash
+  }
+
+  shape
+}
+
+// Whether a stroke can be in one word with the stroke in `box`, given that their boxes are close.
+fn reaches(stroke: Stroke, shape: Shape, box: Bounds, space: Int) -> Bool {
+  match shape {
+    :compact => true
+    :swash => comes_near(stroke, box, space)
+    :frame => false
+  }
+}
+
+// A mark that was matched with a swash or a frame may really belong to a letter that's near it. If
+// the two are in one word, it waits for both.
+fn has_mark_near(stem: Int, letter: Bounds, boxes: [Bounds], found: [Mark?]) -> Bool {
+  for number, role in found {
+    if role?.stem == stem and boxes[number].is_near(letter, highest_dot) { return true }
+  }
+
+  false
+}
+
+// Whether any of a stroke's ink is about level with a box, and no further than `gap` to one side.
+fn comes_near(stroke: Stroke, box: Bounds, gap: Int) -> Bool {
+  stroke.points.any(point => {
+    box.top - speck <= point.y <= box.bottom + speck
+      and box.left - gap <= point.x <= box.right + gap
+  })
 }
 
 // The heights of a stroke's ups and downs. In joined-up writing, most are one small letter high.

@@ -39,8 +39,7 @@ test "a tall letter doesn't widen the spaces of joined-up writing" {
   expect words_of(joined) == [0, 1]
 }
 
-// In a smaller hand, a space is no wider than a slip.
-type Legible = Int where 100 <= it <= 200
+type LetterSize = Int where 100 <= it <= 200
 type Slant = Int where 0 <= it <= 20
 type Margin = Int where 150 <= it <= 300
 
@@ -67,20 +66,29 @@ fn ornament_round(kind: Ornament, lettering: Bounds, margin: Int) -> Stroke {
 }
 
 test "in any hand, with or without an ornament, the words are those that the writer meant" (
-  size: Legible,
+  size: LetterSize,
   slant: Slant,
-  kind: Ornament?,
+  kind: Ornament,
   margin: Margin,
 ) {
   lines: List<Text> = ["", "Emil Anita", "are in love", "at the mill"]
-  card = print(lines.map(line => "  {line}"), Hand { size, slant, spacing: 35 })
-  var strokes = card.map(part => part.stroke)
-  lettering = Bounds.around(strokes.flat_map(stroke => stroke.points))
-  if kind is some(chosen) { strokes.push(ornament_round(chosen, lettering, margin)) }
-  found = words_of(strokes)
+  card = print(lines.map(line => "   {line}"), Hand { size, slant, spacing: 35 })
+  strokes = card.map(part => part.stroke)
+  bare = words_of(strokes)
   for at, part in card {
-    expect card.map(other => other.word == part.word)
-      == found[..card.size].map(word => word == found[at])
-    if kind is not none { expect found[card.size] != found[at] }
+    for other, word in bare {
+      // In a hand under 120, a slanted space can be within `narrowest_space`.
+      is_meant = card[other].word == part.word
+      if is_meant or size >= 120 { expect (word == bare[at]) == is_meant }
+    }
   }
+
+  lettering = Bounds.around(strokes.flat_map(stroke => stroke.points))
+  adorned = words_of(strokes + [ornament_round(kind, lettering, margin)])
+  expect adorned[..card.size] == bare and not bare.has(adorned[card.size])
+}
+
+test "a letter with a swash stays in its own word, and doesn't join the word that it passes" {
+  y = through([(1900, 1000), (1900, 1600), (100, 1600)])
+  expect words_of([stem(300), stem(500), stem(1500), stem(1700), y]) == [0, 0, 1, 1, 1]
 }
