@@ -1,13 +1,11 @@
 #!/usr/bin/env node
 // Saves cards from the built page, plays each file in Chromium, and judges what a guest would see.
 import assert from "node:assert/strict";
-import { once } from "node:events";
-import { existsSync, mkdtempSync, readFileSync, rmSync, writeFileSync } from "node:fs";
-import { createServer } from "node:http";
+import { mkdtempSync, readFileSync, rmSync, writeFileSync } from "node:fs";
 import { tmpdir } from "node:os";
-import { extname, join } from "node:path";
-import { setTimeout as sleep } from "node:timers/promises";
+import { join } from "node:path";
 import { pathToFileURL } from "node:url";
+import { site, until } from "./playing/built_site.mjs";
 import { trials } from "./playing/cards.mjs";
 import { Chromium, findChromium } from "./playing/chromium.mjs";
 
@@ -16,9 +14,6 @@ const framesToSample = 40;
 
 const folder = mkdtempSync(join(tmpdir(), "inkling-"));
 const chromium = new Chromium(findChromium() ?? assert.fail("this test needs Chromium"), join(folder, "profile"));
-const server = createServer(serve).listen(0, "127.0.0.1");
-await once(server, "listening");
-const site = `http://127.0.0.1:${server.address().port}`;
 const editor = await chromium.openWindow(1280, 800);
 const guest = await chromium.openWindow(1200, 720);
 const judge = await chromium.openWindow(100, 100);
@@ -29,17 +24,7 @@ try {
   for (const trial of trials) await saveAndPlay(trial);
 } finally {
   await chromium.close();
-  server.close();
   rmSync(folder, { recursive: true, maxRetries: 10 });
-}
-
-// Serves the built site and the judge. Any other address gives a blank page.
-function serve({ url }, response) {
-  const types = { ".js": "text/javascript", ".mjs": "text/javascript", ".css": "text/css" };
-  const built = join(process.env.SITE, url === "/" ? "index.html" : url);
-  const file = url === "/judge.mjs" ? new URL("playing/judge.mjs", import.meta.url) : built;
-  response.setHeader("content-type", types[extname(url)] ?? "text/html");
-  response.end(existsSync(file) ? readFileSync(file) : "");
 }
 
 async function saveAndPlay({ name, card, repeats }) {
@@ -96,14 +81,6 @@ async function save(format, title, extension, repeats) {
   await download;
   await until("the dialog to close", () => editor.run(() => document.querySelector(".saving") === null));
   return join(folder, `${title}.${extension}`);
-}
-
-async function until(what, question) {
-  for (const deadline = Date.now() + 60_000; Date.now() < deadline; await sleep(10)) {
-    const answer = await question();
-    if (answer) return answer;
-  }
-  assert.fail(`gave up waiting for ${what}`);
 }
 
 async function frameOnShow() {

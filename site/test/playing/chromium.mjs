@@ -48,6 +48,7 @@ export class Chromium extends EventEmitter {
     await call("Page.enable");
     await call("Emulation.setDeviceMetricsOverride", { width, height, deviceScaleFactor: 1, mobile: false });
     return {
+      call,
       visit: (url) => Promise.all([once(this, "Page.loadEventFired"), call("Page.navigate", { url })]),
 
       // The picture is a PNG, in base64.
