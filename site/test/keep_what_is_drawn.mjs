@@ -20,12 +20,33 @@ try {
 }
 
 async function drawWithPalmDown() {
-  await clearCard();
-  await touch("touchStart", [45, 30]);
-  await draw("pen", [10, 10], [20, 10]);
-  await touch("touchEnd");
-  assert.deepEqual(await strokes(), ["10,10 to 20,10"]);
+  const steps = {
+    "palm lands": () => touch("touchStart", [45, 30]),
+    "palm slides": () => touch("touchMove", [42, 28]),
+    "palm lifts": () => touch("touchEnd"),
+    "palm is canceled": () => touch("touchCancel"),
+    "stylus lands": () => point("pen", "mousePressed", [10, 10]),
+    "stylus moves": () => point("pen", "mouseMoved", [20, 10]),
+    "stylus lifts": () => point("pen", "mouseReleased", [20, 10]),
+  };
+  for (const leaving of ["palm lifts", "palm is canceled"]) {
+    // In the first order and the last, one has left before the other lands.
+    const orders = interleavings(["palm lands", "palm slides", leaving], ["stylus lands", "stylus moves", "stylus lifts"]);
+    for (const order of orders.slice(1, -1)) {
+      await clearCard();
+      for (const step of order) await steps[step]();
+      assert.deepEqual(await strokes(), ["10,10 to 20,10"], `wrong ink after: ${order.join(", ")}`);
+    }
+  }
   console.log("a stylus writes while a palm rests on the card");
+}
+
+function interleavings(a, b) {
+  if (a.length === 0 || b.length === 0) return [[...a, ...b]];
+  return [
+    ...interleavings(a.slice(1), b).map((rest) => [a[0], ...rest]),
+    ...interleavings(a, b.slice(1)).map((rest) => [b[0], ...rest]),
+  ];
 }
 
 async function startBrowser() {
@@ -64,10 +85,4 @@ async function touch(type, ...places) {
 async function point(pointerType, type, place, isDown = type !== "mouseReleased") {
   const button = isDown || type === "mouseReleased" ? "left" : "none";
   await editor.call("Input.dispatchMouseEvent", { pointerType, type, button, buttons: Number(isDown), ...(await onScreen(place)) });
-}
-
-async function draw(pointerType, from, to) {
-  await point(pointerType, "mousePressed", from);
-  await point(pointerType, "mouseMoved", to);
-  await point(pointerType, "mouseReleased", to);
 }
