@@ -87,6 +87,7 @@ Where the page can't tell, it treats a stroke as a letter, and leaves it in its 
 - Accents count as dots, and the bar of an A or an H counts as a crossbar. A full stop is neither.
 - A tap draws a tiny dab, so that it shows with the italic nib. Steady hand acts as you draw, and ink is never smoothed afterward.
 - An interrupted stroke is kept, and Escape gives one up. A stroke that leaves the card follows its edge.
+- A stylus takes over from a touch that's on the card, since that's most likely a palm. A palm that comes and goes with no stylus down draws as a finger does.
 - Erase takes a whole stroke with all its parts, since erasing one part would have the pen skip it.
 - A split alone changes no timing. Joined parts take the timing of the first.
 - Tempo scales strokes and lifts, but not a pause that you've set.

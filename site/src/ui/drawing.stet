@@ -11,7 +11,7 @@ const picking_reach = 220.0
 pub type Tool = draw | pick
 
 // `pointer` tells the finger that's drawing from any other that touches the card.
-data Gesture { pointer: Int, line: Sketch }
+data Gesture { pointer: Int, is_touch: Bool, line: Sketch }
 
 var gesture: Gesture? = none
 
@@ -41,11 +41,18 @@ fn place_of(event: PointerEvent) -> Point {
 pub fn press(event: PointerEvent) {
   // If this pointer is already drawing, then the page never heard it being lifted.
   interrupt(event)
+
+  // A touch that's on the card when a stylus lands is the hand that holds it.
+  if event.pen and @gesture?.is_touch == true { abandon() }
   if @gesture is not none { return }
   if @tool == :pick { return pick(event) }
   playhead.go_to_end()
   slack = if @is_steadied { steadying_slack } else { 0.0 }
-  @gesture = Gesture { pointer: event.id, line: Sketch(place_of(event), slack: slack) }
+  @gesture = Gesture {
+    pointer: event.id,
+    is_touch: event.touch,
+    line: Sketch(place_of(event), slack: slack),
+  }
 }
 
 pub fn move(event: PointerEvent) {
