@@ -14,6 +14,7 @@ let chromium, editor;
 try {
   await startBrowser();
   await drawWithPalmDown();
+  await liftUnheard();
 } finally {
   await chromium.close();
   rmSync(profile, { recursive: true, maxRetries: 10 });
@@ -47,6 +48,18 @@ function interleavings(a, b) {
     ...interleavings(a.slice(1), b).map((rest) => [a[0], ...rest]),
     ...interleavings(a, b.slice(1)).map((rest) => [b[0], ...rest]),
   ];
+}
+
+// A menu or another window can take the lift, and the page next hears of a pointer that's up.
+async function liftUnheard() {
+  await clearCard();
+  await point("mouse", "mousePressed", [10, 10]);
+  await point("mouse", "mouseMoved", [20, 10]);
+  await point("mouse", "mouseMoved", [40, 30], false);
+  await point("mouse", "mousePressed", [50, 10]);
+  await point("mouse", "mouseReleased", [50, 10]);
+  assert.deepEqual(await strokes(), ["10,10 to 20,10", "50,10 to 50,10"]);
+  console.log("a pointer that's up draws nothing");
 }
 
 async function startBrowser() {
