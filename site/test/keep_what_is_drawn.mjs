@@ -52,13 +52,20 @@ function interleavings(a, b) {
 
 // A menu or another window can take the lift, and the page next hears of a pointer that's up.
 async function liftUnheard() {
-  await clearCard();
-  await point("mouse", "mousePressed", [10, 10]);
-  await point("mouse", "mouseMoved", [20, 10]);
-  await point("mouse", "mouseMoved", [40, 30], false);
-  await point("mouse", "mousePressed", [50, 10]);
-  await point("mouse", "mouseReleased", [50, 10]);
-  assert.deepEqual(await strokes(), ["10,10 to 20,10", "50,10 to 50,10"]);
+  for (const pointer of ["mouse", "pen"]) {
+    for (const hasMoved of [true, false]) {
+      for (const hovering of [[], [[40, 30]], [[70, 30], [40, 30], [30, 20]]]) {
+        await clearCard();
+        await point(pointer, "mousePressed", [10, 10]);
+        if (hasMoved) await point(pointer, "mouseMoved", [20, 10]);
+        for (const place of hovering) await point(pointer, "mouseMoved", place, false);
+        await point(pointer, "mousePressed", [50, 10]);
+        await point(pointer, "mouseReleased", [50, 10]);
+        const drawn = [...(hasMoved ? ["10,10 to 20,10"] : []), "50,10 to 50,10"];
+        assert.deepEqual(await strokes(), drawn, `wrong ink after ${JSON.stringify({ pointer, hasMoved, hovering })}`);
+      }
+    }
+  }
   console.log("a pointer that's up draws nothing");
 }
 
