@@ -1,4 +1,5 @@
 // What the pointer does on the card: it draws a stroke, or picks a moment of the writing.
+import browser
 import ../rules/frame
 import ../rules/sketch { Sketch }
 import ../rules/stroke { Point, Stroke, card_height, card_width }
@@ -56,11 +57,18 @@ pub fn press(event: PointerEvent) {
 }
 
 pub fn move(event: PointerEvent) {
+  // A menu or another window can take the lift, so a stroke also ends when its pointer is seen up.
+  if not is_down(event) { return interrupt(event) }
   if edit @gesture is some(gesture) and gesture.pointer == event.id {
     gesture.line.follow(place_of(event))
-  } else if @tool == :pick and event.pressure > 0.0 {
+  } else if @tool == :pick {
     pick(event)
   }
+}
+
+// This goes by the buttons, since a device may report no pressure while it's down.
+fn is_down(event: PointerEvent) -> Bool {
+  browser.event_of(event.handle)?.as<browser.MouseEvent>()?.buttons != 0
 }
 
 fn pick(event: PointerEvent) {
