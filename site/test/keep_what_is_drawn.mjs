@@ -5,6 +5,7 @@ import assert from "node:assert/strict";
 import { mkdtempSync, rmSync } from "node:fs";
 import { tmpdir } from "node:os";
 import { join } from "node:path";
+import { setTimeout as sleep } from "node:timers/promises";
 import { site, until } from "./playing/built_site.mjs";
 import { Chromium, findChromium } from "./playing/chromium.mjs";
 
@@ -15,6 +16,7 @@ try {
   await startBrowser();
   await drawWithPalmDown();
   await liftUnheard();
+  await crash();
 } finally {
   await chromium.close();
   rmSync(profile, { recursive: true, maxRetries: 10 });
@@ -67,6 +69,19 @@ async function liftUnheard() {
     }
   }
   console.log("a pointer that's up draws nothing");
+}
+
+async function crash() {
+  await clearCard();
+  await point("mouse", "mousePressed", [10, 20]);
+  await point("mouse", "mouseReleased", [30, 20]);
+
+  // A save may take a moment, but not the minute that a browser allows itself.
+  await sleep(3000);
+  await chromium.kill();
+  await startBrowser();
+  await until("the card to come back", async () => (await strokes()).join() === "10,20 to 30,20");
+  console.log("the card outlasts a crash");
 }
 
 async function startBrowser() {

@@ -21,7 +21,9 @@ export class Chromium extends EventEmitter {
 
     // Root can't have Chromium's sandbox. Only this project's own files are opened.
     if (process.getuid?.() === 0) flags.push("--no-sandbox");
-    this.#process = spawn(program, flags, { stdio: ["ignore", "ignore", "ignore", "pipe", "pipe"] });
+
+    // It has a process group of its own, for `kill`. It still ends with this script, when the pipe closes.
+    this.#process = spawn(program, flags, { detached: true, stdio: ["ignore", "ignore", "ignore", "pipe", "pipe"] });
 
     let unread = "";
     this.#process.stdio[4].setEncoding("utf8").on("data", (text) => {
@@ -67,6 +69,13 @@ export class Chromium extends EventEmitter {
   async close() {
     const exited = once(this.#process, "exit");
     this.call("Browser.close");
+    await exited;
+  }
+
+  // Ends all of this browser's processes at once, as a crash or a flat battery would.
+  async kill() {
+    const exited = once(this.#process, "exit");
+    process.kill(-this.#process.pid, "SIGKILL");
     await exited;
   }
 }
