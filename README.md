@@ -16,7 +16,7 @@ Inkling turns lettering that you draw into an announcement that writes itself. I
 4. Move the playhead by the ruler, by a clip, or by touching the ink with **Pick**. Then split, join, reverse, move, retime or erase what's under it. Press `?` for the keys.
 5. Choose paper, a nib and a border under **Stationery**. **Save animation** gives one self-contained file: a GIF, a web page or an SVG picture. Those show the ink appearing, without the editor's pen.
 
-The card is kept in this browser. A saved animation can't be opened for editing again.
+The card is kept in this browser, and outlasts a crash. A saved animation can't be opened for editing again.
 
 ## The rules, and what's proved
 

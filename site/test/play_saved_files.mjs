@@ -32,6 +32,8 @@ async function saveAndPlay({ name, card, repeats }) {
     window.judge = new (await import("/judge.mjs")).Judge(card);
   }, card);
   await editor.visit(`${site}/blank.html`);
+
+  // The page takes a card from here as long as it has saved none itself, and no trial edits one.
   await editor.run((card) => localStorage.setItem("card", JSON.stringify(card)), card);
   await editor.visit(site);
   const clock = await until("the editor", () => editor.run(() => document.querySelector(".clock")?.textContent));

@@ -44,7 +44,7 @@ pub fn clips(tab: BrowserTab) -> List<Text> { tab.texts(css(".clip")) }
 
 pub fn clock(tab: BrowserTab) -> Text { tab.texts(css(".clock"))[0] }
 
-// Opens the page on a card that was drawn earlier.
+// Opens the page on a card that an earlier version kept, as `:unsent` can't be set before a visit.
 pub fn open_with(strokes: [Stroke]) -> BrowserTab {
   tab = open_blank_tab()
   tab.store(:local, "card", json.encode(Card { track: track_of(strokes) }))

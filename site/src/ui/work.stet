@@ -8,7 +8,13 @@ import ../rules/sample
 import ../rules/schedule { Schedule }
 
 live first_card = Card { track: sample.lettering() }
-live saved = storage.slot("card", @first_card, on.outside_change: take_saved())
+
+// Only the `:unsent` area outlasts a crash. Until there's a card in it, one that an earlier version
+// left in `:local` stands in.
+live left_earlier = storage.slot("card", @first_card)
+
+live saved =
+  storage.slot("card", @left_earlier.value, area: :unsent, on.outside_change: take_saved())
 
 // The card has a var of its own, so that a person can go on working if the storage is full.
 pub var current: Card = @saved.value

@@ -1,5 +1,6 @@
 import test_tabs { open_tab }
-import ./person { blank_card, draw, ink }
+import ../rules/shapes { line }
+import ./person { blank_card, draw, ink, open_with }
 
 with test_tabs
 
@@ -23,6 +24,16 @@ test "the card outlasts a reload" {
   expect ink(tab) == ["10,10 to 20,10"]
 }
 
+test "a card that an earlier version kept is carried on, and doesn't come back once it's cleared" {
+  tab = open_with([line(1000, 1000, 2000, 1000)])
+  draw(tab, [(1000, 2000), (2000, 2000)])
+  tab.reload()
+  expect ink(tab) == ["10,10 to 20,10", "10,20 to 20,20"]
+  tab.click("Clear the card")
+  tab.reload()
+  expect tab.is_visible("Write your names here")
+}
+
 test "two tabs share a card, and Undo can't erase the other's work" {
   tab = blank_card()
   other = open_tab("/")
@@ -42,7 +53,7 @@ test "drawing goes on when the browser's storage is full" {
 
 test "a damaged save gives the sample" {
   tab = blank_card()
-  tab.store(:local, "card", "\{\"track\":")
+  tab.store(:unsent, "card", "\{\"track\":")
   tab.reload()
   expect tab.is_visible("This is a sample.")
 }
