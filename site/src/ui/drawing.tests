@@ -25,6 +25,17 @@ test "a hesitant stroke plays for as long as a brisk one" {
   expect tab.texts(css(".clock")) == brisk
 }
 
+test "on a phone, a rest that flickers by a pixel isn't played back" {
+  tab = blank_card()
+  tab.resize(390, 800)
+  draw(tab, [(1000, 1000), (2000, 1000), (3000, 1000)])
+  brisk = tab.texts(css(".clock"))
+  tab.click("Undo")
+  resting = List.filled_by(41, i => (2000, 1000 + i % 2 * 18))
+  draw(tab, [(1000, 1000)] + resting + [(3000, 1000)])
+  expect tab.texts(css(".clock")) == brisk
+}
+
 test "a stroke that runs off the card stops at its edge" {
   tab = blank_card()
   draw(tab, [(5000, 1000), (6400, 1000)])
