@@ -1,5 +1,5 @@
 import test_tabs { css, open_tab, wait }
-import ./person { begin_stroke, blank_card, draw, ink, paper }
+import ./person { begin_stroke, blank_card, clock, draw, ink, paper }
 
 with test_tabs
 
@@ -34,6 +34,25 @@ test "on a phone, a rest that flickers by a pixel isn't played back" {
   resting = List.filled_by(41, i => (2000, 1000 + i % 2 * 18))
   draw(tab, [(1000, 1000)] + resting + [(3000, 1000)])
   expect tab.texts(css(".clock")) == brisk
+}
+
+test "on any screen, a long rest plays as a short one does, if it trembles by up to two pixels" {
+  set_time_limit(120s)
+  tab = blank_card()
+  tab.resize(each(320, 390, 700, 1000, 1920), 900)
+  pixel = (6000.0 / tab.bounding_box(paper()).width).to_int_clamped(1)
+  tremble: List<(Int, Int)> =
+    each([(0, 0), (0, 2)], [(0, 0), (-2, 0)], [(0, 0), (1, 1), (2, 0), (1, -1)])
+  var clocks = List<Text>()
+  for rounds in [1, 8] {
+    rest =
+      List.filled(rounds, tremble).flatten().map(((x, y)) => (2000 + x * pixel, 1000 + y * pixel))
+    draw(tab, [(1000, 1000)] + rest + [(3000, 1000)])
+    clocks.push(clock(tab))
+    tab.click("Undo")
+  }
+
+  expect clocks[0] == clocks[1]
 }
 
 test "a stroke that runs off the card stops at its edge" {
