@@ -86,6 +86,7 @@ Where the page can't tell, it treats a stroke as a letter, and leaves it in its 
 - The order that you draw or drag in is your own. If it has a dot before its stem, the page says so and offers to mend it, but moves nothing unasked.
 - Accents count as dots, and the bar of an A or an H counts as a crossbar. A full stop is neither.
 - A tap draws a tiny dab, so that it shows with the italic nib. Steady hand acts as you draw, and ink is never smoothed afterward.
+- A resting hand adds nothing if it trembles by up to two pixels. A wider tremble is ink, which the pen goes over too, unless Steady hand is on.
 - An interrupted stroke is kept, and Escape gives one up. A stroke that leaves the card follows its edge.
 - A stylus takes over from a touch that's on the card, since that's most likely a palm. A palm that comes and goes with no stylus down draws as a finger does.
 - Erase takes a whole stroke with all its parts, since erasing one part would have the pen skip it.

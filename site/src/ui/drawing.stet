@@ -49,11 +49,8 @@ pub fn press(event: PointerEvent) {
   if @tool == :pick { return pick(event) }
   playhead.go_to_end()
   slack = if @is_steadied { steadying_slack } else { 0.0 }
-  @gesture = Gesture {
-    pointer: event.id,
-    is_touch: event.touch,
-    line: Sketch(place_of(event), slack: slack),
-  }
+  line = Sketch(place_of(event), slack: slack, pixel: F64(card_width) / event.width)
+  @gesture = Gesture { pointer: event.id, is_touch: event.touch, line }
 }
 
 pub fn move(event: PointerEvent) {

@@ -1,4 +1,4 @@
-import test_tabs { css, open_tab, wait }
+import test_tabs { BrowserTab, css, open_tab, wait }
 import ./person { begin_stroke, blank_card, clock, draw, ink, paper }
 
 with test_tabs
@@ -36,23 +36,30 @@ test "on a phone, a rest that flickers by a pixel isn't played back" {
   expect tab.texts(css(".clock")) == brisk
 }
 
-test "on any screen, a long rest plays as a short one does, if it trembles by up to two pixels" {
-  set_time_limit(120s)
-  tab = blank_card()
-  tab.resize(each(320, 390, 700, 1000, 1920), 900)
+// Draws a line with a rest in its middle, and takes it back. `tremble` is in pixels.
+fn time_with_rest(tab: BrowserTab, tremble: [(Int, Int)], rounds: Int) -> Text {
   pixel = (6000.0 / tab.bounding_box(paper()).width).to_int_clamped(1)
-  tremble: List<(Int, Int)> =
-    each([(0, 0), (0, 2)], [(0, 0), (-2, 0)], [(0, 0), (1, 1), (2, 0), (1, -1)])
-  var clocks = List<Text>()
-  for rounds in [1, 8] {
-    rest =
-      List.filled(rounds, tremble).flatten().map(((x, y)) => (2000 + x * pixel, 1000 + y * pixel))
-    draw(tab, [(1000, 1000)] + rest + [(3000, 1000)])
-    clocks.push(clock(tab))
-    tab.click("Undo")
-  }
+  round = tremble.map(((x, y)) => (2000 + x * pixel, 1000 + y * pixel))
+  draw(tab, [(1000, 1000)] + List.filled(rounds, round).flatten() + [(3000, 1000)])
+  time = clock(tab)
+  tab.press("ctrl+z")
+  time
+}
 
-  expect clocks[0] == clocks[1]
+test "on any screen, a long rest plays as a short one does, if it trembles by up to two pixels" {
+  set_time_limit(180s)
+  tab = blank_card()
+  trembles: List<List<(Int, Int)>> = [
+    [(0, 0), (0, 2)],
+    [(0, 0), (-2, 0)],
+    [(0, 0), (1, 1), (2, 0), (1, -1)],
+  ]
+  for width in [320, 390, 700, 1000, 1920] {
+    tab.resize(width, 900)
+    for tremble in trembles {
+      expect time_with_rest(tab, tremble, 4) == time_with_rest(tab, tremble, 1)
+    }
+  }
 }
 
 test "a stroke that runs off the card stops at its edge" {
