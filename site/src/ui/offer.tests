@@ -34,6 +34,15 @@ test "a dot that was drawn before its stem is pointed out, and the offer mends i
   expect clips(tab) == ["Stroke 2", "Dot 1"]
 }
 
+test "the keyboard shows which marks the offer means, until it leaves or the offer goes" {
+  tab = open_with([tap(1000, 850), line(1000, 1000, 1000, 1400)])
+  tab.focus(accept)
+  expect tab.count(css(".offered")) == 1
+  keys: List<Text> = each(["tab"], ["backspace", "ctrl+z"], ["enter", "ctrl+z"])
+  for key in keys { tab.press(key) }
+  expect tab.is_visible(accept) and tab.count(css(".offered")) == 0
+}
+
 test "the offer comes and goes as a dot is moved, and as its word grows and shrinks" {
   tab = open_with([line(1000, 1000, 1000, 1400), tap(1000, 850)])
   expect not tab.is_visible(accept)
