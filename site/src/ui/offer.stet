@@ -7,8 +7,15 @@ import ./work
 
 live strays = work.reading.marks_out_of_place(work.track.clips)
 
-// While the pointer is on the offer, the card shows which marks it means.
+// While the pointer or the focus is on the offer, the card shows which marks it means.
 var is_considered = false
+
+// An offer that's taken away isn't told that they've left it.
+task forget_offer {
+  run while @strays.is_empty()
+
+  @is_considered = false
+}
 
 pub view Offer() {
   if not @strays.is_empty() {
@@ -17,18 +24,15 @@ pub view Offer() {
       aria-label="Dots and crossbars"
       on.pointerenter={@is_considered = true}
       on.pointerleave={@is_considered = false}
+      on.focusin={@is_considered = true}
+      on.focusout={@is_considered = false}
     >
       <h2>"Dot the i’s last?"</h2>
       <p>
         "A fluent hand finishes each word, and then goes back for its marks. That would move {names.mark_count(@strays, work.reading)}."
       </p>
       <EarlyMarks/>
-      <button
-        on.click={
-          @is_considered = false
-          edits.save_marks_for_last()
-        }
-      >
+      <button on.click={edits.save_marks_for_last()}>
         <Icon name={icons.sparkles}/>"Save them for each word’s end"
       </button>
     </section>
