@@ -4,9 +4,18 @@ Inkling turns lettering that you draw into an announcement that writes itself. I
 
     stet run --watch    # serves the page, and needs Node 22.15 or later
     stet test           # the page's tests need Chromium
-    stet test --scripts # also plays the saved files
+    stet test --scripts # also plays the saved files, and tries a stylus and a crash
     stet prove          # proves the claims
     stet release        # writes the site to site/dist
+
+## Open questions for the owner
+
+1. **Should a late dot still go back to its word?** It does, as you asked. That's the one time a mark moves earlier, so a wrong guess at its stem could still put it before the true one. If marks only ever moved later, it could be proved that none overtakes any letter, whichever one it belongs to.
+2. **Should Clear the card ask first?** Undo brings the lettering back, but not after a reload, and not once another tab has changed the card. There's one card, so clearing it in a second tab to start another clears the first tab's too. The alternative is to ask, or to keep several cards.
+3. **Are the limits under "Telling marks from letters" acceptable?** The likeliest to be met is a small one-letter word, such as "a", that's saved until the line below. The alternative is a control with which a person says what a clip is.
+4. **Should a wide tremble be hurried over?** One of over two pixels is ink, so the pen goes over it, and a hesitation shows. The alternative is to have Steady hand on from the start.
+5. **Should a stroke that leaves the card stop there?** It follows the edge, which leaves ink where the pointer never was.
+6. **Does lettering need a way without a pointer?** Everything else can be done by keyboard.
 
 ## Using it
 
@@ -29,7 +38,7 @@ The card is kept in this browser, and outlasts a crash. A saved animation can't 
 - For the SVG picture, it's proved that there's one path for each clip, through all its points. All start hidden and end whole, and none shows until those before it are whole. Each grows as one dash, which never shrinks, and which reaches each point when the pen does, give or take rounding. The web page holds that same picture. That's for one playing, by a short model of how viewers time an animation. Writing the numbers into tags, the nib's transform and repeating are only tested.
 - For the GIF, it's proved that the frames, painted one over another, show the ink of just the steps that are finished by each one's time, pixel for pixel. So the first has none, the last has every clip's, and none has ink beyond an unfinished step. Which pixels one step inks is only tested, as are the colors, the border, the delays and packing the frames into bytes.
 
-**A dot or crossbar is never automatically placed before its stroke.** The offer is the page's only automatic change of order, and the compiler checks that nothing but the offer, the track and the clip's buttons can move a clip, short of replacing the whole track, as Undo does. It's proved that:
+**A dot or crossbar is never automatically placed before its stroke.** The offer is the page's only automatic change of order, and the compiler checks that nothing but the offer, the track and the clip's buttons can move a clip, short of erasing and redrawing its stroke, or replacing the whole track, as Undo does. That the offer waits to be accepted is only tested. For the marks and words that the page finds, it's proved that:
 
 - The offer leaves each mark that was found after every part of the stroke that it was matched with.
 - A mark waits for all of its word's letters, and no longer, since no other word comes between.
@@ -37,7 +46,7 @@ The card is kept in this browser, and outlasts a crash. A saved animation can't 
 - The list of marks that are out of place, by which the offer is shown, is empty just when accepting would change nothing. It's empty after accepting.
 - Moving the marks can't panic.
 
-Finding marks, their strokes and words goes by shape and place, can be wrong, and is only tested. The tests print cards in hands of many sizes and slants, and compare what's found with what was meant.
+Finding marks, their strokes and words goes by shape and place, can be wrong, and is only tested. The tests print cards in hands of many sizes and slants, and compare what's found with what was meant. On crowded cards, where some guesses are wrong, they check that no mark overtakes its true letter. So the rule in bold is proved only as far as those guesses are right.
 
 **An edit changes only what it's about.** It's proved that drawing, erasing, splitting, joining, moving and retiming leave all other clips with their order and their own speed, pause and direction. The parts of a split keep the clip's speed and direction, and only the first has its pause. Joined parts take the timing of the first.
 
@@ -47,14 +56,14 @@ The claims are in site/src: the three files named for promises, and beside the c
 
 These are checked at run time:
 
-- that a stored card has every step in exactly one clip. One that doesn't is refused.
+- that a stored card has every step in exactly one clip. One that doesn't is refused, and the sample shows in its place.
 - that an edit names a clip that's there, and a place where it can be split or joined
 
 These are only tested, besides what's named above:
 
 - turning the pointer's moves into strokes, and how long lifts and pauses last
 - which marks the offer counts, and that a word's marks keep their own order
-- the controls, Undo, storage, and drawing the frames and the offer on the page
+- the controls, Undo, storage, and drawing the frames and the offer on the page. site/test/keep_what_is_drawn.mjs gives Chromium a simulated stylus and palm, and kills it to see that the card is kept. No real stylus has been tried.
 - that the saved files play. Plain readers in the tests play the SVG's text on generated cards, and read frames back from the GIF's bytes. site/test/play_saved_files.mjs saves three cards from the built page in all three formats, plays them in Chromium, and judges their pixels by the strokes alone. No other browser, and no mail or message app, has been tried.
 
 ## Telling marks from letters
@@ -68,7 +77,7 @@ Where the page can't tell, it treats a stroke as a letter, and leaves it in its 
 - A dot or an accent that's level with the tip of a tail from the line above can be taken for a letter. So can the dot of a stem that's 50 high or less.
 - A full stop just over the tail of a y or a p can be taken for its dot.
 
-**A guess that could put a mark before its stem isn't acted on.** A dot stays where it was drawn if it's among the tails of one line and over a letter of the next, or if something else stands between it and its supposed stem. So does a stroke that seems a mark but has a smaller dot over it or bar across it, since that may be a small i or t. So where lines are crowded, the offer misses more marks.
+**A guess that could put a mark before its stem isn't acted on.** A dot stays where it was drawn if it's among the tails of one line and over a letter of the next, or if something else stands between it and its supposed stem. So does a stroke that seems a mark but has a smaller dot over it or bar across it, since that may be a small i or t. So where lines are crowded, the offer misses more marks. A dot that's left among tails counts as a letter of the word above, whose marks then wait for it.
 
 **A level stroke that starts or ends at an upright, and sticks out on one side only, is part of its letter.** So the arms of an E or an F and the top of a 5 stay where they were drawn. A bar that stands out on both sides, as on a t or a T, is a crossbar. So is one that joins two sides partway up, as in an A or an H. The limits are:
 
