@@ -281,6 +281,11 @@ test "a tiny t isn't saved as a dot while its bar stays behind" {
   expect order(tidied(track_of(strokes))) == [0, 1, 2]
 }
 
+test "a tiny i's dot isn't given past it, to a line below that was written first" {
+  strokes = [line(1000, 1100, 1000, 1300), line(1000, 950, 1000, 1000), tap(1000, 925)]
+  expect Reading(strokes).marks == [none, none, none]
+}
+
 test "a frame round the card, or a swash under the names, doesn't keep their marks waiting" {
   ornament = each(
     through([(300, 400), (5700, 400), (5700, 3300), (300, 3300), (300, 400)]),
