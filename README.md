@@ -8,15 +8,6 @@ Inkling turns lettering that you draw into an announcement that writes itself. I
     stet prove          # proves the claims
     stet release        # writes the site to site/dist
 
-## Open questions for the owner
-
-1. **Should a late dot still go back to its word?** It does, as you asked. That's the one time a mark moves earlier, so a wrong guess at its stem could still put it before the true one. If marks only ever moved later, it could be proved that none overtakes any letter, whichever one it belongs to.
-2. **Should Clear the card ask first?** Undo brings the lettering back, but not after a reload, and not once another tab has changed the card. There's one card, so clearing it in a second tab to start another clears the first tab's too. The alternative is to ask, or to keep several cards.
-3. **Are the limits under "Telling marks from letters" acceptable?** The likeliest to be met is a small one-letter word, such as "a", that's saved until the line below. The alternative is a control with which a person says what a clip is.
-4. **Should a wide tremble be hurried over?** One of over two pixels is ink, so the pen goes over it, and a hesitation shows. The alternative is to have Steady hand on from the start.
-5. **Should a stroke that leaves the card stop there?** It follows the edge, which leaves ink where the pointer never was.
-6. **Does lettering need a way without a pointer?** Everything else can be done by keyboard.
-
 ## Using it
 
 1. Press **Start your own**, and letter the card as slowly as you like. **Steady hand** and **Guides** help with a mouse.
@@ -26,6 +17,18 @@ Inkling turns lettering that you draw into an announcement that writes itself. I
 5. Choose paper, a nib and a border under **Stationery**. **Save animation** gives one self-contained file: a GIF, a web page or an SVG picture. Those show the ink appearing, without the editor's pen.
 
 The card is kept in this browser, and outlasts a crash. A saved animation can't be opened for editing again.
+
+## Arranging
+
+**Arrange** lays out lettering that's already drawn, and never draws. Sizes here are in the card's units, of which it's 6000 across and 3600 down.
+
+- **A selection is whole strokes,** with all their clips, wherever the playhead is. A press on unselected ink selects its word, and with Shift adds or removes a word. A box from bare paper selects the strokes wholly inside it. **Select word** takes the word under the playhead.
+- **It never gains or swaps strokes by itself.** Escape, a tap on bare paper outside it, or another tool clears it. So does anything that adds or erases a stroke, and any change in another tab. It outlasts the Undo of a move or a resize.
+- **A move** is by a drag, by the arrow keys (10 units, or 100 with Shift), or by **Center across** and **Center down**. It stops at the card's edge, and can slide along it.
+- **A resize** is by a corner handle, which holds the opposite corner still, or by **Larger** and **Smaller**, which scale by 5/4 and 4/5 about the middle. It stops at the edge, or where any stroke is a quarter or four times its drawn size. The selection stops as a whole, and the nib keeps its width.
+- **Laying out keeps the clips'** order, splits, speeds, pauses and directions. Lifts follow the new distances, the pen's speed follows the new lengths and curves, and words and marks are found afresh.
+- **Write earlier** gathers the selection's clips before the run of one word's clips that precedes the first of them, and **Write later** after the run that follows the last. **Erase selection**, or Backspace, removes the selected strokes.
+- Each drag or press that changes the card is one step of Undo, and Escape gives up a drag. A button that can do nothing is disabled.
 
 ## The rules, and what's proved
 
@@ -90,13 +93,22 @@ Where the page can't tell, it treats a stroke as a letter, and leaves it in its 
 - A frame or a swash that passes just under a dot, or through a crossbar, joins that word, so that the mark waits for both.
 - A tall stroke that's close to two lines, such as a large & or one side of a frame that's drawn in pieces, makes one word of both. So does an underline that crosses the tails of two words.
 
+## What the owner has settled
+
+- A late dot goes back to its word when the offer is accepted. That's the one time the page moves a mark earlier.
+- "Automatically placed" means the page's own reordering. A person may put a dot first, by drawing, dragging or arranging. The page then says so and offers to mend it, but moves nothing unasked.
+- Clear the card doesn't ask. Undo brings the lettering back, though not after a reload, or once another tab has changed the card.
+- The limits under "Telling marks from letters" stand.
+- A tremble of over two pixels is ink, which the pen goes over too, unless Steady hand is on.
+- A stroke that leaves the card while it's being drawn follows the edge.
+- Drawing needs a pointer. Everything else can be done by keyboard.
+
 ## Where the brief was silent
 
-- The order that you draw or drag in is your own. If it has a dot before its stem, the page says so and offers to mend it, but moves nothing unasked.
 - Accents count as dots, and the bar of an A or an H counts as a crossbar. A full stop is neither.
 - A tap draws a tiny dab, so that it shows with the italic nib. Steady hand acts as you draw, and ink is never smoothed afterward.
-- A resting hand adds nothing if it trembles by up to two pixels. A wider tremble is ink, which the pen goes over too, unless Steady hand is on.
-- An interrupted stroke is kept, and Escape gives one up. A stroke that leaves the card follows its edge.
+- A resting hand adds nothing if it trembles by up to two pixels.
+- An interrupted stroke is kept, and Escape gives one up.
 - A stylus takes over from a touch that's on the card, since that's most likely a palm. A palm that comes and goes with no stylus down draws as a finger does.
 - Erase takes a whole stroke with all its parts, since erasing one part would have the pen skip it.
 - A split alone changes no timing. Joined parts take the timing of the first.
