@@ -13,7 +13,7 @@ pub fn through(corners: [(Int, Int)]) -> Stroke {
     }
   }
 
-  Stroke { points }
+  Stroke(points)
 }
 
 pub fn line(x1: Int, y1: Int, x2: Int, y2: Int) -> Stroke { through([(x1, y1), (x2, y2)]) }
@@ -21,12 +21,27 @@ pub fn line(x1: Int, y1: Int, x2: Int, y2: Int) -> Stroke { through([(x1, y1), (
 pub fn tap(x: Int, y: Int) -> Stroke { line(x, y, x, y) }
 
 pub fn scaled(strokes: [Stroke], percent: Int) -> List<Stroke> {
-  strokes.map(each => Stroke {
-    points: each.points.map(point => Point {
-      x: point.x * percent / 100,
-      y: point.y * percent / 100,
-    }),
-  })
+  strokes.map(each => Stroke(each.points.map(point => Point {
+    x: point.x * percent / 100,
+    y: point.y * percent / 100,
+  })))
+}
+
+// The first word is a stem, its dot and an upright. The second is two uprights.
+pub fn two_words() -> List<Stroke> {
+  [
+    line(1000, 1160, 1000, 1500),
+    tap(1000, 1000),
+    line(1200, 900, 1200, 1500),
+    line(3000, 900, 3000, 1500),
+    line(3200, 900, 3200, 1500),
+  ]
+}
+
+// Where a stroke starts and ends, as "1000,900 to 1000,1500".
+pub fn ends(stroke: Stroke) -> Text {
+  (first, last) = (stroke.points[0], stroke.points[stroke.steps()])
+  "{first.x},{first.y} to {last.x},{last.y}"
 }
 
 pub fn track_of(strokes: [Stroke]) -> Track {

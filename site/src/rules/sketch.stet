@@ -38,7 +38,7 @@ pub fn Sketch.finish(take self, pointer: Point) -> Stroke {
     @reach(pointer)
   }
 
-  Stroke { points: @points }
+  Stroke(@points)
 }
 
 fn Sketch.tip(self) -> Point { @points[@points.size - 1] }

@@ -11,7 +11,7 @@ fn speed_round(radius: F64) -> F64 {
     Point.nearest(1500.0 + radius * angle.cos(), 1500.0 + radius * angle.sin())
   })
 
-  speed_at(Stroke { points }, steps / 2)
+  speed_at(Stroke(points), steps / 2)
 }
 
 test "a straight line starts gently, and reaches top speed" {
@@ -45,10 +45,7 @@ test "any ring is taken at the speed that its radius calls for, all the way roun
 ) {
   spacing = if is_hasty { 32.0 } else { 16.0 }
   stride = (if is_clockwise { 360.0 } else { -360.0 }) * spacing / (tau * F64(radius))
-  ring = Stroke {
-    points: List.filled_by(101, i => around_center(radius, F64(start) + F64(i) * stride)),
-  }
-
+  ring = Stroke(List.filled_by(101, i => around_center(radius, F64(start) + F64(i) * stride)))
   seconds = step_seconds(ring)
 
   // Rounding moves a point by up to 0.71, which bends the line through three that are 60 apart.
@@ -77,7 +74,7 @@ test "the pen brakes before a corner, and speeds up after it" {
 
 test "a stroke takes as long from either end" {
   bent = through([(0, 30), (1000, 0), (2000, 30)])
-  backward = Stroke { points: bent.points.reversed() }
+  backward = Stroke(bent.points.reversed())
   expect step_seconds(bent).sum().is_near(step_seconds(backward).sum(), 0.000001)
 }
 

@@ -26,8 +26,78 @@ pub fn Point.toward(self, other: Point, share: F64) -> Point {
   Point.nearest(F64(@x) + F64(other.x - @x) * share, F64(@y) + F64(other.y - @y) * share)
 }
 
-// Even a dot has two points, though they may be the same.
-pub data Stroke is Json { points: List<Point> } where points.size >= 2
+// Placements count in millionths, so that resizing again and again builds up no error.
+pub const fine = 1_000_000
+
+pub const smallest_scale = fine / 4
+pub const largest_scale = fine * 4
+
+pub type Scale = Int where smallest_scale <= it <= largest_scale
+
+// This is far enough to take any point anywhere on the card, at any scale.
+pub type Offset = Int where -5 * card_width * fine <= it <= 5 * card_width * fine
+
+// Scales a drawing evenly from the card's top left corner, and then moves it.
+pub data Placement is Json { scale: Scale = fine, across: Offset = 0, down: Offset = 0 }
+
+pub fn Placement.exact_x(self, x: Across) -> Int { x * @scale + @across }
+
+pub fn Placement.exact_y(self, y: Down) -> Int { y * @scale + @down }
+
+// Whether a drawn point is put at `placed`, to the nearest unit.
+fn Placement.puts(self, drawn: Point, placed: Point) -> Bool {
+  -fine / 2 <= drawn.x * @scale + @across - placed.x * fine < fine / 2
+    and -fine / 2 <= drawn.y * @scale + @down - placed.y * fine < fine / 2
+}
+
+// A stroke as it was drawn, and how it has been arranged since.
+data Original is Json { points: List<Point>, placement: Placement }
+
+// `points` are where the ink is now. Even a dot has two, though they may be the same. A stroke
+// that's still as it was drawn has no `original`.
+pub type Stroke { pub readonly points: List<Point>, original: Original? = none }
+  claim @points.size >= 2
+  // However often it's arranged, it's what was drawn, only moved and evenly scaled.
+  claim if @original is some(original) {
+    original.points.size == @points.size
+      and every i, point in @points { original.placement.puts(original.points[i], point) }
+  }
+
+pub Stroke is Json
+
+pub fn Stroke.new(take points: List<Point>) -> Stroke {
+  require points.size >= 2
+
+  Stroke { points }
+}
+
+pub fn Stroke.drawn(self) -> read List<Point> {
+  if @original is some(original) { original.points } else { @points }
+}
+
+pub fn Stroke.placement(self) -> Placement { @original?.placement else Placement {} }
+
+// The ink is worked out afresh from what was drawn, and never from an earlier arrangement of it.
+pub fn Stroke.placed(self, placement: Placement) -> Stroke {
+  claim result.drawn() == @drawn() and result.placement() == placement
+
+  drawn = @drawn()
+  if placement == Placement {} { return Stroke(drawn) }
+  points = drawn.map(point => Point {
+    x: nearest_unit(placement.exact_x(point.x)),
+    y: nearest_unit(placement.exact_y(point.y)),
+  })
+
+  Stroke { points, original: Original { points: drawn, placement } }
+}
+
+fn nearest_unit(exact: Int) -> Int { (exact + fine / 2).floor_div(fine) }
+
+// Whether each number stands for the same drawing in both lists, however it's arranged.
+pub fn are_same_drawings(these: [Stroke], those: [Stroke]) -> Bool {
+  these.size == those.size
+    and every number, stroke in these { stroke.drawn() == those[number].drawn() }
+}
 
 // Step n of a stroke is the short straight line from its point n to the next.
 pub fn Stroke.steps(self) -> Size { @points.size - 1 }

@@ -1,7 +1,7 @@
 // The track holds the strokes, and the clips that say in what order and at what pace they're
 // written. Only this file can change one, so no handler can lose or repeat any ink.
 import json { Json }
-import ./stroke { Point, Stroke }
+import ./stroke { Point, Stroke, are_same_drawings }
 
 // A percentage of the pen's natural speed.
 pub type Pace = Int where 25 <= it <= 400
@@ -176,4 +176,12 @@ pub fn Track.rearrange(edit self, take clips: List<Clip>) {
   claim identical(@strokes, old @strokes) and identical(@clips, clips)
 
   @clips = clips
+}
+
+// Puts the same drawings in other places, or at other sizes.
+pub fn Track.lay_out(edit self, take strokes: List<Stroke>) {
+  proved require are_same_drawings(strokes, @strokes)
+  claim identical(@strokes, strokes) and identical(@clips, old @clips)
+
+  @strokes = strokes
 }
