@@ -1,21 +1,55 @@
 // Moves and resizes a selection.
+import ./bounds { Bounds }
+import ./resizing { Pivot, same_size }
 import ./selection { Selection }
 import ./stroke { Placement, Stroke, are_same_drawings, card_height, card_width, fine }
 
-pub type Adjustment = move(across: Int, down: Int) | center_across | center_down
+pub table Corner | is_right: Bool | is_bottom: Bool {
+  top_left       | false          | false
+  top_right      | true           | false
+  bottom_left    | false          | true
+  bottom_right   | true           | true
+}
+
+pub type Adjustment =
+  | move(across: Int, down: Int)
+  | center_across
+  | center_down
+  | larger
+  | smaller
+  | pull(corner: Corner, across: Int, down: Int)
 
 // All the strokes, once the selected ones have been adjusted as far as the limits allow.
 pub fn adjusted(strokes: [Stroke], selected: Selection, adjustment: Adjustment) -> List<Stroke> {
   claim are_same_drawings(result, strokes)
   claim every number, stroke in strokes { selected.has(number) or result[number] == stroke }
 
-  box = selection.bounds_of(selected, strokes) else return strokes.list()
-  (across, down) = match adjustment {
-    :move(across, down) => (across, down)
-    :center_across => (card_width / 2 - box.center(), 0)
-    :center_down => (0, card_height / 2 - box.middle())
+  exact = selection.exact_bounds_of(selected, strokes) else return strokes.list()
+  box = selection.in_units(exact)
+  middle = Pivot { x: exact.center(), y: exact.middle() }
+  match adjustment {
+    :move(across, down) => moved(strokes, selected, box, across, down)
+    :center_across => moved(strokes, selected, box, card_width / 2 - box.center(), 0)
+    :center_down => moved(strokes, selected, box, 0, card_height / 2 - box.middle())
+    :larger => resized(strokes, selected, exact, middle, same_size * 5 / 4)
+    :smaller => resized(strokes, selected, exact, middle, same_size * 4 / 5)
+    :pull(corner, across, down) => resized(
+      strokes,
+      selected,
+      exact,
+      opposite(corner, exact),
+      pulled(corner, exact, across, down),
+    )
   }
+}
 
+fn moved(
+  strokes: [Stroke],
+  selected: Selection,
+  box: Bounds,
+  across: Int,
+  down: Int,
+) -> List<Stroke> {
   x = across.clamp(-box.left, card_width - box.right)
   y = down.clamp(-box.top, card_height - box.bottom)
   List.filled_by(strokes.size, number => {
@@ -31,4 +65,37 @@ fn shifted(stroke: Stroke, across: Int, down: Int) -> Stroke {
     across: was.across + across * fine,
     down: was.down + down * fine,
   })
+}
+
+fn resized(
+  strokes: [Stroke],
+  selected: Selection,
+  exact: Bounds,
+  pivot: Pivot,
+  wanted: Int,
+) -> List<Stroke> {
+  factor = resizing.allowed(wanted, strokes, selected, exact, pivot)
+  List.filled_by(strokes.size, number => {
+    if selected.has(number) {
+      resizing.scaled(strokes[number], pivot, factor)
+    } else {
+      strokes[number]
+    }
+  })
+}
+
+fn opposite(corner: Corner, exact: Bounds) -> Pivot {
+  Pivot {
+    x: if corner.is_right { exact.left } else { exact.right },
+    y: if corner.is_bottom { exact.top } else { exact.bottom },
+  }
+}
+
+// The factor that takes a corner along its diagonal, as near as it can go to where it's pulled.
+fn pulled(corner: Corner, exact: Bounds, across: Int, down: Int) -> Int {
+  if exact.extent() == 0 { return same_size }
+  x = F64(exact.width()) / F64(if corner.is_right { fine } else { -fine })
+  y = F64(exact.height()) / F64(if corner.is_bottom { fine } else { -fine })
+  growth = (F64(across) * x + F64(down) * y) / (x * x + y * y)
+  ((1.0 + growth) * F64(same_size)).round().to_int_clamped(0)
 }

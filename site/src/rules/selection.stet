@@ -1,17 +1,41 @@
 // The strokes that are being arranged, by their numbers.
 import ./bounds { Bounds }
-import ./stroke { Stroke }
+import ./stroke { Stroke, nearest_unit }
 
 pub type Selection = Set<Int>
 
 // The bounds of the pen's path, or none if no stroke is selected.
 pub fn bounds_of(selected: Selection, strokes: [Stroke]) -> Bounds? {
+  exact_bounds_of(selected, strokes).map(in_units)
+}
+
+// The same in millionths of a unit, before the points are rounded.
+pub fn exact_bounds_of(selected: Selection, strokes: [Stroke]) -> Bounds? {
   var whole: Bounds? = none
   for number, stroke in strokes {
     if not selected.has(number) { continue }
-    box = Bounds.around(stroke.points)
+    box = exact_bounds(stroke)
     whole = whole?.including(box) else box
   }
 
   whole
+}
+
+pub fn exact_bounds(stroke: Stroke) -> Bounds {
+  (drawn, placement) = (Bounds.around(stroke.drawn()), stroke.placement())
+  Bounds {
+    left: placement.exact_x(drawn.left),
+    top: placement.exact_y(drawn.top),
+    right: placement.exact_x(drawn.right),
+    bottom: placement.exact_y(drawn.bottom),
+  }
+}
+
+pub fn in_units(exact: Bounds) -> Bounds {
+  Bounds {
+    left: nearest_unit(exact.left),
+    top: nearest_unit(exact.top),
+    right: nearest_unit(exact.right),
+    bottom: nearest_unit(exact.bottom),
+  }
 }

@@ -91,7 +91,7 @@ pub fn Stroke.placed(self, placement: Placement) -> Stroke {
   Stroke { points, original: Original { points: drawn, placement } }
 }
 
-fn nearest_unit(exact: Int) -> Int { (exact + fine / 2).floor_div(fine) }
+pub fn nearest_unit(exact: Int) -> Int { (exact + fine / 2).floor_div(fine) }
 
 // Whether each number stands for the same drawing in both lists, however it's arranged.
 pub fn are_same_drawings(these: [Stroke], those: [Stroke]) -> Bool {
