@@ -1,6 +1,7 @@
 // The strokes that are being arranged, by their numbers.
 import ./bounds { Bounds }
 import ./stroke { Stroke, nearest_unit }
+import ./track { Track }
 
 pub type Selection = Set<Int>
 
@@ -38,4 +39,22 @@ pub fn in_units(exact: Bounds) -> Bounds {
     right: nearest_unit(exact.right),
     bottom: nearest_unit(exact.bottom),
   }
+}
+
+pub fn erase(selected: Selection, edit track: Track) {
+  claim track.strokes == unselected(old track.strokes, selected, 0)
+
+  // Erasing renumbers the later strokes, so it goes from the last.
+  spec before = track.strokes
+  for number in reverse 0..track.strokes.size {
+    invariant track.strokes == before[..number + 1] + unselected(before, selected, number + 1)
+
+    if selected.has(number) { track.erase(number) }
+  }
+}
+
+// The strokes that aren't selected, from one number on.
+spec fn unselected(strokes: [Stroke], selected: Selection, from: Int) -> [Stroke] {
+  if not (0 <= from < strokes.size) { return [] }
+  (if selected.has(from) { [] } else { [strokes[from]] }) + unselected(strokes, selected, from + 1)
 }
