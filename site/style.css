@@ -6,6 +6,7 @@
   --font-size: 14px;
   --font-heading: "Iowan Old Style", Palatino, Georgia, serif;
   --desk: light-dark(#ebe3da, #191514);
+  --selection: #3b8be0;
 }
 
 .editor {

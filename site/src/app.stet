@@ -2,8 +2,11 @@ import icons { Icon }
 import widgets/tabs
 import widgets/toasts
 import widgets/tooltips
+import ./rules/gathering
 import ./rules/reading { Reading }
 import ./rules/track { Track }
+import ./ui/arrange_bar { ArrangeBar }
+import ./ui/drawing
 import ./ui/inspector { Inspector }
 import ./ui/keys
 import ./ui/offer { Offer }
@@ -16,9 +19,10 @@ import ./ui/toolbar { Toolbar }
 import ./ui/transport { Transport }
 import ./ui/work
 
-// Clips change places only by the offer, or by the controls with which a person moves one.
-claim never uses Track.rearrange except [Reading.save_marks_for_last]
+// Clips change places only by the offer, or by the controls with which a person moves them.
+claim never uses Track.rearrange except [Reading.save_marks_for_last, gathering.gather]
 claim never uses Reading.save_marks_for_last except [Offer]
+claim never uses gathering.gather except [ArrangeBar]
 claim never uses Track.move except [Inspector, Timeline]
 
 // The quickest way to explain the page is to show it at work.
@@ -31,7 +35,11 @@ task play_sample {
 view Page() {
   <main class="editor" on.keydown={keys.press(event)}>
     <TopBar/>
-    <section class="desk" aria-label="Card"><Toolbar/><Stage/></section>
+    <section class="desk" aria-label="Card">
+      <Toolbar/>
+      <Stage/>
+      if drawing.tool == :arrange { <ArrangeBar/> }
+    </section>
     <SidePanel/>
     <section class="track-panel" aria-label="Track"><Transport/><Timeline/></section>
     if saving.is_open { <saving.SaveDialog/> }

@@ -1,13 +1,12 @@
 import json
 import ./sample
+import ./selection { all_of }
 import ./shapes { ends, line, tap, through, track_of, two_words }
 import ./speed
 import ./stroke { Point }
 import ./track { Track }
 
 fn first_word() -> Selection { Set.of([0, 1, 2]) }
-
-fn all_of(strokes: [Stroke]) -> Selection { Set.of(List.filled_by(strokes.size, number => number)) }
 
 fn after(strokes: [Stroke], selected: Selection, adjustments: [Adjustment]) -> List<Stroke> {
   var arranged = strokes.list()

@@ -1,7 +1,9 @@
 // Scales a selection about a pivot. Places here are exact, in millionths of a unit.
 import ./bounds { Bounds }
 import ./selection { Selection }
-import ./stroke { Placement, Scale, Stroke, card_height, card_width, fine, largest_scale, smallest_scale }
+import ./stroke {
+  Placement, Scale, Stroke, card_height, card_width, fine, largest_scale, smallest_scale,
+}
 
 // A factor counts in finer steps than a scale does, so that it can reach a limit exactly.
 pub const same_size = 10 * fine
@@ -9,14 +11,21 @@ pub const same_size = 10 * fine
 pub data Pivot { x: Int, y: Int }
 
 // The factor that's nearest to the one that's wanted, and that suits all of the selection.
-pub fn allowed(wanted: Int, strokes: [Stroke], selected: Selection, box: Bounds, pivot: Pivot) -> Int {
+pub fn allowed(
+  wanted: Int,
+  strokes: [Stroke],
+  selected: Selection,
+  box: Bounds,
+  pivot: Pivot,
+) -> Int {
   // A selection that has no size looks the same at any scale.
   if box.extent() == 0 { return same_size }
   var factor = wanted
   for number, stroke in strokes {
     if not selected.has(number) { continue }
     scale = stroke.placement().scale
-    factor = factor.clamp(factor_between(scale, smallest_scale), factor_between(scale, largest_scale))
+    factor =
+      factor.clamp(factor_between(scale, smallest_scale), factor_between(scale, largest_scale))
   }
 
   factor = within(factor, pivot.x - box.left, pivot.x)
@@ -27,12 +36,14 @@ pub fn allowed(wanted: Int, strokes: [Stroke], selected: Selection, box: Bounds,
 
 fn factor_between(from: Scale, to: Scale) -> Int { (to * same_size).ceil_div(from) }
 
-// Limits a factor, where the ink goes `reach` from the pivot, and the card's edge is `room` from it.
+// Limits a factor, where the ink goes `reach` from the pivot, and the card's edge is `room` from
+// it.
 fn within(factor: Int, reach: Int, room: Int) -> Int {
   if reach <= 0 { return factor }
   if room - reach > fine / 2 { return min(factor, room * same_size / reach) }
 
-  // The ink is on the edge. If it only lies along it, it can grow for as long as it rounds to there.
+  // The ink is on the edge. If it only lies along it, it can grow for as long as it rounds to
+  // there.
   most = if reach < fine / 2 { (room + fine / 2 - 1) * same_size / reach } else { same_size }
   min(factor, max(same_size, most))
 }
@@ -43,8 +54,18 @@ pub fn scaled(stroke: Stroke, pivot: Pivot, factor: Int) -> Stroke {
 
   // The scale is rounded down, so a stroke is held by its side that's toward the pivot. That keeps
   // a corner quite still.
-  (drawn_x, x) = if box.right <= pivot.x { (drawn.right, box.right) } else { (drawn.left, box.left) }
-  (drawn_y, y) = if box.bottom <= pivot.y { (drawn.bottom, box.bottom) } else { (drawn.top, box.top) }
+  (drawn_x, x) = if box.right <= pivot.x {
+    (drawn.right, box.right)
+  } else {
+    (drawn.left, box.left)
+  }
+
+  (drawn_y, y) = if box.bottom <= pivot.y {
+    (drawn.bottom, box.bottom)
+  } else {
+    (drawn.top, box.top)
+  }
+
   stroke.placed(Placement {
     scale,
     across: stretched(x, pivot.x, factor) - drawn_x * scale,

@@ -1,9 +1,24 @@
 // The strokes that are being arranged, by their numbers.
 import ./bounds { Bounds }
+import ./reading { Reading }
 import ./stroke { Stroke, nearest_unit }
 import ./track { Track }
 
 pub type Selection = Set<Int>
+
+pub fn all_of(strokes: [Stroke]) -> Selection {
+  Set.of(List.filled_by(strokes.size, number => number))
+}
+
+// A stroke's word, with its dots and crossbars.
+pub fn word_of(stroke: Size, reading: Reading) -> Selection {
+  var word = Selection()
+  for number, each in reading.words {
+    if each == reading.words[stroke] { word.add(number) }
+  }
+
+  word
+}
 
 // The bounds of the pen's path, or none if no stroke is selected.
 pub fn bounds_of(selected: Selection, strokes: [Stroke]) -> Bounds? {

@@ -3,13 +3,14 @@ import browser
 import ../rules/frame
 import ../rules/sketch { Sketch }
 import ../rules/stroke { Point, Stroke, card_height, card_width }
+import ./arranging
 import ./playhead
 import ./work
 
 const steadying_slack = 60.0
 const picking_reach = 220.0
 
-pub type Tool = draw | pick
+pub type Tool = draw | pick | arrange
 
 // `pointer` tells the finger that's drawing from any other that touches the card.
 data Gesture { pointer: Int, is_touch: Bool, line: Sketch }
@@ -22,14 +23,17 @@ pub var shows_guides = false
 
 pub live wet_ink: List<Point> = @gesture?.line.points else []
 
-// An empty card has nothing to pick, and asks to be written on.
+// An empty card has nothing to pick or arrange, and asks to be written on.
 task draw_on_an_empty_card {
   run while work.is_blank
 
   @tool = :draw
 }
 
-pub fn choose(chosen: Tool) { @tool = chosen }
+pub fn choose(chosen: Tool) {
+  if chosen != @tool { arranging.clear() }
+  @tool = chosen
+}
 
 pub fn toggle_steadying() { @is_steadied = not @is_steadied }
 
@@ -45,7 +49,7 @@ pub fn press(event: PointerEvent) {
 
   // A touch that's on the card when a stylus lands is the hand that holds it.
   if event.pen and @gesture?.is_touch == true { abandon() }
-  if @gesture is not none { return }
+  if @gesture is not none or @tool == :arrange { return }
   if @tool == :pick { return pick(event) }
   playhead.go_to_end()
   slack = if @is_steadied { steadying_slack } else { 0.0 }

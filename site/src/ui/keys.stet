@@ -3,29 +3,33 @@ import page
 import widgets/dialog
 import widgets/shortcuts { Command }
 import ../rules/schedule { hundredth }
+import ./arranging
 import ./drawing
 import ./edits
 import ./playhead
 import ./saving
 import ./work
 
-table Shortcut | label: Str                          | keys: Str {
-  play         | "Play or pause"                     | "space"
-  step_back    | "Playhead back a little"            | ","
-  step_on      | "Playhead on a little"              | "."
-  previous     | "Previous clip"                     | "["
-  next         | "Next clip"                         | "]"
-  split        | "Split at the playhead"             | "s"
-  join         | "Join to the part before"           | "j"
-  turn         | "Reverse the clip"                  | "r"
-  erase        | "Erase the stroke"                  | "backspace"
-  draw         | "Draw"                              | "d"
-  pick         | "Pick"                              | "p"
-  abandon      | "Give up the stroke you're drawing" | "escape"
-  undo         | "Undo"                              | "mod+z"
-  redo         | "Redo"                              | "mod+shift+z"
-  save         | "Save the animation"                | "mod+s"
-  help         | "Show this list"                    | "?"
+table Shortcut | label: Str                                  | keys: Str {
+  play         | "Play or pause"                             | "space"
+  step_back    | "Playhead back a little"                    | ","
+  step_on      | "Playhead on a little"                      | "."
+  previous     | "Previous clip"                             | "["
+  next         | "Next clip"                                 | "]"
+  split        | "Split at the playhead"                     | "s"
+  join         | "Join to the part before"                   | "j"
+  turn         | "Reverse the clip"                          | "r"
+  erase        | "Erase the stroke, or the selection"        | "backspace"
+  draw         | "Draw"                                      | "d"
+  pick         | "Pick"                                      | "p"
+  arrange      | "Arrange"                                   | "a"
+  select_word  | "Select word, in Arrange"                   | "w"
+  select_all   | "Select all, in Arrange"                    | "mod+a"
+  abandon      | "Give up a stroke, a drag or the selection" | "escape"
+  undo         | "Undo"                                      | "mod+z"
+  redo         | "Redo"                                      | "mod+shift+z"
+  save         | "Save the animation"                        | "mod+s"
+  help         | "Show this list"                            | "?"
 }
 
 live commands = Shortcut.all.map(id => Command { id, label: id.label, keys: id.keys })
@@ -38,7 +42,10 @@ pub fn show_help() { @shows_help = true }
 pub fn press(event: KeyEvent) {
   // Space belongs to a button that has the focus.
   if event.key == " " and page.exists("button:focus") { return }
-  run(@listener.press(event, @commands) else return)
+  usable = @commands.filter(
+    command => drawing.tool == :arrange or command.id is not :select_word | :select_all
+  )
+  run(@listener.press(event, usable) else return)
 }
 
 fn run(shortcut: Shortcut) {
@@ -51,10 +58,16 @@ fn run(shortcut: Shortcut) {
     :split => edits.split()
     :join => edits.join()
     :turn => edits.reverse()
-    :erase => edits.erase()
+    :erase => if drawing.tool == :arrange { arranging.erase() } else { edits.erase() }
     :draw => drawing.choose(:draw)
     :pick => if not work.is_blank { drawing.choose(:pick) }
-    :abandon => drawing.abandon()
+    :arrange => if not work.is_blank { drawing.choose(:arrange) }
+    :select_word => arranging.select_word()
+    :select_all => arranging.select_all()
+    :abandon => {
+      drawing.abandon()
+      arranging.clear()
+    }
     :undo => work.undo()
     :redo => work.redo()
     :save => saving.open()

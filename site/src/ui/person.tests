@@ -2,7 +2,7 @@
 import json
 import test_tabs { BrowserTab, css, open_blank_tab, open_tab }
 import ../rules/card { Card }
-import ../rules/shapes { tap, track_of }
+import ../rules/shapes { tap, track_of, two_words }
 import ../rules/stroke { Stroke }
 
 pub fn paper() -> Text { css("#card") }
@@ -55,4 +55,18 @@ pub fn open_with(strokes: [Stroke]) -> BrowserTab {
 // Three taps, which the pen writes from 0.12 to 0.2 s, from 0.42 to 0.5 s, and from 1.12 to 1.2 s.
 pub fn open_with_taps() -> BrowserTab {
   open_with([tap(1000, 1000), tap(1600, 1000), tap(4600, 1000)])
+}
+
+// The card of two words, with Arrange chosen.
+pub fn arranging_two_words() -> BrowserTab {
+  tab = open_with(two_words())
+  tab.click("Arrange")
+  tab
+}
+
+// The numbers of the strokes that are selected on the track, in its order, as "1 2 3".
+pub fn selected(tab: BrowserTab) -> Text {
+  tab.texts(css(".selected .clip"))
+    .map(name => Text(name.replace(",", "").words().list()[1]))
+    .join(" ")
 }

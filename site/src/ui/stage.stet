@@ -6,6 +6,7 @@ import ./card_parts { PaperAndBorder, Writing }
 import ./drawing
 import ./offer { OfferedMarks }
 import ./playhead
+import ./selected_ink { Highlight }
 import ./work
 
 pub view Stage() {
@@ -26,6 +27,7 @@ pub view Stage() {
       if drawing.shows_guides { <Guides/> }
       if work.is_blank and drawing.wet_ink.is_empty() { <Welcome/> }
       <Halo/>
+      <Highlight/>
       <OfferedMarks/>
       <Writing id="writing" time={playhead.time}>
         if not drawing.wet_ink.is_empty() {

@@ -6,6 +6,7 @@ import ../rules/look { plain_path }
 import ../rules/names
 import ../rules/schedule { Pass, hundredth, in_seconds, one_second }
 import ../rules/stroke { Stroke }
+import ./arranging
 import ./edits
 import ./playhead
 import ./work
@@ -97,6 +98,7 @@ view Clips() {
         at={row.at}
         name={row.name}
         word={work.reading.word(clip)}
+        is_selected={arranging.selected.has(clip.stroke)}
         pass={work.timed.passes[row.at]}
         whole={work.strokes[clip.stroke]}
       />
@@ -105,7 +107,7 @@ view Clips() {
 }
 
 // A clip and the lift before it. A part of a stroke is shown over a trace of the `whole`.
-view ClipBlock(at: Size, name: Str, word: Int, pass: Pass, whole: Stroke) {
+view ClipBlock(at: Size, name: Str, word: Int, is_selected: Bool, pass: Pass, whole: Stroke) {
   live is_current = playhead.clip == at
 
   fn go_to_pointer(event: PointerEvent) {
@@ -117,6 +119,7 @@ view ClipBlock(at: Size, name: Str, word: Int, pass: Pass, whole: Stroke) {
     role="presentation"
     class="slot word-{word % 5}"
     class.current={@is_current}
+    class.selected={is_selected}
     on.pointerdown={playhead.pause()}
     on.click={go_to_pointer(event)}
   >
@@ -133,5 +136,6 @@ view ClipBlock(at: Size, name: Str, word: Int, pass: Pass, whole: Stroke) {
       </svg>
       <span class="sr-only">{name}</span>
     </div>
+    if is_selected { <span class="sr-only">"Selected"</span> }
   </div>
 }

@@ -18,6 +18,13 @@ pub view Toolbar() {
       >
         <Icon name={icons.mouse_pointer_2}/>"Pick"
       </button>
+      <button
+        aria-pressed={drawing.tool == :arrange}
+        disabled={work.is_blank}
+        on.click={drawing.choose(:arrange)}
+      >
+        <Icon name={icons.move}/>"Arrange"
+      </button>
     </div>
     <button
       class="ghost small"

@@ -6,6 +6,7 @@ import ../rules/names
 import ../rules/reading { Reading }
 import ../rules/sample
 import ../rules/schedule { Schedule }
+import ../rules/stroke { are_same_drawings }
 
 live first_card = Card { track: sample.lettering() }
 
@@ -22,6 +23,9 @@ var history = History<Card>.new(max_steps: 200)
 
 // Whether the latest step of the history belongs to a slider that's still being dragged.
 var is_sliding = false
+
+// This goes up whenever a stroke's number may have come to stand for another stroke.
+pub var numbering = 0
 
 pub live track = @current.track
 pub live strokes = @track.strokes
@@ -66,6 +70,7 @@ pub fn redo() {
 }
 
 fn keep(take changed: Card) {
+  if not are_same_drawings(changed.track.strokes, @strokes) { @numbering += 1 }
   @saved.set(changed)
   @current = changed
   end_slide()
@@ -74,6 +79,7 @@ fn keep(take changed: Card) {
 // The history goes, or Undo would erase what the other tab did.
 fn take_saved() {
   @current = @saved.value
+  @numbering += 1
   @history.clear()
   end_slide()
 }

@@ -1,0 +1,46 @@
+// The selection, and the changes that a person can ask for to it.
+import ../rules/gathering { Way }
+import ../rules/selection { Selection }
+import ./playhead
+import ./work
+
+var chosen = Selection()
+var chosen_in_numbering = 0
+
+// It's empty once its numbers might stand for other strokes.
+pub live selected: Selection = if @chosen_in_numbering == work.numbering {
+  @chosen
+} else {
+  Selection()
+}
+
+pub live has_selection = not @selected.is_empty()
+
+pub fn select(take strokes: Selection) {
+  @chosen = strokes
+  @chosen_in_numbering = work.numbering
+}
+
+pub fn clear() { select(Selection()) }
+
+pub fn select_all() { select(selection.all_of(work.strokes)) }
+
+pub fn select_word() {
+  at = playhead.clip else return
+  select(selection.word_of(work.track.clips[at].stroke, work.reading))
+}
+
+pub fn can_write(way: Way) -> Bool {
+  gathering.gathered(work.track.clips, @selected, work.reading, way) != work.track.clips
+}
+
+pub fn write(way: Way) {
+  work.change(card => gathering.gather(edit card.track, @selected, work.reading, way))
+  playhead.go_to_clip(work.track.clips.find_where(clip => @selected.has(clip.stroke)) else return)
+}
+
+pub fn erase() {
+  if not @has_selection { return }
+  work.change(card => selection.erase(@selected, edit card.track))
+  playhead.go_to(playhead.time)
+}
