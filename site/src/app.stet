@@ -33,7 +33,7 @@ task play_sample {
 }
 
 view Page() {
-  <main class="editor" on.keydown={keys.press(event)}>
+  <main class="editor" on.keydown={keys.press(event)} on.keyup={keys.release(event)}>
     <TopBar/>
     <section class="desk" aria-label="Card">
       <Toolbar/>

@@ -1,6 +1,7 @@
 // The controls under the card, while Arrange is chosen. They have no tooltips, since an open one
 // would take the Escape that's meant for the selection.
 import icons { Icon }
+import ../rules/layout { Adjustment }
 import ./arranging
 import ./playhead
 
@@ -18,6 +19,16 @@ pub view ArrangeBar() {
     <div class="group">
       <Control icon={icons.whole_word} on.click={arranging.select_word()}>"Select word"</Control>
       <Control icon={icons.square_dashed} on.click={arranging.select_all()}>"Select all"</Control>
+    </div>
+    <div class="group">
+      <Adjuster icon={icons.align_center_vertical} adjustment={:center_across}>
+        "Center across"
+      </Adjuster>
+      <Adjuster icon={icons.align_center_horizontal} adjustment={:center_down}>
+        "Center down"
+      </Adjuster>
+      <Adjuster icon={icons.minimize_2} adjustment={:smaller}>"Smaller"</Adjuster>
+      <Adjuster icon={icons.maximize_2} adjustment={:larger}>"Larger"</Adjuster>
     </div>
     <div class="group">
       <Control
@@ -43,6 +54,16 @@ pub view ArrangeBar() {
       </Control>
     </div>
   </section>
+}
+
+view Adjuster(icon: icons.Drawing, adjustment: Adjustment, children: view()) {
+  <Control
+    icon={icon}
+    disabled={not arranging.can_adjust(adjustment)}
+    on.click={arranging.adjust(adjustment)}
+  >
+    children()
+  </Control>
 }
 
 view Control(icon: icons.Drawing, children: view(), ...button) {

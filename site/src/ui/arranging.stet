@@ -1,5 +1,6 @@
 // The selection, and the changes that a person can ask for to it.
 import ../rules/gathering { Way }
+import ../rules/layout { Adjustment }
 import ../rules/selection { Selection }
 import ./playhead
 import ./work
@@ -28,6 +29,25 @@ pub fn select_all() { select(selection.all_of(work.strokes)) }
 pub fn select_word() {
   at = playhead.clip else return
   select(selection.word_of(work.track.clips[at].stroke, work.reading))
+}
+
+pub fn can_adjust(adjustment: Adjustment) -> Bool {
+  layout.adjusted(work.strokes, @selected, adjustment) != work.strokes
+}
+
+pub fn adjust(adjustment: Adjustment) {
+  work.end_slide()
+  keep_adjusting(adjustment)
+  work.end_slide()
+}
+
+// For a key that's held down. Undo takes back all of its repeats together, up to `work.end_slide`.
+pub fn keep_adjusting(adjustment: Adjustment) {
+  playhead.keep_place(() => {
+    work.slide(
+      card => card.track.lay_out(layout.adjusted(card.track.strokes, @selected, adjustment))
+    )
+  })
 }
 
 pub fn can_write(way: Way) -> Bool {

@@ -1,5 +1,11 @@
-import test_tabs { css, open_tab }
-import ./person { arranging_two_words, blank_card, clips, draw, ink, selected }
+import test_tabs { BrowserTab, css, open_tab }
+import ../files/svg_viewer { shown }
+import ../rules/sample
+import ../rules/shapes { ends, line, two_words }
+import ../rules/track { Timing }
+import ./person {
+  arranging_two_words, blank_card, clips, clock, draw, ink, kept, open_with, places, selected,
+}
 
 with test_tabs
 
@@ -82,4 +88,148 @@ test "the selection doesn't take in what another tab draws" {
   other.click("Erase")
   draw(other, [(5000, 3000), (5500, 3000)])
   expect ink(tab)[4] == "50,30 to 55,30" and selected(tab) == ""
+}
+
+fn select_first_word(tab: BrowserTab) {
+  tab.type("Playhead", "0")
+  tab.click("Select word")
+}
+
+test "centering both ways keeps the time, and takes two Undos" {
+  tab = arranging_two_words()
+  expect tab.is_disabled("Center across") and tab.is_disabled("Larger")
+  for button in ["Select all", "Center across", "Center down"] { tab.click(button) }
+  expect places(tab)[0] == "1900,1760 to 1900,2100" and places(tab)[4] == "4100,1500 to 4100,2100"
+  expect clock(tab) == "1.98 / 1.98 s"
+  expect tab.is_disabled("Center across") and tab.is_disabled("Center down")
+  for button in ["Undo", "Undo"] { tab.click(button) }
+  expect places(tab) == two_words().map(ends) and tab.is_disabled("Undo")
+  expect selected(tab) == "1 2 3 4 5"
+}
+
+test "Larger stops at the edge, and is then disabled" {
+  tab = arranging_two_words()
+  for button in ["Select all", "Larger", "Larger", "Larger"] { tab.click(button) }
+  expect places(tab)[0] == "0,1124 to 0,1773" and places(tab)[4] == "4200,627 to 4200,1773"
+  expect tab.is_disabled("Larger") and tab.is_enabled("Smaller")
+}
+
+test "the sample is shrunk, and after a reload is enlarged to what it was" {
+  set_time_limit(120s)
+  tab = open_tab("/")
+  for button in ["Arrange", "Select all"] { tab.click(button) }
+  for _ in 0..6 { tab.click("Smaller") }
+  expect places(tab)[0] != ends(sample.lettering().strokes[0])
+  tab.reload()
+  for button in ["Arrange", "Select all"] { tab.click(button) }
+  for _ in 0..6 { tab.click("Larger") }
+  expect kept(tab).track.strokes.map(stroke => stroke.points)
+    == sample.lettering().strokes.map(stroke => stroke.points)
+}
+
+test "a split and retimed word is laid out, gathered, written later and erased" {
+  tab = arranging_two_words()
+  for key in ["[", "[", "s", "r"] { tab.press(key) }
+  tab.type("Speed", "200")
+  tab.type("Pause before", "500")
+  for button in ["Later", "Later"] { tab.click(button) }
+  (a, b) = ("Stroke 3, part 1", "Stroke 3, part 2")
+  expect clips(tab) == ["Stroke 1", "Dot 2", a, "Stroke 4", "Stroke 5", b]
+  before = kept(tab).track.clips
+  expect before[5].timing == Timing { pace: 200, pause: 500, is_reversed: true }
+
+  select_first_word(tab)
+  tab.press("down")
+  tab.click("Smaller")
+  expect kept(tab).track.clips == before
+  expect places(tab)[2] == "1180,970 to 1180,1210" and places(tab)[5] == "1180,1450 to 1180,1210"
+  tab.click("Write earlier")
+  expect clips(tab) == ["Stroke 1", "Dot 2", a, b, "Stroke 4", "Stroke 5"]
+  tab.click("Write later")
+  expect clips(tab) == ["Stroke 4", "Stroke 5", "Stroke 1", "Dot 2", a, b]
+  tab.click("Erase selection")
+  expect places(tab) == two_words()[3..].map(ends)
+}
+
+fn tab_to(tab: BrowserTab, label: Str) {
+  for _ in 0..30 {
+    if tab.is_focused(label) { return }
+    tab.press("tab")
+  }
+
+  panic("Tab doesn't reach it")
+}
+
+test "a word is moved by keyboard alone, and is saved there with no sign of the selection" {
+  set_time_limit(120s)
+  tab = open_with(two_words())
+  for choice in ["Stationery", "Fine"] { tab.click(choice) }
+  tab.type("Playhead", "145")
+  expect tab.texts(css(".current")) == ["Stroke 4"]
+  if each(true, false) {
+    for key in ["a", "w"] { tab.press(key) }
+  } else {
+    for label in ["Arrange", "Select word"] {
+      tab_to(tab, label)
+      tab.press("enter")
+    }
+  }
+
+  for key in ["shift+right", "shift+right", "right"] { tab.press(key) }
+  expect places(tab)[3..] == ["3210,900 to 3210,1500", "3410,900 to 3410,1500"]
+  expect tab.texts(css(".current .clip")) == ["Stroke 4"]
+
+  save_each_format(tab)
+  for file in tab.downloads()[1..3] {
+    last_frame = shown(file.text(), 3_000_000)
+    expect last_frame.map(path => "{path[0].x}") == ["1000", "1000", "1200", "3210", "3410"]
+  }
+
+  // The files are the same as those of a card that was drawn there, with nothing selected.
+  drawn = two_words()[..3] + [line(3210, 900, 3210, 1500), line(3410, 900, 3410, 1500)]
+  other = open_with(drawn, browser: "other")
+  for choice in ["Stationery", "Fine"] { other.click(choice) }
+  save_each_format(other)
+  expect tab.downloads() == other.downloads()
+}
+
+fn save_each_format(tab: BrowserTab) {
+  for format in ["GIF", "Web page", "SVG picture"] {
+    for choice in ["Save animation", format, "Download"] { tab.click(choice) }
+  }
+}
+
+test "each press of an arrow is one step of Undo, however long it's held" {
+  tab = arranging_two_words()
+  for key in ["w", "up"] { tab.press(key) }
+  tab.key_down("left")
+  for _ in 0..4 { tab.key_repeat("left") }
+  tab.key_up("left")
+  tab.type("Tempo", "200")
+  tab.click("Undo")
+  expect places(tab)[3] == "2950,890 to 2950,1490" and tab.value("Tempo") == "100"
+  tab.click("Undo")
+  expect places(tab)[3] == "3000,890 to 3000,1490"
+}
+
+test "the arrows are left to a control that uses them" {
+  tab = arranging_two_words()
+  tab.click("Select all")
+  tab.press_in(each("Playhead", "Timing", "Move Stroke 3"), "left")
+  expect places(tab) == two_words().map(ends)
+}
+
+test "the keyboard goes on working after a button has disabled itself" {
+  tab = arranging_two_words()
+  tab.press("ctrl+a")
+  tab.press_in("Center across", "enter")
+  for key in ["tab", "enter", "right"] { tab.press(key) }
+  expect places(tab)[0] == "1910,1760 to 1910,2100"
+}
+
+test "words are found afresh after a move, and the selection stays as it was" {
+  tab = arranging_two_words()
+  tab.press("w")
+  for _ in 0..16 { tab.press("shift+left") }
+  expect tab.count(css(".word-0")) == 5 and selected(tab) == "4 5"
 }

@@ -42,10 +42,37 @@ pub fn show_help() { @shows_help = true }
 pub fn press(event: KeyEvent) {
   // Space belongs to a button that has the focus.
   if event.key == " " and page.exists("button:focus") { return }
+  if nudge(event) { return }
   usable = @commands.filter(
     command => drawing.tool == :arrange or command.id is not :select_word | :select_all
   )
   run(@listener.press(event, usable) else return)
+}
+
+table direction(key: Str) -> (Int, Int)? {
+  "ArrowLeft"  => (-1, 0)
+  "ArrowRight" => (1, 0)
+  "ArrowUp"    => (0, -1)
+  "ArrowDown"  => (0, 1)
+  else         => none
+}
+
+// Moves the selection, and returns true, if that's what this key is for.
+fn nudge(event: KeyEvent) -> Bool {
+  (across, down) = direction(event.key) else return false
+  if not arranging.has_selection or event.ctrl or event.alt or event.meta { return false }
+
+  // The arrows belong to a slider, a tab or a clip's handle that has the focus.
+  if page.exists(":is(input, [role=tab], .sortable-handle):focus") { return false }
+  event.prevent_default()
+  if not event.repeat { work.end_slide() }
+  units = if event.shift { 100 } else { 10 }
+  arranging.keep_adjusting(:move(across * units, down * units))
+  true
+}
+
+pub fn release(event: KeyEvent) {
+  if direction(event.key) is not none { work.end_slide() }
 }
 
 fn run(shortcut: Shortcut) {
@@ -62,8 +89,12 @@ fn run(shortcut: Shortcut) {
     :draw => drawing.choose(:draw)
     :pick => if not work.is_blank { drawing.choose(:pick) }
     :arrange => if not work.is_blank { drawing.choose(:arrange) }
-    :select_word => arranging.select_word()
-    :select_all => arranging.select_all()
+    :select_word | :select_all => {
+      if shortcut == :select_word { arranging.select_word() } else { arranging.select_all() }
+
+      // A slider that kept the focus would keep the arrows too.
+      Window.focus("arrange-bar")
+    }
     :abandon => {
       drawing.abandon()
       arranging.clear()
@@ -80,6 +111,7 @@ pub view Help() {
   <dialog.Dialog aria-label="Shortcuts" on.close={@shows_help = false}>
     <h2>"Shortcuts"</h2>
     <shortcuts.Sheet commands={@commands}/>
+    <p class="muted">"The arrow keys move a selection, and go ten times as far with Shift."</p>
     <footer><button on.click={@shows_help = false}>"Close"</button></footer>
   </dialog.Dialog>
 }

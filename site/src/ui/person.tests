@@ -45,8 +45,8 @@ pub fn clips(tab: BrowserTab) -> List<Text> { tab.texts(css(".clip")) }
 pub fn clock(tab: BrowserTab) -> Text { tab.texts(css(".clock"))[0] }
 
 // Opens the page on a card that an earlier version kept, as `:unsent` can't be set before a visit.
-pub fn open_with(strokes: [Stroke]) -> BrowserTab {
-  tab = open_blank_tab()
+pub fn open_with(strokes: [Stroke], browser: Str = "tab") -> BrowserTab {
+  tab = open_blank_tab(browser: browser)
   tab.store(:local, "card", json.encode(Card { track: track_of(strokes) }))
   tab.visit("/")
   tab
@@ -69,4 +69,18 @@ pub fn selected(tab: BrowserTab) -> Text {
   tab.texts(css(".selected .clip"))
     .map(name => Text(name.replace(",", "").words().list()[1]))
     .join(" ")
+}
+
+// The card as the page has kept it.
+pub fn kept(tab: BrowserTab) -> Card {
+  json.try_decode<Card>(tab.stored(:unsent, "card") else "") else panic("no card has been kept")
+}
+
+// Where each clip on the track starts and ends, to the unit, as "1000,900 to 1000,1500".
+pub fn places(tab: BrowserTab) -> List<Text> {
+  List.filled_by(tab.count(css(".clip")), i => {
+    path = tab.attribute(css(".clips > :nth-child({i + 1}) .part"), "d") else panic("no path")
+    points = path.replace("M", "").replace(" ", ",").split('L').list()
+    "{points[0]} to {points[points.size - 1]}"
+  })
 }
