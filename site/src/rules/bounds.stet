@@ -40,6 +40,10 @@ pub fn Bounds.middle(self) -> Int { (@top + @bottom) / 2 }
 
 pub fn Bounds.is_level(self) -> Bool { @height() * 5 <= @width() * 3 }
 
+pub fn Bounds.has(self, point: Point) -> Bool {
+  @left <= point.x <= @right and @top <= point.y <= @bottom
+}
+
 pub fn Bounds.including(self, other: Bounds) -> Bounds {
   Bounds {
     left: min(@left, other.left),

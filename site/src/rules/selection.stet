@@ -20,6 +20,11 @@ pub fn word_of(stroke: Size, reading: Reading) -> Selection {
   word
 }
 
+// The strokes that are wholly inside a box.
+pub fn within(box: Bounds, strokes: [Stroke]) -> Selection {
+  all_of(strokes).filter(number => strokes[number].points.all(point => box.has(point)))
+}
+
 // The bounds of the pen's path, or none if no stroke is selected.
 pub fn bounds_of(selected: Selection, strokes: [Stroke]) -> Bounds? {
   exact_bounds_of(selected, strokes).map(in_units)

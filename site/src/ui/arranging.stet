@@ -31,6 +31,11 @@ pub fn select_word() {
   select(selection.word_of(work.track.clips[at].stroke, work.reading))
 }
 
+pub fn toggle_word_of(stroke: Size) {
+  word = selection.word_of(stroke, work.reading)
+  select(if @selected.has(stroke) { @selected.difference(word) } else { word.union(@selected) })
+}
+
 pub fn can_adjust(adjustment: Adjustment) -> Bool {
   layout.adjusted(work.strokes, @selected, adjustment) != work.strokes
 }

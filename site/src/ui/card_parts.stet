@@ -3,6 +3,7 @@ import ../rules/border
 import ../rules/frame
 import ../rules/look { Nib }
 import ../rules/schedule { Pass }
+import ../rules/selection { Selection }
 import ../rules/stroke { card_height, card_width }
 import ./work
 
@@ -17,7 +18,8 @@ pub view PaperAndBorder() {
 }
 
 // The ink at one moment, over a faint trace of what's still to come. `children` use the same nib.
-pub view Writing(time: Int, children: view(), ...g) {
+// The strokes that are being `carried` off leave just their trace.
+pub view Writing(time: Int, carried: Selection = Selection(), children: view(), ...g) {
   live nib = work.look.nib
 
   <g
@@ -26,7 +28,10 @@ pub view Writing(time: Int, children: view(), ...g) {
     stroke-width={@nib.stretched_width()}
     ...
   >
-    for at, pass in work.timed.passes key at { <Ink pass={pass} nib={@nib} time={time}/> }
+    for at, pass in work.timed.passes key at {
+      is_carried = carried.has(work.track.clips[at].stroke)
+      <Ink pass={pass} nib={@nib} time={if is_carried { -1 } else { time }}/>
+    }
     children()
   </g>
 }

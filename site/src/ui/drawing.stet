@@ -1,10 +1,11 @@
-// What the pointer does on the card: it draws a stroke, or picks a moment of the writing.
-import browser
+// What the pointer does on the card: it draws a stroke, picks a moment of the writing, or arranges.
 import ../rules/frame
 import ../rules/sketch { Sketch }
-import ../rules/stroke { Point, Stroke, card_height, card_width }
+import ../rules/stroke { Point, Stroke }
 import ./arranging
+import ./dragging
 import ./playhead
+import ./pointer { is_down, pixel_of, place_of }
 import ./work
 
 const steadying_slack = 60.0
@@ -31,7 +32,9 @@ task draw_on_an_empty_card {
 }
 
 pub fn choose(chosen: Tool) {
-  if chosen != @tool { arranging.clear() }
+  if chosen == @tool { return }
+  dragging.abandon()
+  arranging.clear()
   @tool = chosen
 }
 
@@ -39,25 +42,24 @@ pub fn toggle_steadying() { @is_steadied = not @is_steadied }
 
 pub fn toggle_guides() { @shows_guides = not @shows_guides }
 
-fn place_of(event: PointerEvent) -> Point {
-  Point.nearest(event.x * F64(card_width) / event.width, event.y * F64(card_height) / event.height)
-}
-
 pub fn press(event: PointerEvent) {
   // If this pointer is already drawing, then the page never heard it being lifted.
   interrupt(event)
 
   // A touch that's on the card when a stylus lands is the hand that holds it.
   if event.pen and @gesture?.is_touch == true { abandon() }
-  if @gesture is not none or @tool == :arrange { return }
+  if @gesture is not none { return }
+  if @tool == :arrange { return dragging.press(event) }
   if @tool == :pick { return pick(event) }
   playhead.go_to_end()
   slack = if @is_steadied { steadying_slack } else { 0.0 }
-  line = Sketch(place_of(event), slack: slack, pixel: F64(card_width) / event.width)
+  line = Sketch(place_of(event), slack: slack, pixel: pixel_of(event))
   @gesture = Gesture { pointer: event.id, is_touch: event.touch, line }
 }
 
 pub fn move(event: PointerEvent) {
+  if @tool == :arrange { dragging.move(event) }
+
   // A menu or another window can take the lift, so a stroke also ends when its pointer is seen up.
   if not is_down(event) { return interrupt(event) }
   if edit @gesture is some(gesture) and gesture.pointer == event.id {
@@ -67,16 +69,12 @@ pub fn move(event: PointerEvent) {
   }
 }
 
-// This goes by the buttons, since a device may report no pressure while it's down.
-fn is_down(event: PointerEvent) -> Bool {
-  browser.event_of(event.handle)?.as<browser.MouseEvent>()?.buttons != 0
-}
-
 fn pick(event: PointerEvent) {
   playhead.go_to(frame.time_near(work.timed, place_of(event), picking_reach) else return)
 }
 
 pub fn lift(event: PointerEvent) {
+  dragging.lift(event)
   line = release(event) else return
   add(line.finish(place_of(event)))
 }
@@ -84,12 +82,20 @@ pub fn lift(event: PointerEvent) {
 // A careful stroke is too much work to lose to a phone call, so what's been drawn is kept. A touch
 // that never moved was most likely a palm.
 pub fn interrupt(event: PointerEvent) {
+  dragging.interrupt(event)
   line = release(event) else return
   tip = line.points[1..].last() else return
   add(line.finish(tip))
 }
 
 pub fn abandon() { @gesture = none }
+
+// Gives up what the pointer is doing, or else the selection.
+pub fn escape() {
+  if not dragging.is_dragging { arranging.clear() }
+  dragging.abandon()
+  abandon()
+}
 
 fn add(drawn: Stroke) { work.change(card => card.track.draw(drawn)) }
 

@@ -95,10 +95,7 @@ fn run(shortcut: Shortcut) {
       // A slider that kept the focus would keep the arrows too.
       Window.focus("arrange-bar")
     }
-    :abandon => {
-      drawing.abandon()
-      arranging.clear()
-    }
+    :abandon => drawing.escape()
     :undo => work.undo()
     :redo => work.redo()
     :save => saving.open()

@@ -7,12 +7,9 @@
 /* The pointer's place is worked out from this box, so it has to keep the card's exact shape. */
 #card {
   width: min(100cqw, 100cqh * 5 / 3);
-  cursor: crosshair;
   touch-action: none;
   user-select: none;
 }
-
-#card.picking { cursor: pointer }
 
 .welcome {
   font-family: var(--font-heading);

@@ -1,20 +1,29 @@
 // The card, as it is at the playhead.
 import ../rules/frame
+import ../rules/grips { Grip }
 import ../rules/look { plain_path }
 import ../rules/stroke { card_height, card_width }
 import ./card_parts { PaperAndBorder, Writing }
-import ./drawing
+import ./dragging
+import ./drawing { Tool }
 import ./offer { OfferedMarks }
 import ./playhead
-import ./selected_ink { Highlight }
+import ./selected_ink { CarriedInk, Highlight, Outline }
 import ./work
+
+table cursor(tool: Tool, hovered: Grip) -> Literal {
+  :draw    | _     => "crosshair"
+  :pick    | _     => "pointer"
+  :arrange | :bare => "default"
+  :arrange | _     => "move"
+}
 
 pub view Stage() {
   <div class="stage">
     <svg
       id="card"
       class="paper"
-      class.picking={drawing.tool == :pick}
+      style.cursor={cursor(drawing.tool, dragging.hovered)}
       viewBox="0 0 {card_width} {card_height}"
       role="img"
       aria-label="The card"
@@ -29,13 +38,15 @@ pub view Stage() {
       <Halo/>
       <Highlight/>
       <OfferedMarks/>
-      <Writing id="writing" time={playhead.time}>
+      <Writing id="writing" time={playhead.time} carried={dragging.carried}>
+        <CarriedInk/>
         if not drawing.wet_ink.is_empty() {
           // The empty step at the end makes a single point show as a dot.
           <path class="wet" d="{work.look.nib.path(drawing.wet_ink)}h0"/>
         }
       </Writing>
       <Pen/>
+      if drawing.tool == :arrange { <Outline/> }
     </svg>
   </div>
 }
