@@ -35,3 +35,17 @@ test "the frame is on the card, and is large enough to hold" (a: Point, b: Point
   expect 0 < frame.left and frame.right < 6000 and 0 < frame.top and frame.bottom < 3600
   expect min(frame.width(), frame.height()) >= 31 * 16
 }
+
+// The first word's frame runs from (844, 778) to (1356, 1622).
+test "a handle is taken from further off by a finger" {
+  expect grip(1356, 1622, [0, 1, 2]) == :handle(:bottom_right)
+  expect grip(844, 778, [0, 1, 2]) == :handle(:top_left)
+  expect grip(1600, 600, [0, 1, 2]) == :bare
+  expect grip(1600, 600, [0, 1, 2], is_touch: true) == :handle(:top_right)
+}
+
+test "a finger can still move a lone dot, and take the word beside its handle" {
+  expect grip(1060, 1000, [1], is_touch: true) == :ink(1)
+  expect grip(1000, 1400, [1], is_touch: true) == :ink(0)
+  expect grip(1256, 1256, [1], is_touch: true) == :handle(:bottom_right)
+}

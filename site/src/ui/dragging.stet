@@ -50,6 +50,7 @@ fn adjustment_by(held: Drag) -> Adjustment? {
   (across, down) = try held.travel
   match held.grip {
     :ink(_) | :inside => :move(across, down)
+    :handle(corner) => :pull(corner, across, down)
     :bare => none
   }
 }

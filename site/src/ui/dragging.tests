@@ -1,7 +1,8 @@
 import test_tabs { BrowserTab, css, open_tab }
-import ../rules/shapes { ends, two_words }
+import ../rules/shapes { ends, line, two_words }
 import ./person {
-  arranging_two_words, begin_stroke, blank_card, clips, clock, draw, ink, paper, places, selected,
+  arranging_two_words, begin_stroke, blank_card, clips, clock, draw, ink, open_with, paper, places,
+  selected,
 }
 
 with test_tabs
@@ -115,4 +116,42 @@ test "a drag moves nothing once another tab has changed the card under it" {
   for key in ["[", "[", "[", "[", "backspace"] { other.press(key) }
   tab.pointer_up()
   expect places(tab) == two_words()[1..].map(ends) and selected(tab) == ""
+}
+
+// The middle of a handle as it's drawn, in the card's units.
+fn handle(tab: BrowserTab, corner: Str) -> (Int, Int) {
+  [x, y] = ["cx", "cy"].list()
+      .filter_map(name => tab.attribute(css(".handle[data-corner={corner}]"), name)?.to_int())
+    else panic("no such handle")
+  (x, y)
+}
+
+test "Larger scales a word about its middle, and its handle stops at four times its size" {
+  tab = arranging_two_words()
+  draw(tab, [(1200, 1200)])
+  tab.click("Larger")
+  expect places(tab)[0] == "975,1150 to 975,1575" and places(tab)[2] == "1225,825 to 1225,1575"
+  tab.click("Undo")
+  draw(tab, [(1200, 1200)])
+  draw(tab, [handle(tab, "bottom_right"), (2000, 2000), (6000, 3600)])
+  expect places(tab)[2] == "1800,900 to 1800,3300" and tab.is_disabled("Larger")
+  expect tab.attribute(css("#writing"), "stroke-width") == "74"
+  tab.click("Undo")
+  expect is_as_drawn(tab)
+}
+
+test "on a phone, a finger reaches the handles of lettering that's in the card's corner" {
+  tab = open_with([line(0, 0, 2000, 1000)])
+  tab.resize(390, 800)
+  for button in ["Arrange", "Select all"] { tab.tap(button) }
+  expect tab.bounding_boxes(css(".handle")).all(box => 10.0 <= box.width <= 14.0)
+  (x, y) = handle(tab, "top_left")
+  tab.finger_down(paper(), F64(x), F64(y))
+  tab.finger_move(paper(), F64(x + 1000), F64(y + 500))
+  tab.finger_up()
+  expect ink(tab) == ["10,5 to 20,10"]
+
+  // The card and all of its controls are in sight together.
+  bar = tab.bounding_box(css("#arrange-bar"))
+  expect tab.bounding_box(paper()).y >= 0.0 and bar.y + bar.height <= 660.0
 }

@@ -2,6 +2,7 @@
 import page
 import ../rules/bounds { Bounds }
 import ../rules/grips
+import ../rules/layout { Corner }
 import ../rules/look { plain_path }
 import ../rules/selection
 import ../rules/stroke { card_width }
@@ -34,7 +35,18 @@ pub view Outline() {
   if dragging.box is some(box) {
     <Rectangle class="box" bounds={box}/>
   } else if selection.bounds_of(dragging.selected, dragging.strokes) is some(bounds) {
-    <Rectangle class="frame" bounds={grips.frame_round(bounds, @pixel)}/>
+    frame = grips.frame_round(bounds, @pixel)
+    <Rectangle class="frame" bounds={frame}/>
+    for corner in Corner.all {
+      handle = grips.handle_at(corner, frame)
+      <circle
+        class="handle"
+        data-corner={corner.name}
+        cx={handle.x}
+        cy={handle.y}
+        r={grips.handle_radius * @pixel}
+      />
+    }
   }
 }
 

@@ -12,10 +12,12 @@ import ./selected_ink { CarriedInk, Highlight, Outline }
 import ./work
 
 table cursor(tool: Tool, hovered: Grip) -> Literal {
-  :draw    | _     => "crosshair"
-  :pick    | _     => "pointer"
-  :arrange | :bare => "default"
-  :arrange | _     => "move"
+  :draw    | _          => "crosshair"
+  :pick    | _          => "pointer"
+  :arrange | :bare      => "default"
+  :arrange | :handle(:top_left) or :handle(:bottom_right) => "nwse-resize"
+  :arrange | :handle(_) => "nesw-resize"
+  :arrange | _          => "move"
 }
 
 pub view Stage() {
