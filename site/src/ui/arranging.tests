@@ -233,3 +233,17 @@ test "words are found afresh after a move, and the selection stays as it was" {
   for _ in 0..16 { tab.press("shift+left") }
   expect tab.count(css(".word-0")) == 5 and selected(tab) == "4 5"
 }
+
+test "on any screen, the buttons fit, and stay put when the sample is first changed" {
+  set_time_limit(120s)
+  tab = open_tab("/")
+  for button in ["Arrange", "Select all"] { tab.click(button) }
+  for (width, height) in [(320, 700), (360, 700), (390, 800), (600, 900), (844, 390), (1024, 640)] {
+    tab.resize(width, height)
+    before = tab.bounding_box("Smaller").y - tab.bounding_box(css("h1")).y
+    tab.click("Smaller")
+    expect tab.bounding_box("Smaller").y - tab.bounding_box(css("h1")).y == before
+    expect not tab.overflows_horizontally(css("html, #arrange-bar, #arrange-bar button"))
+    tab.click("Undo")
+  }
+}

@@ -133,10 +133,7 @@
 
 .current .clip { outline: 2px solid var(--accent); outline-offset: -2px }
 
-.selected .clip {
-  background: color-mix(in srgb, var(--selection) 25%, var(--background));
-  box-shadow: 0 0 0 3px var(--selection);
-}
+.selected .clip { box-shadow: 0 0 0 1px var(--background), 0 0 0 3.5px var(--selection) }
 
 .clip svg { position: absolute }
 .speed { inset: auto 0 0; width: 100%; height: 50px; fill: var(--accent); opacity: 0.3 }

@@ -12,3 +12,8 @@
   color: var(--primary-text);
   font-weight: 600;
 }
+
+/* Arranging the sample shortens this part, which mustn't move the buttons from under a finger. */
+@media (max-width: 36rem) {
+  .arranging .end { flex-basis: 100%; justify-content: end }
+}

@@ -5,7 +5,7 @@ import ./edits
 import ./work
 
 pub view Toolbar() {
-  <div class="row toolbar">
+  <div class="row toolbar" class.arranging={drawing.tool == :arrange}>
     <div class="segmented" role="group" aria-label="Tool">
       <button aria-pressed={drawing.tool == :draw} on.click={drawing.choose(:draw)}>
         <Icon name={icons.pen_tool}/>"Draw"
@@ -26,14 +26,16 @@ pub view Toolbar() {
         <Icon name={icons.move}/>"Arrange"
       </button>
     </div>
-    <button
-      class="ghost small"
-      aria-pressed={drawing.is_steadied}
-      data-tip="The ink trails your pointer a little, which smooths out a tremble"
-      on.click={drawing.toggle_steadying()}
-    >
-      <Icon name={icons.spline}/>"Steady hand"
-    </button>
+    if drawing.tool != :arrange {
+      <button
+        class="ghost small"
+        aria-pressed={drawing.is_steadied}
+        data-tip="The ink trails your pointer a little, which smooths out a tremble"
+        on.click={drawing.toggle_steadying()}
+      >
+        <Icon name={icons.spline}/>"Steady hand"
+      </button>
+    }
     <button
       class="ghost small"
       aria-pressed={drawing.shows_guides}
