@@ -17,6 +17,9 @@ pub live selected: Selection = if @chosen_in_numbering == work.numbering {
 
 pub live has_selection = not @selected.is_empty()
 
+// The place on the track of its first clip.
+pub live first_clip = work.track.clips.find_where(clip => @selected.has(clip.stroke))
+
 pub fn select(take strokes: Selection) {
   @chosen = strokes
   @chosen_in_numbering = work.numbering
@@ -61,7 +64,7 @@ pub fn can_write(way: Way) -> Bool {
 
 pub fn write(way: Way) {
   work.change(card => gathering.gather(edit card.track, @selected, work.reading, way))
-  playhead.go_to_clip(work.track.clips.find_where(clip => @selected.has(clip.stroke)) else return)
+  playhead.go_to_clip(@first_clip else return)
 }
 
 pub fn erase() {

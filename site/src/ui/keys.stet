@@ -106,7 +106,8 @@ fn run(shortcut: Shortcut) {
 pub view Help() {
   if not @shows_help { return }
   <dialog.Dialog aria-label="Shortcuts" on.close={@shows_help = false}>
-    <h2>"Shortcuts"</h2>
+    // The list may have to scroll, and should open at its top.
+    <h2 tabindex="-1" autofocus>"Shortcuts"</h2>
     <shortcuts.Sheet commands={@commands}/>
     <p class="muted">"The arrow keys move a selection, and go ten times as far with Shift."</p>
     <footer><button on.click={@shows_help = false}>"Close"</button></footer>

@@ -7,6 +7,7 @@ import ../rules/names
 import ../rules/schedule { Pass, hundredth, in_seconds, one_second }
 import ../rules/stroke { Stroke }
 import ./arranging
+import ./dragging
 import ./edits
 import ./playhead
 import ./work
@@ -33,6 +34,15 @@ pub view Timeline() {
 
     await next_draw()
     if not @is_held { scroll_to(pixels(playhead.time)) }
+  }
+
+  // This comes second, since laying out moves the playhead too.
+  task keep_selection_in_view {
+    restart on arranging.selected, work.strokes
+
+    await next_draw()
+    if playhead.clip is some(at) and arranging.selected.has(work.track.clips[at].stroke) { return }
+    scroll_to(pixels(work.timed.passes[arranging.first_clip else return].start()))
   }
 
   <div id="timeline">
@@ -98,7 +108,7 @@ view Clips() {
         at={row.at}
         name={row.name}
         word={work.reading.word(clip)}
-        is_selected={arranging.selected.has(clip.stroke)}
+        is_selected={dragging.selected.has(clip.stroke)}
         pass={work.timed.passes[row.at]}
         whole={work.strokes[clip.stroke]}
       />

@@ -72,6 +72,17 @@ test "dragging a clip changes the order of writing" {
   expect ink(tab) == ["16,10 to 16,10", "46,10 to 46,10", "10,10 to 10,10"]
 }
 
+test "the track scrolls to show a word that's selected or moved, and leaves the playhead" {
+  tab = open_tab("/")
+  tab.press_in("Playhead", "end")
+  tab.click("Arrange")
+  draw(tab, [(1450, 760)])
+  expect tab.count(css(".selected")) == 7
+    and 0.0 < tab.bounding_boxes(css(".selected"))[0].x < 1280.0
+  tab.press("shift+left")
+  expect 0.0 < tab.bounding_boxes(css(".selected"))[0].x < 1280.0 and ink(tab).size == 22
+}
+
 test "the track scrolls to keep the playhead in view" {
   tab = open_tab("/")
   tab.type("Playhead", "1300")
