@@ -16,8 +16,10 @@ pub type Reading { pub readonly marks: List<Mark?>, pub readonly words: List<Siz
 pub fn Reading.new(strokes: [Stroke]) -> Reading {
   claim result.marks.size == strokes.size
 
-  found = marks.find(strokes)
-  Reading { words: words.group(strokes, found), marks: found }
+  // Shapes are told by where their points are, and an enlarged stroke's are too far apart.
+  shapes = strokes.map(stroke => stroke.filled_in())
+  found = marks.find(shapes)
+  Reading { words: words.group(shapes, found), marks: found }
 }
 
 pub fn Reading.is_mark(self, clip: Clip) -> Bool { @marks[clip.stroke] is not none }

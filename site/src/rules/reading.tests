@@ -1,6 +1,7 @@
 import ./printing { HandSize, Printed, any_card }
 import ./sample
 import ./shapes { Edit, edited, line, scaled, tap, through, track_of }
+import ./stroke { Placement, Point }
 
 // The words "it il", with each dot and crossbar drawn as soon as its stem, or before it.
 fn two_words() -> List<Stroke> {
@@ -306,4 +307,22 @@ test "a mark that's taken for a frame's or a swash's still follows its own stem"
   )
   written = order(tidied(track_of([ornament, stem, mark, line(2500, 1200, 2500, 1600)])))
   expect written.filter(number => number == 1 or number == 2) == [1, 2]
+}
+
+// A quick hand leaves a point every 32 units, and so every 128 at four times the size.
+test "an enlarged t keeps its crossbar, wherever the stem comes between the bar's points" {
+  bar = Stroke([100, 132, 164, 196, 228].list().map(x => Point { x, y: 300 }))
+  x = each(135..190)
+  t = [line(x, 200, x, 500), bar].list().map(part => part.placed(Placement { scale: 4_000_000 }))
+  expect Reading(t).marks.map(mark => mark?.kind) == [none, :crossbar]
+}
+
+test "lettering that's been resized is read as the writer meant, as if drawn at that size" (
+  size: HandSize,
+  seed: u64,
+) {
+  drawn_size = each(70, 240)
+  card = any_card(alphabet, drawn_size, seed)
+  resized = card.map(part => part.stroke.placed(Placement { scale: size * 1_000_000 / drawn_size }))
+  expect Reading(resized).marks.map(mark => mark?.kind) == card.map(part => part.kind)
 }

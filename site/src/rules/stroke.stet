@@ -93,6 +93,18 @@ pub fn Stroke.placed(self, placement: Placement) -> Stroke {
 
 pub fn nearest_unit(exact: Int) -> Int { (exact + fine / 2).floor_div(fine) }
 
+// The same line, with its points no further apart than when it was drawn.
+pub fn Stroke.filled_in(self) -> Stroke {
+  parts = @placement().scale.ceil_div(fine)
+  if parts == 1 { return self }
+  var points: List<Point> = [@points[0]]
+  for step in 0..@steps() {
+    for part in 1..=parts { points.push(@points[step].toward(@points[step + 1], F64(part) / F64(parts))) }
+  }
+
+  Stroke(points)
+}
+
 // Whether each number stands for the same drawing in both lists, however it's arranged.
 pub fn are_same_drawings(these: [Stroke], those: [Stroke]) -> Bool {
   these.size == those.size
