@@ -16,6 +16,7 @@ try {
   await startBrowser();
   await drawWithPalmDown();
   await liftUnheard();
+  await arrangeWithPalmDown();
   await crash();
 } finally {
   await chromium.close();
@@ -69,6 +70,29 @@ async function liftUnheard() {
     }
   }
   console.log("a pointer that's up draws nothing");
+}
+
+async function arrangeWithPalmDown() {
+  await clearCard();
+  await point("mouse", "mousePressed", [10, 10]);
+  await point("mouse", "mouseReleased", [20, 10]);
+  await strokes();
+  await editor.press("Arrange");
+  await touch("touchStart", [45, 30]);
+  await point("pen", "mousePressed", [15, 10]);
+  await touch("touchMove", [42, 28]);
+  await point("pen", "mouseMoved", [25, 20]);
+  await touch("touchEnd");
+  await point("pen", "mouseReleased", [25, 20]);
+  assert.deepEqual(await strokes(), ["20,20 to 30,20"], "a palm spoiled a drag");
+
+  await point("mouse", "mousePressed", [25, 20]);
+  await point("mouse", "mouseMoved", [35, 20]);
+  await point("mouse", "mouseMoved", [45, 30], false);
+  await point("mouse", "mousePressed", [50, 5]);
+  await point("mouse", "mouseReleased", [50, 5]);
+  assert.deepEqual(await strokes(), ["20,20 to 30,20"], "a drag went on after a lift that wasn't heard");
+  console.log("a stylus arranges while a palm rests on the card, and a pointer that's up moves nothing");
 }
 
 async function crash() {

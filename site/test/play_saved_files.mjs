@@ -27,16 +27,18 @@ try {
   rmSync(folder, { recursive: true, maxRetries: 10 });
 }
 
-async function saveAndPlay({ name, card, repeats }) {
+async function saveAndPlay({ name, card, repeats, start = card, buttons = [] }) {
   await judge.run(async (card) => {
     window.judge = new (await import("/judge.mjs")).Judge(card);
   }, card);
   await editor.visit(`${site}/blank.html`);
 
-  // The page takes a card from here as long as it has saved none itself, and no trial edits one.
-  await editor.run((card) => localStorage.setItem("card", JSON.stringify(card)), card);
+  // The page takes a card from here as long as it has saved none itself, and only the last trial edits one.
+  await editor.run((card) => localStorage.setItem("card", JSON.stringify(card)), start);
   await editor.visit(site);
-  const clock = await until("the editor", () => editor.run(() => document.querySelector(".clock")?.textContent));
+  await until("the editor", () => editor.run(() => document.querySelector(".clock") !== null));
+  for (const label of buttons) await editor.press(label);
+  const clock = await editor.run(() => document.querySelector(".clock").textContent);
   const seconds = parseFloat(clock.split("/")[1]);
 
   const gifFile = readFileSync(await save("GIF", name, "gif", repeats), "base64");

@@ -43,8 +43,22 @@ function card(clips, tempo, paper, nib) {
   return { track: { strokes, clips }, tempo, look: { paper, nib, border: "plain" } };
 }
 
+// The strokes run from 400 to 6000 across and from 400 to 3600 down, so this is Smaller.
+function shrunk({ track, ...rest }) {
+  const smaller = ({ x, y }) => ({ x: Math.round(3200 + 0.8 * (x - 3200)), y: Math.round(2000 + 0.8 * (y - 2000)) });
+  return { ...rest, track: { ...track, strokes: track.strokes.map(({ points }) => ({ points: points.map(smaller) })) } };
+}
+
+// A trial may `start` from another card, and get to its own by pressing some `buttons`.
 export const trials = [
   { name: "edited", card: card(edited, 100, "ivory", "italic"), repeats: true },
   { name: "hurried", card: card(edited, 400, "midnight", "fine"), repeats: false },
   { name: "untouched", card: card(asDrawn, 150, "ivory", "bold"), repeats: false },
+  {
+    name: "arranged",
+    start: card(edited, 200, "ivory", "italic"),
+    buttons: ["Arrange", "Select all", "Smaller"],
+    card: shrunk(card(edited, 200, "ivory", "italic")),
+    repeats: false,
+  },
 ];

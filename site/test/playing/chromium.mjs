@@ -63,6 +63,14 @@ export class Chromium extends EventEmitter {
         if (reply.exceptionDetails) throw new Error(reply.result.description);
         return reply.result.value;
       },
+
+      // Presses the button that has this label, and waits for the page to catch up.
+      press(label) {
+        return this.run(async (label) => {
+          [...document.querySelectorAll("button")].find((button) => (button.ariaLabel ?? button.textContent) === label).click();
+          for (const _ of [1, 2]) await new Promise(requestAnimationFrame);
+        }, label);
+      },
     };
   }
 
