@@ -13,6 +13,8 @@ pub fn Bounds.around(points: [Point]) -> Bounds {
     result.left <= point.x <= result.right and result.top <= point.y <= result.bottom
   }
 
+  // The points touch all four sides.
+  claim points.is_empty() or is_touched(result, points)
   claim 0 <= result.left <= card_width and 0 <= result.right <= card_width
   claim 0 <= result.top <= card_height and 0 <= result.bottom <= card_height
 
@@ -25,6 +27,13 @@ pub fn Bounds.around(points: [Point]) -> Bounds {
   }
 
   bounds
+}
+
+spec fn is_touched(box: Bounds, points: [Point]) -> Bool {
+  points.any(point => point.x == box.left)
+    and points.any(point => point.y == box.top)
+    and points.any(point => point.x == box.right)
+    and points.any(point => point.y == box.bottom)
 }
 
 pub fn Bounds.width(self) -> Int { @right - @left }

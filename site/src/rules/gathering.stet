@@ -3,6 +3,8 @@ import ./reading { Reading }
 import ./selection { Selection }
 import ./track { Clip, Track }
 
+part proofs/gathering
+
 pub type Way = earlier | later
 
 pub fn gather(edit track: Track, selected: Selection, reading: Reading, way: Way) {
@@ -16,8 +18,10 @@ pub fn gathered(clips: [Clip], selected: Selection, reading: Reading, way: Way) 
   claim is_permutation(result, clips)
 
   // The selection's clips keep their order, and so do the others.
-  claim inside(result, selected) == inside(clips, selected)
-  claim outside(result, selected) == outside(clips, selected)
+  claim result.filter(clip => selected.has(clip.stroke))
+    == clips.filter(clip => selected.has(clip.stroke))
+  claim result.filter(clip => not selected.has(clip.stroke))
+    == clips.filter(clip => not selected.has(clip.stroke))
 
   // No other clip is left among the selection's.
   claim every last in 0..result.size {
@@ -35,6 +39,7 @@ pub fn gathered(clips: [Clip], selected: Selection, reading: Reading, way: Way) 
     :later => end_of_run(clips, reading, last + 1)
   }
 
+  proof parts_keep_order(clips, selected, gap)
   outside(clips[..gap], selected) + inside(clips, selected) + outside(clips[gap..], selected)
 }
 

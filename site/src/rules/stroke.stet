@@ -79,7 +79,13 @@ pub fn Stroke.placement(self) -> Placement { @original?.placement else Placement
 
 // The ink is worked out afresh from what was drawn, and never from an earlier arrangement of it.
 pub fn Stroke.placed(self, placement: Placement) -> Stroke {
+  proved require every point in @drawn() {
+    rounds_onto(placement.exact_x(point.x), card_width)
+      and rounds_onto(placement.exact_y(point.y), card_height)
+  }
+
   claim result.drawn() == @drawn() and result.placement() == placement
+  claim never panics
 
   drawn = @drawn()
   if placement == Placement {} { return Stroke(drawn) }
@@ -93,13 +99,20 @@ pub fn Stroke.placed(self, placement: Placement) -> Stroke {
 
 pub fn nearest_unit(exact: Int) -> Int { (exact + fine / 2).floor_div(fine) }
 
+// Whether an exact place is on a side of the card that's this long, once it's rounded.
+pub spec fn rounds_onto(exact: Int, length: Int) -> Bool {
+  -fine / 2 <= exact < length * fine + fine / 2
+}
+
 // The same line, with its points no further apart than when it was drawn.
 pub fn Stroke.filled_in(self) -> Stroke {
   parts = @placement().scale.ceil_div(fine)
   if parts == 1 { return self }
   var points: List<Point> = [@points[0]]
   for step in 0..@steps() {
-    for part in 1..=parts { points.push(@points[step].toward(@points[step + 1], F64(part) / F64(parts))) }
+    for part in 1..=parts {
+      points.push(@points[step].toward(@points[step + 1], F64(part) / F64(parts)))
+    }
   }
 
   Stroke(points)

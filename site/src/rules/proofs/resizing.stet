@@ -1,0 +1,35 @@
+part of resizing
+
+// At the new scale, which is rounded down, two drawn places are at most a little too close.
+proof fn steps_shrink(first: Int, second: Int, scale: Size, offset: Int, pivot: Int, factor: Size) {
+  require first <= second
+
+  spec apart = (second - first) * (scale * factor / same_size)
+  spec ideally =
+    ideal(second * scale + offset, pivot, factor) - ideal(first * scale + offset, pivot, factor)
+  claim 0 <= apart <= ideally <= apart + second - first + 1
+}
+
+// What's inside a box that stays on the card stays on it too.
+pub proof fn part_stays_on_card(whole: Bounds, inner: Bounds, pivot: Pivot, factor: Size) {
+  require encloses(whole, inner) and is_on_card(inner) and stays_on_card(whole, pivot, factor)
+  claim stays_on_card(inner, pivot, factor)
+}
+
+// Whether the `new` offset puts a drawn place close to where it should be, and not past either end.
+spec fn lands(
+  drawn: Int,
+  from: Int,
+  to: Int,
+  scale: Int,
+  offset: Int,
+  pivot: Int,
+  factor: Int,
+  new: Int,
+) -> Bool {
+  opaque
+
+  place = drawn * (scale * factor / same_size) + new
+  ideal(from * scale + offset, pivot, factor) <= place <= ideal(to * scale + offset, pivot, factor)
+    and (place - ideal(drawn * scale + offset, pivot, factor)).abs() <= fine / 100
+}
