@@ -37,6 +37,15 @@ pub fn allowed(
   }
 
   claim stays_on_card(box, pivot, result)
+
+  // It stops short only at a limit.
+  claim result == wanted
+    or box.extent() == 0
+    or meets_edge(box, pivot, result)
+    or any number, stroke in strokes {
+      selected.has(number) and meets_limit(result, stroke.placement().scale)
+    }
+
   claim never panics
 
   // A selection that has no size looks the same at any scale.
@@ -46,6 +55,10 @@ pub fn allowed(
     invariant min(wanted, same_size) <= factor <= max(wanted, same_size)
     invariant every earlier in 0..number {
       not selected.has(earlier) or suits(factor, strokes[earlier].placement().scale)
+    }
+
+    invariant factor == wanted or any earlier in 0..number {
+      selected.has(earlier) and meets_limit(factor, strokes[earlier].placement().scale)
     }
 
     if not selected.has(number) { continue }
@@ -75,6 +88,7 @@ fn within(factor: Factor, reach: Int, room: Int) -> Factor {
   proved require 0 <= reach <= room + fine / 2 <= 7000 * fine
   claim min(factor, same_size) <= result <= factor
   claim result <= same_size or reach == 0 or reach * result <= (room + fine / 2 - 1) * same_size
+  claim result == factor or reach * result >= (room - fine / 2) * same_size
   claim never panics
 
   if reach == 0 { return factor }
@@ -155,6 +169,17 @@ pub spec fn is_scaled(after: Stroke, before: Stroke, pivot: Pivot, factor: Int) 
 
 pub spec fn suits(factor: Int, scale: Int) -> Bool {
   smallest_scale <= scale * factor / same_size <= largest_scale
+}
+
+spec fn meets_limit(factor: Int, scale: Int) -> Bool {
+  scale * factor / same_size == smallest_scale or scale * factor / same_size == largest_scale
+}
+
+spec fn meets_edge(box: Bounds, pivot: Pivot, factor: Int) -> Bool {
+  ideal(box.left, pivot.x, factor) < fine
+    or ideal(box.top, pivot.y, factor) < fine
+    or ideal(box.right, pivot.x, factor) > (card_width - 1) * fine
+    or ideal(box.bottom, pivot.y, factor) > (card_height - 1) * fine
 }
 
 pub spec fn stays_on_card(box: Bounds, pivot: Pivot, factor: Int) -> Bool {
