@@ -1,4 +1,6 @@
-import ./shapes { Edit, edited, line, tap, track_of }
+import ./layout
+import ./selection
+import ./shapes { Edit, edited, line, tap, track_of, two_words }
 import ./stroke { Stroke }
 import ./track { Pace }
 
@@ -56,4 +58,20 @@ test "a clip can't be split at either end" {
   pass = Schedule(track_of([line(0, 0, 200, 0)]), 100).passes[0]
   expect split_at(pass, pass.start()) is none and split_at(pass, pass.end()) is none
   expect split_at(pass, pass.times[4]) == 4
+}
+
+test "the last frame has each step once, as it's been arranged" (
+  edits: List<Edit>,
+  steps: List<(u8, layout.Adjustment)>,
+) {
+  var track = edited(two_words(), edits)
+  for (choice, adjustment) in steps {
+    selected = selection.all_of(track.strokes).filter(number => (choice >> number) % 2 == 1)
+    track.lay_out(layout.adjusted(track.strokes, selected, adjustment))
+  }
+
+  timed = Schedule(track, 100)
+  expect track.clips == edited(two_words(), edits).clips
+  expect steps_of(timed.passes.map(pass => ink(pass, timed.length)))
+    == steps_of(track.strokes.map(each => each.points))
 }

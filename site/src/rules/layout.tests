@@ -1,7 +1,7 @@
 import json
 import ./sample
 import ./selection { all_of }
-import ./shapes { ends, line, tap, through, track_of, two_words }
+import ./shapes { ends, line, tap, track_of, two_words }
 import ./speed
 import ./stroke { Point }
 import ./track { Track }
@@ -41,9 +41,23 @@ test "a stroke that's moved back is as it was drawn" {
   expect after(two_words(), first_word(), [:move(70, -30), :move(-70, 30)]) == two_words()
 }
 
-test "a move doesn't change how long any step takes" (stroke: Stroke, across: i16, down: i16) {
+test "a move doesn't change how long any step takes" (
+  first: Point,
+  rest: List<Point>,
+  earlier: List<Adjustment>,
+  across: i16,
+  down: i16,
+) {
+  stroke = after([Stroke([first, first] + rest)], Set.of([0]), earlier)[0]
   moved = adjusted([stroke], Set.of([0]), :move(across, down))[0]
   expect speed.step_seconds(moved) == speed.step_seconds(stroke)
+}
+
+test "after a resize, the pen goes as it would over a stroke that was drawn at that size" {
+  doubled = adjusted([line(0, 0, 1000, 0)], Set.of([0]), :pull(:bottom_right, 1000, 0))[0]
+  expect speed.step_seconds(doubled)
+    .sum()
+    .is_near(speed.step_seconds(line(0, 0, 2000, 0)).sum(), 0.002)
 }
 
 test "a saved layout is read back, unless its ink isn't what was drawn" {
