@@ -247,3 +247,11 @@ test "on any screen, the buttons fit, and stay put when the sample is first chan
     tab.click("Undo")
   }
 }
+
+test "the Escape that puts a clip back leaves the selection" {
+  tab = arranging_two_words()
+  tab.click("Select word")
+  tab.focus("Move Stroke 1")
+  for key in ["space", "right", "escape"] { tab.press(key) }
+  expect clips(tab)[0] == "Stroke 1" and selected(tab) == "4 5" and tab.is_disabled("Undo")
+}

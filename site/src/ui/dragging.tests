@@ -155,3 +155,11 @@ test "on a phone, a finger reaches the handles of lettering that's in the card's
   bar = tab.bounding_box(css("#arrange-bar"))
   expect tab.bounding_box(paper()).y >= 0.0 and bar.y + bar.height <= 660.0
 }
+
+test "a press on the card takes the arrows back from a slider" {
+  tab = arranging_two_words()
+  tab.press_in("Playhead", "left")
+  draw(tab, [(3000, 1200)])
+  tab.press("down")
+  expect places(tab)[3] == "3000,910 to 3000,1510"
+}

@@ -33,6 +33,9 @@ task draw_on_an_empty_card {
 
 pub fn choose(chosen: Tool) {
   if chosen == @tool { return }
+
+  // Arrange never draws, so it ends a stroke that's under way.
+  if chosen == :arrange and @gesture.take() is some(unfinished) { keep(unfinished.line) }
   dragging.abandon()
   arranging.clear()
   @tool = chosen
@@ -83,7 +86,10 @@ pub fn lift(event: PointerEvent) {
 // that never moved was most likely a palm.
 pub fn interrupt(event: PointerEvent) {
   dragging.interrupt(event)
-  line = release(event) else return
+  keep(release(event) else return)
+}
+
+fn keep(take line: Sketch) {
   tip = line.points[1..].last() else return
   add(line.finish(tip))
 }

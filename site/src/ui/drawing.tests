@@ -127,3 +127,13 @@ test "Pick brings the playhead to the ink that's touched, and draws nothing" {
   draw(tab, [(4000, 3000)])
   expect ink(tab) == ["40,30 to 40,30"]
 }
+
+test "choosing Arrange partway through a stroke keeps it, and draws no more" {
+  tab = blank_card()
+  draw(tab, [(1000, 1000), (2000, 1000)])
+  begin_stroke(tab, [(1000, 2000), (2000, 2000)])
+  tab.press("a")
+  tab.point_at(paper(), 4000.0, 3000.0)
+  tab.pointer_up()
+  expect ink(tab) == ["10,10 to 20,10", "10,20 to 20,20"]
+}
