@@ -70,7 +70,10 @@ pub fn allowed(
   factor = within(factor, pivot.x - box.left, pivot.x)
   factor = within(factor, pivot.y - box.top, pivot.y)
   factor = within(factor, box.right - pivot.x, card_width * fine - pivot.x)
-  within(factor, box.bottom - pivot.y, card_height * fine - pivot.y)
+  factor = within(factor, box.bottom - pivot.y, card_height * fine - pivot.y)
+  proof sides_stay_on_card(box.left, box.right, pivot.x, card_width, factor)
+  proof sides_stay_on_card(box.top, box.bottom, pivot.y, card_height, factor)
+  factor
 }
 
 fn factor_between(from: Scale, to: Scale) -> Factor {
@@ -87,7 +90,7 @@ fn factor_between(from: Scale, to: Scale) -> Factor {
 fn within(factor: Factor, reach: Int, room: Int) -> Factor {
   proved require 0 <= reach <= room + fine / 2 <= 7000 * fine
   claim min(factor, same_size) <= result <= factor
-  claim result <= same_size or reach == 0 or reach * result <= (room + fine / 2 - 1) * same_size
+  claim every smaller in 0..=result { has_room(smaller, reach, room) }
   claim result == factor or reach * result >= (room - fine / 2) * same_size
   claim never panics
 

@@ -33,3 +33,18 @@ spec fn lands(
   ideal(from * scale + offset, pivot, factor) <= place <= ideal(to * scale + offset, pivot, factor)
     and (place - ideal(drawn * scale + offset, pivot, factor)).abs() <= fine / 100
 }
+
+// Whether ink that goes `reach` from the pivot, scaled by a factor, still rounds to within `room`.
+spec fn has_room(factor: Int, reach: Int, room: Int) -> Bool {
+  opaque
+
+  factor <= same_size or reach == 0 or reach * factor <= (room + fine / 2 - 1) * same_size
+}
+
+proof fn sides_stay_on_card(from: Int, to: Int, pivot: Int, length: Int, factor: Size) {
+  require from <= pivot <= to and rounds_onto(from, length) and rounds_onto(to, length)
+  require has_room(factor, pivot - from, pivot)
+    and has_room(factor, to - pivot, length * fine - pivot)
+  claim rounds_onto(ideal(from, pivot, factor), length)
+    and rounds_onto(ideal(to, pivot, factor), length)
+}
