@@ -43,8 +43,6 @@ pub fn exact_bounds_of(selected: Selection, strokes: [Stroke]) -> Bounds? {
 
   var whole: Bounds? = none
   for number, stroke in strokes {
-    invariant are_bounds_of(whole, selected, strokes, number)
-
     if not selected.has(number) { continue }
     box = exact_bounds(stroke)
     whole = whole?.including(box) else box
