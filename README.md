@@ -4,7 +4,7 @@ Inkling turns lettering that you draw into an announcement that writes itself. I
 
     stet run --watch    # serves the page, and needs Node 22.15 or later
     stet test           # the page's tests need Chromium
-    stet test --scripts # also plays the saved files, and tries a stylus and a crash
+    stet test --scripts # also plays the saved files, and tries a stylus, a crash and a full card
     stet prove          # proves the claims
     stet release        # writes the site to site/dist
 
@@ -14,9 +14,10 @@ Inkling turns lettering that you draw into an announcement that writes itself. I
 2. Press **Play**. Your timing is never recorded. A pen slows in tight curves, and lifts between strokes.
 3. Each stroke is a clip on the track, colored by its word, with a graph of the pen's speed. Drag clips to reorder them, or accept the offer to save dots and crossbars for each word's end.
 4. Move the playhead by the ruler, by a clip, or by touching the ink with **Pick**. Then split, join, reverse, move, retime or erase what's under it. Press `?` for the keys.
-5. Choose paper, a nib and a border under **Stationery**. **Save animation** gives one self-contained file: a GIF, a web page or an SVG picture. Those show the ink appearing, without the editor's pen.
+5. Choose **Arrange** to move, resize, center and reorder whole words. So write large, wherever it's comfortable, and lay out the card afterward.
+6. Choose paper, a nib and a border under **Stationery**. **Save animation** gives one self-contained file: a GIF, a web page or an SVG picture. Those show the ink appearing, without the editor's pen.
 
-The card is kept in this browser, and outlasts a crash. A saved animation can't be opened for editing again.
+The card is kept in this browser, and outlasts a crash. Its layout is kept with it. A saved animation can't be opened for editing again.
 
 ## Arranging
 
@@ -28,11 +29,12 @@ The card is kept in this browser, and outlasts a crash. A saved animation can't 
 - **A resize** is by a corner handle, which holds the opposite corner still, or by **Larger** and **Smaller**, which scale by 5/4 and 4/5 about the middle. It stops at the edge, or where any stroke is a quarter or four times its drawn size. The selection stops as a whole, and the nib keeps its width.
 - **Laying out keeps the clips'** order, splits, speeds, pauses and directions. Lifts follow the new distances, the pen's speed follows the new lengths and curves, and words and marks are found afresh.
 - **Write earlier** gathers the selection's clips before the run of one word's clips that precedes the first of them, and **Write later** after the run that follows the last. **Erase selection**, or Backspace, removes the selected strokes.
-- Each drag or press that changes the card is one step of Undo, and Escape gives up a drag. A button that can do nothing is disabled.
+- Each drag or press that changes the card is one step of Undo, and Escape gives up a drag. A button that can change nothing on the card is disabled, though the two that select never are.
+- **By keyboard,** A chooses the tool, W selects the word and Ctrl+A selects all. The arrows are left to a slider, a tab or a clip's handle while that has the focus.
 
 ## The rules, and what's proved
 
-**The last frame shows exactly the strokes that were drawn.** It's proved that every step of every stroke is in exactly one clip, and that splitting, joining, moving and retiming change no stroke. For any track and tempo, it's proved that the ink worked out for the last frame has every step of the strokes, and no other.
+**The last frame shows exactly the strokes that were drawn, as they've been arranged.** It's proved that every step of every stroke is in exactly one clip, and that splitting, joining, moving and retiming clips change no stroke. For any track and tempo, it's proved that the ink worked out for the last frame has every step of the strokes, and no other.
 
 **One pen never draws two strokes at once, or skips part of one.** It's proved that a clip has ink only once all the clips before it are complete, and that the pen reaches a clip's points one by one. Between two points, the ink's tip and the editor's pen are on that step, as far along as the time has gone, to the nearest unit. The pen takes time to lift, unless the next clip carries on in the same stroke from the same place.
 
@@ -41,7 +43,7 @@ The card is kept in this browser, and outlasts a crash. A saved animation can't 
 - For the SVG picture, it's proved that there's one path for each clip, through all its points. All start hidden and end whole, and none shows until those before it are whole. Each grows as one dash, which never shrinks, and which reaches each point when the pen does, give or take rounding. The web page holds that same picture. That's for one playing, by a short model of how viewers time an animation. Writing the numbers into tags, the nib's transform and repeating are only tested.
 - For the GIF, it's proved that the frames, painted one over another, show the ink of just the steps that are finished by each one's time, pixel for pixel. So the first has none, the last has every clip's, and none has ink beyond an unfinished step. Which pixels one step inks is only tested, as are the colors, the border, the delays and packing the frames into bytes.
 
-**A dot or crossbar is never automatically placed before its stroke.** The offer is the page's only automatic change of order, and the compiler checks that nothing but the offer, the track and the clip's buttons can move a clip, short of erasing and redrawing its stroke, or replacing the whole track, as Undo does. That the offer waits to be accepted is only tested. For the marks and words that the page finds, it's proved that:
+**A dot or crossbar is never automatically placed before its stroke.** The offer is the page's only automatic change of order, and the compiler checks that nothing but the offer, the track, the clip's buttons and Arrange's buttons can move a clip, short of erasing and redrawing its stroke, or replacing the whole track, as Undo does. That the offer waits to be accepted is only tested. For the marks and words that the page finds, it's proved that:
 
 - The offer leaves each mark that was found after every part of the stroke that it was matched with.
 - A mark waits for all of its word's letters, and no longer, since no other word comes between.
@@ -51,7 +53,19 @@ The card is kept in this browser, and outlasts a crash. A saved animation can't 
 
 Finding marks, their strokes and words goes by shape and place, can be wrong, and is only tested. The tests print cards in hands of many sizes and slants, and compare what's found with what was meant. On crowded cards, where some guesses are wrong, they check that no mark overtakes its true letter. So the rule in bold is proved only as far as those guesses are right.
 
-**An edit changes only what it's about.** It's proved that drawing, erasing, splitting, joining, moving and retiming leave all other clips with their order and their own speed, pause and direction. The parts of a split keep the clip's speed and direction, and only the first has its pause. Joined parts take the timing of the first.
+**An edit changes only what it's about.** It's proved that drawing, erasing, and splitting, joining, moving and retiming a clip leave all other clips with their order and their own speed, pause and direction. The parts of a split keep the clip's speed and direction, and only the first has its pause. Joined parts take the timing of the first.
+
+**However often it's arranged, each stroke is what was drawn, only moved and evenly scaled.** A stroke keeps its drawn points, and one scale and offset. It's proved that its ink is always those points, scaled by between a quarter and four and rounded once to the nearest unit, and that laying out never changes the drawn points. So shrinking and enlarging can't roughen it.
+
+**Arranging changes no stroke outside the selection, and puts none off the card.** It's proved that:
+
+- No move or resize changes an unselected stroke or any clip, puts a point off the card, or panics.
+- A move takes every selected point the same way, as far as it's asked to or until the edge.
+- A resize scales every selected stroke by one factor about one point, to a hundredth of a unit before rounding. That's the factor that was asked for, unless the edge or a stroke's limit stops it, or the selection is a bare point.
+- Write earlier and Write later change no stroke, and lose no clip. They leave the selection's clips together and in their own order, and the others in theirs.
+- Erase selection leaves just the unselected strokes, and a box selects just the strokes that are wholly inside it.
+
+Which distance, point and factor each button, key or handle asks for is only tested, against a slow model and the ticket's cases. So are which word the clips pass, what a press takes hold of, that a move keeps a stroke's time, and that the selection never swaps strokes.
 
 **The pen slows in tight curves.** Where the page measures a radius of 150 or less at both ends of a step, it's proved that the pen's natural speed is at most about half of its top speed. However a stroke is split or reversed, each step takes that natural time, scaled by its clip's speed and the tempo. The first proof supposes that the steps' lengths are in range and that Stet's cube root is right, which is only tested. So are measuring lengths and radii, the scaling itself, and that the pen is fast on a straight line.
 
@@ -59,19 +73,19 @@ The claims are in site/src: the three files named for promises, and beside the c
 
 These are checked at run time:
 
-- that a stored card has every step in exactly one clip. One that doesn't is refused, and the sample shows in its place.
+- that a stored card has every step in exactly one clip, and that its arranged ink matches what was drawn. One that doesn't is refused, and the sample shows in its place.
 - that an edit names a clip that's there, and a place where it can be split or joined
 
 These are only tested, besides what's named above:
 
 - turning the pointer's moves into strokes, and how long lifts and pauses last
 - which marks the offer counts, and that a word's marks keep their own order
-- the controls, Undo, storage, and drawing the frames and the offer on the page. site/test/keep_what_is_drawn.mjs gives Chromium a simulated stylus and palm, and kills it to see that the card is kept. No real stylus has been tried.
-- that the saved files play. Plain readers in the tests play the SVG's text on generated cards, and read frames back from the GIF's bytes. site/test/play_saved_files.mjs saves three cards from the built page in all three formats, plays them in Chromium, and judges their pixels by the strokes alone. No other browser, and no mail or message app, has been tried.
+- the controls, Undo, storage, and drawing the frames and the offer on the page. site/test/keep_what_is_drawn.mjs gives Chromium a simulated stylus and palm, and kills it to see that the card is kept. site/test/arrange_a_full_card.mjs arranges 1,000 strokes. No real stylus or phone has been tried.
+- that the saved files play. Plain readers in the tests play the SVG's text on generated cards, and read frames back from the GIF's bytes. site/test/play_saved_files.mjs saves four cards, one of them arranged, from the built page in all three formats, plays them in Chromium, and judges their pixels by the strokes alone. No other browser, and no mail or message app, has been tried.
 
 ## Telling marks from letters
 
-Where the page can't tell, it treats a stroke as a letter, and leaves it in its place. Sizes here are in the card's units, of which it's 6000 across.
+Where the page can't tell, it treats a stroke as a letter, and leaves it in its place. Sizes here are in the card's units, and go by the ink as it's been arranged.
 
 **A stroke that stands in a line of writing, beside the letters of that line, is a letter.** It's never the dot of something on the line below, however small the hand is. Nor is a stroke that starts or ends at a taller upright a dot, as the bowl of a P isn't. A dot or an accent may be level with a tall letter, so long as it's much shorter than that letter and its stem is in the same line. The limits are:
 
@@ -113,10 +127,13 @@ Where the page can't tell, it treats a stroke as a letter, and leaves it in its 
 - Erase takes a whole stroke with all its parts, since erasing one part would have the pen skip it.
 - A split alone changes no timing. Joined parts take the timing of the first.
 - Tempo scales strokes and lifts, but not a pause that you've set.
+- In Arrange, an interrupted drag is given up, and a held arrow key is one step of Undo. Backspace erases only a selection there, and Steady hand is hidden. Choosing Arrange ends a stroke that's under way.
+- Shift acts only on a press on ink, so a box always replaces the selection.
+- A card from before there was Arrange counts as drawn at the size that it has. An earlier version of the page opens an arranged card as it looks, and forgets its drawn sizes at the next change.
 - Tabs share one card, and a change in one clears the others' Undo.
 
 ## The code
 
 In site/src, rules/ has the strokes, the track and the timing, files/ writes the saved files, and ui/ has the state and the views. Only ui/ and app.stet have vars.
 
-The page uses Stet's look, icons, extra/sortable and extra/undo, and the widgets for dialogs, toasts, tabs, tooltips and shortcuts. It leaves out extra/zoomable, because that pans by a drag, and a drag on the card has to draw. It leaves out extra/panes, because the card has a fixed shape and the track has one lane, so resizing would gain nothing.
+The page uses Stet's look, icons, extra/sortable and extra/undo, and the widgets for dialogs, toasts, tabs, tooltips and shortcuts. It leaves out extra/zoomable, because that pans by a drag, and a drag on the card has to draw. It leaves out extra/panes, because the card has a fixed shape and the track has one lane, so resizing would gain nothing. Arrange's drags leave out extra/gestures, which is for panning and pinching, and extra/sortable/dragging, where a finger has to rest before it drags.
