@@ -11,13 +11,17 @@ pub table Corner | is_right: Bool | is_bottom: Bool {
   bottom_right   | true           | true
 }
 
+// How far a pointer has gone, which may be well off the card.
+pub const longest_travel = 10 * card_width
+pub type Travel = Int where -longest_travel <= it <= longest_travel
+
 pub type Adjustment =
   | move(across: Int, down: Int)
   | center_across
   | center_down
   | larger
   | smaller
-  | pull(corner: Corner, across: Int, down: Int)
+  | pull(corner: Corner, across: Travel, down: Travel)
 
 // All the strokes, once the selected ones have been adjusted as far as the limits allow.
 pub fn adjusted(strokes: [Stroke], selected: Selection, adjustment: Adjustment) -> List<Stroke> {

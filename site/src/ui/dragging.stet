@@ -2,16 +2,22 @@
 // lift, so a drag that's given up leaves nothing in the history or the storage.
 import ../rules/bounds { Bounds }
 import ../rules/grips { Grip }
-import ../rules/layout { Adjustment }
+import ../rules/layout { Adjustment, Travel, longest_travel }
 import ../rules/selection { Selection }
-import ../rules/stroke { Point, card_width }
+import ../rules/stroke { Point }
 import ./arranging
 import ./playhead
 import ./pointer
 import ./work
 
 // `travel` is how far the pointer is from `start`, once it has gone too far for a tap.
-data Drag { pointer: Int, is_touch: Bool, grip: Grip, start: Point, travel: (Int, Int)? = none }
+data Drag {
+  pointer: Int,
+  is_touch: Bool,
+  grip: Grip,
+  start: Point,
+  travel: (Travel, Travel)? = none,
+}
 
 var drag: Drag? = none
 
@@ -97,8 +103,8 @@ fn follow(event: PointerEvent) {
   }
 }
 
-fn whole_units(length: F64) -> Int {
-  length.round().to_int_clamped(-10 * card_width, 10 * card_width)
+fn whole_units(length: F64) -> Travel {
+  length.round().to_int_clamped(-longest_travel, longest_travel)
 }
 
 pub fn lift(event: PointerEvent) {
