@@ -255,3 +255,11 @@ test "the Escape that puts a clip back leaves the selection" {
   for key in ["space", "right", "escape"] { tab.press(key) }
   expect clips(tab)[0] == "Stroke 1" and selected(tab) == "4 5" and tab.is_disabled("Undo")
 }
+
+test "random use of a selection doesn't break the page" {
+  set_time_limit(180s)
+  tab = arranging_two_words()
+  tab.click("Select word")
+  tab.set_frame_rate(5)
+  tab.run_random_steps(80)
+}
