@@ -12,7 +12,7 @@ Inkling turns lettering that you draw into an announcement that writes itself. I
 
 1. Press **Start your own**, and letter the card as slowly as you like. **Steady hand** and **Guides** help with a mouse.
 2. Press **Play**. Your timing is never recorded. A pen slows in tight curves, and lifts between strokes.
-3. Each stroke is a clip on the track, colored by its word, with a graph of the pen's speed. Drag clips to reorder them, or accept the offer to save dots and crossbars for each word's end.
+3. Each stroke is a clip on the track, colored by its word, with a graph of the pen's speed. Drag clips to reorder them, or accept the offer to save dots and crossbars for each word's end. If you've erased a letter and drawn it again, **Write words left to right** puts it back in its word.
 4. Move the playhead by the ruler, by a clip, or by touching the ink with **Pick**. Then split, join, reverse, move, retime or erase what's under it. Press `?` for the keys.
 5. Choose **Arrange** to move, resize, center and reorder whole words. So write large, wherever it's comfortable, and lay out the card afterward.
 6. Choose paper, a nib and a border under **Stationery**. **Save animation** gives one self-contained file: a GIF, a web page or an SVG picture. Those show the ink appearing, without the editor's pen.
@@ -31,6 +31,18 @@ The card is kept in this browser, and outlasts a crash. Its layout is kept with 
 - **Write earlier** gathers the selection's clips before the run of one word's clips that precedes the first of them, and **Write later** after the run that follows the last. **Erase selection**, or Backspace, removes the selected strokes.
 - Each drag or press that changes the card is one step of Undo, and Escape gives up a drag. A button that can change nothing on the card is disabled, though the two that select never are.
 - **By keyboard,** A chooses the tool, W selects the word and Ctrl+A selects all. The arrows are left to a slider, a tab or a clip's handle while that has the focus.
+
+## Writing words left to right
+
+**Write words left to right**, in the Timing tab, sorts the whole card, whatever the tool, the selection or the playhead. The page never sorts unasked.
+
+- **Each word's clips are brought together.** The words go in the order of their first clips on the track, wherever they are on the card. Ink that's in no word, such as a frame, is a word of its own.
+- **Within a word, the letters go from left to right,** by their leftmost points as they're now arranged. Each stroke that isn't a dot or a crossbar counts as a letter, and ties keep their order.
+- **A dot or a crossbar comes after its stem,** however far left it reaches. It also stays behind all of its word that it follows now. So marks that were saved for the word's end stay behind its letters, and those that weren't are left to the offer.
+- **What may be a dot or a crossbar doesn't overtake what may be its stem,** even though the page took it for a letter. That outranks the first two rules.
+- **The parts of a split stroke are brought together,** in their present order, and stay split.
+- **Only the order changes.** Every clip keeps its speed, pause and direction, lifts follow the new order, and a selection stays selected. Playing stops, and the playhead keeps its time.
+- A press is one step of Undo. The button is disabled when it would change nothing, as it is straight after a press.
 
 ## The rules, and what's proved
 
@@ -109,7 +121,7 @@ Where the page can't tell, it treats a stroke as a letter, and leaves it in its 
 
 ## What the owner has settled
 
-- A late dot goes back to its word when the offer is accepted. That's the one time the page moves a mark earlier.
+- A late dot goes back to its word when the offer is accepted. Only that and Write words left to right, which brings each word together, have the page move a mark earlier.
 - "Automatically placed" means the page's own reordering. A person may put a dot first, by drawing, dragging or arranging. The page then says so and offers to mend it, but moves nothing unasked.
 - Clear the card doesn't ask. Undo brings the lettering back, though not after a reload, or once another tab has changed the card.
 - The limits under "Telling marks from letters" stand.
