@@ -4,6 +4,7 @@ import widgets/toasts
 import widgets/tooltips
 import ./rules/gathering
 import ./rules/reading { Reading }
+import ./rules/sorting
 import ./rules/track { Track }
 import ./ui/arrange_bar { ArrangeBar }
 import ./ui/drawing
@@ -20,7 +21,7 @@ import ./ui/transport { Transport }
 import ./ui/work
 
 // Clips change places only by the offer, or by the controls with which a person moves them.
-claim never uses Track.rearrange except [Reading.save_marks_for_last, gathering.gather]
+claim never uses Track.rearrange except [Reading.save_marks_for_last, gathering.gather, sorting.sort]
 claim never uses Reading.save_marks_for_last except [Offer]
 claim never uses gathering.gather except [ArrangeBar]
 claim never uses Track.move except [Inspector, Timeline]

@@ -20,6 +20,8 @@ pub fn line(x1: Int, y1: Int, x2: Int, y2: Int) -> Stroke { through([(x1, y1), (
 
 pub fn tap(x: Int, y: Int) -> Stroke { line(x, y, x, y) }
 
+pub fn uprights(places: [Int]) -> List<Stroke> { places.map(x => line(x, 900, x, 1500)) }
+
 pub fn scaled(strokes: [Stroke], percent: Int) -> List<Stroke> {
   strokes.map(each => Stroke(each.points.map(point => Point {
     x: point.x * percent / 100,
