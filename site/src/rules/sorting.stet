@@ -1,23 +1,6 @@
 // Write words left to right, which brings each word's clips together and puts its letters in order.
-import ./bounds { Bounds }
-import ./reading { Reading }
-import ./stroke { Stroke }
+import ./standing { Standing }
 import ./track { Clip, Track }
-
-// Where a stroke stands in the lettering, whatever the order of the track. A mark has its stem's
-// `left`, since its own may be further left, as a crossbar's is.
-pub data Standing { word: Size, left: Int, is_mark: Bool }
-
-pub fn standings_of(strokes: [Stroke], reading: Reading) -> List<Standing> {
-  require reading.marks.size == strokes.size
-
-  boxes = strokes.map(stroke => Bounds.around(stroke.points))
-  List.filled_by(strokes.size, number => Standing {
-    word: reading.words[number],
-    left: boxes[reading.marks[number]?.stem else number].left,
-    is_mark: reading.marks[number] is not none,
-  })
-}
 
 pub fn sort(edit track: Track, standings: [Standing]) {
   track.rearrange(sorted(track.clips, standings))
@@ -42,7 +25,11 @@ Turn is Ordered
 
 fn turn_of(standing: Standing, clips: [Clip], standings: [Standing]) -> Turn {
   first = clips.find_where(clip => standings[clip.stroke].word == standing.word)
-  Turn { word_begins: first else clips.size, left: standing.left, is_mark: standing.is_mark }
+  Turn {
+    word_begins: first else clips.size,
+    left: standing.left,
+    is_mark: standing.stem is not none,
+  }
 }
 
 // A clip joins the earlier parts of its stroke. The first part goes after all that it waits for,
@@ -58,5 +45,6 @@ fn gap_for(stroke: Size, arranged: [Clip], turns: [Turn], standings: [Standing])
 // Whether a stroke that comes after `other` now has to stay after it. A mark passes nothing in its
 // word, so that sorting doesn't take back an offer that was accepted.
 fn waits_for(stroke: Size, other: Size, standings: [Standing]) -> Bool {
-  standings[stroke].is_mark and standings[stroke].word == standings[other].word
+  standings[stroke].possible_stems.has(other)
+    or (standings[stroke].stem is not none and standings[stroke].word == standings[other].word)
 }

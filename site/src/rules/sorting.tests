@@ -1,7 +1,9 @@
 import ./printing { HandSize, Printed, any_card }
+import ./reading { Reading }
 import ./sample
 import ./shapes { Edit, edited, line, tap, through, track_of, uprights }
-import ./stroke { Placement }
+import ./standing { standings_of }
+import ./stroke { Placement, Stroke }
 
 fn pressed(take track: Track) -> Track {
   sort(edit track, standings_of(track.strokes, Reading(track.strokes)))
@@ -80,10 +82,10 @@ test "marks that were saved for last stay last when a letter is put back" {
   expect order(pressed(redrawn(track, 3))) == [1, 5, 4, 2, 3]
 }
 
-test "the sample is in order, and any one of its strokes can be redrawn" {
+test "the sample is in order, and a letter or a full stop of it can be redrawn" {
   lettering = sample.lettering()
   expect pressed(lettering) == lettering
-  number = each(3, 5, 7, 9, 15, 18)
+  number = each(1, 3, 5, 7, 9, 11, 14, 15, 16, 17, 18, 19, 20, 21)
   mended = pressed(redrawn(lettering, number))
   expect mended.clips.map(clip => mended.strokes[clip.stroke]) == lettering.strokes
 }
@@ -123,12 +125,92 @@ test "in any hand and order, after any edits, the letters go as a plain model ha
   before = edited(card.map(part => part.stroke), edits)
   reading = Reading(before.strokes)
   after = pressed(before)
-  expect after.clips.filter(clip => not reading.is_mark(clip)) == modeled(before, reading)
   expect pressed(after) == after
+
+  // The arm of a K may be a bar, and then it's left to follow its own upright.
+  standings = standings_of(before.strokes, reading)
+  is_sure =
+    standings.map(standing => { standing.stem is none and standing.possible_stems.is_empty() })
+  expect after.clips.filter(clip => is_sure[clip.stroke])
+    == modeled(before, reading).filter(clip => is_sure[clip.stroke])
 
   // Each word is in one run with its marks, and no mark is ahead of its stem.
   var runs = after.clips.map(clip => reading.word(clip))
   runs.dedup()
   expect runs.size == Set.of(runs).size
   for at in 0..after.clips.size { expect not reading.is_ahead_of_stem(after.clips, at) }
+}
+
+test "a bar across two uprights waits for one that has been redrawn" {
+  h = uprights([1000, 1350]) + [line(1000, 1200, 1350, 1200)] + uprights([1550])
+  expect order(pressed(redrawn(track_of(h), each(1, 2)))).filter(number => number != 1) == [4, 2, 3]
+}
+
+test "a bar that's taken for a letter doesn't overtake its stem" {
+  bar = each(
+    line(970, 1100, 1200, 1100),  // It stands out as little as an arm.
+    line(880, 1190, 1120, 1010),  // It's steep.
+    through([(880, 1100), (940, 1040), (1060, 1160), (1120, 1100)]),  // It's wavy.
+  )
+  strokes = uprights([1350, 1000]) + [bar]
+  expect Reading(strokes).marks[2] is none
+  expect order_after(strokes) == [2, 3, 1]
+}
+
+test "nor does one that's taken for the stem of the next letter's dot" {
+  strokes = [
+    line(1250, 1250, 1250, 1500),
+    tap(1250, 1000),
+    til()[0],
+    through([(970, 1100), (1260, 1040)]),
+  ]
+  expect Reading(strokes).marks.map(mark => mark?.stem) == [none, 3, none, none]
+  expect order_after(strokes) == [3, 4, 1, 2]
+}
+
+test "a dot that's taken for part of the line above isn't gathered there, ahead of its stem" {
+  above: List<Stroke> = [line(1040, 700, 1040, 1000), line(1140, 700, 1140, 1150)]
+  below = [line(1060, 1330, 1060, 1500), line(1200, 1250, 1200, 1500), tap(1200, 1150)]
+  reading = Reading(above + below)
+  expect reading.words == [0, 0, 1, 1, 0] and reading.marks[4] is none
+  expect order_after(above + below) == [1, 2, 3, 4, 5]
+  expect order(pressed(redrawn(track_of(above + below), 1))) == [5, 1, 2, 3, 4]
+}
+
+test "on a card with room, no stroke waits for a later letter or line" (size: HandSize, seed: u64) {
+  card = any_card("adeghiklmnoprtvxyéôüAEFHKLMPT5", size, seed)
+  strokes = card.map(part => part.stroke)
+  for number, each in standings_of(strokes, Reading(strokes)) {
+    expect each.possible_stems.all(stem => card[stem].letter <= card[number].letter)
+  }
+}
+
+// The claims take the page's word for what may be a mark. Here the writer says.
+fn expect_no_overtaking(card: [Printed]) {
+  after = pressed(track_of(card.map(part => part.stroke)))
+  written = after.clips.map(clip => clip.stroke)
+  for at, mark in written {
+    if card[mark].kind is none { continue }
+    overtaken = written[at..].filter(later => later < mark).map(number => card[number])
+    expect not overtaken.any(part => part.letter == card[mark].letter and part.kind is none)
+  }
+
+  expect pressed(after) == after
+}
+
+const crowding_letters = "iiijjzzgyptlhoôéüTA"
+
+type TinyToLarge = Int where 25 <= it <= 250
+
+test "on a crowded card, sorting puts no mark ahead of a stroke of its letter that it followed" (
+  size: TinyToLarge,
+  seed: u64,
+  swaps: List<(u8, u8)>,
+) {
+  card = any_card(crowding_letters, size, seed, least_leading: each(180, 220))
+  expect_no_overtaking(shuffled(card, swaps))
+}
+
+test "nor where an accent among tails is taken for the stem of a dot beside it" {
+  expect_no_overtaking(any_card(crowding_letters, 188, 5755530793863694740, least_leading: 220))
 }

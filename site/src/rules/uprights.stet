@@ -51,6 +51,13 @@ pub fn holding_bar(number: Int, strokes: [Stroke], boxes: [Bounds], nearby: [Siz
   if left_sides.is_empty() or right_sides.is_empty() { crossed } else { left_sides + right_sides }
 }
 
+// Whether the stroke in `box` meets an upright of `other`, and goes on to the right of it.
+pub fn reaches_past(stroke: Stroke, box: Bounds, other: Stroke) -> Bool {
+  // A very short stroke has no points but its ends.
+  middle = Point.nearest(F64(box.center()), F64(box.middle()))
+  meetings(stroke.points + [middle], box, other).any(x => x < box.right)
+}
+
 // How far a stroke may stop short of an upright, and still be meant to touch it.
 fn reach(box: Bounds) -> Int { min(speck, box.extent() / 3) }
 
