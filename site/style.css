@@ -91,7 +91,7 @@
 .inline-slider input { width: 7rem }
 
 /* In a short window, the side panel needs the whole height to show the offer. */
-@media (max-height: 47rem) {
+@media (max-height: 49rem) {
   .editor { grid-template-areas: "top top" "desk side" "track side" }
 }
 

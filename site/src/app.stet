@@ -13,6 +13,7 @@ import ./ui/keys
 import ./ui/offer { Offer }
 import ./ui/playhead
 import ./ui/saving
+import ./ui/sort_button { SortButton }
 import ./ui/stage { Stage }
 import ./ui/stationery { Stationery }
 import ./ui/timeline { Timeline }
@@ -20,10 +21,17 @@ import ./ui/toolbar { Toolbar }
 import ./ui/transport { Transport }
 import ./ui/work
 
-// Clips change places only by the offer, or by the controls with which a person moves them.
-claim never uses Track.rearrange except [Reading.save_marks_for_last, gathering.gather, sorting.sort]
+// Clips change places only by the offer, by sorting, or by the controls with which a person moves
+// them.
+claim never uses Track.rearrange except [
+  Reading.save_marks_for_last,
+  gathering.gather,
+  sorting.sort,
+]
+
 claim never uses Reading.save_marks_for_last except [Offer]
 claim never uses gathering.gather except [ArrangeBar]
+claim never uses sorting.sort except [SortButton]
 claim never uses Track.move except [Inspector, Timeline]
 
 // The quickest way to explain the page is to show it at work.
@@ -72,6 +80,7 @@ view SidePanel() {
       match @open {
         :timing => {
           <Inspector/>
+          <SortButton/>
           <Offer/>
         }
         :stationery => <Stationery/>

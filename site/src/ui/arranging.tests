@@ -4,7 +4,8 @@ import ../rules/sample
 import ../rules/shapes { ends, line, two_words }
 import ../rules/track { Timing }
 import ./person {
-  arranging_two_words, blank_card, clips, clock, draw, ink, kept, open_with, places, selected,
+  arranging_two_words, blank_card, clips, clock, draw, ink, kept, open_with, places,
+  save_each_format, selected, tab_to,
 }
 
 with test_tabs
@@ -151,15 +152,6 @@ test "a split and retimed word is laid out, gathered, written later and erased" 
   expect places(tab) == two_words()[3..].map(ends)
 }
 
-fn tab_to(tab: BrowserTab, label: Str) {
-  for _ in 0..30 {
-    if tab.is_focused(label) { return }
-    tab.press("tab")
-  }
-
-  panic("Tab doesn't reach it")
-}
-
 test "a word is moved by keyboard alone, and is saved there with no sign of the selection" {
   set_time_limit(120s)
   tab = open_with(two_words())
@@ -191,12 +183,6 @@ test "a word is moved by keyboard alone, and is saved there with no sign of the 
   for choice in ["Stationery", "Fine"] { other.click(choice) }
   save_each_format(other)
   expect tab.downloads() == other.downloads()
-}
-
-fn save_each_format(tab: BrowserTab) {
-  for format in ["GIF", "Web page", "SVG picture"] {
-    for choice in ["Save animation", format, "Download"] { tab.click(choice) }
-  }
 }
 
 test "each press of an arrow is one step of Undo, however long it's held" {

@@ -85,7 +85,8 @@ test "there's no offer if there are no marks" {
 
 test "the whole offer shows on a small laptop" {
   tab = open_tab("/")
-  tab.resize(1366, 640)
+  height = each(640, 768, 785)
+  tab.resize(1366, height)
   (offer, panel) = (tab.bounding_box(css(".offer")), tab.bounding_box(css(".side-panel")))
-  expect offer.y + offer.height <= panel.y + panel.height <= 640.0
+  expect offer.y + offer.height <= panel.y + panel.height <= F64(height)
 }

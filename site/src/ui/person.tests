@@ -84,3 +84,18 @@ pub fn places(tab: BrowserTab) -> List<Text> {
     "{points[0]} to {points[points.size - 1]}"
   })
 }
+
+pub fn tab_to(tab: BrowserTab, label: Str) {
+  for _ in 0..30 {
+    if tab.is_focused(label) { return }
+    tab.press("tab")
+  }
+
+  panic("Tab doesn't reach it")
+}
+
+pub fn save_each_format(tab: BrowserTab) {
+  for format in ["GIF", "Web page", "SVG picture"] {
+    for choice in ["Save animation", format, "Download"] { tab.click(choice) }
+  }
+}
