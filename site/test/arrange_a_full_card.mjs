@@ -1,5 +1,5 @@
 #!/usr/bin/env node
-// Arranges a card of 1,000 strokes on the built page, and prints how long each step takes.
+// Sorts and arranges a card of 1,000 strokes on the built page, and prints how long each step takes.
 import assert from "node:assert/strict";
 import { mkdtempSync, rmSync } from "node:fs";
 import { tmpdir } from "node:os";
@@ -12,7 +12,9 @@ const strokes = Array.from({ length: 1000 }, (_, n) => {
   const [left, top] = [200 + (n % 50) * 80 + Math.floor((n % 50) / 5) * 175, 200 + Math.floor(n / 50) * 160];
   return { points: Array.from({ length: 21 }, (_, i) => ({ x: left + Math.round(i * 2.25), y: top + Math.abs((i % 10) - 5) * 20 })) };
 });
-const clips = strokes.map((_, stroke) => ({ stroke, from: 0, to: 20 }));
+
+// The words are written by turns, a letter at a time, and each from right to left.
+const clips = [4, 3, 2, 1, 0].flatMap((letter) => Array.from({ length: 200 }, (_, word) => ({ stroke: word * 5 + letter, from: 0, to: 20 })));
 
 const profile = mkdtempSync(join(tmpdir(), "inkling-"));
 const chromium = new Chromium(findChromium() ?? assert.fail("this test needs Chromium"), profile);
@@ -22,7 +24,9 @@ try {
   await editor.visit(`${site}/blank.html`);
   await editor.run((card) => localStorage.setItem("card", JSON.stringify(card)), { track: { strokes, clips } });
   await timed("opening", open);
+  await timed("Write words left to right", () => editor.press("Write words left to right"));
   const drawn = await paths();
+  assert.deepEqual(drawn, strokes.map(({ points }) => `M${points.map(({ x, y }) => `${x} ${y}`).join("L")}`));
 
   for (const label of ["Arrange", "Select word", "Write earlier", "Write later", "Select all", "Smaller"]) {
     await timed(label, () => editor.press(label));
