@@ -91,8 +91,8 @@ fn may_be_stem(number: Int, marks: [Mark?], strokes: [Stroke], boxes: [Bounds]) 
   false
 }
 
-// The strokes that this one may be the bar of. A bar may be too steep, wavy or short to be found, or
-// may stand out so little on the left that it's taken for an arm.
+// The strokes that this one may be the bar of. A bar may be too steep, wavy or short to be found,
+// or may stand out so little on the left that it's taken for an arm.
 pub fn may_cross(number: Int, strokes: [Stroke], boxes: [Bounds]) -> List<Size> {
   (stroke, bar) = (strokes[number], boxes[number])
   length = distances_along(stroke.points)[stroke.steps()]
@@ -125,7 +125,9 @@ pub fn may_dot(number: Int, strokes: [Stroke], boxes: [Bounds]) -> List<Size> {
 
   // A dot beside the tip of a tail passes for a full stop, but is closer to what's under it.
   is_like_full_stop = boxes.any(box => is_at_foot(dot, box))
-  stems.filter(stem => not is_like_full_stop or dot.gap_down(boxes[stem]) * 3 <= boxes[stem].height() * 2)
+  stems.filter(
+    stem => not is_like_full_stop or dot.gap_down(boxes[stem]) * 3 <= boxes[stem].height() * 2
+  )
 }
 
 // Either it's tiny beside its stem, or it's as small and as close over it as an accent is.
@@ -170,7 +172,9 @@ fn stems_below(number: Int, strokes: [Stroke], boxes: [Bounds]) -> List<Size> {
 }
 
 // What may itself be an accent is the stem only of a dot that's plainly over it.
-pub fn is_over(dot: Bounds, stem: Bounds) -> Bool { dot.gap_down(stem) > max(0, dot.gap_across(stem)) }
+pub fn is_over(dot: Bounds, stem: Bounds) -> Bool {
+  dot.gap_down(stem) > max(0, dot.gap_across(stem))
+}
 
 // A hyphen or a full stop may be higher than the foot of a letter beside it, but isn't over it.
 fn is_punctuation_beside(dot: Bounds, letter: Bounds) -> Bool {

@@ -8,8 +8,45 @@ import ./stroke { Stroke }
 // taken for a letter.
 pub data Standing { word: Size, left: Int, stem: Size?, possible_stems: List<Size> }
 
+// A mark counts as no further left than its stem, which is a letter of its word that never waits.
+pub spec fn are_consistent(standings: [Standing]) -> Bool {
+  every mark in standings {
+    if mark.stem is some(stem) {
+      stem < standings.size
+        and standings[stem].word == mark.word
+        and standings[stem].left <= mark.left
+        and standings[stem].stem is none
+        and standings[stem].possible_stems.is_empty()
+    }
+  }
+}
+
 pub fn standings_of(strokes: [Stroke], reading: Reading) -> List<Standing> {
   require reading.marks.size == strokes.size
+  claim result.size == strokes.size and are_consistent(result)
+  claim every number, standing in result { standing.word == reading.words[number] }
+
+  // A letter that can't be a bar goes by its leftmost point.
+  claim every number, standing in result {
+    spec is_stem = result.any(other => other.stem == number)
+    if standing.stem is none and standing.possible_stems.is_empty() and not is_stem {
+      standing.left == Bounds.around(strokes[number].points).left
+    }
+  }
+
+  // Every crossbar that was found keeps its stem, as does every dot that's over its own.
+  claim every number, standing in result {
+    if reading.marks[number] is some(mark) {
+      spec (own, under) =
+        (Bounds.around(strokes[number].points), Bounds.around(strokes[mark.stem].points))
+      standing.stem == mark.stem
+        or (mark.kind == :dot
+          and not marks.is_over(own, under)
+          and standing.possible_stems.has(mark.stem))
+    } else {
+      standing.stem is none
+    }
+  }
 
   shapes = strokes.map(stroke => stroke.filled_in())
   boxes = strokes.map(stroke => Bounds.around(stroke.points))
