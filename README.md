@@ -38,11 +38,17 @@ The card is kept in this browser, and outlasts a crash. Its layout is kept with 
 
 - **Each word's clips are brought together.** The words go in the order of their first clips on the track, wherever they are on the card. Ink that's in no word, such as a frame, is a word of its own.
 - **Within a word, the letters go from left to right,** by their leftmost points as they're now arranged. Each stroke that isn't a dot or a crossbar counts as a letter, and ties keep their order.
-- **A dot or a crossbar comes after its stem,** however far left it reaches. It also stays behind all of its word that it follows now. So marks that were saved for the word's end stay behind its letters, and those that weren't are left to the offer.
-- **What may be a dot or a crossbar doesn't overtake what may be its stem,** even though the page took it for a letter. That outranks the first two rules.
+- **A dot or a crossbar comes after its stem,** however far left it reaches. It also stays behind all of its word that it follows now. So sorting neither accepts the offer nor takes it back, though the offer comes again if a word's last letter has been redrawn.
+- **What may be a dot or a crossbar doesn't overtake what may be its stem,** even though the page took it for a letter. That outranks the first two rules. So a dot among the tails of the line above stays with its own line, and a steep bar or an arm follows the upright that it crosses. A bar across two uprights waits for both.
 - **The parts of a split stroke are brought together,** in their present order, and stay split.
 - **Only the order changes.** Every clip keeps its speed, pause and direction, lifts follow the new order, and a selection stays selected. Playing stops, and the playhead keeps its time.
 - A press is one step of Undo. The button is disabled when it would change nothing, as it is straight after a press.
+
+Sorting goes by the words and marks that the page finds, so the limits under "Telling marks from letters" apply to it. It has these too:
+
+- Two lines that count as one word, as they may beside a large &, are sorted as one, across both.
+- A doubtful mark that's ahead of its stem already may stay there, as it does if the stem has been redrawn.
+- A redrawn full stop or small letter that's very close over the next line may be taken for a possible dot, and then goes back no further than the letter under it.
 
 ## The rules, and what's proved
 
@@ -55,15 +61,26 @@ The card is kept in this browser, and outlasts a crash. Its layout is kept with 
 - For the SVG picture, it's proved that there's one path for each clip, through all its points. All start hidden and end whole, and none shows until those before it are whole. Each grows as one dash, which never shrinks, and which reaches each point when the pen does, give or take rounding. The web page holds that same picture. That's for one playing, by a short model of how viewers time an animation. Writing the numbers into tags, the nib's transform and repeating are only tested.
 - For the GIF, it's proved that the frames, painted one over another, show the ink of just the steps that are finished by each one's time, pixel for pixel. So the first has none, the last has every clip's, and none has ink beyond an unfinished step. Which pixels one step inks is only tested, as are the colors, the border, the delays and packing the frames into bytes.
 
-**A dot or crossbar is never automatically placed before its stroke.** The offer is the page's only automatic change of order, and the compiler checks that nothing but the offer, the track, the clip's buttons and Arrange's buttons can move a clip, short of erasing and redrawing its stroke, or replacing the whole track, as Undo does. That the offer waits to be accepted is only tested. For the marks and words that the page finds, it's proved that:
+**A dot or crossbar is never automatically placed before its stroke.** The offer and Write words left to right are the page's only automatic changes of order, and the compiler checks that nothing but those two, the track, the clip's buttons and Arrange's buttons can move a clip, short of erasing and redrawing its stroke, or replacing the whole track, as Undo does. That each waits for its button is only tested. For the marks and words that the page finds, it's proved that:
 
 - The offer leaves each mark that was found after every part of the stroke that it was matched with.
 - A mark waits for all of its word's letters, and no longer, since no other word comes between.
 - The clips that weren't taken for marks keep their order, and no clip's timing changes.
 - The list of marks that are out of place, by which the offer is shown, is empty just when accepting would change nothing. It's empty after accepting.
 - Moving the marks can't panic.
+- Sorting leaves each mark after every part of its stem, wherever the two were. The exception is a dot that's beside its supposed stem and not over it, where that stem may be an accent itself. Such a dot is only kept from overtaking it.
+- In sorting, no mark overtakes a stroke of its word, and no stroke overtakes one that's listed as its possible stem.
 
-Finding marks, their strokes and words goes by shape and place, can be wrong, and is only tested. The tests print cards in hands of many sizes and slants, and compare what's found with what was meant. On crowded cards, where some guesses are wrong, they check that no mark overtakes its true letter. So the rule in bold is proved only as far as those guesses are right.
+Finding marks, their strokes, possible stems and words goes by shape and place, can be wrong, and is only tested. The tests print cards in hands of many sizes and slants, and compare what's found with what was meant. On crowded cards, where some guesses are wrong, they check that no mark overtakes its true letter, by the offer or by sorting. So the rule in bold is proved only as far as those guesses are right.
+
+**Sorting changes only the order of the clips, and a second press would change nothing.** For any track, it's proved that:
+
+- The strokes are unchanged, and the track has just the clips that it had, each with its own timing.
+- Sorting the result again leaves it as it is.
+- A split stroke's parts end up together, in the order that they had.
+- The words begin in the order that they did. A letter that has no mark of its own, and can't be a mark itself, counts from its leftmost point. No letter that counts from further right in its word comes before it, and nothing of a later word does.
+
+That ties keep their order, that marks stay with their words, and where the other letters count from are only tested, against a plain model and the ticket's cases. So are the button, its being disabled, and the new order in the saved files.
 
 **An edit changes only what it's about.** It's proved that drawing, erasing, and splitting, joining, moving and retiming a clip leave all other clips with their order and their own speed, pause and direction. The parts of a split keep the clip's speed and direction, and only the first has its pause. Joined parts take the timing of the first.
 
@@ -92,12 +109,12 @@ These are only tested, besides what's named above:
 
 - turning the pointer's moves into strokes, and how long lifts and pauses last
 - which marks the offer counts, and that a word's marks keep their own order
-- the controls, Undo, storage, and drawing the frames and the offer on the page. site/test/keep_what_is_drawn.mjs gives Chromium a simulated stylus and palm, and kills it to see that the card is kept. site/test/arrange_a_full_card.mjs arranges 1,000 strokes. No real stylus or phone has been tried.
+- the controls, Undo, storage, and drawing the frames and the offer on the page. site/test/keep_what_is_drawn.mjs gives Chromium a simulated stylus and palm, and kills it to see that the card is kept. site/test/arrange_a_full_card.mjs sorts and arranges 1,000 strokes. No real stylus or phone has been tried.
 - that the saved files play. Plain readers in the tests play the SVG's text on generated cards, and read frames back from the GIF's bytes. site/test/play_saved_files.mjs saves four cards, one of them arranged, from the built page in all three formats, plays them in Chromium, and judges their pixels by the strokes alone. No other browser, and no mail or message app, has been tried.
 
 ## Telling marks from letters
 
-Where the page can't tell, it treats a stroke as a letter, and leaves it in its place. Sizes here are in the card's units, and go by the ink as it's been arranged.
+Where the page can't tell, it treats a stroke as a letter, and the offer leaves it in its place. Sizes here are in the card's units, and go by the ink as it's been arranged.
 
 **A stroke that stands in a line of writing, beside the letters of that line, is a letter.** It's never the dot of something on the line below, however small the hand is. Nor is a stroke that starts or ends at a taller upright a dot, as the bowl of a P isn't. A dot or an accent may be level with a tall letter, so long as it's much shorter than that letter and its stem is in the same line. The limits are:
 
@@ -108,7 +125,7 @@ Where the page can't tell, it treats a stroke as a letter, and leaves it in its 
 
 **A guess that could put a mark before its stem isn't acted on.** A dot stays where it was drawn if it's among the tails of one line and over a letter of the next, or if something else stands between it and its supposed stem. So does a stroke that seems a mark but has a smaller dot over it or bar across it, since that may be a small i or t. So where lines are crowded, the offer misses more marks. A dot that's left among tails counts as a letter of the word above, whose marks then wait for it.
 
-**A level stroke that starts or ends at an upright, and sticks out on one side only, is part of its letter.** So the arms of an E or an F and the top of a 5 stay where they were drawn. A bar that stands out on both sides, as on a t or a T, is a crossbar. So is one that joins two sides partway up, as in an A or an H. The limits are:
+**A level stroke that starts or ends at an upright, and sticks out on one side only, is part of its letter.** So the offer leaves the arms of an E or an F and the top of a 5 where they were drawn. A bar that stands out on both sides, as on a t or a T, is a crossbar. So is one that joins two sides partway up, as in an A or an H. The limits are:
 
 - An overshoot is slight if it's within a quarter of the stroke's length, and within 50 or an eighth of the upright's height, whichever is more. An arm that overshoots further is a crossbar, and the bar of a t that stands out less is an arm.
 - A stroke may stop short of an upright by a third of its length, or by a sixth if it's to join two sides, and never by more than 50. So a middle arm that all but touches the next letter's upright is taken for the bar of an H.
