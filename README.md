@@ -58,29 +58,31 @@ Sorting goes by the words and marks that the page finds, so the limits under "Te
 
 **The saved files keep both of those rules.** These proofs stop just short of the files' bytes.
 
-- For the SVG picture, it's proved that there's one path for each clip, through all its points. All start hidden and end whole, and none shows until those before it are whole. Each grows as one dash, which never shrinks, and which reaches each point when the pen does, give or take rounding. The web page holds that same picture. That's for one playing, by a short model of how viewers time an animation. Writing the numbers into tags, the nib's transform and repeating are only tested.
+- For the SVG picture, it's proved that there's one path for each clip, through all its points. All start hidden and end whole, and none shows until those before it are whole. Each grows as one dash, which never shrinks, and which reaches each point when the pen does, give or take rounding. The web page holds that same picture. The proof covers one playing, and relies on a short model of how a browser times an animation. Writing the numbers into tags, the nib's transform and repeating are only tested.
 - For the GIF, it's proved that the frames, painted one over another, show the ink of just the steps that are finished by each one's time, pixel for pixel. So the first has none, the last has every clip's, and none has ink beyond an unfinished step. Which pixels one step inks is only tested, as are the colors, the border, the delays and packing the frames into bytes.
 
-**A dot or crossbar is never automatically placed before its stroke.** The offer and Write words left to right are the page's only automatic changes of order, and the compiler checks that nothing but those two, the track, the clip's buttons and Arrange's buttons can move a clip, short of erasing and redrawing its stroke, or replacing the whole track, as Undo does. That each waits for its button is only tested. For the marks and words that the page finds, it's proved that:
+**A dot or crossbar is never automatically placed before its stroke.** This is proved only for the marks that the page finds, and the stems that it matches them with. Finding marks, stems and words goes by shape and place, and is only tested, on printed cards whose marks are neatly placed. Where the page guesses wrong, sorting and the offer can both break the rule, with no warning. Sorting does so for a T whose bar floats a little over its stem, and for a dot in very large lettering. REVIEWS.md has the cases.
 
-- The offer leaves each mark that was found after every part of the stroke that it was matched with.
-- A mark waits for all of its word's letters, and no longer, since no other word comes between.
-- The clips that weren't taken for marks keep their order, and no clip's timing changes.
-- The list of marks that are out of place, by which the offer is shown, is empty just when accepting would change nothing. It's empty after accepting.
-- Moving the marks can't panic.
-- Sorting leaves each mark after every part of its stem, wherever the two were. The exception is a dot that's beside its supposed stem and not over it, where that stem may be an accent itself. Such a dot is only kept from overtaking it.
-- In sorting, no mark overtakes a stroke of its word, and no stroke overtakes one that's listed as its possible stem.
+For what the page finds, it's proved that:
 
-Finding marks, their strokes, possible stems and words goes by shape and place, can be wrong, and is only tested. The tests print cards in hands of many sizes and slants, and compare what's found with what was meant. On crowded cards, where some guesses are wrong, they check that no mark overtakes its true letter, by the offer or by sorting. So the rule in bold is proved only as far as those guesses are right.
+- The offer leaves each mark after every part of its stem. It puts the mark after all of its word's letters, with no other word between.
+- The offer keeps the other clips' order and every clip's timing, and moving the marks can't panic.
+- The page finds marks to offer just when accepting would change something, and finds none afterward.
+- Sorting leaves a crossbar after every part of its stem, wherever the two were, and doesn't let it overtake a stroke of its word. The same goes for a dot that's clear above the whole stroke that it belongs to.
+- Any other dot, such as one in a joined-up word with a taller letter, is only proved not to overtake its stem. That it waits for a redrawn stem is only tested.
+- In sorting, a stroke that the page suspects of being a mark doesn't overtake its suspected stem.
+
+The offer and sorting are the page's only automatic changes of order. The compiler checks that nothing else moves a clip but the track, the clip's buttons and Arrange's buttons. That check leaves out erasing and redrawing a stroke, and replacing the whole track, as Undo does. That nothing moves until a person asks is only tested.
 
 **Sorting changes only the order of the clips, and a second press would change nothing.** For any track, it's proved that:
 
 - The strokes are unchanged, and the track has just the clips that it had, each with its own timing.
 - Sorting the result again leaves it as it is.
 - A split stroke's parts end up together, in the order that they had.
-- The words begin in the order that they did. A letter that has no mark of its own, and can't be a mark itself, counts from its leftmost point. No letter that counts from further right in its word comes before it, and nothing of a later word does.
+- The words begin in the order that they did.
+- Plain letters go word by word, and from left to right by their leftmost points. A plain letter is a stroke that has no dot or crossbar, and that the page doesn't suspect of being one.
 
-That ties keep their order, that marks stay with their words, and where the other letters count from are only tested, against a plain model and the ticket's cases. So are the button, its being disabled, and the new order in the saved files.
+The rest is only tested, against a plain model and the ticket's cases: where an i, a t or any other stroke with a mark goes in its word, that marks stay with their words, and that ties keep their order. So are the button, its being disabled, and the new order in the saved files.
 
 **An edit changes only what it's about.** It's proved that drawing, erasing, and splitting, joining, moving and retiming a clip leave all other clips with their order and their own speed, pause and direction. The parts of a split keep the clip's speed and direction, and only the first has its pause. Joined parts take the timing of the first.
 
@@ -96,13 +98,13 @@ That ties keep their order, that marks stay with their words, and where the othe
 
 Which distance, point and factor each button, key or handle asks for is only tested, against a slow model and the ticket's cases. So are which word the clips pass, what a press takes hold of, that a move keeps a stroke's time, and that the selection never swaps strokes.
 
-**The pen slows in tight curves.** Where the page measures a radius of 150 or less at both ends of a step, it's proved that the pen's natural speed is at most about half of its top speed. However a stroke is split or reversed, each step takes that natural time, scaled by its clip's speed and the tempo. The first proof supposes that the steps' lengths are in range and that Stet's cube root is right, which is only tested. So are measuring lengths and radii, the scaling itself, and that the pen is fast on a straight line.
+**The pen slows in tight curves.** Where the page measures a radius of 150 or less at both ends of a step, it's proved that the pen's natural speed is at most about half of its top speed. That proof supposes that the measurements are in range and that Stet's cube root is right. It's also proved that however a stroke is split or reversed, each step takes its natural time, scaled by its clip's speed and the tempo. The measuring, the cube root and the scaling itself are only tested, as is that the pen is fast on a straight line.
 
 The claims are in site/src: the three files named for promises, and beside the code in app.stet, rules/ and files/. They cover calls that return, and rule out a panic only where they say so.
 
 These are checked at run time:
 
-- that a stored card has every step in exactly one clip, and that its arranged ink matches what was drawn. One that doesn't is refused, and the sample shows in its place.
+- that a stored card has every step in exactly one clip, and that its arranged ink matches what was drawn. One that doesn't is refused, and the sample shows in its place, with no message.
 - that an edit names a clip that's there, and a place where it can be split or joined
 
 These are only tested, besides what's named above:
