@@ -49,3 +49,52 @@ README.md names each of these gaps, and each could hurt.
 - Large cards. One of 40,000 points opens in 0.4 s, and its GIF of 22 minutes is made in 1.3 s. The slowest was a patch of 400 crosshatched strokes, where each new stroke takes 1.7 s.
 
 No other browser, and no real phone or stylus, was tried.
+
+## 2027-01-08, a second review, of commit 0d84280
+
+Three more bugs were found, and the page gives no warning of any. The code is the same as above, so the first review's bugs stand too. Each was seen on the built page in Chromium, with places and numbers as above.
+
+### Bugs
+
+**1. The offer and sorting both put the dot of "Pia" before its i.**
+
+- Input: draw (1000, 900) to (1000, 1500). Draw the P's bowl from (1000, 900) through (1200, 900), (1300, 980), (1300, 1100) and (1200, 1180) to (1000, 1180). Draw (1400, 1150) to (1400, 1500), and tap at (1370, 950). Draw the a from (1740, 1190) through (1620, 1150), (1500, 1270), (1500, 1410), (1600, 1500), (1740, 1400) and (1740, 1150) to (1740, 1500). Then accept the offer, or press Write words left to right.
+- Right answer: the offer gives 1, 2, 3, 5, 4, and the button is disabled. SPEC.md says that a dot is never automatically placed before its stroke. This is one neat word of an ordinary size, and the dot is 2 pixels off center on a phone.
+- Both gave 1, 2, 4, 3, 5, by mouse and by finger. After the offer, the page said "The dots and crossbars that were found come at the end of their words."
+- With the tap at (1400, 950) it's right. But it's wrong with the dot exactly over its stem too, if the i and its dot are at 1360 and the a is 40 further left.
+- On 700 cards of names and short words in the tests' printed hand, each mark was shifted by up to a fifth of a small letter's height. The offer put a mark before its stem on 19. The 11 that were looked at were all "Pia".
+
+**2. Ink is lost from a stroke that's begun soon after another, on a full card or a slow device.**
+
+- Input: start from a stored card with a patch of 200 crosshatched strokes: 100 level and 100 upright, 10 apart, filling the square from (4400, 2200) to (5400, 3200). Draw five rings of radius 200 by mouse, round (1000, 3000), (1600, 3000) and so on. Take 0.6 s over each, with a move every 10 ms, and 0.15 s between them. Send the moves by the clock, as a hand does, without waiting for the page.
+- Right answer: five rings, as on a blank card, where they're true to 2 units. SPEC.md says that the last frame shows exactly the strokes that were drawn. The browser delivered all 300 of the pointer's places to the page.
+- The page kept one ring and four dots. With a patch of 100 strokes, 20 apart, four rings had a side cut off, by 44 to 74 units.
+- Plain lettering does it too, on a slower device. The card had five printed lines, of 154 strokes, and was drawn on by simulated touch, 390 pixels wide, with the processor slowed four times. The worst ring in each of four runs was cut by 138, 181, 156 and 38 units, so that an O became a D. By mouse at full speed, that card was right.
+
+**3. Write words left to right doesn't put back a redrawn T or P that begins a name.**
+
+- Input: write "Tom". Draw (1200, 900) to (1200, 1500), and the bar from (950, 900) to (1450, 900). Draw the o from (1570, 1150) through (1450, 1240), (1450, 1410), (1570, 1500), (1690, 1410) and (1690, 1240) back to its start. Draw the m from (1790, 1150) through (1790, 1500), (1790, 1250), (1890, 1150), (1980, 1240), (1980, 1500), (1980, 1250), (2090, 1150) and (2170, 1240) to (2170, 1500). For a date, draw from 2200 to 2700 down at 1200 and at 1400. Erase the T's two strokes, and draw them again in the same places.
+- Right answer: the button puts the T before "om", which is the job that TICKET.md gives it. The o starts right under the end of the bar. README.md's measure of a word can be read to allow the split, but none of its limits says that a name may come apart.
+- The button was disabled, so the card writes "om", the date, and then the T. The track colors the T as a word of its own.
+- So it was with the P of bug 1 in place of the T, and the o and m 120 further left, though the bowl is then only 30 from the o.
+- In the tests' printed hand, upright and closely spaced, it failed for the first letters of Tom, Tara, Tim, Peter and Pia, with small letters 250 or 350 high. It worked for Lily, Fred, Emma, Kate and MATT.
+- The offer is wrong on the same card. Before anything is erased, the T's bar is written ahead of "om", yet there's no offer, and the page says that the crossbars come at the end of their words.
+
+### For the owner to decide
+
+Both follow the ticket's rules, and both could disappoint a couple.
+
+- **A redrawn & is never put back.** It's a word of its own, so with the sample's & at the track's end, sorting leaves it after the date and the flourish. Write earlier is the way to move it.
+- **A last letter whose tail sweeps back under its name is written first.** Draw uprights at 1000 and 1200, and then (1400, 1150) through (1400, 1700) to (800, 1650). The press gives 3, 1, 2, so mending one letter elsewhere would disorder this name.
+
+### Tried, with nothing found
+
+- Each of the sample's other 21 strokes put at the track's end, and then sorted back.
+- Dragging clips on the track by mouse and by keyboard, with Erase, Undo, Split or Escape in mid-drag. Dragging one by finger to the end of a track that has to scroll.
+- Double clicks on Clear the card, the offer, Reverse and Erase. Undo after three sliders in a row, one of them dragged back to where it began.
+- A reload straight after a stroke, a browser with no IndexedDB, and one with no storage at all, which the page reports.
+- Arrange in windows from 320 to 1,500 pixels wide, at three heights. No button was cut off, and selecting never shifted the card.
+- A line and a ring, each drawn in 30 moves and in 300. The slow one plays for up to a fifth longer, or two thirds with a tremble of a pixel.
+- A card with one stroke of 150,000 units, saved as an SVG picture and a GIF, and played side by side in `<img>` tags.
+
+No other browser, and no real phone or stylus, was tried.
