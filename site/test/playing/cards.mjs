@@ -1,7 +1,7 @@
 // The cards that are saved and played, in the form that the page stores.
 
 // A stroke through these corners, with a point about every 25 units.
-function through(...corners) {
+export function through(...corners) {
   const points = [{ x: corners[0][0], y: corners[0][1] }];
   for (const [toX, toY] of corners.slice(1)) {
     const { x, y } = points.at(-1);

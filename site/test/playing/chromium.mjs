@@ -16,6 +16,9 @@ export class Chromium extends EventEmitter {
 
   constructor(program, profile) {
     super();
+
+    // Any number of calls may be waiting for their replies.
+    this.setMaxListeners(0);
     const flags = ["--headless", "--remote-debugging-pipe", "--disable-background-networking"];
     flags.push("--force-color-profile=srgb", `--user-data-dir=${profile}`);
 
