@@ -27,6 +27,8 @@ const lettering = Array.from({ length: 28 }, (_, n) => {
   ];
 }).flat();
 
+let seed = 26;
+
 const profile = mkdtempSync(join(tmpdir(), "inkling-"));
 const chromium = new Chromium(findChromium() ?? assert.fail("this test needs Chromium"), profile);
 
@@ -35,6 +37,7 @@ try {
   const phone = await open(lettering, 390);
   await phone.call("Emulation.setCPUThrottlingRate", { rate: 4 });
   await drawRings("touch", phone, 20);
+  for (const pointer of ["mouse", "touch", "pen"]) await scribble(pointer);
 } finally {
   await chromium.close();
   rmSync(profile, { recursive: true, maxRetries: 10 });
@@ -48,6 +51,36 @@ async function drawRings(pointer, editor, tolerance) {
   assert.ok(Math.max(...errors) <= tolerance, `rings by ${pointer} are out by ${errors.join(", ")}`);
   console.log(`rings by ${pointer} on a full card are true to ${Math.max(...errors)} units`);
   await editor.call("Page.close");
+}
+
+// Each scribble leaves the same ink whether the page hears its moves one by one, or all at once.
+async function scribble(pointer) {
+  const editor = await open([], pointer === "touch" ? 390 : 1280);
+  for (const hand of ["a free hand", "Steady hand"]) {
+    if (hand === "Steady hand") await editor.press(hand);
+    const lines = [anyScribble(), anyScribble()];
+    const unhurried = await draw(pointer, editor, lines);
+    const hurried = await draw(pointer, editor, lines, { move: 1, lift: 1, stall: 500 });
+    assert.deepEqual(hurried, unhurried, `a busy page changed the ink by ${pointer}, with ${hand}`);
+  }
+  console.log(`a busy page keeps the same ink by ${pointer} as an idle one`);
+  await editor.call("Page.close");
+}
+
+// It darts, creeps, and trembles at rest.
+function anyScribble() {
+  const line = [[3000, 1800], [3400, 1500]];
+  while (line.length < 30) {
+    const reach = [4, 40, 400][Math.floor(chance() * 3)];
+    line.push(line.at(-1).map((at) => at + (chance() * 2 - 1) * reach));
+  }
+  return line;
+}
+
+// From 0 to 1, and the same on every run.
+function chance() {
+  seed = (seed * 48271) % 2147483647;
+  return seed / 2147483647;
 }
 
 // How far a place is from the line through these points.
@@ -71,20 +104,21 @@ async function open(strokes, width) {
   return editor;
 }
 
-// Takes a pointer along each line by the clock, with a `pause` in milliseconds after each move and
-// lift, and gives the ink that's added.
-async function draw(pointer, editor, lines, pause) {
+// Takes a pointer along each line, and gives the ink that's added. It waits for the page at each
+// step, unless a `pace` says how many milliseconds follow each `move` and `lift`, and for how many
+// the page is to `stall` at the start.
+async function draw(pointer, editor, lines, pace) {
   const before = (await inkOf(editor)).length;
   const card = await editor.run(() => document.querySelector("#card").getBoundingClientRect().toJSON());
-  const sent = [];
+  const sent = pace?.stall ? [editor.run((time) => { for (const end = Date.now() + time; Date.now() < end; ); }, pace.stall)] : [];
   for (const line of lines) {
     const places = line.map(([x, y]) => ({ x: card.x + (card.width * x) / 6000, y: card.y + (card.height * y) / 3600 }));
     for (const [n, place] of places.entries()) {
       sent.push(send(pointer, editor, n === 0 ? "press" : "move", place));
-      await sleep(pause.move);
+      await (pace ? sleep(pace.move) : sent.at(-1));
     }
     sent.push(send(pointer, editor, "lift", places.at(-1)));
-    await sleep(pause.lift);
+    await (pace ? sleep(pace.lift) : sent.at(-1));
   }
   await Promise.all(sent);
   await until("the strokes", async () => (await inkOf(editor)).length === before + lines.length);
