@@ -19,6 +19,8 @@ Inkling turns lettering that you draw into an announcement that writes itself. I
 
 The card is kept in this browser, and outlasts a crash. Its layout is kept with it. A saved animation can't be opened for editing again.
 
+**A stroke follows every place of the pointer, however busy the page is.** Its ink may show late, but it's the same ink. That takes a browser that lists the moves which it has merged, and none does on a site that's served without HTTPS, except from your own computer. There a busy page can still cut corners.
+
 ## Arranging
 
 **Arrange** lays out lettering that's already drawn, and never draws. Sizes here are in the card's units, of which it's 6000 across and 3600 down.
@@ -111,7 +113,7 @@ These are only tested, besides what's named above:
 
 - turning the pointer's moves into strokes, and how long lifts and pauses last
 - which marks the offer counts, and that a word's marks keep their own order
-- the controls, Undo, storage, and drawing the frames and the offer on the page. site/test/keep_what_is_drawn.mjs gives Chromium a simulated stylus and palm, and kills it to see that the card is kept. site/test/arrange_a_full_card.mjs sorts and arranges 1,000 strokes. No real stylus or phone has been tried.
+- the controls, Undo, storage, and drawing the frames and the offer on the page. site/test/keep_what_is_drawn.mjs gives Chromium a simulated stylus and palm, and kills it to see that the card is kept. site/test/draw_on_a_busy_page.mjs draws on full cards and a stalled page without waiting. site/test/arrange_a_full_card.mjs sorts and arranges 1,000 strokes. No real stylus or phone has been tried.
 - that the saved files play. Plain readers in the tests play the SVG's text on generated cards, and read frames back from the GIF's bytes. site/test/play_saved_files.mjs saves four cards, one of them arranged, from the built page in all three formats, plays them in Chromium, and judges their pixels by the strokes alone. No other browser, and no mail or message app, has been tried.
 
 ## Telling marks from letters

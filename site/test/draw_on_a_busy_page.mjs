@@ -38,6 +38,7 @@ try {
   await phone.call("Emulation.setCPUThrottlingRate", { rate: 4 });
   await drawRings("touch", phone, 20);
   for (const pointer of ["mouse", "touch", "pen"]) await scribble(pointer);
+  await drawWithoutListedMoves();
 } finally {
   await chromium.close();
   rmSync(profile, { recursive: true, maxRetries: 10 });
@@ -65,6 +66,15 @@ async function scribble(pointer) {
   }
   console.log(`a busy page keeps the same ink by ${pointer} as an idle one`);
   await editor.call("Page.close");
+}
+
+async function drawWithoutListedMoves() {
+  const editor = await open([], 1280);
+  const lines = [anyScribble()];
+  const listed = await draw("mouse", editor, lines);
+  await editor.run(() => delete PointerEvent.prototype.getCoalescedEvents);
+  assert.deepEqual(await draw("mouse", editor, lines), listed);
+  console.log("a browser that doesn't list an event's moves still draws");
 }
 
 // It darts, creeps, and trembles at rest.

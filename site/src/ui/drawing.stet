@@ -5,7 +5,7 @@ import ../rules/stroke { Point, Stroke }
 import ./arranging
 import ./dragging
 import ./playhead
-import ./pointer { is_down, pixel_of, place_of }
+import ./pointer { is_down, pixel_of, place_of, places_of }
 import ./work
 
 const steadying_slack = 60.0
@@ -66,7 +66,7 @@ pub fn move(event: PointerEvent) {
   // A menu or another window can take the lift, so a stroke also ends when its pointer is seen up.
   if not is_down(event) { return interrupt(event) }
   if edit @gesture is some(gesture) and gesture.pointer == event.id {
-    gesture.line.follow(place_of(event))
+    for place in places_of(event) { gesture.line.follow(place) }
   } else if @tool == :pick {
     pick(event)
   }
