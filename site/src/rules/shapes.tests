@@ -22,6 +22,25 @@ pub fn tap(x: Int, y: Int) -> Stroke { line(x, y, x, y) }
 
 pub fn uprights(places: [Int]) -> List<Stroke> { places.map(x => line(x, 900, x, 1500)) }
 
+pub fn short_upright(x: Int) -> Stroke { line(x, 1150, x, 1500) }
+
+pub fn ring_round(x: Int, y: Int, radius: Int) -> Stroke {
+  through(List.filled_by(17, i => {
+    angle = (F64(i) * 22.5).to_radians()
+    place = Point.nearest(F64(x) + F64(radius) * angle.cos(), F64(y) + F64(radius) * angle.sin())
+    (Int(place.x), Int(place.y))
+  }))
+}
+
+pub fn capital_p() -> List<Stroke> {
+  bowl = through([(1000, 900), (1200, 900), (1300, 980), (1300, 1100), (1200, 1180), (1000, 1180)])
+  uprights([1000]) + [bowl]
+}
+
+pub fn moved(strokes: [Stroke], across: Int, down: Int = 0) -> List<Stroke> {
+  strokes.map(each => Stroke(each.points.map(at => Point { x: at.x + across, y: at.y + down })))
+}
+
 pub fn scaled(strokes: [Stroke], percent: Int) -> List<Stroke> {
   strokes.map(each => Stroke(each.points.map(point => Point {
     x: point.x * percent / 100,

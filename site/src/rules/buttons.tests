@@ -1,0 +1,86 @@
+// The offer and Write words left to right, judged by what the writer meant.
+import ./reading { Reading }
+import ./shapes {
+  capital_p, line, moved, ring_round, short_upright, tap, through, track_of, uprights,
+}
+import ./sorting
+import ./standing { standings_of }
+import ./stroke { Placement, Stroke }
+import ./track { Track }
+
+type Button = offer | sort
+
+fn pressed(take track: Track, button: Button) -> Track {
+  reading = Reading(track.strokes)
+  match button {
+    :offer => reading.save_marks_for_last(edit track)
+    :sort => sorting.sort(edit track, standings_of(track.strokes, reading))
+  }
+
+  track
+}
+
+// These count from 1, as the track does.
+fn order_after(strokes: [Stroke], button: Button) -> List<Int> {
+  pressed(track_of(strokes), button).clips.map(clip => clip.stroke + 1)
+}
+
+test "the dot of Pia stays behind its i" {
+  a = through([
+    (1740, 1190),
+    (1620, 1150),
+    (1500, 1270),
+    (1500, 1410),
+    (1600, 1500),
+    (1740, 1400),
+    (1740, 1150),
+    (1740, 1500),
+  ])
+  (stem, dot) = each((1400, 1370), (1360, 1360))
+  pia = capital_p() + [short_upright(stem), tap(dot, 950)] + moved([a], stem - 1400)
+  expect order_after(pia, :offer) == [1, 2, 3, 5, 4]
+  expect order_after(pia, :sort) == [1, 2, 3, 4, 5]
+}
+
+test "a T's bar stays behind its stem, though a tail from above crosses it" {
+  y: List<Stroke> = [line(1300, 700, 1450, 1050), line(1600, 700, 1300, 1450)]
+  t = [line(1200, 1460, 1200, 2000), line(950, 1400, 1450, 1400)]
+  expect order_after(y + t, each(Button.offer, Button.sort)) == [1, 2, 3, 4]
+}
+
+test "a bar that floats, is steep or stops short stays behind its stem" {
+  floating = [line(1200, 960, 1200, 1500), line(1000, 900, 1400, 900), line(1500, 850, 1500, 1500)]
+  expect order_after(floating, :sort) == [1, 2, 3]
+  steep = uprights([1000]) + [line(880, 1250, 1120, 980)] + uprights([1300])
+  expect order_after(steep, :sort) == [1, 2, 3]
+  expect order_after(uprights([1000]) + [line(800, 1100, 940, 1100)], :sort) == [1, 2]
+}
+
+test "a dot stays behind its stem if it's a ring, or the lettering is large or enlarged" {
+  large = [
+    through([(1000, 600), (1000, 2600), (1700, 2600)]),
+    line(2000, 1700, 2000, 2600),
+    tap(1980, 1200),
+  ]
+  ringed = [
+    through([(1000, 700), (1000, 1500), (1300, 1500)]),
+    line(1480, 1200, 1480, 1500),
+    ring_round(1480, 950, 90),
+  ]
+  small = [
+    through([(2600, 1400), (2600, 2100), (2850, 2100)]),
+    line(3000, 1780, 3000, 2100),
+    tap(2985, 1560),
+  ]
+  larger_four_times = Placement { scale: 2_441_406, across: -4_036_000_000, down: -2_522_000_000 }
+  li = each(large.list(), ringed.list(), small.map(part => part.placed(larger_four_times)))
+  expect order_after(li, :sort) == [1, 2, 3]
+}
+
+test "a redrawn letter goes back past a tail beside it, and a late dot goes back to its word" {
+  redrawn =
+    uprights([1000]) + [line(1400, 1150, 1400, 1750)] + uprights([3000]) + [short_upright(1200)]
+  expect order_after(redrawn, :sort) == [1, 4, 2, 3]
+  late = [short_upright(1000)].list() + uprights([1200, 3000]) + [tap(1000, 950)]
+  expect order_after(late, each(Button.offer, Button.sort)) == [1, 2, 4, 3]
+}
