@@ -1,4 +1,5 @@
 // The offer and Write words left to right, judged by what the writer meant.
+import ./printing { AnySize, Printed, any_card, middling, resized, shuffled, with_hasty_marks }
 import ./reading { Reading }
 import ./shapes {
   capital_p, line, moved, ring_round, short_upright, tap, through, track_of, uprights,
@@ -83,4 +84,26 @@ test "a redrawn letter goes back past a tail beside it, and a late dot goes back
   expect order_after(redrawn, :sort) == [1, 4, 2, 3]
   late = [short_upright(1000)].list() + uprights([1200, 3000]) + [tap(1000, 950)]
   expect order_after(late, each(Button.offer, Button.sort)) == [1, 2, 4, 3]
+}
+
+const alphabet = "aadeeghiiiijklmnooprttvxyzéôüAEFHKLMPPTT5"
+
+test "at any size, neither button takes a hasty mark ahead of a stroke of its letter" (
+  size: AnySize,
+  seed: u64,
+  swaps: List<(u8, u8)>,
+) {
+  neat = any_card(alphabet, middling, seed, least_leading: each(200, 300))
+  card = shuffled(resized(with_hasty_marks(neat, seed), size), swaps)
+  for button in Button.all {
+    after = pressed(track_of(card.map(part => part.stroke)), button)
+    written = after.clips.map(clip => clip.stroke)
+    for at, mark in written {
+      if card[mark].kind is none { continue }
+      overtaken = written[at..].filter(later => later < mark).map(number => card[number])
+      expect not overtaken.any(part => part.letter == card[mark].letter and part.kind is none)
+    }
+
+    expect pressed(after, button) == after
+  }
 }

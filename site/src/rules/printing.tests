@@ -1,9 +1,10 @@
 // Prints cards in a plain hand. Each stroke comes with what its writer meant it to be, so that
 // tests can judge the page's guesses.
 import random
+import ./bounds { Bounds }
 import ./marks { Kind }
-import ./shapes { through }
-import ./stroke { Stroke }
+import ./shapes { line, moved, ring_round, through }
+import ./stroke { Placement, Stroke, card_height, card_width, fine }
 
 // A letter's strokes are parted by commas, and each goes straight from corner to corner. Letters
 // stand on y = 0, and a small one is 100 high. A mark follows the strokes that it belongs to.
@@ -53,9 +54,9 @@ pub data Printed { stroke: Stroke, kind: Kind?, row: Int, letter: Int, word: Int
 
 pub fn print(lines: [Text], hand: Hand, seed: u64 = 0) -> List<Printed> {
   var printed = List<Printed>(), chance = random.new(seed), letter = 0, word = 0
-  for row, line in lines {
+  for row, text in lines {
     var left = 100
-    for char in line.chars {
+    for char in text.chars {
       baseline = 250 + row * hand.leading + chance.below(2 * hand.wobble + 1)
       var width = if char == ' ' { 60 } else { 0 }
       for part in glyph(char).split(',') {
@@ -93,13 +94,13 @@ pub type HandSize = Int where 60 <= it <= 280
 pub fn any_card(letters: Str, size: Int, seed: u64, least_leading: Int = 300) -> List<Printed> {
   var chance = random.new(seed), choices = List<Char>(), lines = List.filled(3, Text(""))
   for char in letters.chars { choices.push(char) }
-  for edit line in lines {
+  for edit text in lines {
     for at in 0..3 + chance.below(5) {
       if at > 0 and chance.below(4) == 0 {
-        line.add(if chance.below(3) == 0 { "-" } else { " " })
+        text.add(if chance.below(3) == 0 { "-" } else { " " })
       }
 
-      line.push_char(choices[chance.below(choices.size)])
+      text.push_char(choices[chance.below(choices.size)])
     }
   }
 
@@ -112,4 +113,52 @@ pub fn any_card(letters: Str, size: Int, seed: u64, least_leading: Int = 300) ->
   }
 
   print(lines, hand, seed: seed)
+}
+
+// A card that's printed with small letters of this height can be `resized` to any of `AnySize`.
+pub const middling = 200
+
+pub type AnySize = Int where 50 <= it <= 800
+
+// It loses the letters that no longer fit.
+pub fn resized(card: [Printed], size: AnySize) -> List<Printed> {
+  lost = card.filter(part => {
+    box = Bounds.around(part.stroke.points)
+    box.right * size > card_width * middling or box.bottom * size > card_height * middling
+  })
+
+  card.filter(part => lost.all(other => other.letter != part.letter)).map(part => Printed {
+    ..part,
+    stroke: part.stroke.placed(Placement { scale: size * fine / middling }),
+  })
+}
+
+// Draws the marks of a `middling` card again, in a hurry. Each is shifted by up to a fifth of a
+// small letter. A dot may be a ring or a flick, and a bar may be steep or stop short of its stem.
+pub fn with_hasty_marks(card: [Printed], seed: u64) -> List<Printed> {
+  var chance = random.new(seed), hasty = card.list()
+  for at, part in card {
+    kind = part.kind else continue
+    box = Bounds.around(part.stroke.points)
+    (x, y, half) = (box.center(), box.middle(), box.width() / 2)
+    (across, up) = (chance.below(81) - 40, chance.below(41))
+    radius = 10 + chance.below(51)
+    is_on_stem = Bounds.around(card[at - 1].stroke.points).height() < middling * 9 / 5
+    mark = match (kind, chance.below(3)) {
+      (:dot, 0) if half == 0 => ring_round(x, y, radius)
+      (:dot, 1) if half == 0 => line(x - radius / 2, y, x + radius / 2, y - chance.below(radius))
+      (:crossbar, 0) if is_on_stem => line(x - half, y + 2 * radius, x + half, y - 2 * radius)
+      (:crossbar, 1) if is_on_stem => line(x - 150 - across, y + up, x - 50 - across, y + up)
+      else => copy part.stroke
+    }
+
+    hasty[at].stroke = moved([mark], across, down: -up)[0]
+  }
+
+  hasty
+}
+
+pub fn shuffled(take card: List<Printed>, swaps: [(u8, u8)]) -> List<Printed> {
+  for (a, b) in swaps { card.swap(a % card.size, b % card.size) }
+  card
 }

@@ -1,4 +1,4 @@
-import ./printing { HandSize, Printed, any_card }
+import ./printing { HandSize, Printed, any_card, shuffled }
 import ./reading { Reading }
 import ./sample
 import ./shapes { Edit, edited, line, tap, through, track_of, uprights }
@@ -108,11 +108,6 @@ fn modeled(track: Track, reading: Reading) -> List<Clip> {
   }
 
   expected
-}
-
-fn shuffled(take card: List<Printed>, swaps: [(u8, u8)]) -> List<Printed> {
-  for (a, b) in swaps { card.swap(a % card.size, b % card.size) }
-  card
 }
 
 test "in any hand and order, after any edits, the letters go as a plain model has them" (
