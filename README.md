@@ -41,7 +41,7 @@ The card is kept in this browser, and outlasts a crash. Its layout is kept with 
 - **Each word's clips are brought together.** The words go in the order of their first clips on the track, wherever they are on the card. Ink that's in no word, such as a frame, is a word of its own.
 - **Within a word, the letters go from left to right,** by their leftmost points as they're now arranged. Each stroke that isn't a dot or a crossbar counts as a letter, and ties keep their order.
 - **A dot or a crossbar comes after its stem,** however far left it reaches. It also stays behind all of its word that it follows now. So sorting neither accepts the offer nor takes it back, though the offer comes again if a word's last letter has been redrawn.
-- **What may be a dot or a crossbar doesn't overtake what may be its stem,** even though the page took it for a letter. That outranks the first two rules. So a dot among the tails of the line above stays with its own line, and a steep bar or an arm follows the upright that it crosses. A bar across two uprights waits for both.
+- **What could be a dot or a bar doesn't overtake what could be its stem,** as the next section says. That outranks the first two rules. A bar across two uprights waits for both.
 - **The parts of a split stroke are brought together,** in their present order, and stay split.
 - **Only the order changes.** Every clip keeps its speed, pause and direction, lifts follow the new order, and a selection stays selected. Playing stops, and the playhead keeps its time.
 - A press is one step of Undo. The button is disabled when it would change nothing, as it is straight after a press.
@@ -50,7 +50,21 @@ Sorting goes by the words and marks that the page finds, so the limits under "Te
 
 - Two lines that count as one word, as they may beside a large &, are sorted as one, across both.
 - A doubtful mark that's ahead of its stem already may stay there, as it does if the stem has been redrawn.
-- A redrawn full stop or small letter that's very close over the next line may be taken for a possible dot, and then goes back no further than the letter under it.
+
+## In doubt, a stroke is left behind
+
+**Neither button takes a stroke ahead of one that it follows, if by its place it could be that one's dot or bar.** That holds whatever the page took it for, and goes by proportions, so it holds at any size.
+
+- **It could be a dot** if it's smaller than a stem and above it, by up to one and a quarter times the stem's height. It may be a third of that height to one side, and more the higher it is. Each letter of a joined-up word is a stem.
+- **It could be a bar** if it's fairly straight and not upright, and crosses a taller stroke or comes within an eighth of that one's height. If it floats over that stroke, or is level and stops short of its upper half, a quarter is near enough.
+- **A letter that stands in its line is no dot** of the line below, and nor is an arm or a bowl. So a redrawn letter goes back. So does a late dot, since it doesn't reach past its own letter to the next line.
+
+If a mark could belong to two words, the offer saves it until both have ended. The limits are:
+
+- A mark that's further off than that is kept behind its stem only if the page has matched the two. So is a dot that's more than four fifths of its stem's height in size, or more than two fifths if it's high up and isn't a ring.
+- A bar that touches another tall upright may stop short of its own by a fifth at most, or an eighth if it looks like that one's arm. The offer can save a bar until after the dot of another letter, even if that's just over it.
+- A dot that's high above its stem, and between two tails from the line above, passes for a full stop. A large one that's level with small letters of the line above passes for one of them.
+- Some strokes that aren't marks are left behind too, if they've been redrawn: a hyphen before a p or a y, an arm that all but touches the next letter, a full stop or a hyphen over the next line, and a small letter there with none beside it but o's or much taller ones.
 
 ## The rules, and what's proved
 
@@ -63,16 +77,15 @@ Sorting goes by the words and marks that the page finds, so the limits under "Te
 - For the SVG picture, it's proved that there's one path for each clip, through all its points. All start hidden and end whole, and none shows until those before it are whole. Each grows as one dash, which never shrinks, and which reaches each point when the pen does, give or take rounding. The web page holds that same picture. The proof covers one playing, and relies on a short model of how a browser times an animation. Writing the numbers into tags, the nib's transform and repeating are only tested.
 - For the GIF, it's proved that the frames, painted one over another, show the ink of just the steps that are finished by each one's time, pixel for pixel. So the first has none, the last has every clip's, and none has ink beyond an unfinished step. Which pixels one step inks is only tested, as are the colors, the border, the delays and packing the frames into bytes.
 
-**A dot or crossbar is never automatically placed before its stroke.** This is proved only for the marks that the page finds, and the stems that it matches them with. Finding marks, stems and words goes by shape and place, and is only tested, on printed cards whose marks are neatly placed. Where the page guesses wrong, sorting and the offer can both break the rule, with no warning. Sorting does so for a T whose bar floats a little over its stem, and for a dot in very large lettering. REVIEWS.md has the cases.
+**A dot or crossbar is never automatically placed before its stroke.** This is proved for the marks that the page finds, and for the strokes that it finds could be marks. Finding those, their stems and the words goes by shape and place, and is only tested, on printed cards with hasty marks and small letters from 50 to 800 high. Past the limits under "In doubt, a stroke is left behind", either button can break the rule, with no warning.
 
 For what the page finds, it's proved that:
 
-- The offer leaves each mark after every part of its stem. It puts the mark after all of its word's letters, with no other word between.
-- The offer keeps the other clips' order and every clip's timing, and moving the marks can't panic.
+- The offer leaves each mark after every part of its stem, and of each stroke that could be its stem. It puts the mark after all the letters of each word that it could belong to, and at the end of a word. That this is the last of those words to end, and no later one, is only tested.
+- The offer keeps the other clips' order and every clip's timing, so it moves nothing that could be a stem. Moving the marks can't panic.
 - The page finds marks to offer just when accepting would change something, and finds none afterward.
-- Sorting leaves a crossbar after every part of its stem, wherever the two were, and doesn't let it overtake a stroke of its word. The same goes for a dot that's clear above the whole stroke that it belongs to.
-- Any other dot, such as one in a joined-up word with a taller letter, is only proved not to overtake its stem. That it waits for a redrawn stem is only tested.
-- In sorting, a stroke that the page suspects of being a mark doesn't overtake its suspected stem.
+- Sorting lets no stroke overtake one that could be its stem, and no mark overtake a stroke of its word.
+- Sorting leaves a mark after every part of its stem, wherever the two were, unless that stem could be a mark itself.
 
 The offer and sorting are the page's only automatic changes of order. The compiler checks that nothing else moves a clip but the track, the clip's buttons and Arrange's buttons. That check leaves out erasing and redrawing a stroke, and replacing the whole track, as Undo does. That nothing moves until a person asks is only tested.
 
@@ -82,7 +95,7 @@ The offer and sorting are the page's only automatic changes of order. The compil
 - Sorting the result again leaves it as it is.
 - A split stroke's parts end up together, in the order that they had.
 - The words begin in the order that they did.
-- Plain letters go word by word, and from left to right by their leftmost points. A plain letter is a stroke that has no dot or crossbar, and that the page doesn't suspect of being one.
+- Plain letters go word by word, and from left to right by their leftmost points. A plain letter is a stroke that has no dot or crossbar, and that couldn't be one.
 
 The rest is only tested, against a plain model and the ticket's cases: where an i, a t or any other stroke with a mark goes in its word, that marks stay with their words, and that ties keep their order. So are the button, its being disabled, and the new order in the saved files.
 
@@ -127,7 +140,7 @@ Where the page can't tell, it treats a stroke as a letter, and the offer leaves 
 - A dot or an accent that's level with the tip of a tail from the line above can be taken for a letter. So can the dot of a stem that's 50 high or less.
 - A full stop just over the tail of a y or a p can be taken for its dot.
 
-**A guess that could put a mark before its stem isn't acted on.** A dot stays where it was drawn if it's among the tails of one line and over a letter of the next, or if something else stands between it and its supposed stem. So does a stroke that seems a mark but has a smaller dot over it or bar across it, since that may be a small i or t. So where lines are crowded, the offer misses more marks. A dot that's left among tails counts as a letter of the word above, whose marks then wait for it.
+**A doubtful mark isn't offered.** A dot stays where it was drawn if it's among the tails of one line and over a letter of the next, or if something else stands between it and its supposed stem. So does a stroke that seems a mark but has a smaller dot over it or bar across it, since that may be a small i or t. So where lines are crowded, the offer misses more marks. A dot that's left among tails counts as a letter of the word above, whose marks then wait for it.
 
 **A level stroke that starts or ends at an upright, and sticks out on one side only, is part of its letter.** So the offer leaves the arms of an E or an F and the top of a 5 where they were drawn. A bar that stands out on both sides, as on a t or a T, is a crossbar. So is one that joins two sides partway up, as in an A or an H. The limits are:
 

@@ -86,6 +86,23 @@ test "a redrawn letter goes back past a tail beside it, and a late dot goes back
   expect order_after(late, each(Button.offer, Button.sort)) == [1, 2, 4, 3]
 }
 
+test "so they do past the next line, if it's close below or much larger" {
+  (top, height) = each((1600, 600), (1800, 600), (1700, 1500))
+  below = [1000, 1200, 1400].list().map(x => line(x, top, x, top + height))
+  n = through([(1330, 1150), (1330, 1500), (1330, 1250), (1450, 1150), (1550, 1250), (1550, 1500)])
+  (i, dot, l) = (short_upright(1000), tap(1000, 950), short_upright(1170))
+  expect order_after([i, n].list() + below + [l, dot], :sort) == [1, 6, 2, 7, 3, 4, 5]
+  expect order_after([i, l, n].list() + below + [dot], :offer) == [1, 2, 3, 7, 4, 5, 6]
+}
+
+test "a mark that could belong to two words waits for both, and sorting leaves it there" {
+  y: List<Stroke> = [line(1300, 700, 1450, 1050), line(1600, 700, 1300, 1450)]
+  tl = [line(1200, 1460, 1200, 2000), line(950, 1400, 1450, 1400), line(1520, 1650, 1520, 2000)]
+  offered = pressed(track_of(y + tl), :offer)
+  expect offered.clips.map(clip => clip.stroke + 1) == [1, 2, 3, 5, 4]
+  expect pressed(offered, :sort) == offered
+}
+
 const alphabet = "aadeeghiiiijklmnooprttvxyzéôüAEFHKLMPPTT5"
 
 test "at any size, neither button takes a hasty mark ahead of a stroke of its letter" (

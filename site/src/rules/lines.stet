@@ -5,7 +5,7 @@ import ./stroke { Stroke, distances_along }
 import ./uprights
 
 // A dot that's scribbled in may be this large, and of any shape.
-pub const largest_blob = 80
+const largest_blob = 80
 
 // For each stroke, whether it's a letter or part of one. `stems` has the stroke that each would
 // otherwise be the dot of, if there is one.
@@ -69,7 +69,7 @@ pub fn is_level_with_foot(box: Bounds, letter: Bounds, slack: Int) -> Bool {
 
 // The two halves of an umlaut stand side by side as letters do, but mustn't pass for a line. The
 // more shape a stroke has, the more it takes to make it look like a dot.
-pub fn looks_like_dot(stroke: Stroke, box: Bounds, stem: Bounds) -> Bool {
+fn looks_like_dot(stroke: Stroke, box: Bounds, stem: Bounds) -> Bool {
   is_small = is_much_shorter(box, stem)
   is_blob = box.extent() <= largest_blob and box.gap_down(stem) <= 2 * box.extent()
   if is_small and (box.extent() <= speck or is_blob) { return true }

@@ -106,38 +106,6 @@ pub fn may_cross(number: Int, strokes: [Stroke], boxes: [Bounds]) -> List<Size> 
   stems
 }
 
-// The strokes that this one may be the dot of, even if it stands beside the letters of a line.
-pub fn may_dot(number: Int, strokes: [Stroke], boxes: [Bounds]) -> List<Size> {
-  (stroke, dot) = (strokes[number], boxes[number])
-  var stems = List<Size>()
-  for other, box in boxes {
-    if not box.is_near(dot, highest_dot) or not has_place_of_dot(dot, box) { continue }
-    if misfit(dot, strokes[other], box) is none { continue }
-    if lines.looks_like_dot(stroke, dot, box) { stems.push(other) }
-  }
-
-  if stems.is_empty() { return stems }
-
-  // The top arm of an E or an F may hang over the next letter.
-  if is_level_dash(stroke, dot) and uprights.joined_to(number, strokes, boxes) is not none {
-    return []
-  }
-
-  // A dot beside the tip of a tail passes for a full stop, but is closer to what's under it.
-  is_like_full_stop = boxes.any(box => is_at_foot(dot, box))
-  stems.filter(
-    stem => not is_like_full_stop or dot.gap_down(boxes[stem]) * 3 <= boxes[stem].height() * 2
-  )
-}
-
-// Either it's tiny beside its stem, or it's as small and as close over it as an accent is.
-fn has_place_of_dot(dot: Bounds, stem: Bounds) -> Bool {
-  if is_punctuation_beside(dot, stem) { return false }
-  is_tiny = dot.extent() <= min(lines.largest_blob, stem.height() / 4)
-  is_close_over = is_over(dot, stem) and dot.gap_down(stem) * 3 <= dot.extent() * 4
-  is_tiny or (is_close_over and dot.extent() <= max(speck, stem.height() * 2 / 3))
-}
-
 // The strokes that this one crosses as a bar, tallest first.
 fn stems_crossed(number: Int, strokes: [Stroke], boxes: [Bounds]) -> List<Size> {
   bar = boxes[number]
@@ -172,9 +140,7 @@ fn stems_below(number: Int, strokes: [Stroke], boxes: [Bounds]) -> List<Size> {
 }
 
 // What may itself be an accent is the stem only of a dot that's plainly over it.
-pub fn is_over(dot: Bounds, stem: Bounds) -> Bool {
-  dot.gap_down(stem) > max(0, dot.gap_across(stem))
-}
+fn is_over(dot: Bounds, stem: Bounds) -> Bool { dot.gap_down(stem) > max(0, dot.gap_across(stem)) }
 
 // A hyphen or a full stop may be higher than the foot of a letter beside it, but isn't over it.
 fn is_punctuation_beside(dot: Bounds, letter: Bounds) -> Bool {

@@ -50,7 +50,7 @@ table glyph(letter: Char) -> Str {
 pub data Hand { size: Int, slant: Int = 0, spacing: Int = 45, leading: Int = 333, wobble: Int = 0 }
 
 // `letter` and `word` count through the text, so the strokes of one have the same number.
-pub data Printed { stroke: Stroke, kind: Kind?, row: Int, letter: Int, word: Int }
+pub data Printed { stroke: Stroke, kind: Kind?, char: Char, row: Int, letter: Int, word: Int }
 
 pub fn print(lines: [Text], hand: Hand, seed: u64 = 0) -> List<Printed> {
   var printed = List<Printed>(), chance = random.new(seed), letter = 0, word = 0
@@ -72,7 +72,7 @@ pub fn print(lines: [Text], hand: Hand, seed: u64 = 0) -> List<Printed> {
         }
 
         kind = Kind.all.first_where(each => part.contains(each.name))
-        printed.push(Printed { stroke: through(corners), kind, row, letter, word })
+        printed.push(Printed { stroke: through(corners), kind, char, row, letter, word })
       }
 
       left += width + hand.spacing
@@ -135,8 +135,12 @@ pub fn resized(card: [Printed], size: AnySize) -> List<Printed> {
 
 // Draws the marks of a `middling` card again, in a hurry. Each is shifted by up to a fifth of a
 // small letter. A dot may be a ring or a flick, and a bar may be steep or stop short of its stem.
-pub fn with_hasty_marks(card: [Printed], seed: u64) -> List<Printed> {
-  var chance = random.new(seed), hasty = card.list()
+pub fn with_hasty_marks(neat: [Printed], seed: u64) -> List<Printed> {
+  var chance = random.new(seed)
+
+  // The first line's marks need room above them.
+  card = neat.map(part => Printed { ..part, stroke: moved([part.stroke], 0, down: 50)[0] })
+  var hasty = copy card
   for at, part in card {
     kind = part.kind else continue
     box = Bounds.around(part.stroke.points)

@@ -1,16 +1,26 @@
 // What the page makes of the lettering, and the one change of order that it offers to make.
 import ./marks { Mark }
+import ./possible_stems
 import ./stroke { Stroke }
 import ./track { Clip, Track, every_stroke_has_a_clip }
 import ./words
 
 part proofs/reading
 
-// Both lists have an entry for each stroke.
-pub type Reading { pub readonly marks: List<Mark?>, pub readonly words: List<Size> }
-  claim @marks.size == @words.size and marks.have_stems(@marks)
+// Each list has an entry for each stroke. Any stroke could be a dot or a bar of its
+// `possible_stems`, whatever it was taken for.
+pub type Reading {
+  pub readonly marks: List<Mark?>,
+  pub readonly words: List<Size>,
+  pub readonly possible_stems: List<List<Size>>,
+}
+  claim @marks.size == @words.size == @possible_stems.size and marks.have_stems(@marks)
   claim every number, role in @marks {
     if role is some(mark) { @words[number] == @words[mark.stem] }
+  }
+  // The offer moves only marks, so it can't take a stem past what may belong to it.
+  claim every stems in @possible_stems {
+    every stem in stems { stem < @marks.size and @marks[stem] is none }
   }
 
 pub fn Reading.new(strokes: [Stroke]) -> Reading {
@@ -18,8 +28,29 @@ pub fn Reading.new(strokes: [Stroke]) -> Reading {
 
   // Shapes are told by where their points are, and an enlarged stroke's are too far apart.
   shapes = strokes.map(stroke => stroke.filled_in())
-  found = marks.find(shapes)
-  Reading { words: words.group(shapes, found), marks: found }
+  guessed = marks.find(shapes)
+  possible = possible_stems.find(shapes)
+  found: List<Mark?> = List.filled_by(strokes.size, number => {
+    if could_be_stem(number, guessed, possible) { none } else { guessed[number] }
+  })
+
+  stems = List.filled_by(strokes.size, number => {
+    var letters = possible[number].filter(stem => found[stem] is none)
+    if guessed[number] is some(mark) { letters.push_unique(mark.stem) }
+    letters
+  })
+
+  Reading { words: words.group(shapes, found), marks: found, possible_stems: stems }
+}
+
+// What could be a stem counts as a letter. But a true crossbar often has a neighbor's dot over it.
+fn could_be_stem(number: Size, guessed: [Mark?], possible: [List<Size>]) -> Bool {
+  for other, stems in possible {
+    if guessed[number]?.kind == :crossbar and guessed[other] is not none { continue }
+    if stems.has(number) { return true }
+  }
+
+  false
 }
 
 pub fn Reading.is_mark(self, clip: Clip) -> Bool { @marks[clip.stroke] is not none }
@@ -32,8 +63,58 @@ pub fn Reading.is_ahead_of_stem(self, clips: [Clip], at: Int) -> Bool {
   clips[at..].any(later => later.stroke == mark.stem)
 }
 
+pub fn Reading.may_belong_to(self, stroke: Size, word: Size) -> Bool {
+  require stroke < @marks.size
+  claim never panics
+
+  @words[stroke] == word or @possible_stems[stroke].any(stem => @words[stem] == word)
+}
+
+fn Reading.letters(self, clips: [Clip]) -> List<Clip> {
+  require clips.all(clip => clip.stroke < @marks.size)
+  claim never panics
+
+  clips.filter(clip => not @is_mark(clip))
+}
+
+// A mark waits for each word that it may belong to. So the offer counts it in the one that ends
+// last among `letters`, which the offer doesn't move.
+fn Reading.for_offer(self, letters: [Clip]) -> Reading {
+  proved require letters.all(clip => clip.stroke < @marks.size and not @is_mark(clip))
+  claim never panics
+  claim result.marks.size == @marks.size
+  claim every number, role in @marks {
+    if role is none {
+      result.marks[number] is none and result.words[number] == @words[number]
+    } else {
+      result.marks[number] is not none and every at, letter in letters {
+        if @may_belong_to(number, @word(letter)) {
+          letters[at..].any(last => @word(last) == result.words[number])
+        }
+      }
+    }
+  }
+
+  var offered = copy self
+  for number, role in @marks {
+    mark = role else continue
+    last = letters.last_where(clip => @may_belong_to(number, @word(clip))) else continue
+    offered.marks[number] = Mark { ..mark, stem: last.stroke }
+    offered.words[number] = @word(last)
+  }
+
+  offered
+}
+
 // The dots and crossbars that aren't at the end of their word, as the numbers of their strokes.
 pub fn Reading.marks_out_of_place(self, clips: [Clip]) -> List<Size> {
+  require clips.all(clip => clip.stroke < @marks.size)
+  claim never panics
+
+  @for_offer(@letters(clips)).strays(clips)
+}
+
+fn Reading.strays(self, clips: [Clip]) -> List<Size> {
   require clips.all(clip => clip.stroke < @marks.size)
   claim if words_have_letters(self, clips) { result.is_empty() == is_settled(self, clips) }
   claim never panics
@@ -61,7 +142,7 @@ pub fn Reading.save_marks_for_last(self, edit track: Track) {
   proved require @marks.size == track.strokes.size
   claim identical(track.strokes, old track.strokes) and is_permutation(track.clips, old track.clips)
   claim never panics
-  claim is_settled(self, track.clips)
+  claim is_settled(@for_offer(@letters(track.clips)), track.clips)
 
   // The offer is made just when accepting it would change something, and then it goes.
   claim if @marks_out_of_place(old track.clips) returns strays {
@@ -74,14 +155,22 @@ pub fn Reading.save_marks_for_last(self, edit track: Track) {
   claim track.clips.filter(clip => not @is_mark(clip))
     == (old track.clips).filter(clip => not @is_mark(clip))
 
-  // No part of a mark is ever put before any part of the stroke that it belongs to.
+  // No part of a mark is ever put before any part of the stroke that it belongs to, or could.
   claim every at, clip in track.clips {
-    every later in at..track.clips.size { @marks[clip.stroke]?.stem != track.clips[later].stroke }
+    every later in at..track.clips.size {
+      spec stem = track.clips[later].stroke
+      @marks[clip.stroke]?.stem != stem
+        and not (@is_mark(clip) and @possible_stems[clip.stroke].has(stem))
+    }
   }
 
-  proof every_word_has_a_letter(self, track)
-  track.rearrange(@with_marks_last(track.clips))
-  proof every_word_has_a_letter(self, track)
+  offered = @for_offer(@letters(track.clips))
+  proof every_word_has_a_letter(offered, track)
+  proof letters_agree(self, offered, track.clips)
+  track.rearrange(offered.with_marks_last(track.clips))
+  proof every_word_has_a_letter(offered, track)
+  proof letters_agree(self, offered, track.clips)
+  proof marks_follow_possible_stems(self, track.clips)
 }
 
 fn Reading.with_marks_last(self, clips: [Clip]) -> List<Clip> {

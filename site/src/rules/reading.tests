@@ -60,19 +60,24 @@ test "after any edits, the offer is made just when it would change something" (e
     == before.clips.filter(clip => not reading.is_mark(clip))
 }
 
-// A plain model of the offer. After a word's last letter come its marks, in the order they had.
+// A plain model of the offer. After a word's last letter come its marks, in the order they had. One
+// that could belong to several words waits for them all.
 fn modeled(reading: Reading, clips: [Clip]) -> List<Clip> {
   var expected = List<Clip>()
+  var waiting = clips.filter(clip => reading.marks[clip.stroke] is not none)
   for at, clip in clips {
     if reading.marks[clip.stroke] is not none { continue }
     expected.push(clip)
-    word = reading.words[clip.stroke]
-    rest_of_word = clips[at + 1..].filter(other => reading.words[other.stroke] == word)
-    if rest_of_word.any(other => reading.marks[other.stroke] is none) { continue }
-    for other in clips {
-      is_mark = reading.marks[other.stroke] is not none
-      if is_mark and reading.words[other.stroke] == word { expected.push(other) }
-    }
+    unfinished = clips[at + 1..]
+      .filter(other => reading.marks[other.stroke] is none)
+      .map(other => reading.words[other.stroke])
+    due = waiting.filter(mark => {
+      stems = reading.possible_stems[mark.stroke] + [mark.stroke]
+      not stems.any(stem => unfinished.has(reading.words[stem]))
+    })
+
+    expected.extend(due)
+    waiting.retain(mark => not due.has(mark))
   }
 
   expected

@@ -78,8 +78,8 @@ fn turn_of(standing: Standing, clips: [Clip], standings: [Standing]) -> Turn {
 // and then before the first clip that's due later.
 fn gap_for(stroke: Size, arranged: [Clip], turns: [Turn], standings: [Standing]) -> Size {
   if arranged.find_last_where(clip => clip.stroke == stroke) is some(part) { return part + 1 }
-  awaited = arranged.find_last_where(clip => waits_for(stroke, clip.stroke, standings))
-  start = (awaited else -1) + 1
+  last_awaited = arranged.find_last_where(clip => waits_for(stroke, clip.stroke, standings))
+  start = (last_awaited else -1) + 1
   later = arranged[start..].find_where(clip => turns[stroke] < turns[clip.stroke])
   start + (later else return arranged.size)
 }
@@ -87,7 +87,7 @@ fn gap_for(stroke: Size, arranged: [Clip], turns: [Turn], standings: [Standing])
 // Whether a stroke that comes after `other` now has to stay after it. A mark passes nothing in its
 // word, so that sorting doesn't take back an offer that was accepted.
 fn waits_for(stroke: Size, other: Size, standings: [Standing]) -> Bool {
-  standings[stroke].possible_stems.has(other)
+  standings[stroke].awaited.has(other)
     or (standings[stroke].stem is not none and standings[stroke].word == standings[other].word)
 }
 
@@ -150,7 +150,7 @@ spec fn none_overtakes(order: [Clip], clips: [Clip], standings: [Standing]) -> B
   every later in 0..order.size {
     every at in 0..later {
       spec (ahead, behind) = (standings[order[at].stroke], standings[order[later].stroke])
-      if ahead.possible_stems.has(order[later].stroke)
+      if ahead.awaited.has(order[later].stroke)
           or (ahead.stem is not none and ahead.word == behind.word) {
         stroke_start(order[at].stroke, clips) <= stroke_start(order[later].stroke, clips)
       }
@@ -164,18 +164,21 @@ pub proof fn letters_go_in_turn(clips: [Clip], standings: [Standing], at: Size, 
 
   spec order = sorted(clips, standings)
   spec letter = standings[order[later].stroke]
-  claim if letter.stem is none and letter.possible_stems.is_empty() {
+  claim if letter.stem is none and letter.awaited.is_empty() {
     not is_due_before(order[later].stroke, order[at].stroke, clips, standings)
   }
 }
 
-// No part of a mark is left before any part of its stem, wherever the two were.
+// No part of a mark is left before any part of its stem, wherever the two were, unless that stem
+// could be a mark itself.
 pub proof fn marks_follow_stems(clips: [Clip], standings: [Standing], at: Size, later: Size) {
   require clips.all(clip => clip.stroke < standings.size) and are_consistent(standings)
   require at < later < clips.size
 
   spec order = sorted(clips, standings)
-  claim standings[order[at].stroke].stem != order[later].stroke
+  claim if standings[order[later].stroke].awaited.is_empty() {
+    standings[order[at].stroke].stem != order[later].stroke
+  }
 }
 
 pub proof fn second_press_changes_nothing(clips: [Clip], standings: [Standing]) {

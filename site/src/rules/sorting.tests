@@ -124,13 +124,19 @@ test "in any hand and order, after any edits, the letters go as a plain model ha
 
   // The arm of a K may be a bar, and then it's left to follow its own upright.
   standings = standings_of(before.strokes, reading)
-  is_sure =
-    standings.map(standing => { standing.stem is none and standing.possible_stems.is_empty() })
+  is_sure = standings.map(standing => { standing.stem is none and standing.awaited.is_empty() })
   expect after.clips.filter(clip => is_sure[clip.stroke])
     == modeled(before, reading).filter(clip => is_sure[clip.stroke])
 
-  // Each word is in one run with its marks, and no mark is ahead of its stem.
-  var runs = after.clips.map(clip => reading.word(clip))
+  // Each word is in one run with its marks, unless some of it could belong to another word. No mark
+  // is ahead of its stem.
+  var in_doubt = Set<Size>()
+  for number, stems in reading.possible_stems {
+    word = reading.words[number]
+    if stems.any(stem => reading.words[stem] != word) { in_doubt.add(word) }
+  }
+
+  var runs = after.clips.map(clip => reading.word(clip)).filter(word => not in_doubt.has(word))
   runs.dedup()
   expect runs.size == Set.of(runs).size
   for at in 0..after.clips.size { expect not reading.is_ahead_of_stem(after.clips, at) }
@@ -172,11 +178,20 @@ test "a dot that's taken for part of the line above isn't gathered there, ahead 
   expect order(pressed(redrawn(track_of(above + below), 1))) == [5, 1, 2, 3, 4]
 }
 
-test "on a card with room, no stroke waits for a later letter or line" (size: HandSize, seed: u64) {
+test "on a card with room, no letter waits for a later one, and no mark for a later word" (
+  size: HandSize,
+  seed: u64,
+) {
   card = any_card("adeghiklmnoprtvxyéôüAEFHKLMPT5", size, seed)
-  strokes = card.map(part => part.stroke)
-  for number, each in standings_of(strokes, Reading(strokes)) {
-    expect each.possible_stems.all(stem => card[stem].letter <= card[number].letter)
+  for number, stems in Reading(card.map(part => part.stroke)).possible_stems {
+    part = card[number]
+
+    // A hyphen could be a bar that stops short, and a line of nothing but rings could be dots.
+    is_in_rings = card.all(other => other.row != part.row or other.char is 'o' | '-')
+    if part.char == '-' or is_in_rings { continue }
+    expect stems.all(stem => {
+      card[stem].letter <= part.letter or (part.kind is not none and card[stem].word == part.word)
+    })
   }
 }
 

@@ -105,8 +105,10 @@ pub spec fn rounds_onto(exact: Int, length: Int) -> Bool {
 }
 
 // The same line, with its points no further apart than when it was drawn.
-pub fn Stroke.filled_in(self) -> Stroke {
-  parts = @placement().scale.ceil_div(fine)
+pub fn Stroke.filled_in(self) -> Stroke { @in_parts(@placement().scale.ceil_div(fine)) }
+
+// The same line, with each step cut into this many.
+pub fn Stroke.in_parts(self, parts: Int) -> Stroke {
   if parts == 1 { return self }
   var points: List<Point> = [@points[0]]
   for step in 0..@steps() {

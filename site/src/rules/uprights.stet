@@ -13,7 +13,8 @@ pub fn joined_to(number: Int, strokes: [Stroke], boxes: [Bounds]) -> Size? {
     // An accent may come down as far as its letter, but most of it is above.
     is_alongside = box.is_level() or letter.top <= box.middle() <= letter.bottom
     if letter.height() * 2 < box.height() * 3 or not is_alongside { continue }
-    if box.is_near(letter, reach(box)) and not meetings(ends, box, strokes[other]).is_empty() {
+    if box.is_near(letter, reach(box))
+        and not meetings(ends, box, strokes[other], reach(box)).is_empty() {
       joined.push(other)
     }
   }
@@ -39,7 +40,7 @@ pub fn holding_bar(number: Int, strokes: [Stroke], boxes: [Bounds], nearby: [Siz
 
     // Nor does the next letter, by coming close to a top or bottom arm.
     is_partway_up = goes_below and letter.top + margin < bar.middle()
-    for x in meetings(strokes[number].points, bar, strokes[other]) {
+    for x in meetings(strokes[number].points, bar, strokes[other], reach(bar)) {
       shorter_side = min(x - bar.left, bar.right - x)
       if shorter_side > overshoot and not is_over_arm { crossed.push(other) }
       if is_partway_up and shorter_side >= -bar.width() / 6 {
@@ -55,15 +56,22 @@ pub fn holding_bar(number: Int, strokes: [Stroke], boxes: [Bounds], nearby: [Siz
 pub fn reaches_past(stroke: Stroke, box: Bounds, other: Stroke) -> Bool {
   // A very short stroke has no points but its ends.
   middle = Point.nearest(F64(box.center()), F64(box.middle()))
-  meetings(stroke.points + [middle], box, other).any(x => x < box.right)
+  meetings(stroke.points + [middle], box, other, reach(box)).any(x => x < box.right)
+}
+
+// Whether the stroke in `box` comes within `gap` of an upright of `other`.
+pub fn comes_within(gap: Int, stroke: Stroke, box: Bounds, other: Stroke) -> Bool {
+  // In a small hand, a stroke's points are too far apart to show that it crosses one.
+  points = if gap < speck { stroke.in_parts(4).points } else { stroke.points }
+  not meetings(points, box, other, gap).is_empty()
 }
 
 // How far a stroke may stop short of an upright, and still be meant to touch it.
 fn reach(box: Bounds) -> Int { min(speck, box.extent() / 3) }
 
 // How far across the card each upright of `other` is, where it comes closest to these points of the
-// stroke in `box`. Those that stay out of reach are left out.
-fn meetings(points: [Point], box: Bounds, other: Stroke) -> List<Int> {
+// stroke in `box`. Those that stay further off than `widest_gap` are left out.
+fn meetings(points: [Point], box: Bounds, other: Stroke, widest_gap: Int) -> List<Int> {
   var closest = Map<Int, (F64, Int)>(), upright = 0, was_falling = false
   for step in 0..other.steps() {
     (from, to) = (other.points[step], other.points[step + 1])
@@ -72,11 +80,11 @@ fn meetings(points: [Point], box: Bounds, other: Stroke) -> List<Int> {
     is_falling = to.y > from.y
     if is_falling != replace(edit was_falling, is_falling) { upright += 1 }
     piece = Bounds.around(other.points[step..step + 2])
-    if piece.height() <= piece.width() or not piece.is_near(box, reach(box)) { continue }
+    if piece.height() <= piece.width() or not piece.is_near(box, widest_gap) { continue }
     for point in points {
       place = level_with(point, from, to)
       gap = place.distance(point)
-      if gap <= (closest.get(upright)?.0 else F64(reach(box))) { closest[upright] = (gap, place.x) }
+      if gap <= (closest.get(upright)?.0 else F64(widest_gap)) { closest[upright] = (gap, place.x) }
     }
   }
 

@@ -62,3 +62,62 @@ proof fn settled_clip_stays(reading: Reading, clips: [Clip], at: Size, arranged:
     is_rebuilt_up_to(reading, clips, at + 1, arranged[..at] + [clips[at]] + arranged[at..])
   }
 }
+
+proof fn letters_agree(reading: Reading, offered: Reading, clips: [Clip]) {
+  require offered.marks.size == reading.marks.size
+  require clips.all(clip => clip.stroke < reading.marks.size)
+  require every number, role in reading.marks { (role is none) == (offered.marks[number] is none) }
+  claim clips.filter(clip => not offered.is_mark(clip))
+    == clips.filter(clip => not reading.is_mark(clip))
+
+  if clips.size > 0 { letters_agree(reading, offered, clips[..clips.size - 1]) }
+}
+
+// A letter of the word that a mark is saved for comes at or after each of its possible stems.
+proof fn marks_follow_possible_stems(reading: Reading, clips: [Clip]) {
+  require clips.all(clip => clip.stroke < reading.marks.size)
+
+  spec offered = reading.for_offer(reading.letters(clips))
+  claim if marks_wait(offered, clips) {
+    every later in 0..clips.size {
+      every at in 0..later { not is_awaited(reading, clips[at], clips[later]) }
+    }
+  }
+
+  prove every later in 0..clips.size {
+    every at in 0..later {
+      if is_awaited(reading, clips[at], clips[later]) {
+        clips[later..].any(
+          last => not offered.is_mark(last) and offered.word(last) == offered.word(clips[at])
+        )
+      }
+    }
+  } by {
+    word_ends_later(reading, clips, at, later)
+  }
+}
+
+spec fn is_awaited(reading: Reading, mark: Clip, letter: Clip) -> Bool {
+  reading.is_mark(mark)
+    and not reading.is_mark(letter)
+    and reading.may_belong_to(mark.stroke, reading.word(letter))
+}
+
+proof fn word_ends_later(reading: Reading, clips: [Clip], at: Size, later: Size) {
+  require clips.all(clip => clip.stroke < reading.marks.size) and at < later < clips.size
+
+  spec letters = reading.letters(clips)
+  spec offered = reading.for_offer(letters)
+  claim if is_awaited(reading, clips[at], clips[later]) {
+    clips[later..].any(
+      last => not offered.is_mark(last) and offered.word(last) == offered.word(clips[at])
+    )
+  }
+
+  spec (before, after) = (reading.letters(clips[..later]), reading.letters(clips[later..]))
+  prove letters == before + after
+  if is_awaited(reading, clips[at], clips[later]) {
+    prove after.size > 0 and letters[before.size] == clips[later]
+    prove after.any(last => reading.word(last) == offered.word(clips[at]))
+  }
+}

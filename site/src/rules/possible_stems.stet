@@ -1,0 +1,183 @@
+// Which strokes each stroke could be the dot or the bar of, by its place. This suspects far more
+// than the page's guess at marks does, and has no fixed sizes, so it holds for any lettering.
+import ./bounds { Bounds }
+import ./stroke { Point, Stroke, distances_along }
+import ./uprights
+
+// The top of one of a stroke's rises or falls. A joined-up word has one for each letter.
+data Top { stroke: Size, point: Point, height: Int } where height > 0
+
+pub fn find(strokes: [Stroke]) -> List<List<Size>> {
+  claim result.size == strokes.size
+
+  boxes = strokes.map(stroke => Bounds.around(stroke.points))
+  tops = List.filled_by(strokes.size, number => tops_of(number, strokes[number].points)).flatten()
+  below = List.filled_by(strokes.size, number => {
+    tops.filter(
+      top => top.stroke != number and is_placed_as_dot(strokes[number], boxes[number], top)
+    )
+  })
+
+  roots = roots_of_limbs(strokes, boxes, below)
+  crossed = List.filled_by(strokes.size, number => as_bar(number, strokes, boxes, roots))
+  is_whole =
+    List.filled_by(strokes.size, number => roots[number] is none and crossed[number].is_empty())
+
+  // Dots and accents may stand in a row too, so it takes sure letters to make a line.
+  var letters = List<Bounds>()
+  for number, box in boxes {
+    is_sure = below[number].all(top => looks_like_letter(strokes[number], box, top))
+    if is_whole[number] and is_sure { letters.push(box) }
+  }
+
+  dotted = List.filled_by(strokes.size, number => {
+    (box, root) = (boxes[number], roots[number].map(other => boxes[other]))
+    below[number].filter(
+      top => not is_limb(box, root, top) and not stands_in_line(box, letters, top)
+    )
+  })
+
+  List.filled_by(strokes.size, number => {
+    var stems = copy crossed[number]
+    for top in dotted[number] {
+      // A dot doesn't reach past a letter that's under it, to the next line.
+      is_past_letter = dotted[number].any(nearer => {
+        letter = boxes[nearer.stroke]
+        is_between = boxes[number].bottom < letter.top and letter.bottom < top.point.y
+        is_between and is_whole[nearer.stroke] and not dotted[nearer.stroke].has(top)
+      })
+
+      if not is_past_letter { stems.push_unique(top.stroke) }
+    }
+
+    stems
+  })
+}
+
+// For each stroke that may be an arm or a bowl, the upright that it's joined to. A dot or an accent
+// is neither, though it may touch another mark or the tip of an arm.
+fn roots_of_limbs(strokes: [Stroke], boxes: [Bounds], below: [List<Top>]) -> List<Size?> {
+  joined = List.filled_by(strokes.size, number => uprights.joined_to(number, strokes, boxes))
+  List.filled_by(strokes.size, number => {
+    (root, box) = (try joined[number], boxes[number])
+    is_letter = joined[root] is none and below[root].is_empty()
+    is_large = box.extent() * 4 > boxes[root].height()
+    if is_letter and is_large and not is_ring(strokes[number], box) { root } else { none }
+  })
+}
+
+// A bar is fairly straight, isn't upright, and crosses or comes close to a taller stroke.
+fn as_bar(number: Int, strokes: [Stroke], boxes: [Bounds], roots: [Size?]) -> List<Size> {
+  (stroke, bar) = (strokes[number], boxes[number])
+  diagonal = F64(bar.width()).hypot(F64(bar.height()))
+  is_straight = bar.height() * 5 <= bar.width() or length_of(stroke) <= 1.5 * diagonal
+  if not is_straight or bar.width() * 5 <= bar.height() * 2 { return [] }
+  is_arm = is_sure_arm(number, boxes, roots)
+  var stems = List<Size>()
+  for other, stem in boxes {
+    if stem.height() * 4 <= bar.height() * 5 { continue }
+
+    // What's joined to another tall upright may be an arm, and arms come close to the next letter.
+    is_held = roots[number] is some(root) and boxes[root].height() * 4 >= stem.height() * 3
+    slip = widest_slip(bar, stem, if not is_held { 4 } else if is_arm { 8 } else { 5 })
+    if bar.is_near(stem, slip) and uprights.comes_within(slip, stroke, bar, strokes[other]) {
+      stems.push(other)
+    }
+  }
+
+  stems
+}
+
+// Whether a stroke starts well inside the rest of its letter, as an arm of an E or a 5 does. A bar
+// may touch the letter before it too, or a tail from the line above.
+fn is_sure_arm(number: Int, boxes: [Bounds], roots: [Size?]) -> Bool {
+  var letter = boxes[roots[number] else return false]
+  for other, box in boxes {
+    if other != number and roots[other] == roots[number] { letter = letter.including(box) }
+  }
+
+  letter.width() * 3 > letter.height()
+    and (boxes[number].left - letter.left) * 4 < letter.width() * 3
+    and (boxes[number].middle() - letter.top) * 5 <= letter.height() * 3
+}
+
+// How far a bar may be from its stem. It may float over it, or if it's level and high up, stop
+// short by one part in `leeway`. Slanted letters and low hyphens come as close to the next letter.
+fn widest_slip(bar: Bounds, stem: Bounds, leeway: Int) -> Int {
+  is_over = bar.middle() <= stem.top and bar.left <= stem.center() <= bar.right
+  is_beside = bar.is_level() and bar.middle() <= stem.middle()
+  slip = stem.height() / if is_over { 4 } else if is_beside { leeway } else { 8 }
+
+  // What goes round the bar may be a frame.
+  is_inside = stem.left < bar.left and bar.right < stem.right
+  min(slip, if is_inside { bar.width() / 4 } else { bar.width() })
+}
+
+// A top's height is how far the ink goes down from it before it's any higher, so a tremble on the
+// way doesn't shorten it.
+fn tops_of(number: Size, points: [Point]) -> List<Top> {
+  var tops = List<Top>()
+  for at, point in points {
+    neighbors = points[max(0, at - 1)..min(points.size, at + 2)]
+    if neighbors.any(other => other.y < point.y) { continue }
+    if neighbors.size == 3 and neighbors.all(other => other.y == point.y) { continue }
+    start = (points[..at].find_last_where(other => other.y < point.y) else -1) + 1
+    end = at + (points[at..].find_where(other => other.y < point.y) else points.size - at)
+    height = Bounds.around(points[start..end]).height()
+    if height > 0 { tops.push(Top { stroke: number, point, height }) }
+  }
+
+  tops
+}
+
+// A dot is smaller than its stem, and above it. Writing slants, so one that's further up may be
+// further to one side.
+fn is_placed_as_dot(stroke: Stroke, dot: Bounds, top: Top) -> Bool {
+  rise = top.point.y - dot.middle()
+  if dot.extent() * 5 > top.height * 4 or rise < -top.height / 8 { return false }
+  if (dot.center() - top.point.x).abs() > top.height / 3 + rise / 2 { return false }
+  may_float = dot.extent() * 5 <= top.height * 2 or is_ring(stroke, dot)
+  top.clearance(dot) <= if may_float { 125 } else { 60 }
+}
+
+// How far a stroke is above a top, in percent of the top's height.
+fn Top.clearance(self, box: Bounds) -> Int { (@point.y - box.bottom) * 100 / @height }
+
+// Whether a stroke is an arm or a bowl of its `root`, and not an accent that has touched a tail.
+fn is_limb(box: Bounds, root: Bounds?, top: Top) -> Bool {
+  upright = root else return false
+  top.clearance(box) > 50 or (upright.bottom - top.point.y) * 3 >= max(upright.height(), top.height)
+}
+
+// Whether a stroke stands among `letters` that end above `top`. A hyphen or a full stop is too
+// small to tell from a dot among tails, unless it's far above and has a letter close on each side.
+fn stands_in_line(box: Bounds, letters: [Bounds], top: Top) -> Bool {
+  line = letters.filter(letter => letter != box and letter.bottom < top.point.y)
+  if line.any(letter => is_peer(box, letter)) { return true }
+  beside = line.filter(letter => {
+    box.gap_down(letter) * 8 <= letter.height() and box.gap_across(letter) <= letter.height()
+  })
+
+  top.clearance(box) > 75
+    and beside.any(letter => letter.center() < box.left)
+    and beside.any(letter => letter.center() > box.right)
+}
+
+// Whether two strokes are level, of much the same size, and no more than a short word apart.
+fn is_peer(box: Bounds, letter: Bounds) -> Bool {
+  min(box.extent(), letter.height()) * 5 > max(box.height(), letter.height()) * 2
+    and -box.gap_down(letter) * 2 >= min(box.height(), letter.height())
+    and box.gap_across(letter) <= 5 * box.extent()
+}
+
+// It's taller than an accent, or has more ink than one, and isn't a ring or a scribbled blob.
+fn looks_like_letter(stroke: Stroke, box: Bounds, top: Top) -> Bool {
+  ink = length_of(stroke) / F64(max(1, box.extent()))
+  (box.height() * 2 > top.height or ink > 2.0) and ink <= 5.0 and not is_ring(stroke, box)
+}
+
+fn is_ring(stroke: Stroke, box: Bounds) -> Bool {
+  3.0 * stroke.points[0].distance(stroke.points[stroke.steps()]) <= F64(box.extent())
+}
+
+fn length_of(stroke: Stroke) -> F64 { distances_along(stroke.points)[stroke.steps()] }
