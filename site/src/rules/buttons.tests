@@ -103,6 +103,24 @@ test "a mark that could belong to two words waits for both, and sorting leaves i
   expect pressed(offered, :sort) == offered
 }
 
+fn om() -> List<Stroke> {
+  o = [
+    (1570, 1150), (1450, 1240), (1450, 1410), (1570, 1500), (1690, 1410), (1690, 1240),
+    (1570, 1150),
+  ]
+  first_arch = [(1790, 1150), (1790, 1500), (1790, 1250), (1890, 1150), (1980, 1240), (1980, 1500)]
+  second_arch = [(1980, 1250), (2090, 1150), (2170, 1240), (2170, 1500)]
+  [through(o), through(first_arch.list() + second_arch)]
+}
+
+test "a T or a P belongs to the name that it begins" {
+  t = uprights([1200]) + [line(950, 900, 1450, 900)]
+  date = [1200, 1400].list().map(x => line(x, 2200, x, 2700))
+  expect order_after(om() + date + t, :sort) == [5, 1, 2, 6, 3, 4]
+  expect order_after(moved(om(), -120) + date + capital_p(), :sort) == [5, 6, 1, 2, 3, 4]
+  expect order_after(t + om() + date, :offer) == [1, 3, 4, 2, 5, 6]
+}
+
 const alphabet = "aadeeghiiiijklmnooprttvxyzéôüAEFHKLMPPTT5"
 
 test "at any size, neither button takes a hasty mark ahead of a stroke of its letter" (
