@@ -1,5 +1,7 @@
 // The offer and Write words left to right, judged by what the writer meant.
-import ./printing { AnySize, Printed, any_card, middling, resized, shuffled, with_hasty_marks }
+import ./printing {
+  AnySize, Hand, print, Printed, any_card, middling, resized, shuffled, with_hasty_marks,
+}
 import ./reading { Reading }
 import ./shapes {
   capital_p, line, moved, ring_round, short_upright, tap, through, track_of, uprights,
@@ -141,4 +143,42 @@ test "at any size, neither button takes a hasty mark ahead of a stroke of its le
 
     expect pressed(after, button) == after
   }
+}
+
+// Under this, a space can be too narrow to count.
+type ClearSize = Int where 130 <= it <= 800
+
+// Much more of either would leave a gap in "At" that counts as a space.
+type Slant = Int where 0 <= it <= 12
+type Spacing = Int where 35 <= it <= 45
+
+fn any_char(choices: Str, choice: u8) -> Char {
+  var chars = List<Char>()
+  for char in choices.chars { chars.push(char) }
+  chars[choice % chars.size]
+}
+
+test "any capital is in its name and no other word, and any letter of it goes back if it's redrawn" (
+  size: ClearSize,
+  slant: Slant,
+  spacing: Spacing,
+  choices: (u8, u8),
+) {
+  name = "{any_char("AEFHKLMPT", choices.0)}{any_char("aehilnoprty", choices.1)}ma"
+  hand = Hand { size: middling, slant, spacing }
+  card = resized(print(["{name} an {name}", "Hall {name}"], hand), size)
+  strokes = card.map(part => part.stroke)
+  words = Reading(strokes).words
+  for at, part in card {
+    for other, word in words {
+      expect (word == words[at]) == (card[other].word == part.word)
+    }
+  }
+
+  letter = each(0, 1, 2)
+  redrawn = card.filter(part => part.letter != letter) + card.filter(part => part.letter == letter)
+  written = order_after(redrawn.map(part => part.stroke), :sort).map(number => redrawn[number - 1])
+  letters = written.filter(part => part.kind is none).map(part => part.letter)
+  expect letters == letters.sorted()
+    and written.map(part => part.word) == card.map(part => part.word)
 }
