@@ -147,8 +147,9 @@ Where the page can't tell, it treats a stroke as a letter, and the offer leaves 
 - An overshoot is slight if it's within a quarter of the stroke's length, and within 50 or an eighth of the upright's height, whichever is more. An arm that overshoots further is a crossbar, and the bar of a t that stands out less is an arm.
 - A stroke may stop short of an upright by a third of its length, or by a sixth if it's to join two sides, and never by more than 50. So a middle arm that all but touches the next letter's upright is taken for the bar of an H.
 
-**Strokes are in one word if they're level and close,** which is within three fifths of a small letter's height, or within 110 in any hand. A frame or a heart that goes round the lettering is in no word, and a swash is only in those that its ink comes close to. The limits are:
+**Strokes are in one word if they're level and close,** which is within three fifths of a small letter's height, or within 110 in any hand. A bar, an arm or a bowl counts as reaching down to the foot of its upright, so the T of Tom and the P of Pia are in their names. A frame or a heart that goes round the lettering is in no word, and a swash is only in those that its ink comes close to. The limits are:
 
+- A space is measured from the end of a bar, so one that hangs over most of a space joins two words. A bar that's over twice as long as its upright doesn't reach down, and may leave its T a word of its own.
 - In a hand under about 120, a space can be too narrow to count, and the marks then wait for both words.
 - A frame or a swash that passes just under a dot, or through a crossbar, joins that word, so that the mark waits for both.
 - A tall stroke that's close to two lines, such as a large & or one side of a frame that's drawn in pieces, makes one word of both. So does an underline that crosses the tails of two words.

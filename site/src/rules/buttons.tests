@@ -158,15 +158,10 @@ fn any_char(choices: Str, choice: u8) -> Char {
   chars[choice % chars.size]
 }
 
-test "any capital is in its name and no other word, and any letter of it goes back if it's redrawn" (
-  size: ClearSize,
-  slant: Slant,
-  spacing: Spacing,
-  choices: (u8, u8),
-) {
-  name = "{any_char("AEFHKLMPT", choices.0)}{any_char("aehilnoprty", choices.1)}ma"
-  hand = Hand { size: middling, slant, spacing }
-  card = resized(print(["{name} an {name}", "Hall {name}"], hand), size)
+fn expect_whole_name(name: Str, size: AnySize, slant: Int, spacing: Int) {
+  // In the largest hands there's no room for a second line's tails.
+  lines: List<Text> = ["{name} an {name}", if size <= 500 { "Hall {name}" } else { "Hall" }]
+  card = resized(print(lines, Hand { size: middling, slant, spacing }), size)
   strokes = card.map(part => part.stroke)
   words = Reading(strokes).words
   for at, part in card {
@@ -181,4 +176,19 @@ test "any capital is in its name and no other word, and any letter of it goes ba
   letters = written.filter(part => part.kind is none).map(part => part.letter)
   expect letters == letters.sorted()
     and written.map(part => part.word) == card.map(part => part.word)
+}
+
+test "any capital is in its name and no other word, and any letter of it goes back if it's redrawn" (
+  size: ClearSize,
+  slant: Slant,
+  spacing: Spacing,
+  choices: (u8, u8),
+) {
+  name = "{any_char("AEFHKLMPT", choices.0)}{any_char("aehilnoprty", choices.1)}ma"
+  expect_whole_name(name, size, slant, spacing)
+}
+
+test "so it is where a foot meets a bar, and where a large F's arms overshoot" {
+  expect_whole_name("Ltma", 194, 12, 45)
+  expect_whole_name("Fhma", 594, 1, 35)
 }

@@ -120,7 +120,7 @@ fn stems_crossed(number: Int, strokes: [Stroke], boxes: [Bounds]) -> List<Size> 
   uprights.holding_bar(number, strokes, boxes, nearby).sorted_by(stem => -boxes[stem].height())
 }
 
-fn is_level_dash(stroke: Stroke, box: Bounds) -> Bool {
+pub fn is_level_dash(stroke: Stroke, box: Bounds) -> Bool {
   length = distances_along(stroke.points)[stroke.steps()]
   box.width() > largest_tap and box.is_level() and length <= 1.35 * F64(box.width())
 }

@@ -57,7 +57,8 @@ pub fn find(strokes: [Stroke]) -> List<List<Size>> {
 // For each stroke that may be an arm or a bowl, the upright that it's joined to. A dot or an accent
 // is neither, though it may touch another mark or the tip of an arm.
 fn roots_of_limbs(strokes: [Stroke], boxes: [Bounds], below: [List<Top>]) -> List<Size?> {
-  joined = List.filled_by(strokes.size, number => uprights.joined_to(number, strokes, boxes))
+  joined =
+    List.filled_by(strokes.size, number => uprights.loosely_joined_to(number, strokes, boxes))
   List.filled_by(strokes.size, number => {
     (root, box) = (try joined[number], boxes[number])
     is_letter = joined[root] is none and below[root].is_empty()

@@ -40,7 +40,7 @@ pub fn Reading.new(strokes: [Stroke]) -> Reading {
     letters
   })
 
-  Reading { words: words.group(shapes, found), marks: found, possible_stems: stems }
+  Reading { words: words.group(shapes, found, stems), marks: found, possible_stems: stems }
 }
 
 // What could be a stem counts as a letter. But a true crossbar often has a neighbor's dot over it.

@@ -6,6 +6,15 @@ import ./stroke { Point, Stroke }
 // The nearest taller stroke that this one starts or ends at, as the arm of an E or the bowl of a P
 // does.
 pub fn joined_to(number: Int, strokes: [Stroke], boxes: [Bounds]) -> Size? {
+  joined_within(reach(boxes[number]), number, strokes, boxes)
+}
+
+// The same, but a large stroke may miss by more.
+pub fn loosely_joined_to(number: Int, strokes: [Stroke], boxes: [Bounds]) -> Size? {
+  joined_within(max(reach(boxes[number]), boxes[number].extent() / 6), number, strokes, boxes)
+}
+
+fn joined_within(gap: Int, number: Int, strokes: [Stroke], boxes: [Bounds]) -> Size? {
   (stroke, box) = (strokes[number], boxes[number])
   ends = [stroke.points[0], stroke.points[stroke.steps()]]
   var joined = List<Size>()
@@ -13,8 +22,7 @@ pub fn joined_to(number: Int, strokes: [Stroke], boxes: [Bounds]) -> Size? {
     // An accent may come down as far as its letter, but most of it is above.
     is_alongside = box.is_level() or letter.top <= box.middle() <= letter.bottom
     if letter.height() * 2 < box.height() * 3 or not is_alongside { continue }
-    if box.is_near(letter, reach(box))
-        and not meetings(ends, box, strokes[other], reach(box)).is_empty() {
+    if box.is_near(letter, gap) and not meetings(ends, box, strokes[other], gap).is_empty() {
       joined.push(other)
     }
   }

@@ -2,6 +2,7 @@
 import ./bounds { Bounds, speck }
 import ./marks { Mark, highest_dot }
 import ./stroke { Stroke }
+import ./uprights
 
 // Strokes this close together are in one word, however small the letters are.
 const narrowest_space = 110
@@ -10,7 +11,7 @@ const narrowest_space = 110
 const shortest_letter = 120
 
 // For each stroke, the number of its word. Words are numbered from 0, as they were begun.
-pub fn group(strokes: [Stroke], found: [Mark?]) -> List<Size> {
+pub fn group(strokes: [Stroke], found: [Mark?], possible_stems: [List<Size>]) -> List<Size> {
   require found.size == strokes.size
   proved require marks.have_stems(found)
   claim result.size == strokes.size
@@ -18,7 +19,7 @@ pub fn group(strokes: [Stroke], found: [Mark?]) -> List<Size> {
     if role is some(mark) { result[number] == result[mark.stem] }
   }
 
-  labels = neighborhoods(strokes, found)
+  labels = neighborhoods(strokes, found, possible_stems)
   var begun = List<Int>()
   for number, label in labels {
     if found[number] is none { begun.push_unique(label) }
@@ -30,19 +31,29 @@ pub fn group(strokes: [Stroke], found: [Mark?]) -> List<Size> {
 
 // Gives one label to all the strokes in a chain of neighbors. A crossbar can be a link in the
 // chain, as it is in an H, but a dot can't.
-fn neighborhoods(strokes: [Stroke], found: [Mark?]) -> List<Int> {
+fn neighborhoods(strokes: [Stroke], found: [Mark?], possible_stems: [List<Size>]) -> List<Int> {
   boxes = strokes.map(stroke => Bounds.around(stroke.points))
   runs = strokes.map(rises_and_falls)
-  heights = runs.map(each => median(each))
   usual_height = median(runs.flatten())
   shapes = List.filled_by(strokes.size, number => shape_of(number, strokes, boxes, found))
+
+  // A bar, an arm or a bowl counts as reaching down to the foot of its upright. So the bar of a T
+  // is beside the small letter that follows it, and not beside a tail from the line above.
+  var footed = copy boxes, heights = runs.map(each => median(each))
+  for number, stems in possible_stems {
+    upright = upright_of(number, strokes, boxes, stems) else continue
+    if shapes[upright] != :compact { continue }
+    footed[number].bottom = max(boxes[number].bottom, boxes[upright].bottom)
+    heights[number] = max(heights[number], median(runs[upright]))
+  }
+
   var labels = List.filled_by(strokes.size, number => number)
   for b in 0..strokes.size {
     for a in 0..b {
       if found[a]?.kind == :dot or found[b]?.kind == :dot { continue }
       letter_height = min(usual_height, max(heights[a], heights[b]))
       space = max(narrowest_space, letter_height * 3 / 5)
-      if not are_neighbors(boxes[a], boxes[b], space) { continue }
+      if not are_neighbors(footed[a], footed[b], space) { continue }
       is_in_reach = [(a, b), (b, a)].all(((one, other)) => {
         reaches(strokes[one], shapes[one], boxes[other], space)
           or has_mark_near(one, boxes[other], boxes, found)
@@ -55,6 +66,20 @@ fn neighborhoods(strokes: [Stroke], found: [Mark?]) -> List<Int> {
   }
 
   labels
+}
+
+// The upright that a stroke is joined to, or else the lowest of these `stems` that it may be the
+// bar of. One that's much wider than its upright is tall is an underline or a swash.
+fn upright_of(number: Int, strokes: [Stroke], boxes: [Bounds], stems: [Size]) -> Size? {
+  box = boxes[number]
+  crossed = stems.filter(stem => {
+    marks.is_level_dash(strokes[number], box)
+      and box.is_near(boxes[stem], min(box.width(), boxes[stem].height() / 4))
+  })
+
+  upright = uprights.loosely_joined_to(number, strokes, boxes)
+    else try crossed.max_by(stem => boxes[stem].bottom)
+  if box.width() <= 2 * boxes[upright].height() { upright } else { none }
 }
 
 fn are_neighbors(a: Bounds, b: Bounds, space: Int) -> Bool {

@@ -1,7 +1,8 @@
 import ./printing { Hand, print }
-import ./shapes { line, tap, through }
+import ./reading { Reading }
+import ./shapes { line, short_upright, tap, through }
 
-fn words_of(strokes: [Stroke]) -> List<Size> { group(strokes, marks.find(strokes)) }
+fn words_of(strokes: [Stroke]) -> List<Size> { Reading(strokes).words }
 
 fn stem(x: Int, height: Int = 400) -> Stroke { line(x, 1400 - height, x, 1400) }
 
@@ -22,6 +23,12 @@ test "a tail that hangs into the next line doesn't join the two" {
 
 test "a crossbar holds an H together" {
   expect words_of([stem(100), stem(500), line(100, 1200, 500, 1200)]) == [0, 0, 0]
+}
+
+test "a T's bar joins it to the next letter, even if it floats, but not across a space" {
+  t = [line(1200, each(900, 1000), 1200, 1500), line(950, 900, 1450, 900)]
+  expect words_of(t + [short_upright(1500)]) == [0, 0, 0]
+  expect words_of(t + [short_upright(1750), short_upright(1900)]) == [0, 0, 1, 1]
 }
 
 test "a dot is in its stem's word, even if it was drawn first" {
