@@ -105,6 +105,30 @@ test "a mark that could belong to two words waits for both, and sorting leaves i
   expect pressed(offered, :sort) == offered
 }
 
+fn join_over_emilie() -> List<Stroke> {
+  [
+    line(1000, 1150, 1000, 1750),
+    short_upright(1200),
+    short_upright(1400),
+    line(1050, 1790, 1050, 2390),
+    line(1050, 1790, 1350, 1790),
+    line(1050, 2090, 1300, 2090),
+    line(1050, 2390, 1350, 2390),
+    line(1500, 2040, 1500, 2390),
+  ]
+}
+
+fn lines_beside_a_tall_stroke() -> List<Stroke> {
+  uprights([1000, 1200])
+    + [line(1400, 800, 1400, 2600)]
+    + moved(uprights([1000, 1200]), 0, down: 1100)
+}
+
+test "two lines aren't shuffled together, though a tall stroke is close to both" {
+  expect order_after(lines_beside_a_tall_stroke(), :sort) == [1, 2, 3, 4, 5]
+  expect order_after(join_over_emilie(), :sort) == [1, 2, 3, 4, 5, 6, 7, 8]
+}
+
 fn om() -> List<Stroke> {
   o = [
     (1570, 1150), (1450, 1240), (1450, 1410), (1570, 1500), (1690, 1410), (1690, 1240),
