@@ -1,4 +1,5 @@
 // The offer and Write words left to right, judged by what the writer meant.
+import ./bounds { Bounds }
 import ./printing {
   AnySize, Hand, print, Printed, any_card, middling, resized, shuffled, with_hasty_marks,
 }
@@ -215,4 +216,37 @@ test "any capital is in its name and no other word, and any letter of it goes ba
 test "so it is where a foot meets a bar, and where a large F's arms overshoot" {
   expect_whole_name("Ltma", 194, 12, 45)
   expect_whole_name("Fhma", 594, 1, 35)
+}
+
+// A large & is written after the first line, and stands before or after the first two.
+fn with_ampersand(card: [Printed], is_before: Bool) -> List<Printed> {
+  lines = Bounds.around(card.filter(part => part.row < 2).flat_map(part => part.stroke.points))
+  x = if is_before { lines.left - 60 } else { lines.right + 60 }
+  first = card.filter(part => part.row == 0)
+  ampersand = Printed {
+    ..card[0],
+    stroke: line(x, lines.top, x, lines.bottom),
+    kind: none,
+    letter: -1,
+  }
+
+  first + [ampersand] + card[first.size..]
+}
+
+test "lines that were written one after the other stay so, however crowded they are" (
+  size: AnySize,
+  seed: u64,
+  ampersand_is_before: Bool?,
+  is_upward: Bool,
+) {
+  bare = any_card(alphabet, middling, seed, least_leading: each(200, 300))
+  printed = if ampersand_is_before is some(is_before) {
+    with_ampersand(bare, is_before)
+  } else {
+    bare
+  }
+
+  card = resized(printed, size).sorted_by(part => if is_upward { -part.row } else { part.row })
+  written = order_after(card.map(part => part.stroke), :sort)
+  expect written.map(number => card[number - 1].row) == card.map(part => part.row)
 }
