@@ -42,14 +42,15 @@ The card is kept in this browser, and outlasts a crash. Its layout is kept with 
 - **Within a word, the letters go from left to right,** by their leftmost points as they're now arranged. Each stroke that isn't a dot or a crossbar counts as a letter, and ties keep their order.
 - **A dot or a crossbar comes after its stem,** however far left it reaches. It also stays behind all of its word that it follows now. So sorting neither accepts the offer nor takes it back, though the offer comes again if a word's last letter has been redrawn.
 - **What could be a dot or a bar doesn't overtake what could be its stem,** as the next section says. That outranks the first two rules. A bar across two uprights waits for both.
+- **Lines that were written one after the other stay so.** If a tail or a large & has made one word of two lines, its strokes keep their order, and pass nothing. The page knows such a word by a letter that ends well above the feet of those below it. Nor is a word brought forward by a first stroke that could belong to another line.
 - **The parts of a split stroke are brought together,** in their present order, and stay split.
 - **Only the order changes.** Every clip keeps its speed, pause and direction, lifts follow the new order, and a selection stays selected. Playing stops, and the playhead keeps its time.
 - A press is one step of Undo. The button is disabled when it would change nothing, as it is straight after a press.
 
 Sorting goes by the words and marks that the page finds, so the limits under "Telling marks from letters" apply to it. It has these too:
 
-- Two lines that count as one word, as they may beside a large &, are sorted as one, across both.
-- A doubtful mark that's ahead of its stem already may stay there, as it does if the stem has been redrawn.
+- A redrawn letter doesn't go back in a word that's on two lines, or that looks so because it climbs very steeply.
+- Where one line's only stroke in such a word is a hyphen, could be a mark, or is a tail that hangs deep into the other, the page misses that there are two. That stroke is then sorted into the other line.
 
 ## In doubt, a stroke is left behind
 
@@ -85,7 +86,7 @@ For what the page finds, it's proved that:
 - The offer keeps the other clips' order and every clip's timing, so it moves nothing that could be a stem. Moving the marks can't panic.
 - The page finds marks to offer just when accepting would change something, and finds none afterward.
 - Sorting lets no stroke overtake one that could be its stem, and no mark overtake a stroke of its word.
-- Sorting leaves a mark after every part of its stem, wherever the two were, unless that stem could be a mark itself.
+- Sorting leaves a mark after every part of its stem, wherever the two were, unless that stem could be a mark itself, or sorting can't tell the line of either.
 
 The offer and sorting are the page's only automatic changes of order. The compiler checks that nothing else moves a clip but the track, the clip's buttons and Arrange's buttons. That check leaves out erasing and redrawing a stroke, and replacing the whole track, as Undo does. That nothing moves until a person asks is only tested.
 
@@ -94,10 +95,10 @@ The offer and sorting are the page's only automatic changes of order. The compil
 - The strokes are unchanged, and the track has just the clips that it had, each with its own timing.
 - Sorting the result again leaves it as it is.
 - A split stroke's parts end up together, in the order that they had.
-- The words begin in the order that they did.
+- The words begin in the order that they did. Here and below, a stroke whose line can't be told counts as a word of its own.
 - Plain letters go word by word, and from left to right by their leftmost points. A plain letter is a stroke that has no dot or crossbar, and that couldn't be one.
 
-The rest is only tested, against a plain model and the ticket's cases: where an i, a t or any other stroke with a mark goes in its word, that marks stay with their words, and that ties keep their order. So are the button, its being disabled, and the new order in the saved files.
+The rest is only tested, against a plain model and the ticket's cases: where an i, a t or any other stroke with a mark goes in its word, that marks stay with their words, that ties keep their order, and that lines stay apart. So are the button, its being disabled, and the new order in the saved files.
 
 **An edit changes only what it's about.** It's proved that drawing, erasing, and splitting, joining, moving and retiming a clip leave all other clips with their order and their own speed, pause and direction. The parts of a split keep the clip's speed and direction, and only the first has its pause. Joined parts take the timing of the first.
 
@@ -152,7 +153,7 @@ Where the page can't tell, it treats a stroke as a letter, and the offer leaves 
 - A space is measured from the end of a bar, so one that hangs over most of a space joins two words. A bar that's over twice as long as its upright doesn't reach down, and may leave its T a word of its own.
 - In a hand under about 120, a space can be too narrow to count, and the marks then wait for both words.
 - A frame or a swash that passes just under a dot, or through a crossbar, joins that word, so that the mark waits for both.
-- A tall stroke that's close to two lines, such as a large & or one side of a frame that's drawn in pieces, makes one word of both. So does an underline that crosses the tails of two words.
+- A tall stroke that's close to two lines, such as a large & or one side of a frame that's drawn in pieces, makes one word of both, which sorting leaves alone. So does an underline that crosses the tails of two words.
 
 ## What the owner has settled
 
@@ -160,6 +161,10 @@ Where the page can't tell, it treats a stroke as a letter, and the offer leaves 
 - "Automatically placed" means the page's own reordering. A person may put a dot first, by drawing, dragging or arranging. The page then says so and offers to mend it, but moves nothing unasked.
 - Clear the card doesn't ask. Undo brings the lettering back, though not after a reload, or once another tab has changed the card.
 - The limits under "Telling marks from letters" stand.
+- A redrawn & is a word of its own, so sorting doesn't put it back. Write earlier moves it.
+- Strokes that couldn't be marks go by their leftmost points, even a slanted E's arms or a tail that sweeps back under its name.
+- A doubtful mark that's already ahead of its stem may stay there, and a late full stop may not go back.
+- A damaged card gives way to the sample.
 - A tremble of over two pixels is ink, which the pen goes over too, unless Steady hand is on.
 - A stroke that leaves the card while it's being drawn follows the edge.
 - Drawing needs a pointer. Everything else can be done by keyboard.

@@ -125,9 +125,32 @@ fn lines_beside_a_tall_stroke() -> List<Stroke> {
     + moved(uprights([1000, 1200]), 0, down: 1100)
 }
 
+test "a redrawn letter goes back in a word that runs uphill, or has a ring for a dot" {
+  uphill = List.filled_by(9, i => moved([short_upright(1000)], i * 200, down: i * -60)[0])
+  expect order_after(uphill[1..] + [uphill[0]], :sort) == [9, 1, 2, 3, 4, 5, 6, 7, 8]
+  ringed = [line(1480, 1200, 1480, 1500), ring_round(1480, 950, 90)]
+  expect order_after(ringed.list() + uprights([1650, 1310]), :sort) == [4, 1, 2, 3]
+}
+
+test "so it does where a tall capital is followed by a tail" {
+  lyd = [
+    line(1000, 600, 1000, 1500), line(1200, 1150, 1200, 1800), short_upright(1400),
+    short_upright(1600),
+  ]
+  expect order_after(lyd[1..] + [lyd[0]], :sort) == [4, 1, 2, 3]
+}
+
+test "a word on two lines doesn't pass the rest of the first, which is still sorted" {
+  tangle = lines_beside_a_tall_stroke()
+  strokes = tangle[..3] + uprights([3200]) + tangle[3..] + uprights([3000])
+  expect order_after(strokes, :sort) == [1, 2, 3, 7, 4, 5, 6]
+}
+
 test "two lines aren't shuffled together, though a tall stroke is close to both" {
   expect order_after(lines_beside_a_tall_stroke(), :sort) == [1, 2, 3, 4, 5]
   expect order_after(join_over_emilie(), :sort) == [1, 2, 3, 4, 5, 6, 7, 8]
+  longer_tail = line(1000, 1150, 1000, 2100)
+  expect order_after([longer_tail] + join_over_emilie()[1..], :sort) == [1, 2, 3, 4, 5, 6, 7, 8]
 }
 
 fn om() -> List<Stroke> {
@@ -146,6 +169,13 @@ test "a T or a P belongs to the name that it begins" {
   expect order_after(om() + date + t, :sort) == [5, 1, 2, 6, 3, 4]
   expect order_after(moved(om(), -120) + date + capital_p(), :sort) == [5, 6, 1, 2, 3, 4]
   expect order_after(t + om() + date, :offer) == [1, 3, 4, 2, 5, 6]
+}
+
+test "a slanted E's arms, and a tail that sweeps back, go by their leftmost points" {
+  arms = [900, 1200, 1500].list().map(y => line(1000 + (1500 - y) / 4, y, 1300 + (1500 - y) / 4, y))
+  expect order_after([line(1150, 900, 1000, 1500)] + arms, :sort) == [1, 4, 3, 2]
+  tail = through([(1400, 1150), (1400, 1700), (800, 1650)])
+  expect order_after(uprights([1000, 1200]) + [tail], :sort) == [3, 1, 2]
 }
 
 const alphabet = "aadeeghiiiijklmnooprttvxyzéôüAEFHKLMPPTT5"
@@ -227,26 +257,61 @@ fn with_ampersand(card: [Printed], is_before: Bool) -> List<Printed> {
     ..card[0],
     stroke: line(x, lines.top, x, lines.bottom),
     kind: none,
+    char: '&',
     letter: -1,
   }
 
   first + [ampersand] + card[first.size..]
 }
 
-test "lines that were written one after the other stay so, however crowded they are" (
+fn expect_lines_to_stay(printed: [Printed], size: AnySize, is_upward: Bool) {
+  card = resized(printed, size).sorted_by(part => if is_upward { -part.row } else { part.row })
+  written = order_after(card.map(part => part.stroke), :sort).map(number => card[number - 1])
+  expect rows_of(written) == rows_of(card)
+}
+
+// An & is in neither line.
+fn rows_of(card: [Printed]) -> List<Int> {
+  card.filter(part => part.char != '&').map(part => part.row)
+}
+
+test "lines that were written one after the other stay so" (
   size: AnySize,
   seed: u64,
+  is_upward: Bool,
+) {
+  expect_lines_to_stay(any_card(alphabet, middling, seed, least_leading: 260), size, is_upward)
+}
+
+test "so they do where a hyphen is taken for a dot of the next line" {
+  card = any_card(alphabet, middling, 15717610353823747251, least_leading: 260)
+  expect_lines_to_stay(card, 100, false)
+}
+
+type Leading = Int where 200 <= it <= 400
+
+const phrases: List<Text> = [
+  "join Emily",
+  "Emilie Hall",
+  "Peggy and Tim",
+  "Max Lopez",
+  "Frédérike",
+  "Anna-Marie",
+  "are marrying",
+  "in Kyoto",
+  "May Eliza",
+]
+
+test "so do names, however crowded they are, and beside a large &" (
+  size: AnySize,
+  slant: Slant,
+  leading: Leading,
+  choices: (u8, u8, u8),
   ampersand_is_before: Bool?,
   is_upward: Bool,
 ) {
-  bare = any_card(alphabet, middling, seed, least_leading: each(200, 300))
-  printed = if ampersand_is_before is some(is_before) {
-    with_ampersand(bare, is_before)
-  } else {
-    bare
-  }
-
-  card = resized(printed, size).sorted_by(part => if is_upward { -part.row } else { part.row })
-  written = order_after(card.map(part => part.stroke), :sort)
-  expect written.map(number => card[number - 1].row) == card.map(part => part.row)
+  lines = [choices.0, choices.1, choices.2].list().map(choice => phrases[choice % phrases.size])
+  bare = print(lines, Hand { size: middling, slant, leading })
+  card = if ampersand_is_before is some(is_before) { with_ampersand(bare, is_before) } else { bare }
+  expect_lines_to_stay(card, size, is_upward)
 }

@@ -18,16 +18,19 @@ pub fn find(strokes: [Stroke]) -> List<List<Size>> {
     )
   })
 
-  roots = roots_of_limbs(strokes, boxes, below)
+  // Dots and accents may touch, or stand in a row, so it takes a sure letter to vouch for a stroke.
+  is_sure = List.filled_by(strokes.size, number => {
+    below[number].all(top => looks_like_letter(strokes[number], boxes[number], top))
+  })
+
+  roots = roots_of_limbs(strokes, boxes, is_sure)
   crossed = List.filled_by(strokes.size, number => as_bar(number, strokes, boxes, roots))
   is_whole =
     List.filled_by(strokes.size, number => roots[number] is none and crossed[number].is_empty())
 
-  // Dots and accents may stand in a row too, so it takes sure letters to make a line.
   var letters = List<Bounds>()
   for number, box in boxes {
-    is_sure = below[number].all(top => looks_like_letter(strokes[number], box, top))
-    if is_whole[number] and is_sure { letters.push(box) }
+    if is_whole[number] and is_sure[number] { letters.push(box) }
   }
 
   dotted = List.filled_by(strokes.size, number => {
@@ -56,12 +59,12 @@ pub fn find(strokes: [Stroke]) -> List<List<Size>> {
 
 // For each stroke that may be an arm or a bowl, the upright that it's joined to. A dot or an accent
 // is neither, though it may touch another mark or the tip of an arm.
-fn roots_of_limbs(strokes: [Stroke], boxes: [Bounds], below: [List<Top>]) -> List<Size?> {
+fn roots_of_limbs(strokes: [Stroke], boxes: [Bounds], is_sure: [Bool]) -> List<Size?> {
   joined =
     List.filled_by(strokes.size, number => uprights.loosely_joined_to(number, strokes, boxes))
   List.filled_by(strokes.size, number => {
     (root, box) = (try joined[number], boxes[number])
-    is_letter = joined[root] is none and below[root].is_empty()
+    is_letter = joined[root] is none and is_sure[root]
     is_large = box.extent() * 4 > boxes[root].height()
     if is_letter and is_large and not is_ring(strokes[number], box) { root } else { none }
   })
@@ -92,9 +95,11 @@ fn as_bar(number: Int, strokes: [Stroke], boxes: [Bounds], roots: [Size?]) -> Li
 // Whether a stroke starts well inside the rest of its letter, as an arm of an E or a 5 does. A bar
 // may touch the letter before it too, or a tail from the line above.
 fn is_sure_arm(number: Int, boxes: [Bounds], roots: [Size?]) -> Bool {
-  var letter = boxes[roots[number] else return false]
+  root = roots[number] else return false
+  var letter = boxes[root]
   for other, box in boxes {
-    if other != number and roots[other] == roots[number] { letter = letter.including(box) }
+    is_on_right = box.center() > boxes[root].center()
+    if other != number and roots[other] == root and is_on_right { letter = letter.including(box) }
   }
 
   letter.width() * 3 > letter.height()

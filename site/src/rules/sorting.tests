@@ -90,10 +90,22 @@ test "the sample is in order, and a letter or a full stop of it can be redrawn" 
   expect mended.clips.map(clip => mended.strokes[clip.stroke]) == lettering.strokes
 }
 
+// It could be a mark of another word, as could all of its word that was drawn before it.
+fn is_early_stray(stroke: Size, reading: Reading) -> Bool {
+  word = reading.words[stroke]
+  for number in 0..=stroke {
+    is_at_home = reading.possible_stems[number].all(stem => reading.words[stem] == word)
+    if reading.words[number] == word and is_at_home { return false }
+  }
+
+  true
+}
+
 // The ticket's rules for letters, word by word and stroke by stroke.
 fn modeled(track: Track, reading: Reading) -> List<Clip> {
   var words = List<Size>(), strokes = List<Size>(), expected = List<Clip>()
   for clip in track.clips {
+    if is_early_stray(clip.stroke, reading) { continue }
     words.push_unique(reading.words[clip.stroke])
     if reading.marks[clip.stroke] is none { strokes.push_unique(clip.stroke) }
   }
@@ -178,21 +190,36 @@ test "a dot that's taken for part of the line above isn't gathered there, ahead 
   expect order(pressed(redrawn(track_of(above + below), 1))) == [5, 1, 2, 3, 4]
 }
 
-test "on a card with room, no letter waits for a later one, and no mark for a later word" (
-  size: HandSize,
-  seed: u64,
-) {
+// So close an arm could be the next letter's bar. `size` is the height of a small letter.
+fn all_but_touch(arm: Stroke, letter: Stroke, size: Int) -> Bool {
+  arm.points.any(point => letter.points.any(other => point.distance(other) <= F64(size) / 4.0))
+}
+
+fn expect_no_needless_waiting(size: HandSize, seed: u64) {
   card = any_card("adeghiklmnoprtvxyéôüAEFHKLMPT5", size, seed)
   for number, stems in Reading(card.map(part => part.stroke)).possible_stems {
     part = card[number]
 
     // A hyphen could be a bar that stops short, and a line of nothing but rings could be dots.
-    is_in_rings = card.all(other => other.row != part.row or other.char is 'o' | '-')
+    is_in_rings = card.all(other => other.row != part.row or other.char is 'o' | 'ô' | '-')
     if part.char == '-' or is_in_rings { continue }
     expect stems.all(stem => {
-      card[stem].letter <= part.letter or (part.kind is not none and card[stem].word == part.word)
+      card[stem].letter <= part.letter
+        or (part.kind is not none and card[stem].word == part.word)
+        or all_but_touch(part.stroke, card[stem].stroke, size)
     })
   }
+}
+
+test "on a card with room, no letter waits for a later one, and no mark for a later word" (
+  size: HandSize,
+  seed: u64,
+) {
+  expect_no_needless_waiting(size, seed)
+}
+
+test "nor does a small E or F that's close to the letters beside it" {
+  expect_no_needless_waiting(60, each(3571628239430141103, 13652238170139453006))
 }
 
 // The claims take the page's word for what may be a mark. Here the writer says.

@@ -3,6 +3,7 @@ import ./bounds { Bounds }
 import ./marks
 import ./reading { Reading }
 import ./stroke { Stroke }
+import ./tangles
 
 // A mark has a `stem`. No stroke overtakes those that are `awaited`, which include all that it
 // could be a dot or a bar of.
@@ -24,9 +25,13 @@ pub fn standings_of(strokes: [Stroke], reading: Reading) -> List<Standing> {
   require reading.marks.size == strokes.size
   claim result.size == strokes.size and are_consistent(result)
   claim every number, standing in result {
-    standing.word == reading.words[number]
-      and standing.stem == reading.marks[number]?.stem
-      and reading.possible_stems[number].all(stem => standing.awaited.has(stem))
+    reading.possible_stems[number].all(stem => standing.awaited.has(stem))
+  }
+
+  // A stroke keeps its word and its stem, or else is a word of its own.
+  claim every number, standing in result {
+    (standing.word == reading.words[number] and standing.stem == reading.marks[number]?.stem)
+      or (standing.word == strokes.size + number and standing.stem is none)
   }
 
   // A letter that can't be a bar goes by its leftmost point.
@@ -40,6 +45,7 @@ pub fn standings_of(strokes: [Stroke], reading: Reading) -> List<Standing> {
   shapes = strokes.map(stroke => stroke.filled_in())
   boxes = strokes.map(stroke => Bounds.around(stroke.points))
   crossed = List.filled_by(strokes.size, number => marks.may_cross(number, shapes, boxes))
+  is_tangled = tangles.find(shapes, boxes, reading)
 
   // However far left a bar reaches, it counts from the last upright that it crosses in its word.
   lefts = List.filled_by(strokes.size, number => {
@@ -49,6 +55,12 @@ pub fn standings_of(strokes: [Stroke], reading: Reading) -> List<Standing> {
 
   List.filled_by(strokes.size, number => {
     (word, awaited) = (reading.words[number], awaited_by(number, reading) + crossed[number])
+
+    // As a word of its own, it passes nothing.
+    if is_tangled[number] or is_tangled[reading.marks[number]?.stem else number] {
+      return Standing { word: strokes.size + number, left: lefts[number], stem: none, awaited }
+    }
+
     stem = reading.marks[number]?.stem
       else return Standing { word, left: lefts[number], stem: none, awaited }
     left = if crossed[number].is_empty() { lefts[stem] } else { max(lefts[stem], lefts[number]) }

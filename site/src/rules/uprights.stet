@@ -9,9 +9,12 @@ pub fn joined_to(number: Int, strokes: [Stroke], boxes: [Bounds]) -> Size? {
   joined_within(reach(boxes[number]), number, strokes, boxes)
 }
 
-// The same, but a large stroke may miss by more.
+// The same, but a large stroke may miss by more. An arm's far end may be in reach of the next
+// letter too, so a closer upright comes first.
 pub fn loosely_joined_to(number: Int, strokes: [Stroke], boxes: [Bounds]) -> Size? {
-  joined_within(max(reach(boxes[number]), boxes[number].extent() / 6), number, strokes, boxes)
+  gap = max(reach(boxes[number]), boxes[number].extent() / 6)
+  within_reach = try joined_within(gap, number, strokes, boxes)
+  joined_within(gap / 2, number, strokes, boxes) else within_reach
 }
 
 fn joined_within(gap: Int, number: Int, strokes: [Stroke], boxes: [Bounds]) -> Size? {

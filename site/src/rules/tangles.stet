@@ -1,0 +1,78 @@
+// Finds the strokes that sorting leaves in their order, because it can't tell which line they're
+// in.
+import ./bounds { Bounds }
+import ./reading { Reading }
+import ./stroke { Stroke }
+import ./uprights
+
+// For each stroke, whether it's one of those.
+pub fn find(strokes: [Stroke], boxes: [Bounds], reading: Reading) -> List<Bool> {
+  claim result.size == strokes.size
+
+  on_two_lines = words_on_two_lines(strokes, boxes, reading)
+
+  // A stray that was drawn before the rest of its word would bring all of that forward, into
+  // another line.
+  var is_tangled = List<Bool>(), begun = Set<Size>()
+  for number in 0..strokes.size {
+    word = reading.words[number]
+    if not may_be_stray(number, boxes, reading) { begun.add(word) }
+    is_tangled.push(on_two_lines.has(word) or not begun.has(word))
+  }
+
+  is_tangled
+}
+
+// It could be a mark of another word, or it was taken for a dot but could be a letter or a hyphen.
+fn may_be_stray(number: Size, boxes: [Bounds], reading: Reading) -> Bool {
+  if reading.marks[number] is some(mark) and mark.kind == :dot {
+    (dot, stem) = (boxes[number], boxes[mark.stem])
+    is_like_hyphen = dot.height() * 3 < dot.width() and dot.width() * 4 > stem.height()
+    if is_like_hyphen or dot.height() * 2 > stem.height() { return true }
+  }
+
+  reading.possible_stems[number].any(other => reading.words[other] != reading.words[number])
+}
+
+// The words in which a letter ends well above the feet of those that are below it.
+fn words_on_two_lines(strokes: [Stroke], boxes: [Bounds], reading: Reading) -> Set<Size> {
+  var letters = Map<Size, List<Bounds>>(), uppers = List<Size>(), found = Set<Size>()
+  for number, word in reading.words {
+    is_letter = reading.possible_stems[number].is_empty() and not is_bowl(number, strokes, boxes)
+    if is_letter { letters.get_or_insert(word, []).push(boxes[number]) }
+    if is_letter or reading.marks[number]?.kind == :dot { uppers.push(number) }
+  }
+
+  for number in uppers {
+    (word, upper) = (reading.words[number], boxes[number])
+
+    // This leaves out a full stop or an underline.
+    lower = (letters.get(word) else continue).filter(box => {
+      (box.top - upper.top) * 4 > upper.height() and box.height() * 4 > upper.height()
+    })
+
+    // A quotation mark is above its word too. So is a dot, unless it's really a small letter.
+    tenths = if reading.marks[number] is none { 3 } else { 8 }
+    is_over =
+      lower.any(box => is_below(box, upper) and upper.height() * 10 >= box.height() * tenths)
+
+    // A capital is above a y, but on one line with the other small letters.
+    if is_over and lower.all(box => upper.bottom < box.bottom - box.height() / 3) {
+      found.add(word)
+    }
+  }
+
+  found
+}
+
+// The far end of a word that runs uphill is lower too, but much further across.
+fn is_below(box: Bounds, upper: Bounds) -> Bool {
+  upper.middle() < box.top and upper.gap_across(box) <= 2 * (box.middle() - upper.middle())
+}
+
+// The bowl of a P is above the small letters of its own line.
+fn is_bowl(number: Int, strokes: [Stroke], boxes: [Bounds]) -> Bool {
+  root = uprights.loosely_joined_to(number, strokes, boxes) else return false
+  box = boxes[number]
+  box.width() * 2 > box.height() and boxes[root].height() <= box.height() * 3
+}
