@@ -1,7 +1,7 @@
 import test_tabs { BrowserTab, css, open_blank_tab, open_tab, wait }
 import ../files/gif_reader { read_frames }
 import ../files/svg_viewer { shown }
-import ../rules/shapes { line, tap, uprights }
+import ../rules/shapes { line, short_upright, tap, uprights }
 import ../rules/track { Timing }
 import ./person {
   blank_card, clips, clock, draw, kept, open_with, save_each_format, selected, tab_to,
@@ -146,6 +146,43 @@ test "a redrawn t goes back ahead of its bar, and the offer still waits to be ac
   expect order(tab) == "4 Crossbar 1 3 2" and tab.count(css(".early")) == 0
   tab.click("Save them for each word’s end")
   expect order(tab) == "4 3 Crossbar 1 2" and tab.is_disabled(button)
+}
+
+test "the button is disabled where a press would put a bar first, or shuffle two lines" {
+  tab = blank_card()
+  draw(tab, [(1200, 960), (1200, 1500)])
+  draw(tab, [(1000, 900), (1400, 900)])
+  draw(tab, [(1500, 850), (1500, 1500)])
+  expect tab.is_disabled(button)
+  draw(tab, [(1700, 800), (1700, 2600)])
+  for x in [1300, 1500] { draw(tab, [(x, 2000), (x, 2600)]) }
+  expect tab.is_disabled(button)
+}
+
+test "an enlarged dot stays behind its stem" {
+  tab = blank_card()
+  draw(tab, [(2600, 1400), (2600, 2100), (2850, 2100)])
+  draw(tab, [(3000, 1780), (3000, 2100)])
+  draw(tab, [(2985, 1560)])
+  for choice in ["Arrange", "Select all"] { tab.click(choice) }
+  for _ in 0..4 { tab.click("Larger") }
+  expect tab.is_disabled(button)
+}
+
+test "a redrawn T goes back in its name, is selected with it, and has its bar offered" {
+  tab = open_with([short_upright(1500), short_upright(1700), line(1200, 2200, 1200, 2700)])
+  draw_uprights(tab, [1200])
+  draw(tab, [(950, 900), (1450, 900)])
+  tab.click(button)
+  expect order(tab) == "4 1 2 Crossbar 5 3" and tab.is_disabled(button)
+  tab.type("Playhead", "0")
+  for choice in ["Arrange", "Select word"] { tab.click(choice) }
+  expect selected(tab) == "4 1 2 5"
+
+  other =
+    open_with(uprights([1200]) + [line(950, 900, 1450, 900), short_upright(1500)], browser: "other")
+  other.click("Save them for each word’s end")
+  expect order(other) == "1 3 Crossbar 2"
 }
 
 test "a finger sorts the card on a phone" {
