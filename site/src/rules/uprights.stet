@@ -74,7 +74,13 @@ pub fn reaches_past(stroke: Stroke, box: Bounds, other: Stroke) -> Bool {
 pub fn comes_within(gap: Int, stroke: Stroke, box: Bounds, other: Stroke) -> Bool {
   // In a small hand, a stroke's points are too far apart to show that it crosses one.
   points = if gap < speck { stroke.in_parts(4).points } else { stroke.points }
-  not meetings(points, box, other, gap).is_empty()
+  for step in 0..other.steps() {
+    (from, to) = (other.points[step], other.points[step + 1])
+    if not is_upright_near(from, to, box, gap) { continue }
+    if points.any(point => level_with(point, from, to).distance(point) <= F64(gap)) { return true }
+  }
+
+  false
 }
 
 // How far a stroke may stop short of an upright, and still be meant to touch it.
@@ -90,8 +96,7 @@ fn meetings(points: [Point], box: Bounds, other: Stroke, widest_gap: Int) -> Lis
     // Each turn, such as the top of an A, begins another upright.
     is_falling = to.y > from.y
     if is_falling != replace(edit was_falling, is_falling) { upright += 1 }
-    piece = Bounds.around(other.points[step..step + 2])
-    if piece.height() <= piece.width() or not piece.is_near(box, widest_gap) { continue }
+    if not is_upright_near(from, to, box, widest_gap) { continue }
     for point in points {
       place = level_with(point, from, to)
       gap = place.distance(point)
@@ -100,6 +105,15 @@ fn meetings(points: [Point], box: Bounds, other: Stroke, widest_gap: Int) -> Lis
   }
 
   closest.values().map(((_, x)) => x)
+}
+
+// Whether a step is nearer upright than level, and within `gap` of a box.
+fn is_upright_near(from: Point, to: Point, box: Bounds, gap: Int) -> Bool {
+  (to.y - from.y).abs() > (to.x - from.x).abs()
+    and max(from.y, to.y) >= box.top - gap
+    and min(from.y, to.y) <= box.bottom + gap
+    and max(from.x, to.x) >= box.left - gap
+    and min(from.x, to.x) <= box.right + gap
 }
 
 // The place on an upright step that's level with a point, or else the step's nearer end.
