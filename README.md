@@ -54,16 +54,17 @@ Sorting goes by the words and marks that the page finds, so the limits under "Te
 
 ## In doubt, a stroke is left behind
 
-**Neither button takes a stroke ahead of one that it follows, if by its place it could be that one's dot or bar.** That holds whatever the page took it for, and goes by proportions, so it holds at any size.
+**Neither the offer nor sorting takes a stroke ahead of one that it follows, if by its place it could be that one's dot or bar.** That holds whatever the page took it for, and goes by proportions, so it holds at any size.
 
-- **It could be a dot** if it's smaller than a stem and above it, by up to one and a quarter times the stem's height. It may be a third of that height to one side, and more the higher it is. Each letter of a joined-up word is a stem.
-- **It could be a bar** if it's fairly straight and not upright, and crosses a taller stroke or comes within an eighth of that one's height. If it floats over that stroke, or is level and stops short of its upper half, a quarter is near enough.
+- **It could be a dot** if it's smaller than a stem and above it, by up to one and a half times the stem's height. It may be a third of that height to one side, and more the higher it is. Each letter of a joined-up word is a stem.
+- **It could be a bar** if it's fairly straight and not upright, and crosses a taller stroke or comes within an eighth of that one's height. A level one may stop short of the upper half by a quarter, and one may float over it by a half, but never by more than its own length.
 - **A letter that stands in its line is no dot** of the line below, and nor is an arm or a bowl. So a redrawn letter goes back. So does a late dot, since it doesn't reach past its own letter to the next line.
 
-If a mark could belong to two words, the offer saves it until both have ended. The limits are:
+If a mark could belong to two words, the offer saves it until both have ended, even if the second is on the next line. The limits are:
 
 - A mark that's further off than that is kept behind its stem only if the page has matched the two. So is a dot that's more than four fifths of its stem's height in size, or more than two fifths if it's high up and isn't a ring.
-- A bar that touches another tall upright may stop short of its own by a fifth at most, or an eighth if it looks like that one's arm. The offer can save a bar until after the dot of another letter, even if that's just over it.
+- A bar that touches another tall upright may float over its own by a quarter at most, and stop short by a fifth, or by an eighth if it looks like the other's arm.
+- A crossbar that the page has found doesn't count as a stem for another mark that it has found.
 - A dot that's high above its stem, and between two tails from the line above, passes for a full stop. A large one that's level with small letters of the line above passes for one of them.
 - Some strokes that aren't marks are left behind too, if they've been redrawn: a hyphen before a p or a y, an arm that all but touches the next letter, a full stop or a hyphen over the next line, and a small letter there with none beside it but o's or much taller ones.
 
@@ -78,11 +79,11 @@ If a mark could belong to two words, the offer saves it until both have ended. T
 - For the SVG picture, it's proved that there's one path for each clip, through all its points. All start hidden and end whole, and none shows until those before it are whole. Each grows as one dash, which never shrinks, and which reaches each point when the pen does, give or take rounding. The web page holds that same picture. The proof covers one playing, and relies on a short model of how a browser times an animation. Writing the numbers into tags, the nib's transform and repeating are only tested.
 - For the GIF, it's proved that the frames, painted one over another, show the ink of just the steps that are finished by each one's time, pixel for pixel. So the first has none, the last has every clip's, and none has ink beyond an unfinished step. Which pixels one step inks is only tested, as are the colors, the border, the delays and packing the frames into bytes.
 
-**A dot or crossbar is never automatically placed before its stroke.** This is proved for the marks that the page finds, and for the strokes that it finds could be marks. Finding those, their stems and the words goes by shape and place, and is only tested, on printed cards with hasty marks and small letters from 50 to 800 high. Past the limits under "In doubt, a stroke is left behind", either button can break the rule, with no warning.
+**A dot or crossbar is never automatically placed before its stroke.** This is proved for the marks that the page finds, and for the strokes that it finds could be marks. Finding those, their stems and the words goes by shape and place, and is only tested, on printed cards with hasty marks and small letters from 50 to 800 high. Past the limits under "In doubt, a stroke is left behind", the offer and sorting can both break the rule, with no warning.
 
 For what the page finds, it's proved that:
 
-- The offer leaves each mark after every part of its stem, and of each stroke that could be its stem. It puts the mark after all the letters of each word that it could belong to, and at the end of a word. That this is the last of those words to end, and no later one, is only tested.
+- The offer leaves each mark after every part of its stem, and of each stroke that could be its stem. It puts the mark at the end of a word, and after all the letters of each word that it could belong to. That it waits no longer than that is only tested.
 - The offer keeps the other clips' order and every clip's timing, so it moves nothing that could be a stem. Moving the marks can't panic.
 - The page finds marks to offer just when accepting would change something, and finds none afterward.
 - Sorting lets no stroke overtake one that could be its stem, and no mark overtake a stroke of its word.
@@ -153,7 +154,7 @@ Where the page can't tell, it treats a stroke as a letter, and the offer leaves 
 - A space is measured from the end of a bar, so one that hangs over most of a space joins two words. A bar that's over twice as long as its upright doesn't reach down, and may leave its T a word of its own.
 - In a hand under about 120, a space can be too narrow to count, and the marks then wait for both words.
 - A frame or a swash that passes just under a dot, or through a crossbar, joins that word, so that the mark waits for both.
-- A tall stroke that's close to two lines, such as a large & or one side of a frame that's drawn in pieces, makes one word of both, which sorting leaves alone. So does an underline that crosses the tails of two words.
+- A tall stroke that's close to two lines, such as a large & or one side of a frame that's drawn in pieces, makes one word of both, which sorting leaves alone. An underline that crosses the tails of two words joins them too.
 
 ## What the owner has settled
 
@@ -162,7 +163,7 @@ Where the page can't tell, it treats a stroke as a letter, and the offer leaves 
 - Clear the card doesn't ask. Undo brings the lettering back, though not after a reload, or once another tab has changed the card.
 - The limits under "Telling marks from letters" stand.
 - A redrawn & is a word of its own, so sorting doesn't put it back. Write earlier moves it.
-- Strokes that couldn't be marks go by their leftmost points, even a slanted E's arms or a tail that sweeps back under its name.
+- Apart from marks, strokes go by their leftmost points, even a slanted E's arms or a tail that sweeps back under its name.
 - A doubtful mark that's already ahead of its stem may stay there, and a late full stop may not go back.
 - A damaged card gives way to the sample.
 - A tremble of over two pixels is ink, which the pen goes over too, unless Steady hand is on.

@@ -5,7 +5,7 @@ import ./printing {
 }
 import ./reading { Reading }
 import ./shapes {
-  capital_p, line, moved, ring_round, short_upright, tap, through, track_of, uprights,
+  capital_p, line, moved, ring_round, scaled, short_upright, tap, through, track_of, uprights,
 }
 import ./sorting
 import ./standing { standings_of }
@@ -79,6 +79,13 @@ test "a dot stays behind its stem if it's a ring, or the lettering is large or e
   larger_four_times = Placement { scale: 2_441_406, across: -4_036_000_000, down: -2_522_000_000 }
   li = each(large.list(), ringed.list(), small.map(part => part.placed(larger_four_times)))
   expect order_after(li, :sort) == [1, 2, 3]
+}
+
+test "at any size, a mark may be high above its stem" {
+  (mark, neighbor) = each((line(900, 650, 1500, 650), 1780), (tap(1180, 80), 1000))
+  strokes = [line(1200, 900, 1200, 1500), mark, line(neighbor, 0, neighbor, 1500)]
+  order = order_after(scaled(strokes, each(20, 100, 240)), :sort)
+  expect order.filter(number => number != 3) == [1, 2]
 }
 
 test "a redrawn letter goes back past a tail beside it, and a late dot goes back to its word" {

@@ -1,5 +1,5 @@
 // Which strokes each stroke could be the dot or the bar of, by its place. This suspects far more
-// than the page's guess at marks does, and has no fixed sizes, so it holds for any lettering.
+// than the page's guess at marks does, and measures by the stem, so it holds at any size.
 import ./bounds { Bounds }
 import ./stroke { Point, Stroke, distances_along }
 import ./uprights
@@ -25,12 +25,11 @@ pub fn find(strokes: [Stroke]) -> List<List<Size>> {
 
   roots = roots_of_limbs(strokes, boxes, is_sure)
   crossed = List.filled_by(strokes.size, number => as_bar(number, strokes, boxes, roots))
-  is_whole =
-    List.filled_by(strokes.size, number => roots[number] is none and crossed[number].is_empty())
-
   var letters = List<Bounds>()
   for number, box in boxes {
-    if is_whole[number] and is_sure[number] { letters.push(box) }
+    if is_sure[number] and roots[number] is none and crossed[number].is_empty() {
+      letters.push(box)
+    }
   }
 
   dotted = List.filled_by(strokes.size, number => {
@@ -47,7 +46,7 @@ pub fn find(strokes: [Stroke]) -> List<List<Size>> {
       is_past_letter = dotted[number].any(nearer => {
         letter = boxes[nearer.stroke]
         is_between = boxes[number].bottom < letter.top and letter.bottom < top.point.y
-        is_between and is_whole[nearer.stroke] and not dotted[nearer.stroke].has(top)
+        is_between and crossed[nearer.stroke].is_empty() and not dotted[nearer.stroke].has(top)
       })
 
       if not is_past_letter { stems.push_unique(top.stroke) }
@@ -80,10 +79,8 @@ fn as_bar(number: Int, strokes: [Stroke], boxes: [Bounds], roots: [Size?]) -> Li
   var stems = List<Size>()
   for other, stem in boxes {
     if stem.height() * 4 <= bar.height() * 5 { continue }
-
-    // What's joined to another tall upright may be an arm, and arms come close to the next letter.
     is_held = roots[number] is some(root) and boxes[root].height() * 4 >= stem.height() * 3
-    slip = widest_slip(bar, stem, if not is_held { 4 } else if is_arm { 8 } else { 5 })
+    slip = widest_slip(bar, stem, if not is_held { :free } else if is_arm { :arm } else { :joined })
     if bar.is_near(stem, slip) and uprights.comes_within(slip, stroke, bar, strokes[other]) {
       stems.push(other)
     }
@@ -107,12 +104,27 @@ fn is_sure_arm(number: Int, boxes: [Bounds], roots: [Size?]) -> Bool {
     and (boxes[number].middle() - letter.top) * 5 <= letter.height() * 3
 }
 
-// How far a bar may be from its stem. It may float over it, or if it's level and high up, stop
-// short by one part in `leeway`. Slanted letters and low hyphens come as close to the next letter.
-fn widest_slip(bar: Bounds, stem: Bounds, leeway: Int) -> Int {
+// Where a bar is, by the stroke that may be its stem. One that's `beside` it is level and high up.
+type Place = over | beside | elsewhere
+
+// A bar may be joined to another tall upright, and may plainly be that one's arm.
+type Hold = free | joined | arm
+
+// A bar may miss its stem by one part in this many of the stem's height. Arms and slanted letters
+// come close to the next letter and the next line, so they're allowed less.
+table leeway(place: Place, hold: Hold) -> Int {
+  :over   | :free   => 2
+  :over   | _       => 4
+  :beside | :free   => 4
+  :beside | :joined => 5
+  _       | _       => 8
+}
+
+fn widest_slip(bar: Bounds, stem: Bounds, hold: Hold) -> Int {
   is_over = bar.middle() <= stem.top and bar.left <= stem.center() <= bar.right
   is_beside = bar.is_level() and bar.middle() <= stem.middle()
-  slip = stem.height() / if is_over { 4 } else if is_beside { leeway } else { 8 }
+  slip = stem.height()
+    / leeway(if is_over { :over } else if is_beside { :beside } else { :elsewhere }, hold)
 
   // What goes round the bar may be a frame.
   is_inside = stem.left < bar.left and bar.right < stem.right
@@ -143,7 +155,7 @@ fn is_placed_as_dot(stroke: Stroke, dot: Bounds, top: Top) -> Bool {
   if dot.extent() * 5 > top.height * 4 or rise < -top.height / 8 { return false }
   if (dot.center() - top.point.x).abs() > top.height / 3 + rise / 2 { return false }
   may_float = dot.extent() * 5 <= top.height * 2 or is_ring(stroke, dot)
-  top.clearance(dot) <= if may_float { 125 } else { 60 }
+  top.clearance(dot) <= if may_float { 150 } else { 60 }
 }
 
 // How far a stroke is above a top, in percent of the top's height.

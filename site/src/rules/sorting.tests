@@ -218,8 +218,8 @@ test "on a card with room, no letter waits for a later one, and no mark for a la
   expect_no_needless_waiting(size, seed)
 }
 
-test "nor does a small E or F that's close to the letters beside it" {
-  expect_no_needless_waiting(60, each(3571628239430141103, 13652238170139453006))
+test "nor does a small E, F or ü that's close to the letters beside it" {
+  expect_no_needless_waiting(60, each(3571628239430141103, 13652238170139453006, 655421))
 }
 
 // The claims take the page's word for what may be a mark. Here the writer says.
