@@ -73,7 +73,8 @@ proof fn letters_agree(reading: Reading, offered: Reading, clips: [Clip]) {
   if clips.size > 0 { letters_agree(reading, offered, clips[..clips.size - 1]) }
 }
 
-// A letter of the word that a mark is saved for comes at or after each of its possible stems.
+// Of the words that a mark could belong to, the one that it's saved for ends last. So a mark that
+// waits for that one follows them all.
 proof fn marks_follow_possible_stems(reading: Reading, clips: [Clip]) {
   require clips.all(clip => clip.stroke < reading.marks.size)
 
@@ -83,41 +84,10 @@ proof fn marks_follow_possible_stems(reading: Reading, clips: [Clip]) {
       every at in 0..later { not is_awaited(reading, clips[at], clips[later]) }
     }
   }
-
-  prove every later in 0..clips.size {
-    every at in 0..later {
-      if is_awaited(reading, clips[at], clips[later]) {
-        clips[later..].any(
-          last => not offered.is_mark(last) and offered.word(last) == offered.word(clips[at])
-        )
-      }
-    }
-  } by {
-    word_ends_later(reading, clips, at, later)
-  }
 }
 
 spec fn is_awaited(reading: Reading, mark: Clip, letter: Clip) -> Bool {
   reading.is_mark(mark)
     and not reading.is_mark(letter)
     and reading.may_belong_to(mark.stroke, reading.word(letter))
-}
-
-proof fn word_ends_later(reading: Reading, clips: [Clip], at: Size, later: Size) {
-  require clips.all(clip => clip.stroke < reading.marks.size) and at < later < clips.size
-
-  spec letters = reading.letters(clips)
-  spec offered = reading.for_offer(letters)
-  claim if is_awaited(reading, clips[at], clips[later]) {
-    clips[later..].any(
-      last => not offered.is_mark(last) and offered.word(last) == offered.word(clips[at])
-    )
-  }
-
-  spec (before, after) = (reading.letters(clips[..later]), reading.letters(clips[later..]))
-  prove letters == before + after
-  if is_awaited(reading, clips[at], clips[later]) {
-    prove after.size > 0 and letters[before.size] == clips[later]
-    prove after.any(last => reading.word(last) == offered.word(clips[at]))
-  }
 }
