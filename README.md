@@ -99,7 +99,7 @@ The offer and sorting are the page's only automatic changes of order. The compil
 - The words begin in the order that they did. Here and below, a stroke whose line can't be told counts as a word of its own.
 - Plain letters go word by word, and from left to right by their leftmost points. A plain letter is a stroke that has no dot or crossbar, and that couldn't be one.
 
-The rest is only tested, against a plain model and the ticket's cases: where an i, a t or any other stroke with a mark goes in its word, that marks stay with their words, that ties keep their order, and that lines stay apart. So are the button, its being disabled, and the new order in the saved files.
+The rest is only tested, against a plain model and the ticket's cases: where an i, a t or any other stroke with a mark goes in its word, that marks stay with their words, that ties keep their order, which strokes' lines can't be told, and that lines stay apart. So are the button, its being disabled, and the new order in the saved files.
 
 **An edit changes only what it's about.** It's proved that drawing, erasing, and splitting, joining, moving and retiming a clip leave all other clips with their order and their own speed, pause and direction. The parts of a split keep the clip's speed and direction, and only the first has its pause. Joined parts take the timing of the first.
 

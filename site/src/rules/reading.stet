@@ -111,6 +111,9 @@ pub fn Reading.marks_out_of_place(self, clips: [Clip]) -> List<Size> {
   require clips.all(clip => clip.stroke < @marks.size)
   claim never panics
 
+  spec offered = @for_offer(@letters(clips))
+  claim if words_have_letters(offered, clips) { result.is_empty() == is_settled(offered, clips) }
+
   @for_offer(@letters(clips)).strays(clips)
 }
 
