@@ -1,6 +1,6 @@
 import test_tabs { BrowserTab, css, wait }
 import ../rules/shapes { line }
-import ./person { clips, clock, ink, open_with, open_with_taps }
+import ./person { card_of_uprights, clips, clock, ink, open_with, open_with_taps }
 
 with test_tabs
 
@@ -61,6 +61,15 @@ test "Later and Erase act on the clip under the playhead" {
   expect last_frame(tab) == ["16,10 to 16,10", "46,10 to 46,10"] and tab.count(css(".halo")) == 0
 }
 
+test "a playhead that Erase leaves past the end rests there, and follows the end after Undo" {
+  tab = open_with_taps()
+  tab.type("Playhead", "115")
+  tab.click("Erase")
+  expect clock(tab) == "0.50 / 0.50 s"
+  tab.click("Undo")
+  expect clock(tab) == "1.20 / 1.20 s"
+}
+
 test "the playhead stays on a clip while it's retimed" {
   tab = open_with_taps()
   tab.type("Playhead", "46")
@@ -84,6 +93,29 @@ test "each drag of a slider is one step for Undo" {
   expect tab.value("Speed") == "400"
   tab.click("Undo")
   expect tab.value("Speed") == "50"
+}
+
+fn speed_and_direction(tab: BrowserTab) -> Text {
+  is_reversed = tab.attribute("Reverse", "aria-pressed") == "true"
+  "{tab.value("Speed")}% {if is_reversed { "backward" } else { "forward" }}"
+}
+
+test "Reverse is a step of its own for Undo, even in the middle of a slider's drag" {
+  tab = card_of_uprights([1000])
+  width = tab.bounding_box("Speed").width
+  tab.point_at("Speed", width / 5.0, 10.0)
+  tab.pointer_down()
+  tab.point_at("Speed", width / 2.0, 10.0)
+  halfway = tab.value("Speed")
+  expect halfway is "210" | "215"
+  tab.press("r")
+  tab.point_at("Speed", width, 10.0)
+  tab.pointer_up()
+  expect speed_and_direction(tab) == "400% backward"
+  for expected in ["{halfway}% backward", "{halfway}% forward", "100% forward"] {
+    tab.click("Undo")
+    expect speed_and_direction(tab) == expected
+  }
 }
 
 test "reaching for a control stops the playing, before another clip comes under it" {

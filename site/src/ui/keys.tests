@@ -1,6 +1,8 @@
-import test_tabs { css }
+import test_tabs { css, wait }
 import ../rules/shapes { line }
-import ./person { blank_card, clips, clock, ink, open_with, open_with_taps }
+import ./person {
+  blank_card, card_of_uprights, clips, clock, draw, ink, open_with, open_with_taps, places,
+}
 
 with test_tabs
 
@@ -22,6 +24,22 @@ test "the keys edit, undo and redo" {
   expect clips(tab) == ["Stroke 1"]
   tab.press("ctrl+shift+z")
   expect clips(tab).is_empty()
+}
+
+test "Backspace stops the playing, and leaves the playhead at its time" {
+  tab = card_of_uprights([1000, 3000, 5000])
+  tab.type("Tempo", "25")
+  if each(false, true) {
+    tab.click("Arrange")
+    draw(tab, [(1000, 1200)])
+  }
+
+  tab.click("Play")
+  wait(800ms)
+  tab.press("backspace")
+  wait(500ms)
+  expect places(tab) == ["3000,900 to 3000,1500", "5000,900 to 5000,1500"]
+  expect tab.is_visible("Play") and clock(tab).starts_with("0.80 /")
 }
 
 test "a clip can be moved by its handle, without starting to play" {

@@ -1,7 +1,10 @@
-import test_tabs { css, open_tab }
+import test_tabs { BrowserTab, css, open_tab, wait }
 import ../rules/printing { Hand, print }
 import ../rules/shapes { line, tap }
-import ./person { blank_card, clips, draw, open_with, open_with_taps }
+import ./person {
+  blank_card, card_of_uprights, clips, clock, draw, draw_uprights, open_with, open_with_taps,
+  selected,
+}
 
 with test_tabs
 
@@ -22,6 +25,18 @@ test "the sample's marks move only when the offer is accepted, and Undo puts the
   expect tab.count(css(".offer")) == 0 and tab.count(css(".settled")) == 1
   tab.click("Undo")
   expect clips(tab) == as_drawn and tab.count(css(".offered")) == 0
+}
+
+test "the card plays from its start once the offer is accepted" {
+  tab = blank_card()
+  draw(tab, [(1000, 1150), (1000, 1500)])
+  draw(tab, [(1000, 950)])
+  draw_uprights(tab, [1200])
+  tab.click(accept)
+  expect clips(tab) == ["Stroke 1", "Stroke 3", "Dot 2"]
+  expect tab.is_visible("Pause") and clock(tab).starts_with("0.00 /")
+  wait(300ms)
+  expect clock(tab).starts_with("0.30 /")
 }
 
 test "a dot that was drawn before its stem is pointed out, and the offer mends it" {
@@ -77,6 +92,29 @@ test "the offer keeps small letters in their words" {
   tab.click(accept)
   expect clips(tab)[..7] == [1, 2, 3, 4, 6, 8, 9].map(number => "Stroke {number}")
   expect clips(tab)[7..12] == ["Crossbar 5", "Dot 7", "Stroke 10", "Stroke 11", "Stroke 12"]
+}
+
+// A T and two small letters, just after a press on the T's upright in Arrange.
+fn pressed_on_a_t(half_bar: Int) -> BrowserTab {
+  tab = card_of_uprights([1500])
+  end = 1500 + half_bar
+  draw(tab, [(1500 - half_bar, 900), (end, 900)])
+  for x in [end + 50, end + 250] { draw(tab, [(x, 1150), (x, 1500)]) }
+  tab.click("Arrange")
+  draw(tab, [(1500, 1300)])
+  tab
+}
+
+test "a T with a long bar is in its name, and the bar waits for the name's end" {
+  tab = pressed_on_a_t(500)
+  expect selected(tab) == "1 2 3 4"
+  tab.click(accept)
+  expect clips(tab) == ["Stroke 1", "Stroke 3", "Stroke 4", "Crossbar 2"]
+}
+
+test "a T whose bar is over twice its height is a word of its own, so there's no offer" {
+  tab = pressed_on_a_t(700)
+  expect selected(tab) == "1 2" and not tab.is_visible(accept)
 }
 
 test "there's no offer if there are no marks" {

@@ -26,6 +26,16 @@ pub fn draw(tab: BrowserTab, places: [(Int, Int)]) {
   tab.pointer_up()
 }
 
+pub fn draw_uprights(tab: BrowserTab, places: [Int]) {
+  for x in places { draw(tab, [(x, 900), (x, 1500)]) }
+}
+
+pub fn card_of_uprights(places: [Int]) -> BrowserTab {
+  tab = blank_card()
+  draw_uprights(tab, places)
+  tab
+}
+
 // Where each line of the italic nib's ink starts and ends, in hundreds of units, as "10,5 to 20,5".
 pub fn ink(tab: BrowserTab) -> List<Text> {
   List.filled_by(tab.count(css(".ink")), i => {

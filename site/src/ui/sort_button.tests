@@ -4,22 +4,13 @@ import ../files/svg_viewer { shown }
 import ../rules/shapes { line, short_upright, tap, uprights }
 import ../rules/track { Timing }
 import ./person {
-  blank_card, clips, clock, draw, kept, open_with, save_each_format, selected, tab_to,
+  blank_card, card_of_uprights, clips, clock, draw, draw_uprights, kept, open_with,
+  save_each_format, selected, tab_to,
 }
 
 with test_tabs
 
 const button = "Write words left to right"
-
-fn draw_uprights(tab: BrowserTab, places: [Int]) {
-  for x in places { draw(tab, [(x, 900), (x, 1500)]) }
-}
-
-fn card_of_uprights(places: [Int]) -> BrowserTab {
-  tab = blank_card()
-  draw_uprights(tab, places)
-  tab
-}
 
 // The track, as "1 5b 5a 2".
 fn order(tab: BrowserTab) -> Text {
@@ -157,6 +148,28 @@ test "the button is disabled where a press would put a bar first, or shuffle two
   draw(tab, [(1700, 800), (1700, 2600)])
   for x in [1300, 1500] { draw(tab, [(x, 2000), (x, 2600)]) }
   expect tab.is_disabled(button)
+}
+
+test "a dot that's first in a word on two lines is left by the button, and mended by the offer" {
+  tab = blank_card()
+  draw(tab, [(1000, 950)])
+  draw_uprights(tab, [1200])
+  draw(tab, [(1400, 800), (1400, 2600)])
+  for x in [1000, 1200] { draw(tab, [(x, 2000), (x, 2600)]) }
+  draw(tab, [(1000, 1150), (1000, 1500)])
+  expect tab.is_disabled(button)
+  expect tab.is_visible("Dot 1 comes before the stroke that it belongs to.")
+  tab.click("Save them for each word’s end")
+  expect order(tab) == "2 3 4 5 6 Dot 1"
+}
+
+test "a redrawn hyphen goes back before an upright, but could be the bar of a tail" {
+  (tail, upright) = (card_of_uprights([1000]), open_with(uprights([1000, 1400]), browser: "other"))
+  draw(tail, [(1400, 1150), (1400, 1750)])
+  for tab in [tail, upright] { draw(tab, [(1100, 1300), (1300, 1300)]) }
+  expect order(tail) == "1 2 3" and tail.is_disabled(button)
+  upright.click(button)
+  expect order(upright) == "1 3 2"
 }
 
 test "an enlarged dot stays behind its stem" {
