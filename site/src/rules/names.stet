@@ -1,5 +1,5 @@
 // What the page calls things.
-import ./marks { Kind }
+import ./guessing/marks { Kind }
 import ./reading { Reading }
 import ./schedule
 import ./track { Clip, Track }

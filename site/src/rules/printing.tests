@@ -2,7 +2,7 @@
 // tests can judge the page's guesses.
 import random
 import ./bounds { Bounds }
-import ./marks { Kind }
+import ./guessing/marks { Kind }
 import ./shapes { line, moved, ring_round, through }
 import ./stroke { Placement, Stroke, card_height, card_width, fine }
 

@@ -1,9 +1,9 @@
 // What the page makes of the lettering, and the one change of order that it offers to make.
-import ./marks { Mark }
-import ./possible_stems
+import ./guessing/marks { Mark }
+import ./guessing/possible_stems
 import ./stroke { Stroke }
 import ./track { Clip, Track, every_stroke_has_a_clip }
-import ./words
+import ./guessing/words
 
 part proofs/reading
 

@@ -1,9 +1,9 @@
 // Where each stroke stands in the lettering, whatever the order of the track.
 import ./bounds { Bounds }
-import ./marks
+import ./guessing/marks
 import ./reading { Reading }
 import ./stroke { Stroke }
-import ./tangles
+import ./guessing/lines
 
 // A mark has a `stem`. No stroke overtakes those that are `awaited`, which include all that it
 // could be a dot or a bar of.
@@ -45,7 +45,7 @@ pub fn standings_of(strokes: [Stroke], reading: Reading) -> List<Standing> {
   shapes = strokes.map(stroke => stroke.filled_in())
   boxes = strokes.map(stroke => Bounds.around(stroke.points))
   crossed = List.filled_by(strokes.size, number => marks.may_cross(number, shapes, boxes))
-  is_tangled = tangles.find(shapes, boxes, reading)
+  is_tangled = lines.find(shapes, boxes, reading)
 
   // However far left a bar reaches, it counts from the last upright that it crosses in its word.
   lefts = List.filled_by(strokes.size, number => {

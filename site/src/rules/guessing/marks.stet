@@ -1,7 +1,7 @@
 // Recognizes dots and crossbars by their shapes and places, whatever order they were drawn in.
-import ./bounds { Bounds, largest_tap, speck }
-import ./lines
-import ./stroke { Point, Stroke, distances_along }
+import ../bounds { Bounds, largest_tap, speck }
+import ./small_letters
+import ../stroke { Point, Stroke, distances_along }
 import ./uprights
 
 // This is large enough to take in an accent, or a dot that's drawn as a little ring.
@@ -31,7 +31,7 @@ pub fn find(strokes: [Stroke]) -> List<Mark?> {
   crossed = List.filled_by(strokes.size, number => stems_crossed(number, strokes, boxes))
   below = List.filled_by(strokes.size, number => stems_below(number, strokes, boxes))
   likeliest = below.map(stems => stems.first_where(stem => crossed[stem].is_empty()))
-  is_letter = lines.find_letters(strokes, boxes, likeliest)
+  is_letter = small_letters.find_letters(strokes, boxes, likeliest)
   var marks: List<Mark?> = List.filled(strokes.size, none)
 
   // Crossbars go first, so that a dot isn't given to one that passes under it. Small strokes go
@@ -153,7 +153,7 @@ fn is_punctuation_beside(dot: Bounds, letter: Bounds) -> Bool {
 // What sits just after the foot of a letter is a full stop, even if there's another line under it.
 fn is_at_foot(dot: Bounds, letter: Bounds) -> Bool {
   letter.height() > max(largest_dot, 2 * dot.height())
-    and lines.is_level_with_foot(dot, letter, speck)
+    and small_letters.is_level_with_foot(dot, letter, speck)
     and (dot.left - letter.right).abs() <= largest_dot
 }
 

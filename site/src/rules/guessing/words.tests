@@ -1,6 +1,6 @@
-import ./printing { Hand, print }
-import ./reading { Reading }
-import ./shapes { line, short_upright, tap, through }
+import ../printing { Hand, print }
+import ../reading { Reading }
+import ../shapes { line, short_upright, tap, through }
 
 fn words_of(strokes: [Stroke]) -> List<Size> { Reading(strokes).words }
 

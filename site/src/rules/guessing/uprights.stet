@@ -1,7 +1,7 @@
 // How a stroke meets the uprights of others. An upright is any part of a stroke that's nearer
 // upright than level.
-import ./bounds { Bounds, speck }
-import ./stroke { Point, Stroke }
+import ../bounds { Bounds, speck }
+import ../stroke { Point, Stroke }
 
 // The nearest taller stroke that this one starts or ends at, as the arm of an E or the bowl of a P
 // does.

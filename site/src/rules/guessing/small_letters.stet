@@ -1,7 +1,7 @@
 // Tells small letters from dots by the company that they keep. A stroke that stands in a line of
 // writing, beside the letters of that line, is a letter.
-import ./bounds { Bounds, largest_tap, speck }
-import ./stroke { Stroke, distances_along }
+import ../bounds { Bounds, largest_tap, speck }
+import ../stroke { Stroke, distances_along }
 import ./uprights
 
 // A dot that's scribbled in may be this large, and of any shape.

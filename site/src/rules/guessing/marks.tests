@@ -1,5 +1,5 @@
-import ./printing { Hand, Printed, print }
-import ./shapes { line, scaled, tap, through }
+import ../printing { Hand, Printed, print }
+import ../shapes { line, scaled, tap, through }
 
 fn stem() -> Stroke { line(1000, 1000, 1000, 1400) }
 

@@ -1,7 +1,7 @@
 // Groups strokes into words by where they are on the card.
-import ./bounds { Bounds, speck }
+import ../bounds { Bounds, speck }
 import ./marks { Mark, highest_dot }
-import ./stroke { Stroke }
+import ../stroke { Stroke }
 import ./uprights
 
 // Strokes this close together are in one word, however small the letters are.

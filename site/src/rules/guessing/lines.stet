@@ -1,8 +1,8 @@
 // Finds the strokes that sorting leaves in their order, because it can't tell which line they're
 // in.
-import ./bounds { Bounds }
-import ./reading { Reading }
-import ./stroke { Stroke }
+import ../bounds { Bounds }
+import ../reading { Reading }
+import ../stroke { Stroke }
 import ./uprights
 
 // For each stroke, whether it's one of those.

@@ -1,7 +1,7 @@
 // Which strokes each stroke could be the dot or the bar of, by its place. This suspects far more
 // than the page's guess at marks does, and measures by the stem, so it holds at any size.
-import ./bounds { Bounds }
-import ./stroke { Point, Stroke, distances_along }
+import ../bounds { Bounds }
+import ../stroke { Point, Stroke, distances_along }
 import ./uprights
 
 // The top of one of a stroke's rises or falls. A joined-up word has one for each letter.
