@@ -18,7 +18,7 @@ fn pressed(take track: Track, button: Button) -> Track {
   reading = Reading(track.strokes)
   match button {
     :offer => reading.save_marks_for_last(edit track)
-    :sort => sorting.sort(edit track, standings_of(track.strokes, reading))
+    :sort => sorting.sort(edit track, standings_of(reading))
   }
 
   track

@@ -1,4 +1,6 @@
 // What the page makes of the lettering, and the one change of order that it offers to make.
+import ./bounds { Bounds }
+import ./guessing/figures { Figure, figures_of }
 import ./guessing/marks { Mark }
 import ./guessing/possible_stems
 import ./stroke { Stroke }
@@ -10,11 +12,13 @@ part proofs/reading
 // Each list has an entry for each stroke. Any stroke could be a dot or a bar of its
 // `possible_stems`, whatever it was taken for.
 pub type Reading {
+  pub readonly figures: List<Figure>,
   pub readonly marks: List<Mark?>,
   pub readonly words: List<Size>,
   pub readonly possible_stems: List<List<Size>>,
 }
-  claim @marks.size == @words.size == @possible_stems.size and marks.have_stems(@marks)
+  claim @figures.size == @marks.size == @words.size == @possible_stems.size
+    and marks.have_stems(@marks)
   claim every number, role in @marks {
     if role is some(mark) { @words[number] == @words[mark.stem] }
   }
@@ -25,11 +29,13 @@ pub type Reading {
 
 pub fn Reading.new(strokes: [Stroke]) -> Reading {
   claim result.marks.size == strokes.size
+  claim every number, stroke in strokes {
+    result.figures[number].box == Bounds.around(stroke.points)
+  }
 
-  // Shapes are told by where their points are, and an enlarged stroke's are too far apart.
-  shapes = strokes.map(stroke => stroke.filled_in())
-  guessed = marks.find(shapes)
-  possible = possible_stems.find(shapes)
+  figures = figures_of(strokes)
+  guessed = marks.find(figures)
+  possible = possible_stems.find(figures)
   found: List<Mark?> = List.filled_by(strokes.size, number => {
     if could_be_stem(number, guessed, possible) { none } else { guessed[number] }
   })
@@ -40,7 +46,12 @@ pub fn Reading.new(strokes: [Stroke]) -> Reading {
     letters
   })
 
-  Reading { words: words.group(shapes, found, stems), marks: found, possible_stems: stems }
+  Reading {
+    words: words.group(figures, found, stems),
+    figures,
+    marks: found,
+    possible_stems: stems,
+  }
 }
 
 // What could be a stem counts as a letter. But a true crossbar often has a neighbor's dot over it.

@@ -6,7 +6,7 @@ import ./standing { standings_of }
 import ./stroke { Placement, Stroke }
 
 fn pressed(take track: Track) -> Track {
-  sort(edit track, standings_of(track.strokes, Reading(track.strokes)))
+  sort(edit track, standings_of(Reading(track.strokes)))
   track
 }
 
@@ -135,7 +135,7 @@ test "in any hand and order, after any edits, the letters go as a plain model ha
   expect pressed(after) == after
 
   // The arm of a K may be a bar, and then it's left to follow its own upright.
-  standings = standings_of(before.strokes, reading)
+  standings = standings_of(reading)
   is_sure = standings.map(standing => { standing.stem is none and standing.awaited.is_empty() })
   expect after.clips.filter(clip => is_sure[clip.stroke])
     == modeled(before, reading).filter(clip => is_sure[clip.stroke])

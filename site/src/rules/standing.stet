@@ -1,8 +1,6 @@
 // Where each stroke stands in the lettering, whatever the order of the track.
-import ./bounds { Bounds }
 import ./guessing/marks
 import ./reading { Reading }
-import ./stroke { Stroke }
 import ./guessing/lines
 
 // A mark has a `stem`. No stroke overtakes those that are `awaited`, which include all that it
@@ -21,9 +19,8 @@ pub spec fn are_consistent(standings: [Standing]) -> Bool {
   }
 }
 
-pub fn standings_of(strokes: [Stroke], reading: Reading) -> List<Standing> {
-  require reading.marks.size == strokes.size
-  claim result.size == strokes.size and are_consistent(result)
+pub fn standings_of(reading: Reading) -> List<Standing> {
+  claim result.size == reading.figures.size and are_consistent(result)
   claim every number, standing in result {
     reading.possible_stems[number].all(stem => standing.awaited.has(stem))
   }
@@ -31,34 +28,33 @@ pub fn standings_of(strokes: [Stroke], reading: Reading) -> List<Standing> {
   // A stroke keeps its word and its stem, or else is a word of its own.
   claim every number, standing in result {
     (standing.word == reading.words[number] and standing.stem == reading.marks[number]?.stem)
-      or (standing.word == strokes.size + number and standing.stem is none)
+      or (standing.word == result.size + number and standing.stem is none)
   }
 
   // A letter that can't be a bar goes by its leftmost point.
   claim every number, standing in result {
     spec is_stem = result.any(other => other.stem == number)
     if standing.stem is none and standing.awaited.is_empty() and not is_stem {
-      standing.left == Bounds.around(strokes[number].points).left
+      standing.left == reading.figures[number].box.left
     }
   }
 
-  shapes = strokes.map(stroke => stroke.filled_in())
-  boxes = strokes.map(stroke => Bounds.around(stroke.points))
-  crossed = List.filled_by(strokes.size, number => marks.may_cross(number, shapes, boxes))
-  is_tangled = lines.find(shapes, boxes, reading)
+  figures = reading.figures
+  crossed = figures.map(figure => marks.may_cross(figure, figures))
+  is_tangled = lines.find(reading)
 
   // However far left a bar reaches, it counts from the last upright that it crosses in its word.
-  lefts = List.filled_by(strokes.size, number => {
+  lefts = List.filled_by(figures.size, number => {
     in_word = crossed[number].filter(other => reading.words[other] == reading.words[number])
-    max(boxes[number].left, in_word.map(other => boxes[other].left).max() else 0)
+    max(figures[number].box.left, in_word.map(other => figures[other].box.left).max() else 0)
   })
 
-  List.filled_by(strokes.size, number => {
+  List.filled_by(figures.size, number => {
     (word, awaited) = (reading.words[number], awaited_by(number, reading) + crossed[number])
 
     // As a word of its own, it passes nothing.
     if is_tangled[number] or is_tangled[reading.marks[number]?.stem else number] {
-      return Standing { word: strokes.size + number, left: lefts[number], stem: none, awaited }
+      return Standing { word: figures.size + number, left: lefts[number], stem: none, awaited }
     }
 
     stem = reading.marks[number]?.stem

@@ -6,7 +6,7 @@ import ../rules/standing
 import ./playhead
 import ./work
 
-live standings = standing.standings_of(work.strokes, work.reading)
+live standings = standing.standings_of(work.reading)
 live is_in_order = sorting.sorted(work.track.clips, @standings) == work.track.clips
 
 fn sort() {

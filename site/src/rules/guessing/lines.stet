@@ -2,21 +2,19 @@
 // in.
 import ../bounds { Bounds }
 import ../reading { Reading }
-import ../stroke { Stroke }
-import ./uprights
+import ./figures { Figure }
 
 // For each stroke, whether it's one of those.
-pub fn find(strokes: [Stroke], boxes: [Bounds], reading: Reading) -> List<Bool> {
-  claim result.size == strokes.size
+pub fn find(reading: Reading) -> List<Bool> {
+  claim result.size == reading.words.size
 
-  on_two_lines = words_on_two_lines(strokes, boxes, reading)
+  on_two_lines = words_on_two_lines(reading)
 
   // A stray that was drawn before the rest of its word would bring all of that forward, into
   // another line.
   var is_tangled = List<Bool>(), begun = Set<Size>()
-  for number in 0..strokes.size {
-    word = reading.words[number]
-    if not may_be_stray(number, boxes, reading) { begun.add(word) }
+  for number, word in reading.words {
+    if not may_be_stray(number, reading) { begun.add(word) }
     is_tangled.push(on_two_lines.has(word) or not begun.has(word))
   }
 
@@ -24,9 +22,9 @@ pub fn find(strokes: [Stroke], boxes: [Bounds], reading: Reading) -> List<Bool> 
 }
 
 // It could be a mark of another word, or it was taken for a dot but could be a letter or a hyphen.
-fn may_be_stray(number: Size, boxes: [Bounds], reading: Reading) -> Bool {
+fn may_be_stray(number: Size, reading: Reading) -> Bool {
   if reading.marks[number] is some(mark) and mark.kind == :dot {
-    (dot, stem) = (boxes[number], boxes[mark.stem])
+    (dot, stem) = (reading.figures[number].box, reading.figures[mark.stem].box)
     is_like_hyphen = dot.height() * 3 < dot.width() and dot.width() * 4 > stem.height()
     if is_like_hyphen or dot.height() * 2 > stem.height() { return true }
   }
@@ -35,16 +33,17 @@ fn may_be_stray(number: Size, boxes: [Bounds], reading: Reading) -> Bool {
 }
 
 // The words in which a letter ends well above the feet of those that are below it.
-fn words_on_two_lines(strokes: [Stroke], boxes: [Bounds], reading: Reading) -> Set<Size> {
+fn words_on_two_lines(reading: Reading) -> Set<Size> {
   var letters = Map<Size, List<Bounds>>(), uppers = List<Size>(), found = Set<Size>()
   for number, word in reading.words {
-    is_letter = reading.possible_stems[number].is_empty() and not is_bowl(number, strokes, boxes)
-    if is_letter { letters.get_or_insert(word, []).push(boxes[number]) }
+    figure = reading.figures[number]
+    is_letter = reading.possible_stems[number].is_empty() and not is_bowl(figure, reading.figures)
+    if is_letter { letters.get_or_insert(word, []).push(figure.box) }
     if is_letter or reading.marks[number]?.kind == :dot { uppers.push(number) }
   }
 
   for number in uppers {
-    (word, upper) = (reading.words[number], boxes[number])
+    (word, upper) = (reading.words[number], reading.figures[number].box)
 
     // This leaves out a full stop or an underline.
     lower = (letters.get(word) else continue).filter(box => {
@@ -71,8 +70,7 @@ fn is_below(box: Bounds, upper: Bounds) -> Bool {
 }
 
 // The bowl of a P is above the small letters of its own line.
-fn is_bowl(number: Int, strokes: [Stroke], boxes: [Bounds]) -> Bool {
-  root = uprights.loosely_joined_to(number, strokes, boxes) else return false
-  box = boxes[number]
-  box.width() * 2 > box.height() and boxes[root].height() <= box.height() * 3
+fn is_bowl(figure: Figure, figures: [Figure]) -> Bool {
+  (bowl, upright) = (figure.box, figures[figure.upright else return false].box)
+  bowl.width() * 2 > bowl.height() and upright.height() <= bowl.height() * 3
 }

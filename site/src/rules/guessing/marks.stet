@@ -1,7 +1,8 @@
 // Recognizes dots and crossbars by their shapes and places, whatever order they were drawn in.
 import ../bounds { Bounds, largest_tap, speck }
 import ./small_letters
-import ../stroke { Point, Stroke, distances_along }
+import ../stroke { Point }
+import ./figures { Figure }
 import ./uprights
 
 // This is large enough to take in an accent, or a dot that's drawn as a little ring.
@@ -23,37 +24,36 @@ pub spec fn have_stems(marks: [Mark?]) -> Bool {
 }
 
 // For each stroke, the mark that it is, or none if it's the body of a letter.
-pub fn find(strokes: [Stroke]) -> List<Mark?> {
-  claim result.size == strokes.size and have_stems(result)
+pub fn find(figures: [Figure]) -> List<Mark?> {
+  claim result.size == figures.size and have_stems(result)
 
-  boxes = strokes.map(stroke => Bounds.around(stroke.points))
-  smallest_first = boxes.sorted_indexes((a, b) => a.extent() < b.extent())
-  crossed = List.filled_by(strokes.size, number => stems_crossed(number, strokes, boxes))
-  below = List.filled_by(strokes.size, number => stems_below(number, strokes, boxes))
+  smallest_first = figures.sorted_indexes((a, b) => a.box.extent() < b.box.extent())
+  crossed = figures.map(figure => stems_crossed(figure, figures))
+  below = figures.map(figure => stems_below(figure.box, figures))
   likeliest = below.map(stems => stems.first_where(stem => crossed[stem].is_empty()))
-  is_letter = small_letters.find_letters(strokes, boxes, likeliest)
-  var marks: List<Mark?> = List.filled(strokes.size, none)
+  is_letter = small_letters.find(figures, likeliest)
+  var marks: List<Mark?> = List.filled(figures.size, none)
 
   // Crossbars go first, so that a dot isn't given to one that passes under it. Small strokes go
   // before large ones, so that a short stem gets its dot before it can be taken for one.
   for kind in [Kind.crossbar, Kind.dot] {
     for number in smallest_first {
       if marks[number] is not none or marks.any(mark => mark?.stem == number) { continue }
+      box = figures[number].box
       stems = match kind {
         :crossbar => crossed[number]
         :dot if is_letter[number] => continue
-        :dot =>
-          below[number].filter(other => is_letter[other] or is_over(boxes[number], boxes[other]))
+        :dot => below[number].filter(other => is_letter[other] or is_over(box, figures[other].box))
       }
 
       stem = stems.first_where(other => other != number and marks[other] is none) else continue
-      if kind == :dot and has_rival(boxes[number], boxes[stem], strokes, boxes) { continue }
+      if kind == :dot and has_rival(box, figures[stem].box, figures) { continue }
       marks[number] = Mark { kind, stem }
     }
   }
 
   for number in smallest_first {
-    if marks[number] is not none and may_be_stem(number, marks, strokes, boxes) {
+    if marks[number] is not none and may_be_stem(figures[number], figures, marks) {
       marks[number] = none
     }
   }
@@ -64,13 +64,12 @@ pub fn find(strokes: [Stroke]) -> List<Mark?> {
 // Whether a letter in another line lies under a dot too, so that there's no telling whose it is.
 // Either the dot is so low that its supposed stem may be a tail from above, or there's something
 // between the two.
-fn has_rival(dot: Bounds, stem: Bounds, strokes: [Stroke], boxes: [Bounds]) -> Bool {
-  for other, box in boxes {
+fn has_rival(dot: Bounds, stem: Bounds, figures: [Figure]) -> Bool {
+  for other in figures {
+    box = other.box
     is_in_next_line = dot.bottom > stem.middle() and box.middle() > stem.bottom
     is_between = is_over(dot, box) and box.bottom < stem.top and box.height() > dot.extent()
-    if (is_in_next_line or is_between) and misfit(dot, strokes[other], box) is not none {
-      return true
-    }
+    if (is_in_next_line or is_between) and misfit(dot, other) is not none { return true }
   }
 
   false
@@ -78,13 +77,14 @@ fn has_rival(dot: Bounds, stem: Bounds, strokes: [Stroke], boxes: [Bounds]) -> B
 
 // What seems a mark may be a letter with a dot or a bar of its own, which would be written first if
 // the letter were saved for later. But a true crossbar often has a neighbor's dot over it.
-fn may_be_stem(number: Int, marks: [Mark?], strokes: [Stroke], boxes: [Bounds]) -> Bool {
-  stem = boxes[number]
+fn may_be_stem(figure: Figure, figures: [Figure], marks: [Mark?]) -> Bool {
+  stem = figure.box
   if stem.height() <= largest_tap { return false }
-  for other, box in boxes {
-    if marks[number]?.kind == :crossbar and marks[other] is not none { continue }
+  for other in figures {
+    if marks[figure.number]?.kind == :crossbar and marks[other.number] is not none { continue }
+    box = other.box
     if box.extent() >= stem.height() { continue }
-    is_dot = is_over(box, stem) and misfit(box, strokes[number], stem) is not none
+    is_dot = is_over(box, stem) and misfit(box, figure) is not none
     if is_dot or (box.is_level() and box.is_near(stem, 0)) { return true }
   }
 
@@ -93,47 +93,48 @@ fn may_be_stem(number: Int, marks: [Mark?], strokes: [Stroke], boxes: [Bounds]) 
 
 // The strokes that this one may be the bar of. A bar may be too steep, wavy or short to be found,
 // or may stand out so little on the left that it's taken for an arm.
-pub fn may_cross(number: Int, strokes: [Stroke], boxes: [Bounds]) -> List<Size> {
-  (stroke, bar) = (strokes[number], boxes[number])
-  length = distances_along(stroke.points)[stroke.steps()]
-  if bar.height() >= bar.width() or length > 1.5 * F64(bar.width()) { return [] }
-  var stems = stems_crossed(number, strokes, boxes)
-  for other, box in boxes {
-    if box.height() * 2 < bar.height() * 3 or not box.is_near(bar, speck) { continue }
-    if uprights.reaches_past(stroke, bar, strokes[other]) { stems.push_unique(other) }
+pub fn may_cross(figure: Figure, figures: [Figure]) -> List<Size> {
+  bar = figure.box
+  if bar.height() >= bar.width() or figure.length > 1.5 * F64(bar.width()) { return [] }
+  var stems = stems_crossed(figure, figures)
+  for other in figures {
+    if other.box.height() * 2 < bar.height() * 3 or not other.box.is_near(bar, speck) { continue }
+    if uprights.reaches_past(figure, other.stroke) { stems.push_unique(other.number) }
   }
 
   stems
 }
 
 // The strokes that this one crosses as a bar, tallest first.
-fn stems_crossed(number: Int, strokes: [Stroke], boxes: [Bounds]) -> List<Size> {
-  bar = boxes[number]
-  if not is_level_dash(strokes[number], bar) { return [] }
+fn stems_crossed(figure: Figure, figures: [Figure]) -> List<Size> {
+  if not is_level_dash(figure) { return [] }
+  bar = figure.box
   var nearby = List<Size>()
-  for other, box in boxes {
-    is_taller = box.height() > bar.height() + speck
-    is_underlined = bar.top - box.bottom > largest_tap
-    if box.is_near(bar, speck) and is_taller and not is_underlined { nearby.push(other) }
+  for other in figures {
+    is_taller = other.box.height() > bar.height() + speck
+    is_underlined = bar.top - other.box.bottom > largest_tap
+    if other.box.is_near(bar, speck) and is_taller and not is_underlined {
+      nearby.push(other.number)
+    }
   }
 
-  uprights.holding_bar(number, strokes, boxes, nearby).sorted_by(stem => -boxes[stem].height())
+  uprights.holding_bar(figure, figures, nearby).sorted_by(stem => -figures[stem].box.height())
 }
 
-pub fn is_level_dash(stroke: Stroke, box: Bounds) -> Bool {
-  length = distances_along(stroke.points)[stroke.steps()]
-  box.width() > largest_tap and box.is_level() and length <= 1.35 * F64(box.width())
+pub fn is_level_dash(figure: Figure) -> Bool {
+  width = figure.box.width()
+  width > largest_tap and figure.box.is_level() and figure.length <= 1.35 * F64(width)
 }
 
 // The strokes that this one could be the dot of, likeliest first.
-fn stems_below(number: Int, strokes: [Stroke], boxes: [Bounds]) -> List<Size> {
-  dot = boxes[number]
-  if dot.extent() > largest_dot or boxes.any(box => is_at_foot(dot, box)) { return [] }
+fn stems_below(dot: Bounds, figures: [Figure]) -> List<Size> {
+  if dot.extent() > largest_dot or figures.any(other => is_at_foot(dot, other.box)) { return [] }
   var stems = List<(Int, Size)>()
-  for other, box in boxes {
+  for other in figures {
+    box = other.box
     if box.height() <= speck or dot.extent() > max(speck, box.height() * 2 / 3) { continue }
     if is_punctuation_beside(dot, box) { continue }
-    stems.push((misfit(dot, strokes[other], box) else continue, other))
+    stems.push((misfit(dot, other) else continue, other.number))
   }
 
   stems.sorted().map(((_, stem)) => stem)
@@ -157,10 +158,10 @@ fn is_at_foot(dot: Bounds, letter: Bounds) -> Bool {
     and (dot.left - letter.right).abs() <= largest_dot
 }
 
-// How far the stroke in `box` is from lying just under a dot, or none if it isn't under it at all.
-fn misfit(dot: Bounds, stroke: Stroke, box: Bounds) -> Int? {
-  reach = min(highest_dot, box.height() * 3 / 2)
-  stroke.points.filter_map(point => misfit_under(dot, point, reach)).min()
+// How far a stroke is from lying just under a dot, or none if it isn't under it at all.
+fn misfit(dot: Bounds, stem: Figure) -> Int? {
+  reach = min(highest_dot, stem.box.height() * 3 / 2)
+  stem.stroke.points.filter_map(point => misfit_under(dot, point, reach)).min()
 }
 
 // Writing slants, so a point that's further down may be further to one side.

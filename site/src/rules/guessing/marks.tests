@@ -1,10 +1,13 @@
 import ../printing { Hand, Printed, print }
 import ../shapes { line, scaled, tap, through }
+import ../stroke { Stroke }
+import ./figures { figures_of }
 
 fn stem() -> Stroke { line(1000, 1000, 1000, 1400) }
 
 fn roles(strokes: [Stroke]) -> List<Text> {
-  find(strokes).map(found => found.map(mark => "{mark.kind.name} of {mark.stem}") else "body")
+  find(figures_of(strokes))
+    .map(found => found.map(mark => "{mark.kind.name} of {mark.stem}") else "body")
 }
 
 test "a dot is found whether it's drawn before or after its stem" {
@@ -57,7 +60,7 @@ test "a tiny i above a tall letter isn't taken for its dot" {
 // The letters that have a stroke which is misread, counted from 0 through the text.
 fn misread(card: [Printed]) -> List<Int> {
   var letters = List<Int>()
-  for number, mark in find(card.map(part => part.stroke)) {
+  for number, mark in find(figures_of(card.map(part => part.stroke))) {
     if mark?.kind != card[number].kind { letters.push_unique(card[number].letter) }
   }
 

@@ -1,51 +1,46 @@
 // Which strokes each stroke could be the dot or the bar of, by its place. This suspects far more
 // than the page's guess at marks does, and measures by the stem, so it holds at any size.
 import ../bounds { Bounds }
-import ../stroke { Point, Stroke, distances_along }
+import ../stroke { Point }
+import ./figures { Figure }
 import ./uprights
 
 // The top of one of a stroke's rises or falls. A joined-up word has one for each letter.
 data Top { stroke: Size, point: Point, height: Int } where height > 0
 
-pub fn find(strokes: [Stroke]) -> List<List<Size>> {
-  claim result.size == strokes.size
+pub fn find(figures: [Figure]) -> List<List<Size>> {
+  claim result.size == figures.size
 
-  boxes = strokes.map(stroke => Bounds.around(stroke.points))
-  tops = List.filled_by(strokes.size, number => tops_of(number, strokes[number].points)).flatten()
-  below = List.filled_by(strokes.size, number => {
-    tops.filter(
-      top => top.stroke != number and is_placed_as_dot(strokes[number], boxes[number], top)
-    )
+  tops = figures.flat_map(tops_of)
+  below = figures.map(figure => {
+    tops.filter(top => top.stroke != figure.number and is_placed_as_dot(figure, top))
   })
 
   // Dots and accents may touch, or stand in a row, so it takes a sure letter to vouch for a stroke.
-  is_sure = List.filled_by(strokes.size, number => {
-    below[number].all(top => looks_like_letter(strokes[number], boxes[number], top))
-  })
-
-  roots = roots_of_limbs(strokes, boxes, is_sure)
-  crossed = List.filled_by(strokes.size, number => as_bar(number, strokes, boxes, roots))
+  is_sure = figures.map(figure => below[figure.number].all(top => looks_like_letter(figure, top)))
+  roots = figures.map(figure => root_of(figure, figures, is_sure))
+  crossed = figures.map(figure => as_bar(figure, figures, roots))
   var letters = List<Bounds>()
-  for number, box in boxes {
+  for number, figure in figures {
     if is_sure[number] and roots[number] is none and crossed[number].is_empty() {
-      letters.push(box)
+      letters.push(figure.box)
     }
   }
 
-  dotted = List.filled_by(strokes.size, number => {
-    (box, root) = (boxes[number], roots[number].map(other => boxes[other]))
+  dotted = List.filled_by(figures.size, number => {
+    (box, root) = (figures[number].box, roots[number].map(other => figures[other].box))
     below[number].filter(
       top => not is_limb(box, root, top) and not stands_in_line(box, letters, top)
     )
   })
 
-  List.filled_by(strokes.size, number => {
+  List.filled_by(figures.size, number => {
     var stems = copy crossed[number]
     for top in dotted[number] {
       // A dot doesn't reach past a letter that's under it, to the next line.
       is_past_letter = dotted[number].any(nearer => {
-        letter = boxes[nearer.stroke]
-        is_between = boxes[number].bottom < letter.top and letter.bottom < top.point.y
+        letter = figures[nearer.stroke].box
+        is_between = figures[number].box.bottom < letter.top and letter.bottom < top.point.y
         is_between and crossed[nearer.stroke].is_empty() and not dotted[nearer.stroke].has(top)
       })
 
@@ -56,33 +51,31 @@ pub fn find(strokes: [Stroke]) -> List<List<Size>> {
   })
 }
 
-// For each stroke that may be an arm or a bowl, the upright that it's joined to. A dot or an accent
+// The upright that a stroke is joined to, if it may be that one's arm or bowl. A dot or an accent
 // is neither, though it may touch another mark or the tip of an arm.
-fn roots_of_limbs(strokes: [Stroke], boxes: [Bounds], is_sure: [Bool]) -> List<Size?> {
-  joined =
-    List.filled_by(strokes.size, number => uprights.loosely_joined_to(number, strokes, boxes))
-  List.filled_by(strokes.size, number => {
-    (root, box) = (try joined[number], boxes[number])
-    is_letter = joined[root] is none and is_sure[root]
-    is_large = box.extent() * 4 > boxes[root].height()
-    if is_letter and is_large and not is_ring(strokes[number], box) { root } else { none }
-  })
+fn root_of(figure: Figure, figures: [Figure], is_sure: [Bool]) -> Size? {
+  root = figures[try figure.upright]
+  is_letter = root.upright is none and is_sure[root.number]
+  is_large = figure.box.extent() * 4 > root.box.height()
+  if is_letter and is_large and not is_ring(figure) { root.number } else { none }
 }
 
 // A bar is fairly straight, isn't upright, and crosses or comes close to a taller stroke.
-fn as_bar(number: Int, strokes: [Stroke], boxes: [Bounds], roots: [Size?]) -> List<Size> {
-  (stroke, bar) = (strokes[number], boxes[number])
+fn as_bar(figure: Figure, figures: [Figure], roots: [Size?]) -> List<Size> {
+  bar = figure.box
   diagonal = F64(bar.width()).hypot(F64(bar.height()))
-  is_straight = bar.height() * 5 <= bar.width() or length_of(stroke) <= 1.5 * diagonal
+  is_straight = bar.height() * 5 <= bar.width() or figure.length <= 1.5 * diagonal
   if not is_straight or bar.width() * 5 <= bar.height() * 2 { return [] }
-  is_arm = is_sure_arm(number, boxes, roots)
+  is_arm = is_sure_arm(figure, figures, roots)
   var stems = List<Size>()
-  for other, stem in boxes {
+  for other in figures {
+    stem = other.box
     if stem.height() * 4 <= bar.height() * 5 { continue }
-    is_held = roots[number] is some(root) and boxes[root].height() * 4 >= stem.height() * 3
+    is_held =
+      roots[figure.number] is some(root) and figures[root].box.height() * 4 >= stem.height() * 3
     slip = widest_slip(bar, stem, if not is_held { :free } else if is_arm { :arm } else { :joined })
-    if bar.is_near(stem, slip) and uprights.comes_within(slip, stroke, bar, strokes[other]) {
-      stems.push(other)
+    if bar.is_near(stem, slip) and uprights.comes_within(slip, figure, other.stroke) {
+      stems.push(other.number)
     }
   }
 
@@ -91,17 +84,17 @@ fn as_bar(number: Int, strokes: [Stroke], boxes: [Bounds], roots: [Size?]) -> Li
 
 // Whether a stroke starts well inside the rest of its letter, as an arm of an E or a 5 does. A bar
 // may touch the letter before it too, or a tail from the line above.
-fn is_sure_arm(number: Int, boxes: [Bounds], roots: [Size?]) -> Bool {
-  root = roots[number] else return false
-  var letter = boxes[root]
-  for other, box in boxes {
-    is_on_right = box.center() > boxes[root].center()
-    if other != number and roots[other] == root and is_on_right { letter = letter.including(box) }
+fn is_sure_arm(figure: Figure, figures: [Figure], roots: [Size?]) -> Bool {
+  root = figures[roots[figure.number] else return false]
+  var letter = root.box
+  for other in figures {
+    is_fellow = other.number != figure.number and roots[other.number] == root.number
+    if is_fellow and other.box.center() > root.box.center() { letter = letter.including(other.box) }
   }
 
   letter.width() * 3 > letter.height()
-    and (boxes[number].left - letter.left) * 4 < letter.width() * 3
-    and (boxes[number].middle() - letter.top) * 5 <= letter.height() * 3
+    and (figure.box.left - letter.left) * 4 < letter.width() * 3
+    and (figure.box.middle() - letter.top) * 5 <= letter.height() * 3
 }
 
 // Where a bar is, by the stroke that may be its stem. One that's `beside` it is level and high up.
@@ -133,7 +126,8 @@ fn widest_slip(bar: Bounds, stem: Bounds, hold: Hold) -> Int {
 
 // A top's height is how far the ink goes down from it before it's any higher, so a tremble on the
 // way doesn't shorten it.
-fn tops_of(number: Size, points: [Point]) -> List<Top> {
+fn tops_of(figure: Figure) -> List<Top> {
+  points = figure.stroke.points
   var tops = List<Top>()
   for at, point in points {
     neighbors = points[max(0, at - 1)..min(points.size, at + 2)]
@@ -142,7 +136,7 @@ fn tops_of(number: Size, points: [Point]) -> List<Top> {
     start = (points[..at].find_last_where(other => other.y < point.y) else -1) + 1
     end = at + (points[at..].find_where(other => other.y < point.y) else points.size - at)
     height = Bounds.around(points[start..end]).height()
-    if height > 0 { tops.push(Top { stroke: number, point, height }) }
+    if height > 0 { tops.push(Top { stroke: figure.number, point, height }) }
   }
 
   tops
@@ -150,11 +144,12 @@ fn tops_of(number: Size, points: [Point]) -> List<Top> {
 
 // A dot is smaller than its stem, and above it. Writing slants, so one that's further up may be
 // further to one side.
-fn is_placed_as_dot(stroke: Stroke, dot: Bounds, top: Top) -> Bool {
+fn is_placed_as_dot(figure: Figure, top: Top) -> Bool {
+  dot = figure.box
   rise = top.point.y - dot.middle()
   if dot.extent() * 5 > top.height * 4 or rise < -top.height / 8 { return false }
   if (dot.center() - top.point.x).abs() > top.height / 3 + rise / 2 { return false }
-  may_float = dot.extent() * 5 <= top.height * 2 or is_ring(stroke, dot)
+  may_float = dot.extent() * 5 <= top.height * 2 or is_ring(figure)
   top.clearance(dot) <= if may_float { 150 } else { 60 }
 }
 
@@ -189,13 +184,9 @@ fn is_peer(box: Bounds, letter: Bounds) -> Bool {
 }
 
 // It's taller than an accent, or has more ink than one, and isn't a ring or a scribbled blob.
-fn looks_like_letter(stroke: Stroke, box: Bounds, top: Top) -> Bool {
-  ink = length_of(stroke) / F64(max(1, box.extent()))
-  (box.height() * 2 > top.height or ink > 2.0) and ink <= 5.0 and not is_ring(stroke, box)
+fn looks_like_letter(figure: Figure, top: Top) -> Bool {
+  ink = figure.length / F64(max(1, figure.box.extent()))
+  (figure.box.height() * 2 > top.height or ink > 2.0) and ink <= 5.0 and not is_ring(figure)
 }
 
-fn is_ring(stroke: Stroke, box: Bounds) -> Bool {
-  3.0 * stroke.points[0].distance(stroke.points[stroke.steps()]) <= F64(box.extent())
-}
-
-fn length_of(stroke: Stroke) -> F64 { distances_along(stroke.points)[stroke.steps()] }
+fn is_ring(figure: Figure) -> Bool { 3.0 * figure.span() <= F64(figure.box.extent()) }

@@ -1,7 +1,7 @@
 // Tells small letters from dots by the company that they keep. A stroke that stands in a line of
 // writing, beside the letters of that line, is a letter.
 import ../bounds { Bounds, largest_tap, speck }
-import ../stroke { Stroke, distances_along }
+import ./figures { Figure }
 import ./uprights
 
 // A dot that's scribbled in may be this large, and of any shape.
@@ -9,27 +9,25 @@ const largest_blob = 80
 
 // For each stroke, whether it's a letter or part of one. `stems` has the stroke that each would
 // otherwise be the dot of, if there is one.
-pub fn find_letters(strokes: [Stroke], boxes: [Bounds], stems: [Size?]) -> List<Bool> {
+pub fn find(figures: [Figure], stems: [Size?]) -> List<Bool> {
   var is_letter = List<Bool>(), is_like_dot = List<Bool>(), unvisited = List<(Int, Bounds)>()
-  for number, box in boxes {
-    upright = uprights.joined_to(number, strokes, boxes)
+  for number, figure in figures {
+    upright = uprights.joined_to(figure, figures)
     is_letter.push(stems[number] is none or upright is not none)
-    is_like_dot.push(
-      stems[number] is some(stem) and looks_like_dot(strokes[number], box, boxes[stem])
-    )
+    is_like_dot.push(stems[number] is some(stem) and looks_like_dot(figure, figures[stem].box))
     if upright is some(other) {
       // The bowl of a P is no taller than an accent, so it's the whole letter that's compared.
-      unvisited.push((number, box.including(boxes[other])))
+      unvisited.push((number, figure.box.including(figures[other].box)))
     } else if not is_like_dot[number] {
-      unvisited.push((number, box))
+      unvisited.push((number, figure.box))
     }
   }
 
   // A line spreads from the strokes that don't look like dots to those that stand beside them.
   while unvisited.pop() is some((neighbor, letter)) {
-    for number, box in boxes {
+    for number, figure in figures {
       if is_letter[number] or number == neighbor { continue }
-      stem = boxes[stems[number] else continue]
+      (box, stem) = (figure.box, figures[stems[number] else continue].box)
       is_near = box.gap_across(letter) <= widest_gap(box, stem, is_like_dot[number])
       if is_near and stands_beside(box, letter, stem) {
         is_letter[number] = true
@@ -69,19 +67,19 @@ pub fn is_level_with_foot(box: Bounds, letter: Bounds, slack: Int) -> Bool {
 
 // The two halves of an umlaut stand side by side as letters do, but mustn't pass for a line. The
 // more shape a stroke has, the more it takes to make it look like a dot.
-fn looks_like_dot(stroke: Stroke, box: Bounds, stem: Bounds) -> Bool {
+fn looks_like_dot(figure: Figure, stem: Bounds) -> Bool {
+  box = figure.box
   is_small = is_much_shorter(box, stem)
   is_blob = box.extent() <= largest_blob and box.gap_down(stem) <= 2 * box.extent()
   if is_small and (box.extent() <= speck or is_blob) { return true }
 
   is_close = box.gap_down(stem) * 4 <= box.extent() * 3
-  length = distances_along(stroke.points)[stroke.steps()]
-  span = stroke.points[0].distance(stroke.points[stroke.steps()])
-  is_tick_or_ring = span >= 0.85 * length or span <= F64(box.extent()) / 3.0
+  is_tick_or_ring =
+    figure.span() >= 0.85 * figure.length or figure.span() <= F64(box.extent()) / 3.0
   if is_tick_or_ring { return is_small or is_close }
 
   // This leaves a circumflex or a tilde, which has less ink for its size than a letter.
-  is_small and is_close and length <= F64(2 * box.extent())
+  is_small and is_close and figure.length <= F64(2 * box.extent())
 }
 
 fn is_much_shorter(box: Bounds, other: Bounds) -> Bool { box.height() * 5 <= other.height() * 2 }

@@ -2,46 +2,49 @@
 // upright than level.
 import ../bounds { Bounds, speck }
 import ../stroke { Point, Stroke }
+import ./figures { Figure }
 
 // The nearest taller stroke that this one starts or ends at, as the arm of an E or the bowl of a P
 // does.
-pub fn joined_to(number: Int, strokes: [Stroke], boxes: [Bounds]) -> Size? {
-  joined_within(reach(boxes[number]), number, strokes, boxes)
+pub fn joined_to(figure: Figure, figures: [Figure]) -> Size? {
+  joined_within(reach(figure.box), figure, figures)
 }
 
 // The same, but a large stroke may miss by more. An arm's far end may be in reach of the next
-// letter too, so a closer upright comes first.
-pub fn loosely_joined_to(number: Int, strokes: [Stroke], boxes: [Bounds]) -> Size? {
-  gap = max(reach(boxes[number]), boxes[number].extent() / 6)
-  within_reach = try joined_within(gap, number, strokes, boxes)
-  joined_within(gap / 2, number, strokes, boxes) else within_reach
+// letter too, so a closer upright comes first. Each figure keeps this answer as its `upright`.
+pub fn loosely_joined_to(figure: Figure, figures: [Figure]) -> Size? {
+  gap = max(reach(figure.box), figure.box.extent() / 6)
+  within_reach = try joined_within(gap, figure, figures)
+  joined_within(gap / 2, figure, figures) else within_reach
 }
 
-fn joined_within(gap: Int, number: Int, strokes: [Stroke], boxes: [Bounds]) -> Size? {
-  (stroke, box) = (strokes[number], boxes[number])
+fn joined_within(gap: Int, figure: Figure, figures: [Figure]) -> Size? {
+  (stroke, box) = (figure.stroke, figure.box)
   ends = [stroke.points[0], stroke.points[stroke.steps()]]
   var joined = List<Size>()
-  for other, letter in boxes {
+  for other in figures {
+    letter = other.box
+
     // An accent may come down as far as its letter, but most of it is above.
     is_alongside = box.is_level() or letter.top <= box.middle() <= letter.bottom
     if letter.height() * 2 < box.height() * 3 or not is_alongside { continue }
-    if box.is_near(letter, gap) and not meetings(ends, box, strokes[other], gap).is_empty() {
-      joined.push(other)
+    if box.is_near(letter, gap) and not meetings(ends, box, other.stroke, gap).is_empty() {
+      joined.push(other.number)
     }
   }
 
-  joined.min_by(other => max(box.gap_across(boxes[other]), box.gap_down(boxes[other])))
+  joined.min_by(other => max(box.gap_across(figures[other].box), box.gap_down(figures[other].box)))
 }
 
 // Those of the `nearby` strokes that make a bar of a level stroke. Either it stands out on both
 // sides of one, as on a t, or it joins two sides, as in an H. An arm sticks out on one side, so has
 // none.
-pub fn holding_bar(number: Int, strokes: [Stroke], boxes: [Bounds], nearby: [Size]) -> List<Size> {
-  bar = boxes[number]
-  root = joined_to(number, strokes, boxes)
+pub fn holding_bar(figure: Figure, figures: [Figure], nearby: [Size]) -> List<Size> {
+  bar = figure.box
+  root = joined_to(figure, figures)
   var crossed = List<Size>(), left_sides = List<Size>(), right_sides = List<Size>()
   for other in nearby {
-    letter = boxes[other]
+    letter = figures[other].box
     margin = letter.height() / 8
     overshoot = min(bar.width().ceil_div(4), max(speck, margin))
     goes_below = letter.bottom - margin > bar.middle()
@@ -51,7 +54,7 @@ pub fn holding_bar(number: Int, strokes: [Stroke], boxes: [Bounds], nearby: [Siz
 
     // Nor does the next letter, by coming close to a top or bottom arm.
     is_partway_up = goes_below and letter.top + margin < bar.middle()
-    for x in meetings(strokes[number].points, bar, strokes[other], reach(bar)) {
+    for x in meetings(figure.stroke.points, bar, figures[other].stroke, reach(bar)) {
       shorter_side = min(x - bar.left, bar.right - x)
       if shorter_side > overshoot and not is_over_arm { crossed.push(other) }
       if is_partway_up and shorter_side >= -bar.width() / 6 {
@@ -63,20 +66,22 @@ pub fn holding_bar(number: Int, strokes: [Stroke], boxes: [Bounds], nearby: [Siz
   if left_sides.is_empty() or right_sides.is_empty() { crossed } else { left_sides + right_sides }
 }
 
-// Whether the stroke in `box` meets an upright of `other`, and goes on to the right of it.
-pub fn reaches_past(stroke: Stroke, box: Bounds, other: Stroke) -> Bool {
+// Whether a stroke meets an upright of `other`, and goes on to the right of it.
+pub fn reaches_past(figure: Figure, other: Stroke) -> Bool {
+  box = figure.box
+
   // A very short stroke has no points but its ends.
   middle = Point.nearest(F64(box.center()), F64(box.middle()))
-  meetings(stroke.points + [middle], box, other, reach(box)).any(x => x < box.right)
+  meetings(figure.stroke.points + [middle], box, other, reach(box)).any(x => x < box.right)
 }
 
-// Whether the stroke in `box` comes within `gap` of an upright of `other`.
-pub fn comes_within(gap: Int, stroke: Stroke, box: Bounds, other: Stroke) -> Bool {
+// Whether a stroke comes within `gap` of an upright of `other`.
+pub fn comes_within(gap: Int, figure: Figure, other: Stroke) -> Bool {
   // In a small hand, a stroke's points are too far apart to show that it crosses one.
-  points = if gap < speck { stroke.in_parts(4).points } else { stroke.points }
+  points = if gap < speck { figure.stroke.in_parts(4).points } else { figure.stroke.points }
   for step in 0..other.steps() {
     (from, to) = (other.points[step], other.points[step + 1])
-    if not is_upright_near(from, to, box, gap) { continue }
+    if not is_upright_near(from, to, figure.box, gap) { continue }
     if points.any(point => level_with(point, from, to).distance(point) <= F64(gap)) { return true }
   }
 

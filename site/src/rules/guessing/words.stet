@@ -1,8 +1,8 @@
 // Groups strokes into words by where they are on the card.
 import ../bounds { Bounds, speck }
+import ./figures { Figure }
 import ./marks { Mark, highest_dot }
 import ../stroke { Stroke }
-import ./uprights
 
 // Strokes this close together are in one word, however small the letters are.
 const narrowest_space = 110
@@ -11,52 +11,51 @@ const narrowest_space = 110
 const shortest_letter = 120
 
 // For each stroke, the number of its word. Words are numbered from 0, as they were begun.
-pub fn group(strokes: [Stroke], found: [Mark?], possible_stems: [List<Size>]) -> List<Size> {
-  require found.size == strokes.size
+pub fn group(figures: [Figure], found: [Mark?], possible_stems: [List<Size>]) -> List<Size> {
+  require found.size == figures.size
   proved require marks.have_stems(found)
-  claim result.size == strokes.size
+  claim result.size == figures.size
   claim every number, role in found {
     if role is some(mark) { result[number] == result[mark.stem] }
   }
 
-  labels = neighborhoods(strokes, found, possible_stems)
+  labels = neighborhoods(figures, found, possible_stems)
   var begun = List<Int>()
   for number, label in labels {
     if found[number] is none { begun.push_unique(label) }
   }
 
   numbers = labels.map(label => Size(begun.find(label) else 0))
-  List.filled_by(strokes.size, number => numbers[found[number]?.stem else number])
+  List.filled_by(figures.size, number => numbers[found[number]?.stem else number])
 }
 
 // Gives one label to all the strokes in a chain of neighbors. A crossbar can be a link in the
 // chain, as it is in an H, but a dot can't.
-fn neighborhoods(strokes: [Stroke], found: [Mark?], possible_stems: [List<Size>]) -> List<Int> {
-  boxes = strokes.map(stroke => Bounds.around(stroke.points))
-  runs = strokes.map(rises_and_falls)
+fn neighborhoods(figures: [Figure], found: [Mark?], possible_stems: [List<Size>]) -> List<Int> {
+  runs = figures.map(figure => rises_and_falls(figure.stroke))
   usual_height = median(runs.flatten())
-  shapes = List.filled_by(strokes.size, number => shape_of(number, strokes, boxes, found))
+  shapes = figures.map(figure => shape_of(figure, figures, found))
 
   // A bar, an arm or a bowl counts as reaching down to the foot of its upright. So the bar of a T
   // is beside the small letter that follows it, and not beside a tail from the line above.
-  var footed = copy boxes, heights = runs.map(each => median(each))
+  var footed = figures.map(figure => figure.box), heights = runs.map(each => median(each))
   for number, stems in possible_stems {
-    upright = upright_of(number, strokes, boxes, stems) else continue
+    upright = upright_of(figures[number], figures, stems) else continue
     if shapes[upright] != :compact { continue }
-    footed[number].bottom = max(boxes[number].bottom, boxes[upright].bottom)
+    footed[number].bottom = max(footed[number].bottom, figures[upright].box.bottom)
     heights[number] = max(heights[number], median(runs[upright]))
   }
 
-  var labels = List.filled_by(strokes.size, number => number)
-  for b in 0..strokes.size {
+  var labels = List.filled_by(figures.size, number => number)
+  for b in 0..figures.size {
     for a in 0..b {
       if found[a]?.kind == :dot or found[b]?.kind == :dot { continue }
       letter_height = min(usual_height, max(heights[a], heights[b]))
       space = max(narrowest_space, letter_height * 3 / 5)
       if not are_neighbors(footed[a], footed[b], space) { continue }
       is_in_reach = [(a, b), (b, a)].all(((one, other)) => {
-        reaches(strokes[one], shapes[one], boxes[other], space)
-          or has_mark_near(one, boxes[other], boxes, found)
+        reaches(figures[one].stroke, shapes[one], figures[other].box, space)
+          or has_mark_near(one, figures[other].box, figures, found)
       })
 
       if not is_in_reach { continue }
@@ -70,16 +69,15 @@ fn neighborhoods(strokes: [Stroke], found: [Mark?], possible_stems: [List<Size>]
 
 // The upright that a stroke is joined to, or else the lowest of these `stems` that it may be the
 // bar of. One that's much wider than its upright is tall is an underline or a swash.
-fn upright_of(number: Int, strokes: [Stroke], boxes: [Bounds], stems: [Size]) -> Size? {
-  box = boxes[number]
+fn upright_of(figure: Figure, figures: [Figure], stems: [Size]) -> Size? {
+  box = figure.box
   crossed = stems.filter(stem => {
-    marks.is_level_dash(strokes[number], box)
-      and box.is_near(boxes[stem], min(box.width(), boxes[stem].height() / 4))
+    marks.is_level_dash(figure)
+      and box.is_near(figures[stem].box, min(box.width(), figures[stem].box.height() / 4))
   })
 
-  upright = uprights.loosely_joined_to(number, strokes, boxes)
-    else try crossed.max_by(stem => boxes[stem].bottom)
-  if box.width() <= 2 * boxes[upright].height() { upright } else { none }
+  upright = figure.upright else try crossed.max_by(stem => figures[stem].box.bottom)
+  if box.width() <= 2 * figures[upright].box.height() { upright } else { none }
 }
 
 fn are_neighbors(a: Bounds, b: Bounds, space: Int) -> Bool {
@@ -92,11 +90,12 @@ fn are_neighbors(a: Bounds, b: Bounds, space: Int) -> Bool {
 // box of either takes in words that it's no part of.
 type Shape = compact | swash | frame
 
-fn shape_of(number: Int, strokes: [Stroke], boxes: [Bounds], found: [Mark?]) -> Shape {
-  (stroke, whole) = (strokes[number], boxes[number])
+fn shape_of(figure: Figure, figures: [Figure], found: [Mark?]) -> Shape {
+  (stroke, whole) = (figure.stroke, figure.box)
   var shape = Shape.compact
-  for other, box in boxes {
-    is_letter = found[other] is none and box.height() > speck
+  for other in figures {
+    box = other.box
+    is_letter = found[other.number] is none and box.height() > speck
     is_spanned = whole.left < box.left and box.right < whole.right and whole.gap_down(box) < 0
     if not is_letter or not is_spanned or comes_near(stroke, box, speck) { continue }
     passing = stroke.points.filter(point => (point.x - box.center()).abs() <= speck)
@@ -119,9 +118,9 @@ fn reaches(stroke: Stroke, shape: Shape, box: Bounds, space: Int) -> Bool {
 
 // A mark that was matched with a swash or a frame may really belong to a letter that's near it. If
 // the two are in one word, it waits for both.
-fn has_mark_near(stem: Int, letter: Bounds, boxes: [Bounds], found: [Mark?]) -> Bool {
+fn has_mark_near(stem: Int, letter: Bounds, figures: [Figure], found: [Mark?]) -> Bool {
   for number, role in found {
-    if role?.stem == stem and boxes[number].is_near(letter, highest_dot) { return true }
+    if role?.stem == stem and figures[number].box.is_near(letter, highest_dot) { return true }
   }
 
   false
