@@ -37,7 +37,7 @@ pub fn Reading.new(strokes: [Stroke]) -> Reading {
   guessed = marks.find(figures)
   possible = possible_stems.find(figures)
   found: List<Mark?> = List.filled_by(strokes.size, number => {
-    if could_be_stem(number, guessed, possible) { none } else { guessed[number] }
+    if is_possible_stem(number, guessed, possible) { none } else { guessed[number] }
   })
 
   stems = List.filled_by(strokes.size, number => {
@@ -54,9 +54,12 @@ pub fn Reading.new(strokes: [Stroke]) -> Reading {
   }
 }
 
-// What could be a stem counts as a letter. But a true crossbar often has a neighbor's dot over it.
-fn could_be_stem(number: Size, guessed: [Mark?], possible: [List<Size>]) -> Bool {
+// A guessed mark counts as a letter if it's among another stroke's `possible` stems. Those go by
+// proportions, where `marks.seems_to_carry_a_mark` has gone by the card's units. It's this one that
+// the claims rely on.
+fn is_possible_stem(number: Size, guessed: [Mark?], possible: [List<Size>]) -> Bool {
   for other, stems in possible {
+    // A true crossbar often has a neighbor's dot over it.
     if guessed[number]?.kind == :crossbar and guessed[other] is not none { continue }
     if stems.has(number) { return true }
   }

@@ -1,6 +1,6 @@
 // Where each stroke stands in the lettering, whatever the order of the track.
-import ./guessing/marks
 import ./reading { Reading }
+import ./guessing/bars
 import ./guessing/lines
 
 // A mark has a `stem`. No stroke overtakes those that are `awaited`, which include all that it
@@ -40,7 +40,7 @@ pub fn standings_of(reading: Reading) -> List<Standing> {
   }
 
   figures = reading.figures
-  crossed = figures.map(figure => marks.may_cross(figure, figures))
+  crossed = figures.map(figure => bars.stems_touched(figure, figures))
   is_tangled = lines.find(reading)
 
   // However far left a bar reaches, it counts from the last upright that it crosses in its word.

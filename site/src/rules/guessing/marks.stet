@@ -2,8 +2,8 @@
 import ../bounds { Bounds, largest_tap, speck }
 import ./small_letters
 import ../stroke { Point }
+import ./bars
 import ./figures { Figure }
-import ./uprights
 
 // This is large enough to take in an accent, or a dot that's drawn as a little ring.
 const largest_dot = 170
@@ -28,7 +28,7 @@ pub fn find(figures: [Figure]) -> List<Mark?> {
   claim result.size == figures.size and have_stems(result)
 
   smallest_first = figures.sorted_indexes((a, b) => a.box.extent() < b.box.extent())
-  crossed = figures.map(figure => stems_crossed(figure, figures))
+  crossed = figures.map(figure => bars.sure_stems(figure, figures))
   below = figures.map(figure => stems_below(figure.box, figures))
   likeliest = below.map(stems => stems.first_where(stem => crossed[stem].is_empty()))
   is_letter = small_letters.find(figures, likeliest)
@@ -53,7 +53,7 @@ pub fn find(figures: [Figure]) -> List<Mark?> {
   }
 
   for number in smallest_first {
-    if marks[number] is not none and may_be_stem(figures[number], figures, marks) {
+    if marks[number] is not none and seems_to_carry_a_mark(figures[number], figures, marks) {
       marks[number] = none
     }
   }
@@ -75,12 +75,15 @@ fn has_rival(dot: Bounds, stem: Bounds, figures: [Figure]) -> Bool {
   false
 }
 
-// What seems a mark may be a letter with a dot or a bar of its own, which would be written first if
-// the letter were saved for later. But a true crossbar often has a neighbor's dot over it.
-fn may_be_stem(figure: Figure, figures: [Figure], marks: [Mark?]) -> Bool {
+// What seems a mark may be a letter with a smaller dot over it or bar across it, which would be
+// written first if the letter were saved for later. This measures in the card's units, as the rest
+// of the guess does. `reading.is_possible_stem` goes by proportions, and each catches some that the
+// other misses.
+fn seems_to_carry_a_mark(figure: Figure, figures: [Figure], marks: [Mark?]) -> Bool {
   stem = figure.box
   if stem.height() <= largest_tap { return false }
   for other in figures {
+    // A true crossbar often has a neighbor's dot over it.
     if marks[figure.number]?.kind == :crossbar and marks[other.number] is not none { continue }
     box = other.box
     if box.extent() >= stem.height() { continue }
@@ -89,41 +92,6 @@ fn may_be_stem(figure: Figure, figures: [Figure], marks: [Mark?]) -> Bool {
   }
 
   false
-}
-
-// The strokes that this one may be the bar of. A bar may be too steep, wavy or short to be found,
-// or may stand out so little on the left that it's taken for an arm.
-pub fn may_cross(figure: Figure, figures: [Figure]) -> List<Size> {
-  bar = figure.box
-  if bar.height() >= bar.width() or figure.length > 1.5 * F64(bar.width()) { return [] }
-  var stems = stems_crossed(figure, figures)
-  for other in figures {
-    if other.box.height() * 2 < bar.height() * 3 or not other.box.is_near(bar, speck) { continue }
-    if uprights.reaches_past(figure, other.stroke) { stems.push_unique(other.number) }
-  }
-
-  stems
-}
-
-// The strokes that this one crosses as a bar, tallest first.
-fn stems_crossed(figure: Figure, figures: [Figure]) -> List<Size> {
-  if not is_level_dash(figure) { return [] }
-  bar = figure.box
-  var nearby = List<Size>()
-  for other in figures {
-    is_taller = other.box.height() > bar.height() + speck
-    is_underlined = bar.top - other.box.bottom > largest_tap
-    if other.box.is_near(bar, speck) and is_taller and not is_underlined {
-      nearby.push(other.number)
-    }
-  }
-
-  uprights.holding_bar(figure, figures, nearby).sorted_by(stem => -figures[stem].box.height())
-}
-
-pub fn is_level_dash(figure: Figure) -> Bool {
-  width = figure.box.width()
-  width > largest_tap and figure.box.is_level() and figure.length <= 1.35 * F64(width)
 }
 
 // The strokes that this one could be the dot of, likeliest first.

@@ -2,8 +2,8 @@
 // than the page's guess at marks does, and measures by the stem, so it holds at any size.
 import ../bounds { Bounds }
 import ../stroke { Point }
+import ./bars
 import ./figures { Figure }
-import ./uprights
 
 // The top of one of a stroke's rises or falls. A joined-up word has one for each letter.
 data Top { stroke: Size, point: Point, height: Int } where height > 0
@@ -19,7 +19,7 @@ pub fn find(figures: [Figure]) -> List<List<Size>> {
   // Dots and accents may touch, or stand in a row, so it takes a sure letter to vouch for a stroke.
   is_sure = figures.map(figure => below[figure.number].all(top => looks_like_letter(figure, top)))
   roots = figures.map(figure => root_of(figure, figures, is_sure))
-  crossed = figures.map(figure => as_bar(figure, figures, roots))
+  crossed = figures.map(figure => bars.possible_stems(figure, figures, roots))
   var letters = List<Bounds>()
   for number, figure in figures {
     if is_sure[number] and roots[number] is none and crossed[number].is_empty() {
@@ -58,70 +58,6 @@ fn root_of(figure: Figure, figures: [Figure], is_sure: [Bool]) -> Size? {
   is_letter = root.upright is none and is_sure[root.number]
   is_large = figure.box.extent() * 4 > root.box.height()
   if is_letter and is_large and not is_ring(figure) { root.number } else { none }
-}
-
-// A bar is fairly straight, isn't upright, and crosses or comes close to a taller stroke.
-fn as_bar(figure: Figure, figures: [Figure], roots: [Size?]) -> List<Size> {
-  bar = figure.box
-  diagonal = F64(bar.width()).hypot(F64(bar.height()))
-  is_straight = bar.height() * 5 <= bar.width() or figure.length <= 1.5 * diagonal
-  if not is_straight or bar.width() * 5 <= bar.height() * 2 { return [] }
-  is_arm = is_sure_arm(figure, figures, roots)
-  var stems = List<Size>()
-  for other in figures {
-    stem = other.box
-    if stem.height() * 4 <= bar.height() * 5 { continue }
-    is_held =
-      roots[figure.number] is some(root) and figures[root].box.height() * 4 >= stem.height() * 3
-    slip = widest_slip(bar, stem, if not is_held { :free } else if is_arm { :arm } else { :joined })
-    if bar.is_near(stem, slip) and uprights.comes_within(slip, figure, other.stroke) {
-      stems.push(other.number)
-    }
-  }
-
-  stems
-}
-
-// Whether a stroke starts well inside the rest of its letter, as an arm of an E or a 5 does. A bar
-// may touch the letter before it too, or a tail from the line above.
-fn is_sure_arm(figure: Figure, figures: [Figure], roots: [Size?]) -> Bool {
-  root = figures[roots[figure.number] else return false]
-  var letter = root.box
-  for other in figures {
-    is_fellow = other.number != figure.number and roots[other.number] == root.number
-    if is_fellow and other.box.center() > root.box.center() { letter = letter.including(other.box) }
-  }
-
-  letter.width() * 3 > letter.height()
-    and (figure.box.left - letter.left) * 4 < letter.width() * 3
-    and (figure.box.middle() - letter.top) * 5 <= letter.height() * 3
-}
-
-// Where a bar is, by the stroke that may be its stem. One that's `beside` it is level and high up.
-type Place = over | beside | elsewhere
-
-// A bar may be joined to another tall upright, and may plainly be that one's arm.
-type Hold = free | joined | arm
-
-// A bar may miss its stem by one part in this many of the stem's height. Arms and slanted letters
-// come close to the next letter and the next line, so they're allowed less.
-table leeway(place: Place, hold: Hold) -> Int {
-  :over   | :free   => 2
-  :over   | _       => 4
-  :beside | :free   => 4
-  :beside | :joined => 5
-  _       | _       => 8
-}
-
-fn widest_slip(bar: Bounds, stem: Bounds, hold: Hold) -> Int {
-  is_over = bar.middle() <= stem.top and bar.left <= stem.center() <= bar.right
-  is_beside = bar.is_level() and bar.middle() <= stem.middle()
-  slip = stem.height()
-    / leeway(if is_over { :over } else if is_beside { :beside } else { :elsewhere }, hold)
-
-  // What goes round the bar may be a frame.
-  is_inside = stem.left < bar.left and bar.right < stem.right
-  min(slip, if is_inside { bar.width() / 4 } else { bar.width() })
 }
 
 // A top's height is how far the ink goes down from it before it's any higher, so a tremble on the

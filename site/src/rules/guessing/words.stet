@@ -1,5 +1,6 @@
 // Groups strokes into words by where they are on the card.
 import ../bounds { Bounds, speck }
+import ./bars
 import ./figures { Figure }
 import ./marks { Mark, highest_dot }
 import ../stroke { Stroke }
@@ -72,7 +73,7 @@ fn neighborhoods(figures: [Figure], found: [Mark?], possible_stems: [List<Size>]
 fn upright_of(figure: Figure, figures: [Figure], stems: [Size]) -> Size? {
   box = figure.box
   crossed = stems.filter(stem => {
-    marks.is_level_dash(figure)
+    bars.is_level_dash(figure)
       and box.is_near(figures[stem].box, min(box.width(), figures[stem].box.height() / 4))
   })
 
