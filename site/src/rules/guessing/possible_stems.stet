@@ -5,59 +5,91 @@ import ../stroke { Point }
 import ./bars
 import ./figures { Figure }
 
+// These are in percent of the stem's height. First, how large a dot may be, and how far above its
+// stem: four fifths, and one and a half times.
+const largest_dot = 80
+const highest_dot = 150
+
+// A dot of over two fifths is large, and may be only three fifths above, unless it's a ring.
+const largest_small_dot = 40
+const highest_large_dot = 60
+
+// What's joined to an upright is that one's arm or bowl, if it's over a half above the stem.
+const highest_joined_dot = 50
+
+// What's between two letters is a full stop or a hyphen, if it's over three quarters above.
+const highest_dot_between_letters = 75
+
+// A dot may miss its stem by one part in this many of the stem's height: by a third to one side,
+// and by an eighth below its top.
+const leeway_across = 3
+const leeway_down = 8
+
 // The top of one of a stroke's rises or falls. A joined-up word has one for each letter.
 data Top { stroke: Size, point: Point, height: Int } where height > 0
+
+// A stroke, with the tops that it could be the dot of, and the strokes that it could be the bar of.
+// A plain letter looks like no dot, and could be no bar, arm or bowl.
+data Suspect { box: Bounds, dot_of: List<Top>, bar_of: List<Size>, is_plain_letter: Bool }
 
 pub fn find(figures: [Figure]) -> List<List<Size>> {
   claim result.size == figures.size
 
-  tops = figures.flat_map(tops_of)
-  below = figures.map(figure => {
-    tops.filter(top => top.stroke != figure.number and is_placed_as_dot(figure, top))
-  })
+  suspects = without_dots_in_lines(suspects_among(figures))
+  suspects.map(suspect => stems_of(suspect, suspects))
+}
 
-  // Dots and accents may touch, or stand in a row, so it takes a sure letter to vouch for a stroke.
-  is_sure = figures.map(figure => below[figure.number].all(top => looks_like_letter(figure, top)))
-  roots = figures.map(figure => root_of(figure, figures, is_sure))
-  crossed = figures.map(figure => bars.possible_stems(figure, figures, roots))
-  var letters = List<Bounds>()
-  for number, figure in figures {
-    if is_sure[number] and roots[number] is none and crossed[number].is_empty() {
-      letters.push(figure.box)
-    }
+// Judges each stroke by its own shape and place, and by what it's joined to.
+fn suspects_among(figures: [Figure]) -> List<Suspect> {
+  tops = figures.flat_map(tops_of)
+  below = figures.map(figure => tops.filter(top => is_placed_as_dot(figure, top)))
+  roots = figures.map(figure => root_of(figure, figures, below))
+  figures.map(figure => {
+    (box, root) = (figure.box, roots[figure.number].map(other => figures[other].box))
+    dot_of = below[figure.number].filter(top => not is_limb(box, root, top))
+    bar_of = bars.possible_stems(figure, figures, roots)
+    is_plain_letter = root is none and bar_of.is_empty() and is_sure_letter(figure, below)
+    Suspect { box, dot_of, bar_of, is_plain_letter }
+  })
+}
+
+// A stroke that stands in its line is no dot of the line below. Dots and accents may stand in a row
+// too, so it takes plain letters to make a line.
+fn without_dots_in_lines(take suspects: List<Suspect>) -> List<Suspect> {
+  letters = suspects.filter_map(suspect => if suspect.is_plain_letter { suspect.box } else { none })
+  for edit suspect in suspects {
+    box = suspect.box
+    suspect.dot_of.retain(top => not stands_in_line(box, letters, top))
   }
 
-  dotted = List.filled_by(figures.size, number => {
-    (box, root) = (figures[number].box, roots[number].map(other => figures[other].box))
-    below[number].filter(
-      top => not is_limb(box, root, top) and not stands_in_line(box, letters, top)
-    )
-  })
+  suspects
+}
 
-  List.filled_by(figures.size, number => {
-    var stems = copy crossed[number]
-    for top in dotted[number] {
-      // A dot doesn't reach past a letter that's under it, to the next line.
-      is_past_letter = dotted[number].any(nearer => {
-        letter = figures[nearer.stroke].box
-        is_between = figures[number].box.bottom < letter.top and letter.bottom < top.point.y
-        is_between and crossed[nearer.stroke].is_empty() and not dotted[nearer.stroke].has(top)
-      })
+fn stems_of(suspect: Suspect, suspects: [Suspect]) -> List<Size> {
+  var stems = copy suspect.bar_of
+  for top in suspect.dot_of {
+    is_hidden =
+      suspect.dot_of.any(nearer => is_in_the_way(suspects[nearer.stroke], suspect.box, top))
+    if not is_hidden { stems.push_unique(top.stroke) }
+  }
 
-      if not is_past_letter { stems.push_unique(top.stroke) }
-    }
+  stems
+}
 
-    stems
-  })
+// A dot doesn't reach past a letter that's under it, to a top in the next line. It does reach past
+// what could be a bar, or another dot of that top.
+fn is_in_the_way(letter: Suspect, dot: Bounds, top: Top) -> Bool {
+  is_between = dot.bottom < letter.box.top and letter.box.bottom < top.point.y
+  is_between and letter.bar_of.is_empty() and not letter.dot_of.has(top)
 }
 
 // The upright that a stroke is joined to, if it may be that one's arm or bowl. A dot or an accent
 // is neither, though it may touch another mark or the tip of an arm.
-fn root_of(figure: Figure, figures: [Figure], is_sure: [Bool]) -> Size? {
+fn root_of(figure: Figure, figures: [Figure], below: [List<Top>]) -> Size? {
   root = figures[try figure.upright]
-  is_letter = root.upright is none and is_sure[root.number]
   is_large = figure.box.extent() * 4 > root.box.height()
-  if is_letter and is_large and not is_ring(figure) { root.number } else { none }
+  if not is_large or is_ring(figure) { return none }
+  if root.upright is none and is_sure_letter(root, below) { root.number } else { none }
 }
 
 // A top's height is how far the ink goes down from it before it's any higher, so a tremble on the
@@ -83,11 +115,15 @@ fn tops_of(figure: Figure) -> List<Top> {
 fn is_placed_as_dot(figure: Figure, top: Top) -> Bool {
   dot = figure.box
   rise = top.point.y - dot.middle()
-  if dot.extent() * 5 > top.height * 4 or rise < -top.height / 8 { return false }
-  if (dot.center() - top.point.x).abs() > top.height / 3 + rise / 2 { return false }
-  may_float = dot.extent() * 5 <= top.height * 2 or is_ring(figure)
-  top.clearance(dot) <= if may_float { 150 } else { 60 }
+  if top.stroke == figure.number or rise < -top.height / leeway_down { return false }
+  if (dot.center() - top.point.x).abs() > top.height / leeway_across + rise / 2 { return false }
+  if not top.fits(dot, largest_dot) { return false }
+  may_float = top.fits(dot, largest_small_dot) or is_ring(figure)
+  top.clearance(dot) <= if may_float { highest_dot } else { highest_large_dot }
 }
+
+// Whether a stroke's size is within this many percent of a top's height.
+fn Top.fits(self, box: Bounds, percent: Int) -> Bool { box.extent() * 100 <= @height * percent }
 
 // How far a stroke is above a top, in percent of the top's height.
 fn Top.clearance(self, box: Bounds) -> Int { (@point.y - box.bottom) * 100 / @height }
@@ -95,7 +131,8 @@ fn Top.clearance(self, box: Bounds) -> Int { (@point.y - box.bottom) * 100 / @he
 // Whether a stroke is an arm or a bowl of its `root`, and not an accent that has touched a tail.
 fn is_limb(box: Bounds, root: Bounds?, top: Top) -> Bool {
   upright = root else return false
-  top.clearance(box) > 50 or (upright.bottom - top.point.y) * 3 >= max(upright.height(), top.height)
+  is_in_one_line = (upright.bottom - top.point.y) * 3 >= max(upright.height(), top.height)
+  is_in_one_line or top.clearance(box) > highest_joined_dot
 }
 
 // Whether a stroke stands among `letters` that end above `top`. A hyphen or a full stop is too
@@ -107,22 +144,28 @@ fn stands_in_line(box: Bounds, letters: [Bounds], top: Top) -> Bool {
     box.gap_down(letter) * 8 <= letter.height() and box.gap_across(letter) <= letter.height()
   })
 
-  top.clearance(box) > 75
+  top.clearance(box) > highest_dot_between_letters
     and beside.any(letter => letter.center() < box.left)
     and beside.any(letter => letter.center() > box.right)
 }
 
-// Whether two strokes are level, of much the same size, and no more than a short word apart.
 fn is_peer(box: Bounds, letter: Bounds) -> Bool {
-  min(box.extent(), letter.height()) * 5 > max(box.height(), letter.height()) * 2
-    and -box.gap_down(letter) * 2 >= min(box.height(), letter.height())
-    and box.gap_across(letter) <= 5 * box.extent()
+  are_alike_in_size =
+    min(box.extent(), letter.height()) * 5 > max(box.height(), letter.height()) * 2
+  are_level = -box.gap_down(letter) * 2 >= min(box.height(), letter.height())
+  is_within_a_short_word = box.gap_across(letter) <= 5 * box.extent()
+  are_alike_in_size and are_level and is_within_a_short_word
 }
 
-// It's taller than an accent, or has more ink than one, and isn't a ring or a scribbled blob.
-fn looks_like_letter(figure: Figure, top: Top) -> Bool {
+// Whether a stroke looks like a letter, and not like the dot of any top that's `below` it.
+fn is_sure_letter(figure: Figure, below: [List<Top>]) -> Bool {
   ink = figure.length / F64(max(1, figure.box.extent()))
-  (figure.box.height() * 2 > top.height or ink > 2.0) and ink <= 5.0 and not is_ring(figure)
+  (has_more_ink_than_accent, is_blob) = (ink > 2.0, ink > 5.0)
+  below[figure.number].all(top => {
+    is_taller_than_accent = figure.box.height() * 2 > top.height
+    (is_taller_than_accent or has_more_ink_than_accent) and not is_blob and not is_ring(figure)
+  })
 }
 
+// Its ends are within a third of its size of each other.
 fn is_ring(figure: Figure) -> Bool { 3.0 * figure.span() <= F64(figure.box.extent()) }
