@@ -3,7 +3,7 @@ import widgets/tabs
 import widgets/toasts
 import widgets/tooltips
 import ./rules/gathering
-import ./rules/reading { Reading }
+import ./rules/offering
 import ./rules/sorting
 import ./rules/track { Track }
 import ./ui/arrange_bar { ArrangeBar }
@@ -24,12 +24,12 @@ import ./ui/work
 // Clips change places only by the offer, by sorting, or by the controls with which a person moves
 // them.
 claim never uses Track.rearrange except [
-  Reading.save_marks_for_last,
+  offering.save_marks_for_last,
   gathering.gather,
   sorting.sort,
 ]
 
-claim never uses Reading.save_marks_for_last except [Offer]
+claim never uses offering.save_marks_for_last except [Offer]
 claim never uses gathering.gather except [ArrangeBar]
 claim never uses sorting.sort except [SortButton]
 claim never uses Track.move except [Inspector, Timeline]

@@ -1,5 +1,6 @@
 // The offer and Write words left to right, judged by what the writer meant.
 import ./bounds { Bounds }
+import ./offering
 import ./printing {
   AnySize, Hand, print, Printed, any_card, middling, resized, shuffled, with_hasty_marks,
 }
@@ -17,7 +18,7 @@ type Button = offer | sort
 fn pressed(take track: Track, button: Button) -> Track {
   reading = Reading(track.strokes)
   match button {
-    :offer => reading.save_marks_for_last(edit track)
+    :offer => offering.save_marks_for_last(edit track, reading)
     :sort => sorting.sort(edit track, standings_of(reading))
   }
 

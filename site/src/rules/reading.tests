@@ -1,7 +1,9 @@
+import ./offering
 import ./printing { HandSize, Printed, any_card }
 import ./sample
 import ./shapes { Edit, edited, line, scaled, tap, through, track_of }
 import ./stroke { Placement, Point }
+import ./track { Track }
 
 // The words "it il", with each dot and crossbar drawn as soon as its stem, or before it.
 fn two_words() -> List<Stroke> {
@@ -17,7 +19,7 @@ fn two_words() -> List<Stroke> {
 }
 
 fn tidied(take track: Track) -> Track {
-  Reading(track.strokes).save_marks_for_last(edit track)
+  offering.save_marks_for_last(edit track, Reading(track.strokes))
   track
 }
 
@@ -27,7 +29,7 @@ expect tidied(Track()) == Track()
 
 test "marks wait for the end of their own word, and no longer" {
   drawn = track_of(two_words())
-  expect Reading(drawn.strokes).marks_out_of_place(drawn.clips) == [1, 2, 5]
+  expect offering.marks_out_of_place(drawn.clips, Reading(drawn.strokes)) == [1, 2, 5]
   expect order(tidied(drawn)) == [0, 3, 1, 2, 4, 6, 5]
 }
 
@@ -54,8 +56,8 @@ test "after any edits, the offer is made just when it would change something" (e
   before = edited(two_words(), edits)
   after = tidied(before)
   reading = Reading(before.strokes)
-  expect reading.marks_out_of_place(before.clips).is_empty() == (after == before)
-  expect reading.marks_out_of_place(after.clips).is_empty()
+  expect offering.marks_out_of_place(before.clips, reading).is_empty() == (after == before)
+  expect offering.marks_out_of_place(after.clips, reading).is_empty()
   expect after.clips.filter(clip => not reading.is_mark(clip))
     == before.clips.filter(clip => not reading.is_mark(clip))
 }
@@ -96,18 +98,18 @@ test "on any card, after any edits, the offer and what it does agree with a plai
   reading = Reading(before.strokes)
   expected = modeled(reading, before.clips)
   expect tidied(before).clips == expected
-  expect reading.marks_out_of_place(before.clips).is_empty() == (expected == before.clips)
+  expect offering.marks_out_of_place(before.clips, reading).is_empty() == (expected == before.clips)
 }
 
 test "a mark that's in two parts is counted once, and only if a part is out of place" {
   var drawn = tidied(track_of(two_words()))
   reading = Reading(drawn.strokes)
   drawn.split(3, 5)
-  expect reading.marks_out_of_place(drawn.clips) == []
+  expect offering.marks_out_of_place(drawn.clips, reading) == []
   drawn.move(4, 7)
-  expect reading.marks_out_of_place(drawn.clips) == [2]
+  expect offering.marks_out_of_place(drawn.clips, reading) == [2]
   drawn.move(3, 0)
-  expect reading.marks_out_of_place(drawn.clips) == [2]
+  expect offering.marks_out_of_place(drawn.clips, reading) == [2]
 }
 
 // The claims take the page's word for which stem a mark has. Here a person says.

@@ -1,3 +1,4 @@
+import ./offering
 import ./printing { HandSize, Printed, any_card, shuffled }
 import ./reading { Reading }
 import ./sample
@@ -77,7 +78,7 @@ test "a late mark goes back to the end of its word" {
 
 test "marks that were saved for last stay last when a letter is put back" {
   var track = track_of(til())
-  Reading(track.strokes).save_marks_for_last(edit track)
+  offering.save_marks_for_last(edit track, Reading(track.strokes))
   expect pressed(track) == track
   expect order(pressed(redrawn(track, 3))) == [1, 5, 4, 2, 3]
 }

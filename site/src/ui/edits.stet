@@ -1,6 +1,7 @@
 // The changes that a person can ask for, and where each one leaves the playhead.
 import widgets/toasts
 import ../rules/frame
+import ../rules/offering
 import ../rules/reading { Reading }
 import ../rules/sample
 import ../rules/track { Pace, Pause, Timing, Track }
@@ -81,6 +82,6 @@ fn retime(change: fn(edit Timing)) {
 }
 
 pub fn save_marks_for_last() {
-  work.change(card => Reading(card.track.strokes).save_marks_for_last(edit card.track))
+  work.change(card => offering.save_marks_for_last(edit card.track, Reading(card.track.strokes)))
   playhead.play_from(0)
 }

@@ -2,23 +2,24 @@
 import icons { Icon }
 import ../rules/look { plain_path }
 import ../rules/names
+import ../rules/offering
 import ./edits
 import ./work
 
-live strays = work.reading.marks_out_of_place(work.track.clips)
+live out_of_place = offering.marks_out_of_place(work.track.clips, work.reading)
 
 // While the pointer or the focus is on the offer, the card shows which marks it means.
 var is_considered = false
 
 // An offer that's taken away isn't told that they've left it.
 task forget_offer {
-  run while @strays.is_empty()
+  run while @out_of_place.is_empty()
 
   @is_considered = false
 }
 
 pub view Offer() {
-  if not @strays.is_empty() {
+  if not @out_of_place.is_empty() {
     <section
       class="offer"
       aria-label="Dots and crossbars"
@@ -29,7 +30,7 @@ pub view Offer() {
     >
       <h2>"Dot the i’s last?"</h2>
       <p>
-        "A fluent hand finishes each word, and then goes back for its marks. That would move {names.mark_count(@strays, work.reading)}."
+        "A fluent hand finishes each word, and then goes back for its marks. That would move {names.mark_count(@out_of_place, work.reading)}."
       </p>
       <EarlyMarks/>
       <button on.click={edits.save_marks_for_last()}>
@@ -55,7 +56,7 @@ view EarlyMarks() {
 // This is drawn on the card.
 pub view OfferedMarks() {
   if not @is_considered { return }
-  for stroke in @strays {
+  for stroke in @out_of_place {
     <path class="offered" d={plain_path(work.strokes[stroke].points)}/>
   }
 }
