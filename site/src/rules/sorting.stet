@@ -20,8 +20,8 @@ pub fn sorted(clips: [Clip], standings: [Standing]) -> List<Clip> {
   claim are_parts_together(result)
   claim every stroke: Size { parts_of(stroke, result) == parts_of(stroke, clips) }
 
-  // Words keep their order, and their letters go from left to right, but for what has to wait.
-  claim is_in_turn(result, clips, standings) and keeps_word_order(result, clips, standings)
+  // Groups keep their order, and their letters go from left to right, but for what has to wait.
+  claim is_in_turn(result, clips, standings) and keeps_group_order(result, clips, standings)
   claim none_overtakes(result, clips, standings)
 
   // A track that's in order is left alone.
@@ -41,7 +41,7 @@ pub fn sorted(clips: [Clip], standings: [Standing]) -> List<Clip> {
     invariant are_parts_together(arranged)
     invariant every stroke: Size { parts_of(stroke, arranged) == parts_of(stroke, clips[..at]) }
     invariant is_in_turn(arranged, clips, standings)
-    invariant keeps_word_order(arranged, clips, standings)
+    invariant keeps_group_order(arranged, clips, standings)
     invariant none_overtakes(arranged, clips, standings)
     invariant if are_parts_together(clips) and is_in_turn(clips, clips, standings) {
       arranged == clips[..at]
@@ -51,7 +51,7 @@ pub fn sorted(clips: [Clip], standings: [Standing]) -> List<Clip> {
     proof parts_stay_together(clips, at, arranged, gap, standings)
     proof parts_keep_order(clips, at, arranged, gap, standings)
     proof turns_are_kept(clips, at, arranged, gap, standings)
-    proof word_order_is_kept(clips, at, arranged, gap, standings)
+    proof group_order_is_kept(clips, at, arranged, gap, standings)
     proof nothing_is_overtaken(clips, at, arranged, gap, standings)
     proof clip_in_order_goes_last(clips, at, arranged, gap, standings)
     arranged.insert(gap, clip)
@@ -61,14 +61,14 @@ pub fn sorted(clips: [Clip], standings: [Standing]) -> List<Clip> {
 }
 
 // When a stroke is due, unless it has to wait for another.
-data Turn { word_begins: Int, left: Int, is_mark: Bool }
+data Turn { group_begins: Int, left: Int, is_mark: Bool }
 
 Turn is Ordered
 
 fn turn_of(standing: Standing, clips: [Clip], standings: [Standing]) -> Turn {
-  first = clips.find_where(clip => standings[clip.stroke].word == standing.word)
+  first = clips.find_where(clip => standings[clip.stroke].group == standing.group)
   Turn {
-    word_begins: first else clips.size,
+    group_begins: first else clips.size,
     left: standing.left,
     is_mark: standing.stem is not none,
   }
@@ -85,10 +85,10 @@ fn gap_for(stroke: Size, arranged: [Clip], turns: [Turn], standings: [Standing])
 }
 
 // Whether a stroke that comes after `other` now has to stay after it. A mark passes nothing in its
-// word, so that sorting doesn't take back an offer that was accepted.
+// group, so that sorting doesn't take back an offer that was accepted.
 fn waits_for(stroke: Size, other: Size, standings: [Standing]) -> Bool {
   standings[stroke].awaited.has(other)
-    or (standings[stroke].stem is not none and standings[stroke].word == standings[other].word)
+    or (standings[stroke].stem is not none and standings[stroke].group == standings[other].group)
 }
 
 spec fn parts_of(stroke: Size, clips: [Clip]) -> [Clip] {
@@ -105,15 +105,15 @@ spec fn are_parts_together(clips: [Clip]) -> Bool {
   }
 }
 
-// The place of the first clip of a stroke's word.
-spec fn word_start(stroke: Size, clips: [Clip], standings: [Standing]) -> Int {
-  clips.find_where(clip => standings[clip.stroke].word == standings[stroke].word) else clips.size
+// The place of the first clip of a stroke's group.
+spec fn group_start(stroke: Size, clips: [Clip], standings: [Standing]) -> Int {
+  clips.find_where(clip => standings[clip.stroke].group == standings[stroke].group) else clips.size
 }
 
-// Strokes are due by the starts of their words in `clips`, and then from left to right.
+// Strokes are due by the starts of their groups in `clips`, and then from left to right.
 spec fn is_due_before(one: Size, other: Size, clips: [Clip], standings: [Standing]) -> Bool {
   (a, b) = (standings[one], standings[other])
-  (a_start, b_start) = (word_start(one, clips, standings), word_start(other, clips, standings))
+  (a_start, b_start) = (group_start(one, clips, standings), group_start(other, clips, standings))
   if a_start != b_start { return a_start < b_start }
   a.left < b.left or (a.left == b.left and a.stem is none and b.stem is not none)
 }
@@ -131,11 +131,11 @@ spec fn is_in_turn(order: [Clip], clips: [Clip], standings: [Standing]) -> Bool 
   }
 }
 
-// No word is begun until all those that `clips` begins before it have been.
-spec fn keeps_word_order(order: [Clip], clips: [Clip], standings: [Standing]) -> Bool {
+// No group is begun until all those that `clips` begins before it have been.
+spec fn keeps_group_order(order: [Clip], clips: [Clip], standings: [Standing]) -> Bool {
   every at, clip in order {
-    every earlier in 0..word_start(clip.stroke, clips, standings) {
-      word_start(clips[earlier].stroke, order, standings) < at
+    every earlier in 0..group_start(clip.stroke, clips, standings) {
+      group_start(clips[earlier].stroke, order, standings) < at
     }
   }
 }
@@ -145,20 +145,20 @@ spec fn stroke_start(stroke: Size, clips: [Clip]) -> Int {
 }
 
 // No part of a stroke passes a possible stem that it followed in `clips`, and no mark passes
-// anything in its word.
+// anything in its group.
 spec fn none_overtakes(order: [Clip], clips: [Clip], standings: [Standing]) -> Bool {
   every later in 0..order.size {
     every at in 0..later {
       spec (ahead, behind) = (standings[order[at].stroke], standings[order[later].stroke])
       if ahead.awaited.has(order[later].stroke)
-          or (ahead.stem is not none and ahead.word == behind.word) {
+          or (ahead.stem is not none and ahead.group == behind.group) {
         stroke_start(order[at].stroke, clips) <= stroke_start(order[later].stroke, clips)
       }
     }
   }
 }
 
-// Nothing from a later word, or from further right in its own, comes before a plain letter.
+// Nothing from a later group, or from further right in its own, comes before a plain letter.
 pub proof fn letters_go_in_turn(clips: [Clip], standings: [Standing], at: Size, later: Size) {
   require clips.all(clip => clip.stroke < standings.size) and at < later < clips.size
 
@@ -170,14 +170,15 @@ pub proof fn letters_go_in_turn(clips: [Clip], standings: [Standing], at: Size, 
 }
 
 // No part of a mark is left before any part of its stem, wherever the two were, unless that stem
-// could be a mark itself.
+// could be a mark itself, or the mark is alone.
 pub proof fn marks_follow_stems(clips: [Clip], standings: [Standing], at: Size, later: Size) {
   require clips.all(clip => clip.stroke < standings.size) and are_consistent(standings)
   require at < later < clips.size
 
   spec order = sorted(clips, standings)
-  claim if standings[order[later].stroke].awaited.is_empty() {
-    standings[order[at].stroke].stem != order[later].stroke
+  spec (ahead, behind) = (standings[order[at].stroke], standings[order[later].stroke])
+  claim if behind.awaited.is_empty() and ahead.group is :word(_) {
+    ahead.stem != order[later].stroke
   }
 }
 

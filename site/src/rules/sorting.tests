@@ -92,7 +92,7 @@ test "the sample is in order, and a letter or a full stop of it can be redrawn" 
 }
 
 // It could be a mark of another word, as could all of its word that was drawn before it.
-fn is_early_stray(stroke: Size, reading: Reading) -> Bool {
+fn is_early_and_doubtful(stroke: Size, reading: Reading) -> Bool {
   word = reading.words[stroke]
   for number in 0..=stroke {
     is_at_home = reading.possible_stems[number].all(stem => reading.words[stem] == word)
@@ -106,7 +106,7 @@ fn is_early_stray(stroke: Size, reading: Reading) -> Bool {
 fn modeled(track: Track, reading: Reading) -> List<Clip> {
   var words = List<Size>(), strokes = List<Size>(), expected = List<Clip>()
   for clip in track.clips {
-    if is_early_stray(clip.stroke, reading) { continue }
+    if is_early_and_doubtful(clip.stroke, reading) { continue }
     words.push_unique(reading.words[clip.stroke])
     if reading.marks[clip.stroke] is none { strokes.push_unique(clip.stroke) }
   }

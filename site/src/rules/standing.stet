@@ -3,16 +3,20 @@ import ./reading { Reading }
 import ./guessing/bars
 import ./guessing/lines
 
+// What sorting keeps together. A stroke whose line can't be told is `alone`, and so passes nothing.
+pub type Group = word(Size) | alone(stroke: Size)
+
 // A mark has a `stem`. No stroke overtakes those that are `awaited`, which include all that it
 // could be a dot or a bar of.
-pub data Standing { word: Size, left: Int, stem: Size?, awaited: List<Size> }
+pub data Standing { group: Group, left: Int, stem: Size?, awaited: List<Size> }
 
-// A mark counts as no further left than its stem, which is a letter of its word.
+// A mark counts as no further left than its stem, which is a letter. Unless the mark is alone, the
+// two are in one group.
 pub spec fn are_consistent(standings: [Standing]) -> Bool {
   every mark in standings {
     if mark.stem is some(stem) {
       stem < standings.size
-        and standings[stem].word == mark.word
+        and (mark.group is :alone(_) or standings[stem].group == mark.group)
         and standings[stem].left <= mark.left
         and standings[stem].stem is none
     }
@@ -25,43 +29,44 @@ pub fn standings_of(reading: Reading) -> List<Standing> {
     reading.possible_stems[number].all(stem => standing.awaited.has(stem))
   }
 
-  // A stroke keeps its word and its stem, or else is a word of its own.
+  // A stroke keeps its stem, and is either in its word or alone.
   claim every number, standing in result {
-    (standing.word == reading.words[number] and standing.stem == reading.marks[number]?.stem)
-      or (standing.word == result.size + number and standing.stem is none)
+    standing.stem == reading.marks[number]?.stem
+      and (standing.group == :word(reading.words[number]) or standing.group == :alone(number))
   }
 
   // A letter that can't be a bar goes by its leftmost point.
   claim every number, standing in result {
-    spec is_stem = result.any(other => other.stem == number)
-    if standing.stem is none and standing.awaited.is_empty() and not is_stem {
+    if standing.stem is none and standing.awaited.is_empty() {
       standing.left == reading.figures[number].box.left
     }
   }
 
   figures = reading.figures
-  crossed = figures.map(figure => bars.stems_touched(figure, figures))
-  is_tangled = lines.find(reading)
-
-  // However far left a bar reaches, it counts from the last upright that it crosses in its word.
-  lefts = List.filled_by(figures.size, number => {
-    in_word = crossed[number].filter(other => reading.words[other] == reading.words[number])
-    max(figures[number].box.left, in_word.map(other => figures[other].box.left).max() else 0)
-  })
-
+  touched = figures.map(figure => bars.stems_touched(figure, figures))
+  lefts = List.filled_by(figures.size, number => left_of(number, touched[number], reading))
+  is_in_doubt = lines.find_doubtful(reading)
   List.filled_by(figures.size, number => {
-    (word, awaited) = (reading.words[number], awaited_by(number, reading) + crossed[number])
-
-    // As a word of its own, it passes nothing.
-    if is_tangled[number] or is_tangled[reading.marks[number]?.stem else number] {
-      return Standing { word: figures.size + number, left: lefts[number], stem: none, awaited }
-    }
-
     stem = reading.marks[number]?.stem
-      else return Standing { word, left: lefts[number], stem: none, awaited }
-    left = if crossed[number].is_empty() { lefts[stem] } else { max(lefts[stem], lefts[number]) }
-    Standing { word, left, stem, awaited }
+    is_alone = is_in_doubt[number] or is_in_doubt[stem else number]
+
+    // A mark goes with its stem, unless it touches an upright that's further right.
+    stem_left = lefts[stem else number]
+    Standing {
+      group: if is_alone { :alone(number) } else { :word(reading.words[number]) },
+      left: if touched[number].is_empty() { stem_left } else { max(stem_left, lefts[number]) },
+      stem,
+      awaited: awaited_by(number, reading) + touched[number],
+    }
   })
+}
+
+// However far left a bar reaches, it counts from the last upright that it has `touched` in its
+// word.
+fn left_of(stroke: Size, touched: [Size], reading: Reading) -> Int {
+  own = reading.figures[stroke].box.left
+  in_word = touched.filter(other => reading.words[other] == reading.words[stroke])
+  max(own, in_word.map(other => reading.figures[other].box.left).max() else own)
 }
 
 // The offer may have saved a mark for the end of another word, and sorting doesn't take that back.

@@ -1,28 +1,28 @@
-// Finds the strokes that sorting leaves in their order, because it can't tell which line they're
-// in.
+// Looks for the lines of writing, to find the strokes whose line can't be told. Sorting leaves
+// those in their order.
 import ../bounds { Bounds }
 import ../reading { Reading }
 import ./figures { Figure }
 
-// For each stroke, whether it's one of those.
-pub fn find(reading: Reading) -> List<Bool> {
+// For each stroke, whether its line is in doubt.
+pub fn find_doubtful(reading: Reading) -> List<Bool> {
   claim result.size == reading.words.size
 
   on_two_lines = words_on_two_lines(reading)
 
-  // A stray that was drawn before the rest of its word would bring all of that forward, into
-  // another line.
-  var is_tangled = List<Bool>(), begun = Set<Size>()
+  // A stroke from another line, if it was drawn before the rest of its word, would bring all of
+  // that forward into its own line.
+  var is_in_doubt = List<Bool>(), begun = Set<Size>()
   for number, word in reading.words {
-    if not may_be_stray(number, reading) { begun.add(word) }
-    is_tangled.push(on_two_lines.has(word) or not begun.has(word))
+    if not may_be_from_another_line(number, reading) { begun.add(word) }
+    is_in_doubt.push(on_two_lines.has(word) or not begun.has(word))
   }
 
-  is_tangled
+  is_in_doubt
 }
 
 // It could be a mark of another word, or it was taken for a dot but could be a letter or a hyphen.
-fn may_be_stray(number: Size, reading: Reading) -> Bool {
+fn may_be_from_another_line(number: Size, reading: Reading) -> Bool {
   if reading.marks[number] is some(mark) and mark.kind == :dot {
     (dot, stem) = (reading.figures[number].box, reading.figures[mark.stem].box)
     is_like_hyphen = dot.height() * 3 < dot.width() and dot.width() * 4 > stem.height()

@@ -66,7 +66,7 @@ proof fn turns_are_kept(
   claim is_in_turn(inserted(arranged, gap, clips[at]), clips, standings)
 }
 
-proof fn word_order_is_kept(
+proof fn group_order_is_kept(
   clips: [Clip],
   at: Size,
   arranged: [Clip],
@@ -74,8 +74,8 @@ proof fn word_order_is_kept(
   standings: [Standing],
 ) {
   require is_step(clips, at, arranged, gap, standings)
-    and keeps_word_order(arranged, clips, standings)
-  claim keeps_word_order(inserted(arranged, gap, clips[at]), clips, standings)
+    and keeps_group_order(arranged, clips, standings)
+  claim keeps_group_order(inserted(arranged, gap, clips[at]), clips, standings)
 }
 
 proof fn nothing_is_overtaken(
@@ -105,16 +105,16 @@ proof fn clip_in_order_goes_last(
   }
 }
 
-// Since the words are in the same order, each stroke's turn is as it was.
+// Since the groups are in the same order, each stroke's turn is as it was.
 proof fn turns_stand(order: [Clip], clips: [Clip], standings: [Standing]) {
   require clips.all(clip => clip.stroke < standings.size) and is_permutation(order, clips)
-  require is_in_turn(order, clips, standings) and keeps_word_order(order, clips, standings)
+  require is_in_turn(order, clips, standings) and keeps_group_order(order, clips, standings)
   claim is_in_turn(order, order, standings)
 
   prove every one in order {
     every other in order {
-      if word_start(one.stroke, clips, standings) < word_start(other.stroke, clips, standings) {
-        word_start(one.stroke, order, standings) < word_start(other.stroke, order, standings)
+      if group_start(one.stroke, clips, standings) < group_start(other.stroke, clips, standings) {
+        group_start(one.stroke, order, standings) < group_start(other.stroke, order, standings)
       }
     }
   }
