@@ -58,7 +58,14 @@ pub spec fn step_inks(from: Point, to: Point, tip: Tip, spot: Spot) -> Bool {
     and shade(share, ink_shades) >= spot.shade
 }
 
-spec fn is_within(x: Int, y: Int, box: Bounds) -> Bool {
+// A block of the bitmap's pixels, which stops just short of `right` and `bottom`.
+data PixelBox { left: Int, top: Int, right: Int, bottom: Int }
+
+fn PixelBox.width(self) -> Int { @right - @left }
+
+fn PixelBox.height(self) -> Int { @bottom - @top }
+
+spec fn is_within(x: Int, y: Int, box: PixelBox) -> Bool {
   box.left <= x < box.right and box.top <= y < box.bottom
 }
 
@@ -179,8 +186,8 @@ fn shade(share: F64, shades: Int) -> u8 {
   u8((share * F64(shades - 1)).round().to_int_clamped(0, shades - 1))
 }
 
-fn in_pixels(area: Bounds) -> Bounds {
-  Bounds {
+fn in_pixels(area: Bounds) -> PixelBox {
+  PixelBox {
     left: max(0, area.left / units_a_pixel),
     top: max(0, area.top / units_a_pixel),
     right: min(width, area.right / units_a_pixel + 1),
@@ -194,7 +201,7 @@ pub fn Tip.new(nib: Nib) -> Tip { Tip { width: nib.width, flatness: F64(nib.flat
 
 fn Tip.reach(self) -> Int { (@width / 2.0).to_int_clamped(0, card_width) + units_a_pixel }
 
-fn Tip.pixels_near(self, from: Point, to: Point) -> Bounds {
+fn Tip.pixels_near(self, from: Point, to: Point) -> PixelBox {
   in_pixels(Bounds.around([from, to]).grown(@reach()))
 }
 

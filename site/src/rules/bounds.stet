@@ -6,6 +6,7 @@ pub const speck = 50
 // The dab that a tap leaves is smaller than this.
 pub const largest_tap = 20
 
+// In whole units of the card. Laying out needs the finer `ExactBounds`.
 pub data Bounds { left: Int, top: Int, right: Int, bottom: Int }
 
 pub fn Bounds.around(points: [Point]) -> Bounds {

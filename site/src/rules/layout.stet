@@ -1,5 +1,5 @@
 // Moves and resizes a selection.
-import ./bounds { Bounds }
+import ./exact_bounds { ExactBounds }
 import ./resizing { Factor, Pivot, is_scaled, largest_factor, same_size }
 import ./selection { Selection, are_bounds_of }
 import ./stroke { Placement, Stroke, are_same_drawings, card_height, card_width, fine }
@@ -32,8 +32,8 @@ pub fn adjusted(strokes: [Stroke], selected: Selection, adjustment: Adjustment) 
   claim never panics
 
   exact = selection.exact_bounds_of(selected, strokes) else return strokes.list()
-  box = selection.in_units(exact)
-  middle = Pivot { x: exact.center(), y: exact.middle() }
+  box = exact.in_units()
+  middle = Pivot { x: (exact.left + exact.right) / 2, y: (exact.top + exact.bottom) / 2 }
   match adjustment {
     :move(across, down) => moved(strokes, selected, exact, across, down)
     :center_across => moved(strokes, selected, exact, card_width / 2 - box.center(), 0)
@@ -53,14 +53,14 @@ pub fn adjusted(strokes: [Stroke], selected: Selection, adjustment: Adjustment) 
 fn moved(
   strokes: [Stroke],
   selected: Selection,
-  exact: Bounds,
+  exact: ExactBounds,
   across: Int,
   down: Int,
 ) -> List<Stroke> {
   proved require are_bounds_of(exact, selected, strokes, strokes.size)
 
   // Every point of the selection goes the same way: as far as it's asked to, or until the edge.
-  spec ink = selection.in_units(exact)
+  spec ink = exact.in_units()
   spec to_right = max(-ink.left, min(across, card_width - ink.right))
   spec to_bottom = max(-ink.top, min(down, card_height - ink.bottom))
   claim result.size == strokes.size
@@ -74,7 +74,7 @@ fn moved(
 
   claim never panics
 
-  box = selection.in_units(exact)
+  box = exact.in_units()
   x = across.clamp(-box.left, card_width - box.right)
   y = down.clamp(-box.top, card_height - box.bottom)
   List.filled_by(strokes.size, number => {
@@ -84,7 +84,7 @@ fn moved(
 
 // A move is by whole units, so that every step stays just as it was, and takes as long.
 fn shifted(stroke: Stroke, across: Int, down: Int) -> Stroke {
-  spec ink = selection.in_units(selection.exact_bounds(stroke))
+  spec ink = ExactBounds.around(stroke).in_units()
   proved require -ink.left <= across <= card_width - ink.right
     and -ink.top <= down <= card_height - ink.bottom
   claim is_shifted(result, stroke, across, down)
@@ -109,7 +109,7 @@ spec fn is_shifted(after: Stroke, before: Stroke, across: Int, down: Int) -> Boo
 fn resized(
   strokes: [Stroke],
   selected: Selection,
-  exact: Bounds,
+  exact: ExactBounds,
   pivot: Pivot,
   wanted: Factor,
 ) -> List<Stroke> {
@@ -131,12 +131,7 @@ fn resized(
   factor = resizing.allowed(wanted, strokes, selected, exact, pivot)
   List.filled_by(strokes.size, number => {
     if selected.has(number) {
-      proof resizing.part_stays_on_card(
-        exact,
-        selection.exact_bounds(strokes[number]),
-        pivot,
-        factor,
-      )
+      proof resizing.part_stays_on_card(exact, ExactBounds.around(strokes[number]), pivot, factor)
       resizing.scaled(strokes[number], pivot, factor)
     } else {
       strokes[number]
@@ -144,7 +139,7 @@ fn resized(
   })
 }
 
-fn opposite(corner: Corner, exact: Bounds) -> Pivot {
+fn opposite(corner: Corner, exact: ExactBounds) -> Pivot {
   Pivot {
     x: if corner.is_right { exact.left } else { exact.right },
     y: if corner.is_bottom { exact.top } else { exact.bottom },
@@ -152,13 +147,13 @@ fn opposite(corner: Corner, exact: Bounds) -> Pivot {
 }
 
 // The factor that takes a corner along its diagonal, as near as it can go to where it's pulled.
-fn pulled(corner: Corner, exact: Bounds, across: Int, down: Int) -> Factor {
-  proved require selection.is_on_card(exact)
+fn pulled(corner: Corner, exact: ExactBounds, across: Int, down: Int) -> Factor {
+  proved require exact.is_on_card()
   claim never panics
 
-  if exact.extent() == 0 { return same_size }
-  x = F64(exact.width()) / F64(if corner.is_right { fine } else { -fine })
-  y = F64(exact.height()) / F64(if corner.is_bottom { fine } else { -fine })
+  if exact.is_point() { return same_size }
+  x = F64(exact.right - exact.left) / F64(if corner.is_right { fine } else { -fine })
+  y = F64(exact.bottom - exact.top) / F64(if corner.is_bottom { fine } else { -fine })
   growth = (F64(across) * x + F64(down) * y) / (x * x + y * y)
   ((1.0 + growth) * F64(same_size)).round().to_int_clamped(0, largest_factor)
 }

@@ -1,4 +1,5 @@
 import json
+import ./bounds { Bounds }
 import ./sample
 import ./selection { all_of }
 import ./shapes { ends, line, tap, track_of, two_words }
@@ -142,7 +143,7 @@ test "the sample is as it began, however often it's shrunk and enlarged" {
   expect arranged.map(stroke => stroke.points) == drawn.map(stroke => stroke.points)
 }
 
-// The slow model has every point as a pair of floats, and follows the ticket's words.
+// The slow model has every point as a pair of floats, and follows README.md's words.
 data Model { lines: List<List<(F64, F64)>>, scales: List<F64> }
 
 fn Model.apply(edit self, selected: Selection, adjustment: Adjustment) {

@@ -1,6 +1,8 @@
-// Scales a selection about a pivot. Places here are exact, in millionths of a unit.
+// Scales a selection about a pivot. A `drawn` place is in whole units, and all the others here are
+// exact, in millionths of one.
 import ./bounds { Bounds }
-import ./selection { Selection, encloses, is_on_card }
+import ./exact_bounds { ExactBounds }
+import ./selection { Selection }
 import ./stroke {
   Across, Offset, Placement, Scale, Stroke, card_height, card_width, fine, largest_scale,
   rounds_onto, smallest_scale,
@@ -16,10 +18,11 @@ pub const largest_factor = 16 * same_size
 
 pub type Factor = Int where 0 <= it <= largest_factor
 
+// The place that a resize holds still, in millionths of a unit.
 pub data Pivot { x: Int, y: Int }
 
-pub spec fn Pivot.is_in(self, box: Bounds) -> Bool {
-  box.left <= @x <= box.right and box.top <= @y <= box.bottom
+pub spec fn Pivot.is_in(self, exact: ExactBounds) -> Bool {
+  exact.left <= @x <= exact.right and exact.top <= @y <= exact.bottom
 }
 
 // The factor that's nearest to the one that's wanted, and that suits all of the selection.
@@ -27,21 +30,21 @@ pub fn allowed(
   wanted: Factor,
   strokes: [Stroke],
   selected: Selection,
-  box: Bounds,
+  exact: ExactBounds,
   pivot: Pivot,
 ) -> Factor {
-  proved require is_on_card(box) and pivot.is_in(box)
+  proved require exact.is_on_card() and pivot.is_in(exact)
   claim min(wanted, same_size) <= result <= max(wanted, same_size)
   claim every number, stroke in strokes {
     not selected.has(number) or suits(result, stroke.placement().scale)
   }
 
-  claim stays_on_card(box, pivot, result)
+  claim stays_on_card(exact, pivot, result)
 
   // It stops short only at a limit.
   claim result == wanted
-    or box.extent() == 0
-    or meets_edge(box, pivot, result)
+    or exact.is_point()
+    or meets_edge(exact, pivot, result)
     or any number, stroke in strokes {
       selected.has(number) and meets_limit(result, stroke.placement().scale)
     }
@@ -49,7 +52,7 @@ pub fn allowed(
   claim never panics
 
   // A selection that has no size looks the same at any scale.
-  if box.extent() == 0 { return same_size }
+  if exact.is_point() { return same_size }
   var factor = wanted
   for number, stroke in strokes {
     invariant min(wanted, same_size) <= factor <= max(wanted, same_size)
@@ -67,12 +70,12 @@ pub fn allowed(
       factor.clamp(factor_between(scale, smallest_scale), factor_between(scale, largest_scale))
   }
 
-  factor = within(factor, pivot.x - box.left, pivot.x)
-  factor = within(factor, pivot.y - box.top, pivot.y)
-  factor = within(factor, box.right - pivot.x, card_width * fine - pivot.x)
-  factor = within(factor, box.bottom - pivot.y, card_height * fine - pivot.y)
-  proof sides_stay_on_card(box.left, box.right, pivot.x, card_width, factor)
-  proof sides_stay_on_card(box.top, box.bottom, pivot.y, card_height, factor)
+  factor = within(factor, pivot.x - exact.left, pivot.x)
+  factor = within(factor, pivot.y - exact.top, pivot.y)
+  factor = within(factor, exact.right - pivot.x, card_width * fine - pivot.x)
+  factor = within(factor, exact.bottom - pivot.y, card_height * fine - pivot.y)
+  proof sides_stay_on_card(exact.left, exact.right, pivot.x, card_width, factor)
+  proof sides_stay_on_card(exact.top, exact.bottom, pivot.y, card_height, factor)
   factor
 }
 
@@ -106,7 +109,7 @@ fn within(factor: Factor, reach: Int, room: Int) -> Factor {
 pub fn scaled(stroke: Stroke, pivot: Pivot, factor: Factor) -> Stroke {
   proved require suits(factor, stroke.placement().scale)
   proved require rounds_onto(pivot.x, card_width) and rounds_onto(pivot.y, card_height)
-  proved require stays_on_card(selection.exact_bounds(stroke), pivot, factor)
+  proved require stays_on_card(ExactBounds.around(stroke), pivot, factor)
   claim is_scaled(result, stroke, pivot, factor)
   claim never panics
 
@@ -178,16 +181,16 @@ spec fn meets_limit(factor: Int, scale: Int) -> Bool {
   scale * factor / same_size == smallest_scale or scale * factor / same_size == largest_scale
 }
 
-spec fn meets_edge(box: Bounds, pivot: Pivot, factor: Int) -> Bool {
-  ideal(box.left, pivot.x, factor) < fine
-    or ideal(box.top, pivot.y, factor) < fine
-    or ideal(box.right, pivot.x, factor) > (card_width - 1) * fine
-    or ideal(box.bottom, pivot.y, factor) > (card_height - 1) * fine
+spec fn meets_edge(exact: ExactBounds, pivot: Pivot, factor: Int) -> Bool {
+  ideal(exact.left, pivot.x, factor) < fine
+    or ideal(exact.top, pivot.y, factor) < fine
+    or ideal(exact.right, pivot.x, factor) > (card_width - 1) * fine
+    or ideal(exact.bottom, pivot.y, factor) > (card_height - 1) * fine
 }
 
-pub spec fn stays_on_card(box: Bounds, pivot: Pivot, factor: Int) -> Bool {
-  rounds_onto(ideal(box.left, pivot.x, factor), card_width)
-    and rounds_onto(ideal(box.right, pivot.x, factor), card_width)
-    and rounds_onto(ideal(box.top, pivot.y, factor), card_height)
-    and rounds_onto(ideal(box.bottom, pivot.y, factor), card_height)
+pub spec fn stays_on_card(exact: ExactBounds, pivot: Pivot, factor: Int) -> Bool {
+  rounds_onto(ideal(exact.left, pivot.x, factor), card_width)
+    and rounds_onto(ideal(exact.right, pivot.x, factor), card_width)
+    and rounds_onto(ideal(exact.top, pivot.y, factor), card_height)
+    and rounds_onto(ideal(exact.bottom, pivot.y, factor), card_height)
 }

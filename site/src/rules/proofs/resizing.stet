@@ -10,9 +10,14 @@ proof fn steps_shrink(first: Int, second: Int, scale: Size, offset: Int, pivot: 
   claim 0 <= apart <= ideally <= apart + second - first + 1
 }
 
-// What's inside a box that stays on the card stays on it too.
-pub proof fn part_stays_on_card(whole: Bounds, inner: Bounds, pivot: Pivot, factor: Size) {
-  require encloses(whole, inner) and is_on_card(inner) and stays_on_card(whole, pivot, factor)
+// What's inside a selection that stays on the card stays on it too.
+pub proof fn part_stays_on_card(
+  whole: ExactBounds,
+  inner: ExactBounds,
+  pivot: Pivot,
+  factor: Size,
+) {
+  require whole.encloses(inner) and inner.is_on_card() and stays_on_card(whole, pivot, factor)
   claim stays_on_card(inner, pivot, factor)
 }
 
