@@ -7,7 +7,6 @@ import ./rules/offering
 import ./rules/sorting
 import ./rules/track { Track }
 import ./ui/arrange_bar { ArrangeBar }
-import ./ui/drawing
 import ./ui/inspector { Inspector }
 import ./ui/keys
 import ./ui/offer { Offer }
@@ -18,6 +17,7 @@ import ./ui/stage { Stage }
 import ./ui/stationery { Stationery }
 import ./ui/timeline { Timeline }
 import ./ui/toolbar { Toolbar }
+import ./ui/tools
 import ./ui/transport { Transport }
 import ./ui/work
 
@@ -47,7 +47,7 @@ view Page() {
     <section class="desk" aria-label="Card">
       <Toolbar/>
       <Stage/>
-      if drawing.tool == :arrange { <ArrangeBar/> }
+      if tools.chosen == :arrange { <ArrangeBar/> }
     </section>
     <SidePanel/>
     <section class="track-panel" aria-label="Track"><Transport/><Timeline/></section>

@@ -88,12 +88,10 @@ pub fn press(event: PointerEvent) {
   @drag = Drag { pointer: event.id, is_touch: event.touch, grip, start: pointer.place_of(event) }
 }
 
-pub fn move(event: PointerEvent) {
-  if pointer.is_down(event) { follow(event) } else { @hovered = grip_under(event) }
-}
+pub fn hover(event: PointerEvent) { @hovered = grip_under(event) }
 
 // The pointer may leave the card, and the selection still has to reach the edge.
-fn follow(event: PointerEvent) {
+pub fn follow(event: PointerEvent) {
   if edit @drag is some(held) and held.pointer == event.id {
     pixel = pointer.pixel_of(event)
     (across, down) = (event.x * pixel - F64(held.start.x), event.y * pixel - F64(held.start.y))

@@ -4,10 +4,10 @@ import widgets/dialog
 import widgets/shortcuts { Command }
 import ../rules/schedule { hundredth }
 import ./arranging
-import ./drawing
 import ./edits
 import ./playhead
 import ./saving
+import ./tools
 import ./work
 
 table Shortcut | label: Str                                  | keys: Str {
@@ -44,7 +44,7 @@ pub fn press(event: KeyEvent) {
   if event.key == " " and page.exists("button:focus") { return }
   if nudge(event) { return }
   usable = @commands.filter(
-    command => drawing.tool == :arrange or command.id is not :select_word | :select_all
+    command => tools.chosen == :arrange or command.id is not :select_word | :select_all
   )
   run(@listener.press(event, usable) else return)
 }
@@ -85,17 +85,17 @@ fn run(shortcut: Shortcut) {
     :split => edits.split()
     :join => edits.join()
     :turn => edits.reverse()
-    :erase => if drawing.tool == :arrange { arranging.erase() } else { edits.erase() }
-    :draw => drawing.choose(:draw)
-    :pick => if not work.is_blank { drawing.choose(:pick) }
-    :arrange => if not work.is_blank { drawing.choose(:arrange) }
+    :erase => if tools.chosen == :arrange { arranging.erase() } else { edits.erase() }
+    :draw => tools.choose(:draw)
+    :pick => if not work.is_blank { tools.choose(:pick) }
+    :arrange => if not work.is_blank { tools.choose(:arrange) }
     :select_word | :select_all => {
       if shortcut == :select_word { arranging.select_word() } else { arranging.select_all() }
 
       // A slider that kept the focus would keep the arrows too.
       Window.focus("arrange-bar")
     }
-    :abandon => drawing.escape()
+    :abandon => tools.escape()
     :undo => work.undo()
     :redo => work.redo()
     :save => saving.open()

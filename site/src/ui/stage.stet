@@ -5,10 +5,11 @@ import ../rules/look { plain_path }
 import ../rules/stroke { card_height, card_width }
 import ./card_parts { PaperAndBorder, Writing }
 import ./dragging
-import ./drawing { Tool }
+import ./drawing
 import ./offer { OfferedMarks }
 import ./playhead
 import ./selected_ink { CarriedInk, Highlight, Outline }
+import ./tools { Tool }
 import ./work
 
 table cursor(tool: Tool, hovered: Grip) -> Literal {
@@ -25,14 +26,14 @@ pub view Stage() {
     <svg
       id="card"
       class="paper"
-      style.cursor={cursor(drawing.tool, dragging.hovered)}
+      style.cursor={cursor(tools.chosen, dragging.hovered)}
       viewBox="0 0 {card_width} {card_height}"
       role="img"
       aria-label="The card"
-      on.pointerdown={if event.button == 0 { drawing.press(event) }}
-      on.pointermove={drawing.move(event)}
-      on.pointerup={drawing.lift(event)}
-      on.pointercancel={drawing.interrupt(event)}
+      on.pointerdown={if event.button == 0 { tools.press(event) }}
+      on.pointermove={tools.move(event)}
+      on.pointerup={tools.lift(event)}
+      on.pointercancel={tools.interrupt(event)}
     >
       <PaperAndBorder/>
       if drawing.shows_guides { <Guides/> }
@@ -48,7 +49,7 @@ pub view Stage() {
         }
       </Writing>
       <Pen/>
-      if drawing.tool == :arrange { <Outline/> }
+      if tools.chosen == :arrange { <Outline/> }
     </svg>
   </div>
 }

@@ -2,31 +2,32 @@
 import icons { Icon }
 import ./drawing
 import ./edits
+import ./tools
 import ./work
 
 pub view Toolbar() {
-  <div class="row toolbar" class.arranging={drawing.tool == :arrange}>
+  <div class="row toolbar" class.arranging={tools.chosen == :arrange}>
     <div class="segmented" role="group" aria-label="Tool">
-      <button aria-pressed={drawing.tool == :draw} on.click={drawing.choose(:draw)}>
+      <button aria-pressed={tools.chosen == :draw} on.click={tools.choose(:draw)}>
         <Icon name={icons.pen_tool}/>"Draw"
       </button>
       <button
-        aria-pressed={drawing.tool == :pick}
+        aria-pressed={tools.chosen == :pick}
         disabled={work.is_blank}
         data-tip="Touch the lettering to bring the playhead there"
-        on.click={drawing.choose(:pick)}
+        on.click={tools.choose(:pick)}
       >
         <Icon name={icons.mouse_pointer_2}/>"Pick"
       </button>
       <button
-        aria-pressed={drawing.tool == :arrange}
+        aria-pressed={tools.chosen == :arrange}
         disabled={work.is_blank}
-        on.click={drawing.choose(:arrange)}
+        on.click={tools.choose(:arrange)}
       >
         <Icon name={icons.move}/>"Arrange"
       </button>
     </div>
-    if drawing.tool != :arrange {
+    if tools.chosen != :arrange {
       <button
         class="ghost small"
         aria-pressed={drawing.is_steadied}
