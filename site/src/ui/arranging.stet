@@ -1,4 +1,5 @@
 // The selection, and the changes that a person can ask for to it.
+import ../rules/card { Card }
 import ../rules/gathering { Way }
 import ../rules/layout { Adjustment }
 import ../rules/selection { Selection }
@@ -44,18 +45,16 @@ pub fn can_adjust(adjustment: Adjustment) -> Bool {
 }
 
 pub fn adjust(adjustment: Adjustment) {
-  work.end_slide()
-  keep_adjusting(adjustment)
-  work.end_slide()
+  playhead.keep_place(() => work.change(card => lay_out(edit card, adjustment)))
 }
 
-// For a key that's held down. Undo takes back all of its repeats together, up to `work.end_slide`.
+// For a key that's held down, whose repeats are all one step of Undo.
 pub fn keep_adjusting(adjustment: Adjustment) {
-  playhead.keep_place(() => {
-    work.slide(
-      card => card.track.lay_out(layout.adjusted(card.track.strokes, @selected, adjustment))
-    )
-  })
+  playhead.keep_place(() => work.keep_changing(card => lay_out(edit card, adjustment)))
+}
+
+fn lay_out(edit card: Card, adjustment: Adjustment) {
+  card.track.lay_out(layout.adjusted(card.track.strokes, @selected, adjustment))
 }
 
 pub fn can_write(way: Way) -> Bool {
@@ -70,5 +69,5 @@ pub fn write(way: Way) {
 pub fn erase() {
   if not @has_selection { return }
   work.change(card => selection.erase(@selected, edit card.track))
-  playhead.go_to(playhead.time)
+  playhead.stop_after_edit()
 }

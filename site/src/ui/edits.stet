@@ -1,5 +1,6 @@
 // The changes that a person can ask for, and where each one leaves the playhead.
 import widgets/toasts
+import ../rules/card { Card }
 import ../rules/frame
 import ../rules/offering
 import ../rules/reading { Reading }
@@ -57,30 +58,38 @@ pub fn shift(places: Int) {
 pub fn erase() {
   at = playhead.clip else return
   work.change(card => card.track.erase(card.track.clips[at].stroke))
-  playhead.go_to(playhead.time)
+  playhead.stop_after_edit()
 }
 
 pub fn reverse() {
-  work.end_slide()
-  retime(timing => timing.is_reversed = not timing.is_reversed)
-  work.end_slide()
+  playhead.keep_place(() => {
+    work.change(card => retime(edit card, timing => timing.is_reversed = not timing.is_reversed))
+  })
 }
 
-pub fn set_pace(pace: Pace) { retime(timing => timing.pace = pace) }
-
-pub fn set_pause(pause: Pause) { retime(timing => timing.pause = pause) }
-
-pub fn set_tempo(tempo: Pace) {
-  playhead.keep_place(() => work.slide(card => card.tempo = tempo))
+pub fn set_pace(pace: Pace) {
+  slide(card => retime(edit card, timing => timing.pace = pace))
 }
 
-fn retime(change: fn(edit Timing)) {
+pub fn set_pause(pause: Pause) {
+  slide(card => retime(edit card, timing => timing.pause = pause))
+}
+
+pub fn set_tempo(tempo: Pace) { slide(card => card.tempo = tempo) }
+
+// Makes one of a slider's changes.
+fn slide(change: fn(edit Card)) { playhead.keep_place(() => work.keep_changing(change)) }
+
+// Changes the timing of the clip under the playhead.
+fn retime(edit card: Card, change: fn(edit Timing)) {
   at = playhead.clip else return
-  var timing = copy work.track.clips[at].timing
+  var timing = copy card.track.clips[at].timing
   change(edit timing)
-  playhead.keep_place(() => work.slide(card => card.track.retime(at, timing)))
+  card.track.retime(at, timing)
 }
 
+// The offer's claims need a proof that the reading has an entry for each stroke of this very track.
+// The prover can't tell that of `work.reading`, so the strokes are read again here.
 pub fn save_marks_for_last() {
   work.change(card => offering.save_marks_for_last(edit card.track, Reading(card.track.strokes)))
   playhead.play_from(0)

@@ -42,7 +42,7 @@ view Sliders(timing: Timing) {
       step="5"
       value={timing.pace}
       on.input={edits.set_pace(value)}
-      on.change={work.end_slide()}
+      on.change={work.end_step()}
     />
   </label>
   <label>
@@ -56,7 +56,7 @@ view Sliders(timing: Timing) {
       step="50"
       value={timing.pause}
       on.input={edits.set_pause(value)}
-      on.change={work.end_slide()}
+      on.change={work.end_step()}
     />
   </label>
 }

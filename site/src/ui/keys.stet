@@ -65,14 +65,14 @@ fn nudge(event: KeyEvent) -> Bool {
   // The arrows belong to a slider, a tab or a clip's handle that has the focus.
   if page.exists(":is(input, [role=tab], .sortable-handle):focus") { return false }
   event.prevent_default()
-  if not event.repeat { work.end_slide() }
+  if not event.repeat { work.end_step() }
   units = if event.shift { 100 } else { 10 }
   arranging.keep_adjusting(:move(across * units, down * units))
   true
 }
 
 pub fn release(event: KeyEvent) {
-  if direction(event.key) is not none { work.end_slide() }
+  if direction(event.key) is not none { work.end_step() }
 }
 
 fn run(shortcut: Shortcut) {

@@ -19,6 +19,10 @@ pub fn go_to(moment: Int) {
 
 pub fn go_to_end() { go_to(work.timed.length) }
 
+// Stops the playing, and keeps the playhead's time. If the edit has left that past the end, the
+// playhead rests at the end. With `pause` it would jump back once the card was long enough again.
+pub fn stop_after_edit() { go_to(@time) }
+
 pub fn go_to_clip(at: Size) { go_to(frame.time_within(work.timed.passes[at], 0.5)) }
 
 pub fn skip(clips: Int) {

@@ -11,7 +11,7 @@ live is_in_order = sorting.sorted(work.track.clips, @standings) == work.track.cl
 
 fn sort() {
   work.change(card => sorting.sort(edit card.track, @standings))
-  playhead.go_to(playhead.time)
+  playhead.stop_after_edit()
 }
 
 pub view SortButton() {

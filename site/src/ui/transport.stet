@@ -30,7 +30,7 @@ pub view Transport() {
         step="5"
         value={work.tempo}
         on.input={edits.set_tempo(value)}
-        on.change={work.end_slide()}
+        on.change={work.end_step()}
       />
       <span class="figure">"{work.tempo}%"</span>
     </label>

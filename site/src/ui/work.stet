@@ -21,8 +21,8 @@ live saved =
 pub var current: Card = @saved.value
 var history = History<Card>.new(max_steps: 200)
 
-// Whether the latest step of the history belongs to a slider that's still being dragged.
-var is_sliding = false
+// Whether the latest step of the history can take more changes, since a slider or a key is held.
+var is_step_open = false
 
 // This goes up whenever a stroke's number may have come to stand for another stroke.
 pub var numbering = 0
@@ -42,22 +42,23 @@ pub live can_redo = @history.can_redo()
 
 // Makes a change that Undo takes back in one step.
 pub fn change(make_change: fn(edit Card)) {
-  end_slide()
-  slide(make_change)
-  end_slide()
+  end_step()
+  keep_changing(make_change)
+  end_step()
 }
 
-// Makes one of a slider's changes. Undo takes back all of them together, up to `end_slide`.
-pub fn slide(make_change: fn(edit Card)) {
+// Makes one of a run of changes, by a slider that's dragged or a key that's held. Undo takes back
+// the whole run, which lasts until `end_step` or any other change.
+pub fn keep_changing(make_change: fn(edit Card)) {
   var changed = @current
   make_change(edit changed)
   if changed == @current { return }
-  if not @is_sliding { @history.record(@current) }
+  if not @is_step_open { @history.record(@current) }
   keep(changed)
-  @is_sliding = true
+  @is_step_open = true
 }
 
-pub fn end_slide() { @is_sliding = false }
+pub fn end_step() { @is_step_open = false }
 
 pub fn undo() {
   var earlier = @current
@@ -73,7 +74,7 @@ fn keep(take changed: Card) {
   if not are_same_drawings(changed.track.strokes, @strokes) { @numbering += 1 }
   @saved.set(changed)
   @current = changed
-  end_slide()
+  end_step()
 }
 
 // The history goes, or Undo would erase what the other tab did.
@@ -81,5 +82,5 @@ fn take_saved() {
   @current = @saved.value
   @numbering += 1
   @history.clear()
-  end_slide()
+  end_step()
 }
