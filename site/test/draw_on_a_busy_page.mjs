@@ -1,13 +1,11 @@
 #!/usr/bin/env node
 // Draws on the built page without waiting for it, as a hand does, and checks that no ink is lost.
 import assert from "node:assert/strict";
-import { mkdtempSync, rmSync } from "node:fs";
-import { tmpdir } from "node:os";
-import { join } from "node:path";
 import { setTimeout as sleep } from "node:timers/promises";
-import { site, until } from "./playing/built_site.mjs";
-import { through } from "./playing/cards.mjs";
-import { Chromium, findChromium } from "./playing/chromium.mjs";
+import { until } from "./helpers/built_site.mjs";
+import { cardOf, through } from "./helpers/cards.mjs";
+import { withChromium } from "./helpers/chromium.mjs";
+import { openEditor } from "./helpers/editor.mjs";
 
 const crosshatching = Array.from({ length: 100 }, (_, n) => [
   through([4400, 2200 + n * 10], [5400, 2200 + n * 10]),
@@ -29,20 +27,16 @@ const lettering = Array.from({ length: 28 }, (_, n) => {
 
 let seed = 26;
 
-const profile = mkdtempSync(join(tmpdir(), "inkling-"));
-const chromium = new Chromium(findChromium() ?? assert.fail("this test needs Chromium"), profile);
-
-try {
-  await drawRings("mouse", await open(crosshatching, 1280), 10);
-  const phone = await open(lettering, 390);
+await withChromium(async (chromium) => {
+  await drawRings("mouse", await open(chromium, crosshatching, 1280), 10);
+  const phone = await open(chromium, lettering, 390);
   await phone.call("Emulation.setCPUThrottlingRate", { rate: 4 });
   await drawRings("touch", phone, 20);
-  for (const pointer of ["mouse", "touch", "pen"]) await scribble(pointer);
-  await drawWithoutListedMoves();
-} finally {
-  await chromium.close();
-  rmSync(profile, { recursive: true, maxRetries: 10 });
-}
+  for (const pointer of ["mouse", "touch", "pen"]) {
+    await scribble(pointer, await open(chromium, [], pointer === "touch" ? 390 : 1280));
+  }
+  await drawWithoutListedMoves(await open(chromium, [], 1280));
+});
 
 async function drawRings(pointer, editor, tolerance) {
   const centers = [1000, 1600, 2200, 2800, 3400];
@@ -55,8 +49,7 @@ async function drawRings(pointer, editor, tolerance) {
 }
 
 // Each scribble leaves the same ink whether the page hears its moves one by one, or all at once.
-async function scribble(pointer) {
-  const editor = await open([], pointer === "touch" ? 390 : 1280);
+async function scribble(pointer, editor) {
   for (const hand of ["a free hand", "Steady hand"]) {
     if (hand === "Steady hand") await editor.press(hand);
     const lines = [anyScribble(), anyScribble()];
@@ -68,8 +61,7 @@ async function scribble(pointer) {
   await editor.call("Page.close");
 }
 
-async function drawWithoutListedMoves() {
-  const editor = await open([], 1280);
+async function drawWithoutListedMoves(editor) {
   const lines = [anyScribble()];
   const listed = await draw("mouse", editor, lines);
   await editor.run(() => delete PointerEvent.prototype.getCoalescedEvents);
@@ -103,14 +95,10 @@ function distance([x, y], points) {
   return Math.min(...fromSteps);
 }
 
-async function open(strokes, width) {
-  const editor = await chromium.openWindow(width, 800);
-  await editor.call("Storage.clearDataForOrigin", { origin: site, storageTypes: "all" });
-  await editor.visit(`${site}/blank.html`);
-  const clips = strokes.map(({ points }, stroke) => ({ stroke, from: 0, to: points.length - 1 }));
-  await editor.run((card) => localStorage.setItem("card", JSON.stringify(card)), { track: { strokes, clips } });
-  await editor.visit(site);
-  await until("the card", async () => (await inkOf(editor)).length === strokes.length && editor.run(() => document.querySelector("#card") !== null));
+async function open(chromium, strokes, width) {
+  const [editor, card] = [await openEditor(chromium, width), cardOf(strokes)];
+  await editor.store(card);
+  await editor.load(card);
   return editor;
 }
 
@@ -118,34 +106,18 @@ async function open(strokes, width) {
 // step, unless a `pace` says how many milliseconds follow each `move` and `lift`, and for how many
 // the page is to `stall` at the start.
 async function draw(pointer, editor, lines, pace) {
-  const before = (await inkOf(editor)).length;
-  const card = await editor.run(() => document.querySelector("#card").getBoundingClientRect().toJSON());
+  const before = (await editor.ink()).length;
+  const routes = await Promise.all(lines.map((line) => editor.onScreen(line)));
   const sent = pace?.stall ? [editor.run((time) => { for (const end = Date.now() + time; Date.now() < end; ); }, pace.stall)] : [];
-  for (const line of lines) {
-    const places = line.map(([x, y]) => ({ x: card.x + (card.width * x) / 6000, y: card.y + (card.height * y) / 3600 }));
-    for (const [n, place] of places.entries()) {
-      sent.push(send(pointer, editor, n === 0 ? "press" : "move", place));
+  for (const spots of routes) {
+    for (const [n, spot] of spots.entries()) {
+      sent.push(editor.send(pointer, n === 0 ? "press" : "move", spot));
       await (pace ? sleep(pace.move) : sent.at(-1));
     }
-    sent.push(send(pointer, editor, "lift", places.at(-1)));
+    sent.push(editor.send(pointer, "lift", spots.at(-1)));
     await (pace ? sleep(pace.lift) : sent.at(-1));
   }
   await Promise.all(sent);
-  await until("the strokes", async () => (await inkOf(editor)).length === before + lines.length);
-  return (await inkOf(editor)).slice(before);
-}
-
-function send(pointer, editor, step, place) {
-  if (pointer === "touch") {
-    const type = { press: "touchStart", move: "touchMove", lift: "touchEnd" }[step];
-    return editor.call("Input.dispatchTouchEvent", { type, touchPoints: step === "lift" ? [] : [place] });
-  }
-  const type = { press: "mousePressed", move: "mouseMoved", lift: "mouseReleased" }[step];
-  return editor.call("Input.dispatchMouseEvent", { pointerType: pointer, type, button: "left", buttons: Number(step !== "lift"), ...place });
-}
-
-// The points of each clip on the track.
-async function inkOf(editor) {
-  const paths = await editor.run(() => [...document.querySelectorAll(".thumbnail .part")].map((path) => path.getAttribute("d")));
-  return paths.map((path) => path.slice(1).split("L").map((point) => point.split(" ").map(Number)));
+  await until("the strokes", async () => (await editor.ink()).length === before + lines.length);
+  return (await editor.ink()).slice(before);
 }

@@ -1,42 +1,36 @@
 #!/usr/bin/env node
 // Saves cards from the built page, plays each file in Chromium, and judges what a guest would see.
 import assert from "node:assert/strict";
-import { mkdtempSync, readFileSync, rmSync, writeFileSync } from "node:fs";
-import { tmpdir } from "node:os";
+import { readFileSync, writeFileSync } from "node:fs";
 import { join } from "node:path";
 import { pathToFileURL } from "node:url";
-import { site, until } from "./playing/built_site.mjs";
-import { trials } from "./playing/cards.mjs";
-import { Chromium, findChromium } from "./playing/chromium.mjs";
+import { site, until } from "./helpers/built_site.mjs";
+import { withChromium } from "./helpers/chromium.mjs";
+import { openEditor } from "./helpers/editor.mjs";
+import { trials } from "./helpers/trials.mjs";
 
 const restSeconds = 3;
 const framesToSample = 40;
 
-const folder = mkdtempSync(join(tmpdir(), "inkling-"));
-const chromium = new Chromium(findChromium() ?? assert.fail("this test needs Chromium"), join(folder, "profile"));
-const editor = await chromium.openWindow(1280, 800);
-const guest = await chromium.openWindow(1200, 720);
-const judge = await chromium.openWindow(100, 100);
+// Files are saved from the `editor` into the `folder`, played for the `guest`, and read by the `judge`.
+let chromium, folder, editor, guest, judge;
 
-try {
+await withChromium(async (...given) => {
+  [chromium, folder] = given;
+  editor = await openEditor(chromium);
+  guest = await chromium.openWindow(1200, 720);
+  judge = await chromium.openWindow(100, 100);
   await chromium.call("Browser.setDownloadBehavior", { behavior: "allow", downloadPath: folder, eventsEnabled: true });
   await judge.visit(`${site}/blank.html`);
   for (const trial of trials) await saveAndPlay(trial);
-} finally {
-  await chromium.close();
-  rmSync(folder, { recursive: true, maxRetries: 10 });
-}
+});
 
 async function saveAndPlay({ name, card, repeats, start = card, buttons = [] }) {
   await judge.run(async (card) => {
     window.judge = new (await import("/judge.mjs")).Judge(card);
   }, card);
-  await editor.visit(`${site}/blank.html`);
-
-  // The page takes a card from here as long as it has saved none itself, and only the last trial edits one.
-  await editor.run((card) => localStorage.setItem("card", JSON.stringify(card)), start);
-  await editor.visit(site);
-  await until("the editor", () => editor.run(() => document.querySelector(".clock") !== null));
+  await editor.store(start);
+  await editor.load(start);
   for (const label of buttons) await editor.press(label);
   const clock = await editor.run(() => document.querySelector(".clock").textContent);
   const seconds = parseFloat(clock.split("/")[1]);

@@ -1,32 +1,55 @@
 // Drives a headless Chromium through its debugging pipe.
+import assert from "node:assert/strict";
 import { spawn } from "node:child_process";
 import { EventEmitter, once } from "node:events";
-import { existsSync } from "node:fs";
+import { existsSync, mkdtempSync, rmSync } from "node:fs";
+import { tmpdir } from "node:os";
 import { delimiter, join } from "node:path";
 
-export function findChromium() {
+// Gives a test a Chromium with a new profile, and a folder for its files. Both go when it ends.
+export async function withChromium(test) {
+  const program = findChromium() ?? assert.fail("this test needs Chromium");
+  const folder = mkdtempSync(join(tmpdir(), "inkling-"));
+  const chromium = new Chromium(program, join(folder, "profile"));
+  try {
+    await test(chromium, folder);
+  } finally {
+    await chromium.close();
+    rmSync(folder, { recursive: true, maxRetries: 10 });
+  }
+}
+
+function findChromium() {
   const names = ["chromium", "chromium-browser", "google-chrome", "chrome-headless-shell"];
   const onPath = process.env.PATH.split(delimiter).flatMap((dir) => names.map((name) => join(dir, name)));
   return process.env.CHROME_PATH || onPath.find(existsSync);
 }
 
-export class Chromium extends EventEmitter {
+class Chromium extends EventEmitter {
+  #program;
+  #profile;
   #process;
   #calls = 0;
 
   constructor(program, profile) {
     super();
+    this.#program = program;
+    this.#profile = profile;
 
     // Any number of calls may be waiting for their replies.
     this.setMaxListeners(0);
+    this.#start();
+  }
+
+  #start() {
     const flags = ["--headless", "--remote-debugging-pipe", "--disable-background-networking"];
-    flags.push("--force-color-profile=srgb", `--user-data-dir=${profile}`);
+    flags.push("--force-color-profile=srgb", `--user-data-dir=${this.#profile}`);
 
     // Root can't have Chromium's sandbox. Only this project's own files are opened.
     if (process.getuid?.() === 0) flags.push("--no-sandbox");
 
-    // It has a process group of its own, for `kill`. It still ends with this script, when the pipe closes.
-    this.#process = spawn(program, flags, { detached: true, stdio: ["ignore", "ignore", "ignore", "pipe", "pipe"] });
+    // It has a process group of its own, for a crash. It still ends with this script, when the pipe closes.
+    this.#process = spawn(this.#program, flags, { detached: true, stdio: ["ignore", "ignore", "ignore", "pipe", "pipe"] });
 
     let unread = "";
     this.#process.stdio[4].setEncoding("utf8").on("data", (text) => {
@@ -66,14 +89,6 @@ export class Chromium extends EventEmitter {
         if (reply.exceptionDetails) throw new Error(reply.result.description);
         return reply.result.value;
       },
-
-      // Presses the button that has this label, and waits for the page to catch up.
-      press(label) {
-        return this.run(async (label) => {
-          [...document.querySelectorAll("button")].find((button) => (button.ariaLabel ?? button.textContent) === label).click();
-          for (const _ of [1, 2]) await new Promise(requestAnimationFrame);
-        }, label);
-      },
     };
   }
 
@@ -83,10 +98,12 @@ export class Chromium extends EventEmitter {
     await exited;
   }
 
-  // Ends all of this browser's processes at once, as a crash or a flat battery would.
-  async kill() {
+  // Ends all of this browser's processes at once, as a crash or a flat battery would, and starts it
+  // again on the same profile.
+  async crashAndRestart() {
     const exited = once(this.#process, "exit");
     process.kill(-this.#process.pid, "SIGKILL");
     await exited;
+    this.#start();
   }
 }
