@@ -4,13 +4,15 @@ import ../stroke { Stroke, distances_along }
 import ./uprights
 
 // A stroke as the guesses see it. `number` is its place among the card's strokes, and `length` is
-// that of its ink. `upright` is the taller stroke that it's loosely joined to, if there is one.
+// that of its ink. The last two are the taller stroke that it starts or ends at, as uprights.stet
+// finds it.
 pub type Figure {
   pub readonly number: Size,
   pub readonly stroke: Stroke,
   pub readonly box: Bounds,
   pub readonly length: F64,
-  pub readonly upright: Size? = none,
+  pub readonly joined_to: Size? = none,
+  pub readonly loosely_joined_to: Size? = none,
 }
 
 pub fn figures_of(strokes: [Stroke]) -> List<Figure> {
@@ -20,7 +22,11 @@ pub fn figures_of(strokes: [Stroke]) -> List<Figure> {
   }
 
   apart = List.filled_by(strokes.size, number => measured(number, strokes[number]))
-  apart.map(figure => Figure { ..figure, upright: uprights.loosely_joined_to(figure, apart) })
+  apart.map(figure => Figure {
+    ..figure,
+    joined_to: uprights.joined_to(figure, apart),
+    loosely_joined_to: uprights.loosely_joined_to(figure, apart),
+  })
 }
 
 fn measured(number: Size, stroke: Stroke) -> Figure {

@@ -71,6 +71,6 @@ fn is_below(box: Bounds, upper: Bounds) -> Bool {
 
 // The bowl of a P is above the small letters of its own line.
 fn is_bowl(figure: Figure, figures: [Figure]) -> Bool {
-  (bowl, upright) = (figure.box, figures[figure.upright else return false].box)
+  (bowl, upright) = (figure.box, figures[figure.loosely_joined_to else return false].box)
   bowl.width() * 2 > bowl.height() and upright.height() <= bowl.height() * 3
 }

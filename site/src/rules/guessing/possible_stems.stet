@@ -86,10 +86,10 @@ fn is_in_the_way(letter: Suspect, dot: Bounds, top: Top) -> Bool {
 // The upright that a stroke is joined to, if it may be that one's arm or bowl. A dot or an accent
 // is neither, though it may touch another mark or the tip of an arm.
 fn root_of(figure: Figure, figures: [Figure], below: [List<Top>]) -> Size? {
-  root = figures[try figure.upright]
+  root = figures[try figure.loosely_joined_to]
   is_large = figure.box.extent() * 4 > root.box.height()
   if not is_large or is_ring(figure) { return none }
-  if root.upright is none and is_sure_letter(root, below) { root.number } else { none }
+  if root.loosely_joined_to is none and is_sure_letter(root, below) { root.number } else { none }
 }
 
 // A top's height is how far the ink goes down from it before it's any higher, so a tremble on the

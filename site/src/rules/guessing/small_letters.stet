@@ -2,7 +2,6 @@
 // writing, beside the letters of that line, is a letter.
 import ../bounds { Bounds, largest_tap, speck }
 import ./figures { Figure }
-import ./uprights
 
 // A dot that's scribbled in may be this large, and of any shape.
 const largest_blob = 80
@@ -12,10 +11,9 @@ const largest_blob = 80
 pub fn find(figures: [Figure], stems: [Size?]) -> List<Bool> {
   var is_letter = List<Bool>(), is_like_dot = List<Bool>(), unvisited = List<(Int, Bounds)>()
   for number, figure in figures {
-    upright = uprights.joined_to(figure, figures)
-    is_letter.push(stems[number] is none or upright is not none)
+    is_letter.push(stems[number] is none or figure.joined_to is not none)
     is_like_dot.push(stems[number] is some(stem) and looks_like_dot(figure, figures[stem].box))
-    if upright is some(other) {
+    if figure.joined_to is some(other) {
       // The bowl of a P is no taller than an accent, so it's the whole letter that's compared.
       unvisited.push((number, figure.box.including(figures[other].box)))
     } else if not is_like_dot[number] {

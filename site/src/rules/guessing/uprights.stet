@@ -11,7 +11,7 @@ pub fn joined_to(figure: Figure, figures: [Figure]) -> Size? {
 }
 
 // The same, but a large stroke may miss by more. An arm's far end may be in reach of the next
-// letter too, so a closer upright comes first. Each figure keeps this answer as its `upright`.
+// letter too, so a closer upright comes first.
 pub fn loosely_joined_to(figure: Figure, figures: [Figure]) -> Size? {
   gap = max(reach(figure.box), figure.box.extent() / 6)
   within_reach = try joined_within(gap, figure, figures)
@@ -41,7 +41,7 @@ fn joined_within(gap: Int, figure: Figure, figures: [Figure]) -> Size? {
 // none.
 pub fn holding_bar(figure: Figure, figures: [Figure], nearby: [Size]) -> List<Size> {
   bar = figure.box
-  root = joined_to(figure, figures)
+  root = figure.joined_to
   var crossed = List<Size>(), left_sides = List<Size>(), right_sides = List<Size>()
   for other in nearby {
     letter = figures[other].box

@@ -77,7 +77,7 @@ fn upright_of(figure: Figure, figures: [Figure], stems: [Size]) -> Size? {
       and box.is_near(figures[stem].box, min(box.width(), figures[stem].box.height() / 4))
   })
 
-  upright = figure.upright else try crossed.max_by(stem => figures[stem].box.bottom)
+  upright = figure.loosely_joined_to else try crossed.max_by(stem => figures[stem].box.bottom)
   if box.width() <= 2 * figures[upright].box.height() { upright } else { none }
 }
 
