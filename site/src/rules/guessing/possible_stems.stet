@@ -114,10 +114,10 @@ fn tops_of(figure: Figure) -> List<Top> {
 // further to one side.
 fn is_placed_as_dot(figure: Figure, top: Top) -> Bool {
   dot = figure.box
+  if top.stroke == figure.number or not top.fits(dot, largest_dot) { return false }
   rise = top.point.y - dot.middle()
-  if top.stroke == figure.number or rise < -top.height / leeway_down { return false }
+  if rise < -top.height / leeway_down { return false }
   if (dot.center() - top.point.x).abs() > top.height / leeway_across + rise / 2 { return false }
-  if not top.fits(dot, largest_dot) { return false }
   may_float = top.fits(dot, largest_small_dot) or is_ring(figure)
   top.clearance(dot) <= if may_float { highest_dot } else { highest_large_dot }
 }
