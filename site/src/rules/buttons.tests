@@ -1,34 +1,14 @@
 // The offer and Write words left to right, judged by what the writer meant.
 import ./bounds { Bounds }
-import ./offering
+import ./pressing { Button, order, order_after, pressed, rewritten }
 import ./printing {
-  AnySize, Hand, print, Printed, any_card, middling, resized, shuffled, with_hasty_marks,
+  AnySize, Hand, Printed, any_card, middling, print, resized, strokes_of, with_hasty_marks,
 }
 import ./reading { Reading }
 import ./shapes {
-  capital_p, line, moved, ring_round, scaled, short_upright, tap, through, track_of, uprights,
+  capital_p, line, moved, ring, scaled, short_upright, shuffled, tap, through, track_of, uprights,
 }
-import ./sorting
-import ./standing { standings_of }
 import ./stroke { Placement, Stroke }
-import ./track { Track }
-
-type Button = offer | sort
-
-fn pressed(take track: Track, button: Button) -> Track {
-  reading = Reading(track.strokes)
-  match button {
-    :offer => offering.save_marks_for_last(edit track, reading)
-    :sort => sorting.sort(edit track, standings_of(reading))
-  }
-
-  track
-}
-
-// These count from 1, as the track does.
-fn order_after(strokes: [Stroke], button: Button) -> List<Int> {
-  pressed(track_of(strokes), button).clips.map(clip => clip.stroke + 1)
-}
 
 test "the dot of Pia stays behind its i" {
   a = through([
@@ -70,7 +50,7 @@ test "a dot stays behind its stem if it's a ring, or the lettering is large or e
   ringed = [
     through([(1000, 700), (1000, 1500), (1300, 1500)]),
     line(1480, 1200, 1480, 1500),
-    ring_round(1480, 950, 90),
+    ring(1480, 950, 90),
   ]
   small = [
     through([(2600, 1400), (2600, 2100), (2850, 2100)]),
@@ -110,7 +90,7 @@ test "a mark that could belong to two words waits for both, and sorting leaves i
   y: List<Stroke> = [line(1300, 700, 1450, 1050), line(1600, 700, 1300, 1450)]
   tl = [line(1200, 1460, 1200, 2000), line(950, 1400, 1450, 1400), line(1520, 1650, 1520, 2000)]
   offered = pressed(track_of(y + tl), :offer)
-  expect offered.clips.map(clip => clip.stroke + 1) == [1, 2, 3, 5, 4]
+  expect order(offered) == [1, 2, 3, 5, 4]
   expect pressed(offered, :sort) == offered
 }
 
@@ -136,7 +116,7 @@ fn lines_beside_a_tall_stroke() -> List<Stroke> {
 test "a redrawn letter goes back in a word that runs uphill, or has a ring for a dot" {
   uphill = List.filled_by(9, i => moved([short_upright(1000)], i * 200, down: i * -60)[0])
   expect order_after(uphill[1..] + [uphill[0]], :sort) == [9, 1, 2, 3, 4, 5, 6, 7, 8]
-  ringed = [line(1480, 1200, 1480, 1500), ring_round(1480, 950, 90)]
+  ringed = [line(1480, 1200, 1480, 1500), ring(1480, 950, 90)]
   expect order_after(ringed.list() + uprights([1650, 1310]), :sort) == [4, 1, 2, 3]
 }
 
@@ -188,15 +168,10 @@ test "a slanted E's arms, and a tail that sweeps back, go by their leftmost poin
 
 const alphabet = "aadeeghiiiijklmnooprttvxyzéôüAEFHKLMPPTT5"
 
-test "at any size, neither button takes a hasty mark ahead of a stroke of its letter" (
-  size: AnySize,
-  seed: u64,
-  swaps: List<(u8, u8)>,
-) {
-  neat = any_card(alphabet, middling, seed, least_leading: each(200, 300))
-  card = shuffled(resized(with_hasty_marks(neat, seed), size), swaps)
+// The claims take the page's word for what may be a mark. Here the writer says.
+fn expect_no_overtaking(card: [Printed]) {
   for button in Button.all {
-    after = pressed(track_of(card.map(part => part.stroke)), button)
+    after = pressed(track_of(strokes_of(card)), button)
     written = after.clips.map(clip => clip.stroke)
     for at, mark in written {
       if card[mark].kind is none { continue }
@@ -206,6 +181,34 @@ test "at any size, neither button takes a hasty mark ahead of a stroke of its le
 
     expect pressed(after, button) == after
   }
+}
+
+test "at any size, neither button takes a hasty mark ahead of a stroke of its letter" (
+  size: AnySize,
+  seed: u64,
+  swaps: List<(u8, u8)>,
+) {
+  neat = any_card(alphabet, middling, seed, least_leading: each(200, 300))
+  expect_no_overtaking(shuffled(resized(with_hasty_marks(neat, seed), size), swaps))
+}
+
+const crowding_letters = "iiijjzzgyptlhoôéüTA"
+
+type TinyToLarge = Int where 25 <= it <= 250
+
+// On such cards the page can't always tell a mark from a letter. However it errs, the harm that the
+// brief names mustn't follow.
+test "on a crowded card, neither button takes a mark ahead of a stroke of its letter" (
+  size: TinyToLarge,
+  seed: u64,
+  swaps: List<(u8, u8)>,
+) {
+  card = any_card(crowding_letters, size, seed, least_leading: each(180, 220))
+  expect_no_overtaking(shuffled(card, swaps))
+}
+
+test "nor where an accent among tails is taken for the stem of a dot beside it" {
+  expect_no_overtaking(any_card(crowding_letters, 188, 5755530793863694740, least_leading: 220))
 }
 
 // Under this, a space can be too narrow to count.
@@ -225,8 +228,7 @@ fn expect_whole_name(name: Str, size: AnySize, slant: Int, spacing: Int) {
   // In the largest hands there's no room for a second line's tails.
   lines: List<Text> = ["{name} an {name}", if size <= 500 { "Hall {name}" } else { "Hall" }]
   card = resized(print(lines, Hand { size: middling, slant, spacing }), size)
-  strokes = card.map(part => part.stroke)
-  words = Reading(strokes).words
+  words = Reading(strokes_of(card)).words
   for at, part in card {
     for other, word in words {
       expect (word == words[at]) == (card[other].word == part.word)
@@ -235,7 +237,7 @@ fn expect_whole_name(name: Str, size: AnySize, slant: Int, spacing: Int) {
 
   letter = each(0, 1, 2)
   redrawn = card.filter(part => part.letter != letter) + card.filter(part => part.letter == letter)
-  written = order_after(redrawn.map(part => part.stroke), :sort).map(number => redrawn[number - 1])
+  written = rewritten(redrawn, :sort)
   letters = written.filter(part => part.kind is none).map(part => part.letter)
   expect letters == letters.sorted()
     and written.map(part => part.word) == card.map(part => part.word)
@@ -274,8 +276,7 @@ fn with_ampersand(card: [Printed], is_before: Bool) -> List<Printed> {
 
 fn expect_lines_to_stay(printed: [Printed], size: AnySize, is_upward: Bool) {
   card = resized(printed, size).sorted_by(part => if is_upward { -part.row } else { part.row })
-  written = order_after(card.map(part => part.stroke), :sort).map(number => card[number - 1])
-  expect rows_of(written) == rows_of(card)
+  expect rows_of(rewritten(card, :sort)) == rows_of(card)
 }
 
 // An & is in neither line.

@@ -3,7 +3,7 @@
 import random
 import ./bounds { Bounds }
 import ./guessing/marks { Kind }
-import ./shapes { line, moved, ring_round, through }
+import ./shapes { line, moved, ring, through }
 import ./stroke { Placement, Stroke, card_height, card_width, fine }
 
 // A letter's strokes are parted by commas, and each goes straight from corner to corner. Letters
@@ -51,6 +51,8 @@ pub data Hand { size: Int, slant: Int = 0, spacing: Int = 45, leading: Int = 333
 
 // `letter` and `word` count through the text, so the strokes of one have the same number.
 pub data Printed { stroke: Stroke, kind: Kind?, char: Char, row: Int, letter: Int, word: Int }
+
+pub fn strokes_of(card: [Printed]) -> List<Stroke> { card.map(part => part.stroke) }
 
 pub fn print(lines: [Text], hand: Hand, seed: u64 = 0) -> List<Printed> {
   var printed = List<Printed>(), chance = random.new(seed), letter = 0, word = 0
@@ -149,7 +151,7 @@ pub fn with_hasty_marks(neat: [Printed], seed: u64) -> List<Printed> {
     radius = 10 + chance.below(51)
     is_on_stem = Bounds.around(card[at - 1].stroke.points).height() < middling * 9 / 5
     mark = match (kind, chance.below(3)) {
-      (:dot, 0) if half == 0 => ring_round(x, y, radius)
+      (:dot, 0) if half == 0 => ring(x, y, radius)
       (:dot, 1) if half == 0 => line(x - radius / 2, y, x + radius / 2, y - chance.below(radius))
       (:crossbar, 0) if is_on_stem => line(x - half, y + 2 * radius, x + half, y - 2 * radius)
       (:crossbar, 1) if is_on_stem => line(x - 150 - across, y + up, x - 50 - across, y + up)
@@ -160,9 +162,4 @@ pub fn with_hasty_marks(neat: [Printed], seed: u64) -> List<Printed> {
   }
 
   hasty
-}
-
-pub fn shuffled(take card: List<Printed>, swaps: [(u8, u8)]) -> List<Printed> {
-  for (a, b) in swaps { card.swap(a % card.size, b % card.size) }
-  card
 }

@@ -1,12 +1,13 @@
 import ./offering
-import ./printing { HandSize, Printed, any_card }
+import ./pressing { marks_among, order, order_after, pressed, rewritten }
+import ./printing { HandSize, any_card, strokes_of }
 import ./sample
-import ./shapes { Edit, edited, line, scaled, tap, through, track_of }
+import ./shapes { Edit, card_frame, edited, line, scaled, shuffled, tap, through, track_of }
 import ./stroke { Placement, Point }
 import ./track { Track }
 
 // The words "it il", with each dot and crossbar drawn as soon as its stem, or before it.
-fn two_words() -> List<Stroke> {
+fn it_il() -> List<Stroke> {
   [
     line(500, 1000, 500, 1400),
     tap(500, 850),
@@ -18,46 +19,43 @@ fn two_words() -> List<Stroke> {
   ]
 }
 
-fn tidied(take track: Track) -> Track {
-  offering.save_marks_for_last(edit track, Reading(track.strokes))
-  track
+fn out_of_place(track: Track) -> List<Int> {
+  offering.marks_out_of_place(track.clips, Reading(track.strokes)).map(number => number + 1)
 }
 
-fn order(track: Track) -> List<Int> { track.clips.map(clip => Int(clip.stroke)) }
-
-expect tidied(Track()) == Track()
+expect pressed(Track(), :offer) == Track()
 
 test "marks wait for the end of their own word, and no longer" {
-  drawn = track_of(two_words())
-  expect offering.marks_out_of_place(drawn.clips, Reading(drawn.strokes)) == [1, 2, 5]
-  expect order(tidied(drawn)) == [0, 3, 1, 2, 4, 6, 5]
+  drawn = track_of(it_il())
+  expect out_of_place(drawn) == [2, 3, 6]
+  expect order(pressed(drawn, :offer)) == [1, 4, 2, 3, 5, 7, 6]
 }
 
 test "a dot that was remembered late goes back to its word" {
-  var drawn = track_of(two_words())
+  var drawn = track_of(it_il())
   drawn.move(1, 6)
-  expect order(tidied(drawn)) == [0, 3, 2, 1, 4, 6, 5]
+  expect order(pressed(drawn, :offer)) == [1, 4, 3, 2, 5, 7, 6]
 }
 
 test "a crossbar waits for a part of its stem that has been moved to the very end" {
-  var drawn = track_of(two_words())
+  var drawn = track_of(it_il())
   drawn.split(3, 5)
   drawn.move(4, 7)
-  expect order(tidied(drawn)) == [0, 3, 4, 6, 5, 3, 1, 2]
+  expect order(pressed(drawn, :offer)) == [1, 4, 5, 7, 6, 4, 2, 3]
 }
 
 test "only the crossbar that was drawn first is ahead of its stem" {
-  drawn = track_of(two_words())
-  at = each(0..7)
-  expect Reading(drawn.strokes).is_ahead_of_stem(drawn.clips, at) == (at == 2)
+  drawn = track_of(it_il())
+  number = each(1..=7)
+  expect Reading(drawn.strokes).is_ahead_of_stem(drawn.clips, number - 1) == (number == 3)
 }
 
 test "after any edits, the offer is made just when it would change something" (edits: List<Edit>) {
-  before = edited(two_words(), edits)
-  after = tidied(before)
+  before = edited(it_il(), edits)
+  after = pressed(before, :offer)
   reading = Reading(before.strokes)
-  expect offering.marks_out_of_place(before.clips, reading).is_empty() == (after == before)
-  expect offering.marks_out_of_place(after.clips, reading).is_empty()
+  expect out_of_place(before).is_empty() == (after == before)
+  expect out_of_place(after).is_empty()
   expect after.clips.filter(clip => not reading.is_mark(clip))
     == before.clips.filter(clip => not reading.is_mark(clip))
 }
@@ -93,23 +91,22 @@ test "on any card, after any edits, the offer and what it does agree with a plai
 ) {
   // Few cards are drawn with their marks last, so half of these start from an accepted offer.
   card = any_card(alphabet, size, seed)
-  drawn = if was_accepted { rewritten(card) } else { card }
-  before = edited(drawn.map(part => part.stroke), edits)
+  drawn = if was_accepted { rewritten(card, :offer) } else { card }
+  before = edited(strokes_of(drawn), edits)
   reading = Reading(before.strokes)
   expected = modeled(reading, before.clips)
-  expect tidied(before).clips == expected
-  expect offering.marks_out_of_place(before.clips, reading).is_empty() == (expected == before.clips)
+  expect pressed(before, :offer).clips == expected
+  expect out_of_place(before).is_empty() == (expected == before.clips)
 }
 
 test "a mark that's in two parts is counted once, and only if a part is out of place" {
-  var drawn = tidied(track_of(two_words()))
-  reading = Reading(drawn.strokes)
+  var drawn = pressed(track_of(it_il()), :offer)
   drawn.split(3, 5)
-  expect offering.marks_out_of_place(drawn.clips, reading) == []
+  expect out_of_place(drawn) == []
   drawn.move(4, 7)
-  expect offering.marks_out_of_place(drawn.clips, reading) == [2]
+  expect out_of_place(drawn) == [3]
   drawn.move(3, 0)
-  expect offering.marks_out_of_place(drawn.clips, reading) == [2]
+  expect out_of_place(drawn) == [3]
 }
 
 // The claims take the page's word for which stem a mark has. Here a person says.
@@ -117,28 +114,21 @@ test "in whatever order the sample is drawn, its marks end up after their true s
   swaps: List<(u8, u8)>,
 ) {
   lettering = sample.lettering().strokes
-  var shuffled = copy lettering
-  for (a, b) in swaps { shuffled.swap(a % shuffled.size, b % shuffled.size) }
-  written = order(tidied(track_of(shuffled))).filter_map(number => lettering.find(shuffled[number]))
-  for (mark, stem) in [(1, 0), (3, 2), (5, 4), (9, 8), (11, 10)] {
+  numbers = shuffled(List.filled_by(lettering.size, at => at + 1), swaps)
+  drawn = numbers.map(number => lettering[number - 1])
+  written = order_after(drawn, :offer).map(number => numbers[number - 1])
+  for (mark, stem) in [(2, 1), (4, 3), (6, 5), (10, 9), (12, 11)] {
     expect written.filter(number => number == mark or number == stem) == [stem, mark]
   }
 }
 
 test "a bar across two stems waits for both" {
   strokes = [line(500, 700, 500, 1400), line(400, 950, 1200, 950), line(1100, 800, 1100, 1400)]
-  expect order(tidied(track_of(strokes))) == [0, 2, 1]
+  expect order_after(strokes, :offer) == [1, 3, 2]
 }
 
-// The strokes that are marks, and the order once the offer is accepted. Both count from 1, as the
-// track does.
 fn marks_and_order(strokes: [Stroke]) -> (List<Int>, List<Int>) {
-  var found = List<Int>()
-  for number, mark in Reading(strokes).marks {
-    if mark is not none { found.push(number + 1) }
-  }
-
-  (found, order(tidied(track_of(strokes))).map(number => number + 1))
+  (marks_among(strokes), order_after(strokes, :offer))
 }
 
 fn ll_below() -> List<Stroke> { [line(1080, 1180, 1080, 1450), line(1160, 1180, 1160, 1450)] }
@@ -183,17 +173,12 @@ test "an accent that's level with a tall letter waits for its word" {
 
 const alphabet = "adeghiklmnoprtvxyéôüAEFHKLMPT5"
 
-// The strokes as the pen writes them once the offer is accepted.
-fn rewritten(card: [Printed]) -> List<Printed> {
-  order(tidied(track_of(card.map(part => part.stroke)))).map(number => card[number])
-}
-
 test "in any hand, the marks that are found are just those that the writer meant" (
   size: HandSize,
   seed: u64,
 ) {
   card = any_card(alphabet, size, seed)
-  found = Reading(card.map(part => part.stroke)).marks
+  found = Reading(strokes_of(card)).marks
   expect found.map(mark => mark?.kind) == card.map(part => part.kind)
   for number, role in found {
     if role is some(mark) { expect card[mark.stem].row == card[number].row }
@@ -205,32 +190,12 @@ test "in any hand and order, letters keep their order, and a mark follows its tr
   seed: u64,
   swaps: List<(u8, u8)>,
 ) {
-  var card = any_card(alphabet, size, seed)
-  for (a, b) in swaps { card.swap(a % card.size, b % card.size) }
-  written = rewritten(card)
+  card = shuffled(any_card(alphabet, size, seed), swaps)
+  written = rewritten(card, :offer)
   expect written.filter(part => part.kind is none) == card.filter(part => part.kind is none)
   for at, part in written {
     if part.kind is none { continue }
     expect not written[at..].any(later => later.letter == part.letter and later.kind is none)
-  }
-}
-
-type TinyToLarge = Int where 25 <= it <= 250
-
-// On such cards the page can't always tell a mark from a letter. However it errs, the harm that the
-// brief names mustn't follow.
-test "on a crowded card, the offer puts no mark ahead of a stroke of its letter that it followed" (
-  size: TinyToLarge,
-  seed: u64,
-  swaps: List<(u8, u8)>,
-) {
-  var card = any_card("iiijjzzgyptlhoôéüTA", size, seed, least_leading: each(180, 220))
-  for (a, b) in swaps { card.swap(a % card.size, b % card.size) }
-  written = order(tidied(track_of(card.map(part => part.stroke))))
-  for at, mark in written {
-    if card[mark].kind is none { continue }
-    overtaken = written[at..].filter(later => later < mark).map(number => card[number])
-    expect not overtaken.any(part => part.letter == card[mark].letter and part.kind is none)
   }
 }
 
@@ -265,7 +230,7 @@ test "the bars of an H and a t wait for their word" {
 test "a dot isn't taken back to the line above by a tail that loops round it" {
   tail = through([(1000, 500), (1000, 1450), (900, 1550), (800, 1400), (1200, 800)])
   strokes = scaled([tail, line(1060, 1480, 1060, 1830), tap(1030, 1300)], each(100, 50))
-  expect order(tidied(track_of(strokes))) == [0, 1, 2]
+  expect order_after(strokes, :offer) == [1, 2, 3]
 }
 
 // The dot is level with the tip of a tail, so it passes for a full stop.
@@ -275,18 +240,18 @@ fn dotted_beside_a_tail(stem: Stroke) -> List<Stroke> {
 
 test "a small i isn't saved as an accent while its dot stays behind" {
   strokes = dotted_beside_a_tail(line(1260, 1230, 1260, 1380)) + [line(1260, 1430, 1260, 1700)]
-  expect order(tidied(track_of(strokes))) == [0, 1, 2, 3]
+  expect order_after(strokes, :offer) == [1, 2, 3, 4]
 }
 
 test "a wide i isn't saved as a crossbar while its dot stays behind" {
   i = dotted_beside_a_tail(through([(1000, 1480), (1260, 1300), (1520, 1480)]))
   strokes = i + [line(1000, 1200, 1000, 1600), line(1520, 1200, 1520, 1600)]
-  expect order(tidied(track_of(strokes))) == [0, 1, 2, 3, 4]
+  expect order_after(strokes, :offer) == [1, 2, 3, 4, 5]
 }
 
 test "a tiny t isn't saved as a dot while its bar stays behind" {
   strokes = [line(1000, 952, 1000, 1000), line(989, 968, 1011, 968), line(1000, 1060, 1000, 1114)]
-  expect order(tidied(track_of(strokes))) == [0, 1, 2]
+  expect order_after(strokes, :offer) == [1, 2, 3]
 }
 
 test "a tiny i's dot isn't given past it, to a line below that was written first" {
@@ -295,13 +260,10 @@ test "a tiny i's dot isn't given past it, to a line below that was written first
 }
 
 test "a frame round the card, or a swash under the names, doesn't keep their marks waiting" {
-  ornament = each(
-    through([(300, 400), (5700, 400), (5700, 3300), (300, 3300), (300, 400)]),
-    through([(300, 1200), (250, 1600), (500, 1800), (5500, 1800)]),
-  )
+  ornament = each(card_frame(), through([(300, 1200), (250, 1600), (500, 1800), (5500, 1800)]))
   lettering = sample.lettering().strokes
-  expect order(tidied(track_of(lettering + [ornament])))
-    == order(tidied(track_of(lettering))) + [lettering.size]
+  expect order_after(lettering + [ornament], :offer)
+    == order_after(lettering, :offer) + [lettering.size + 1]
 }
 
 test "a mark that's taken for a frame's or a swash's still follows its own stem" {
@@ -312,8 +274,8 @@ test "a mark that's taken for a frame's or a swash's still follows its own stem"
     (frame, line(1500, 1000, 1500, 1400), tap(1500, 820)),
     (swash, line(1500, 1000, 1500, 1400), tap(1500, 820)),
   )
-  written = order(tidied(track_of([ornament, stem, mark, line(2500, 1200, 2500, 1600)])))
-  expect written.filter(number => number == 1 or number == 2) == [1, 2]
+  written = order_after([ornament, stem, mark, line(2500, 1200, 2500, 1600)], :offer)
+  expect written.filter(number => number == 2 or number == 3) == [2, 3]
 }
 
 // A quick hand leaves a point every 32 units, and so every 128 at four times the size.

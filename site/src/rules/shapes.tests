@@ -24,7 +24,7 @@ pub fn uprights(places: [Int]) -> List<Stroke> { places.map(x => line(x, 900, x,
 
 pub fn short_upright(x: Int) -> Stroke { line(x, 1150, x, 1500) }
 
-pub fn ring_round(x: Int, y: Int, radius: Int) -> Stroke {
+pub fn ring(x: Int, y: Int, radius: Int) -> Stroke {
   through(List.filled_by(17, i => {
     angle = (F64(i) * 22.5).to_radians()
     place = Point.nearest(F64(x) + F64(radius) * angle.cos(), F64(y) + F64(radius) * angle.sin())
@@ -35,6 +35,11 @@ pub fn ring_round(x: Int, y: Int, radius: Int) -> Stroke {
 pub fn capital_p() -> List<Stroke> {
   bowl = through([(1000, 900), (1200, 900), (1300, 980), (1300, 1100), (1200, 1180), (1000, 1180)])
   uprights([1000]) + [bowl]
+}
+
+// A frame that goes round nearly all of the card.
+pub fn card_frame() -> Stroke {
+  through([(300, 400), (5700, 400), (5700, 3300), (300, 3300), (300, 400)])
 }
 
 pub fn moved(strokes: [Stroke], across: Int, down: Int = 0) -> List<Stroke> {
@@ -92,4 +97,9 @@ pub fn edited(strokes: [Stroke], edits: [Edit]) -> Track {
   }
 
   changed
+}
+
+pub fn shuffled<T>(take items: List<T>, swaps: [(u8, u8)]) -> List<T> {
+  for (a, b) in swaps { items.swap(a % items.size, b % items.size) }
+  items
 }

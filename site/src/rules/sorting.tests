@@ -1,51 +1,33 @@
-import ./offering
-import ./printing { HandSize, Printed, any_card, shuffled }
+import ./pressing { marks_among, order, order_after, pressed, redrawn }
+import ./printing { HandSize, any_card, strokes_of }
 import ./reading { Reading }
 import ./sample
-import ./shapes { Edit, edited, line, tap, through, track_of, uprights }
+import ./shapes { Edit, card_frame, edited, line, shuffled, tap, through, track_of, uprights }
 import ./standing { standings_of }
 import ./stroke { Placement, Stroke }
 
-fn pressed(take track: Track) -> Track {
-  sort(edit track, standings_of(Reading(track.strokes)))
-  track
-}
-
-// These count from 1, as the track does.
-fn order(track: Track) -> List<Int> { track.clips.map(clip => clip.stroke + 1) }
-
-fn order_after(strokes: [Stroke]) -> List<Int> { order(pressed(track_of(strokes))) }
-
-fn redrawn(take track: Track, number: Size) -> Track {
-  stroke = copy track.strokes[number - 1]
-  track.erase(number - 1)
-  track.draw(stroke)
-  track
-}
-
-expect pressed(Track()) == Track()
+expect pressed(Track(), :sort) == Track()
 
 test "words keep their order, and their letters go from left to right" {
-  expect order_after(uprights([1000, 1400, 3000, 3200, 1200])) == [1, 5, 2, 3, 4]
-  expect order_after(uprights([3200, 3000, 1200, 1000])) == [2, 1, 4, 3]
+  expect order_after(uprights([1000, 1400, 3000, 3200, 1200]), :sort) == [1, 5, 2, 3, 4]
+  expect order_after(uprights([3200, 3000, 1200, 1000]), :sort) == [2, 1, 4, 3]
 }
 
 test "letters that tie keep their order on the track, and not the order of drawing" {
   var track =
     track_of(uprights([1450, 1000]) + [through([(1250, 900), (1000, 1200), (1250, 1500)])])
-  expect order(pressed(track)) == [2, 3, 1]
+  expect order(pressed(track, :sort)) == [2, 3, 1]
   track.move(2, 0)
-  expect order(pressed(track)) == [3, 2, 1]
+  expect order(pressed(track, :sort)) == [3, 2, 1]
 }
 
 test "a letter goes by where it is now" {
   moved = uprights([1400])[0].placed(Placement { across: -600_000_000 })
-  expect order_after(uprights([1000, 1200]) + [moved]) == [3, 1, 2]
+  expect order_after(uprights([1000, 1200]) + [moved], :sort) == [3, 1, 2]
 }
 
 test "a frame is a word of its own" {
-  frame = through([(300, 400), (5700, 400), (5700, 3300), (300, 3300), (300, 400)])
-  expect order_after(uprights([1200]) + [frame] + uprights([1000])) == [3, 1, 2]
+  expect order_after(uprights([1200]) + [card_frame()] + uprights([1000]), :sort) == [3, 1, 2]
 }
 
 // The word "til", with each mark drawn straight after its stem. Both reach further left than it.
@@ -60,34 +42,33 @@ fn til() -> List<Stroke> {
 }
 
 test "a mark that reaches further left than its stem still follows it" {
-  expect order_after(til()) == [1, 2, 3, 4, 5]
+  expect order_after(til(), :sort) == [1, 2, 3, 4, 5]
 }
 
 test "a mark waits for a stem that has been redrawn" {
-  expect order(pressed(redrawn(track_of(til()), 1))) == [5, 1, 2, 3, 4]
-  expect order(pressed(redrawn(track_of(til()), 3))) == [1, 2, 5, 3, 4]
+  expect order(pressed(redrawn(track_of(til()), 1), :sort)) == [5, 1, 2, 3, 4]
+  expect order(pressed(redrawn(track_of(til()), 3), :sort)) == [1, 2, 5, 3, 4]
 }
 
 test "a word is begun by its first clip, even if that's a mark" {
-  expect order_after([tap(1240, 1000)] + uprights([3000]) + [til()[2]]) == [3, 1, 2]
+  expect order_after([tap(1240, 1000)] + uprights([3000]) + [til()[2]], :sort) == [3, 1, 2]
 }
 
 test "a late mark goes back to the end of its word" {
-  expect order(pressed(redrawn(track_of(til() + uprights([3000])), 2))) == [1, 2, 3, 4, 6, 5]
+  expect order(pressed(redrawn(track_of(til() + uprights([3000])), 2), :sort)) == [1, 2, 3, 4, 6, 5]
 }
 
 test "marks that were saved for last stay last when a letter is put back" {
-  var track = track_of(til())
-  offering.save_marks_for_last(edit track, Reading(track.strokes))
-  expect pressed(track) == track
-  expect order(pressed(redrawn(track, 3))) == [1, 5, 4, 2, 3]
+  track = pressed(track_of(til()), :offer)
+  expect pressed(track, :sort) == track
+  expect order(pressed(redrawn(track, 3), :sort)) == [1, 5, 4, 2, 3]
 }
 
 test "the sample is in order, and a letter or a full stop of it can be redrawn" {
   lettering = sample.lettering()
-  expect pressed(lettering) == lettering
+  expect pressed(lettering, :sort) == lettering
   number = each(1, 3, 5, 7, 9, 11, 14, 15, 16, 17, 18, 19, 20, 21)
-  mended = pressed(redrawn(lettering, number))
+  mended = pressed(redrawn(lettering, number), :sort)
   expect mended.clips.map(clip => mended.strokes[clip.stroke]) == lettering.strokes
 }
 
@@ -102,7 +83,7 @@ fn is_early_and_doubtful(stroke: Size, reading: Reading) -> Bool {
   true
 }
 
-// The ticket's rules for letters, word by word and stroke by stroke.
+// README.md's rules for letters, word by word and stroke by stroke.
 fn modeled(track: Track, reading: Reading) -> List<Clip> {
   var words = List<Size>(), strokes = List<Size>(), expected = List<Clip>()
   for clip in track.clips {
@@ -130,10 +111,10 @@ test "in any hand and order, after any edits, the letters go as a plain model ha
   edits: List<Edit>,
 ) {
   card = shuffled(any_card("adeghiklmnoprtvxyéôüAHKMPT", size, seed), swaps)
-  before = edited(card.map(part => part.stroke), edits)
+  before = edited(strokes_of(card), edits)
   reading = Reading(before.strokes)
-  after = pressed(before)
-  expect pressed(after) == after
+  after = pressed(before, :sort)
+  expect pressed(after, :sort) == after
 
   // The arm of a K may be a bar, and then it's left to follow its own upright.
   standings = standings_of(reading)
@@ -157,7 +138,8 @@ test "in any hand and order, after any edits, the letters go as a plain model ha
 
 test "a bar across two uprights waits for one that has been redrawn" {
   h = uprights([1000, 1350]) + [line(1000, 1200, 1350, 1200)] + uprights([1550])
-  expect order(pressed(redrawn(track_of(h), each(1, 2)))).filter(number => number != 1) == [4, 2, 3]
+  expect order(pressed(redrawn(track_of(h), each(1, 2)), :sort)).filter(number => number != 1)
+    == [4, 2, 3]
 }
 
 test "a bar that's taken for a letter doesn't overtake its stem" {
@@ -167,8 +149,8 @@ test "a bar that's taken for a letter doesn't overtake its stem" {
     through([(880, 1100), (940, 1040), (1060, 1160), (1120, 1100)]),  // It's wavy.
   )
   strokes = uprights([1350, 1000]) + [bar]
-  expect Reading(strokes).marks[2] is none
-  expect order_after(strokes) == [2, 3, 1]
+  expect not marks_among(strokes).has(3)
+  expect order_after(strokes, :sort) == [2, 3, 1]
 }
 
 test "nor does one that's taken for the stem of the next letter's dot" {
@@ -178,17 +160,16 @@ test "nor does one that's taken for the stem of the next letter's dot" {
     til()[0],
     through([(970, 1100), (1260, 1040)]),
   ]
-  expect Reading(strokes).marks.map(mark => mark?.stem) == [none, 3, none, none]
-  expect order_after(strokes) == [3, 4, 1, 2]
+  expect marks_among(strokes) == [2] and Reading(strokes).marks[1].map(dot => dot.stem + 1) == 4
+  expect order_after(strokes, :sort) == [3, 4, 1, 2]
 }
 
 test "a dot that's taken for part of the line above isn't gathered there, ahead of its stem" {
   above: List<Stroke> = [line(1040, 700, 1040, 1000), line(1140, 700, 1140, 1150)]
   below = [line(1060, 1330, 1060, 1500), line(1200, 1250, 1200, 1500), tap(1200, 1150)]
-  reading = Reading(above + below)
-  expect reading.words == [0, 0, 1, 1, 0] and reading.marks[4] is none
-  expect order_after(above + below) == [1, 2, 3, 4, 5]
-  expect order(pressed(redrawn(track_of(above + below), 1))) == [5, 1, 2, 3, 4]
+  expect Reading(above + below).words == [0, 0, 1, 1, 0] and not marks_among(above + below).has(5)
+  expect order_after(above + below, :sort) == [1, 2, 3, 4, 5]
+  expect order(pressed(redrawn(track_of(above + below), 1), :sort)) == [5, 1, 2, 3, 4]
 }
 
 // So close an arm could be the next letter's bar. `size` is the height of a small letter.
@@ -198,7 +179,7 @@ fn all_but_touch(arm: Stroke, letter: Stroke, size: Int) -> Bool {
 
 fn expect_no_needless_waiting(size: HandSize, seed: u64) {
   card = any_card("adeghiklmnoprtvxyéôüAEFHKLMPT5", size, seed)
-  for number, stems in Reading(card.map(part => part.stroke)).possible_stems {
+  for number, stems in Reading(strokes_of(card)).possible_stems {
     part = card[number]
 
     // A hyphen could be a bar that stops short, and a line of nothing but rings could be dots.
@@ -221,34 +202,4 @@ test "on a card with room, no letter waits for a later one, and no mark for a la
 
 test "nor does a small E, F or ü that's close to the letters beside it" {
   expect_no_needless_waiting(60, each(3571628239430141103, 13652238170139453006, 655421))
-}
-
-// The claims take the page's word for what may be a mark. Here the writer says.
-fn expect_no_overtaking(card: [Printed]) {
-  after = pressed(track_of(card.map(part => part.stroke)))
-  written = after.clips.map(clip => clip.stroke)
-  for at, mark in written {
-    if card[mark].kind is none { continue }
-    overtaken = written[at..].filter(later => later < mark).map(number => card[number])
-    expect not overtaken.any(part => part.letter == card[mark].letter and part.kind is none)
-  }
-
-  expect pressed(after) == after
-}
-
-const crowding_letters = "iiijjzzgyptlhoôéüTA"
-
-type TinyToLarge = Int where 25 <= it <= 250
-
-test "on a crowded card, sorting puts no mark ahead of a stroke of its letter that it followed" (
-  size: TinyToLarge,
-  seed: u64,
-  swaps: List<(u8, u8)>,
-) {
-  card = any_card(crowding_letters, size, seed, least_leading: each(180, 220))
-  expect_no_overtaking(shuffled(card, swaps))
-}
-
-test "nor where an accent among tails is taken for the stem of a dot beside it" {
-  expect_no_overtaking(any_card(crowding_letters, 188, 5755530793863694740, least_leading: 220))
 }

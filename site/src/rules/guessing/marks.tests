@@ -1,5 +1,5 @@
 import ../printing { Hand, Printed, print }
-import ../shapes { line, scaled, tap, through }
+import ../shapes { line, ring, scaled, tap, through }
 import ../stroke { Stroke }
 import ./figures { figures_of }
 
@@ -91,12 +91,13 @@ test "marks that stand side by side don't make a line of their own" {
   pair = each(
     [line(940, 800, 940, 910), line(1060, 800, 1060, 910)],
     [line(990, 790, 910, 920), line(1110, 790, 1030, 920)],
-    [ring(940), ring(1060)],
+    [diamond(940), diamond(1060)],
+    [ring(940, 845, 45), ring(1060, 845, 45)],
   )
   expect roles([stem(), pair[0], pair[1]]) == ["body", "dot of 0", "dot of 0"]
 }
 
-fn ring(x: Int) -> Stroke {
+fn diamond(x: Int) -> Stroke {
   through([(x, 800), (x - 45, 845), (x, 890), (x + 45, 845), (x, 800)])
 }
 
