@@ -91,6 +91,14 @@ pub fn print(lines: [Text], hand: Hand, seed: u64 = 0) -> List<Printed> {
 // Three lines of the largest hand fill the card. In a hand under 60, the stem of an i is a speck.
 pub type HandSize = Int where 60 <= it <= 280
 
+pub type Slant = Int where 0 <= it <= 12
+
+// These leave out the j and the z, whose long tails can hide the next line's marks.
+pub const clear_letters = "adeghiklmnoprtvxyéôüAEFHKLMPT5"
+
+// Some come more than once, so that they're chosen more often.
+pub const every_letter = "aadeeghiiiijklmnooprttvxyzéôüAEFHKLMPPTT5"
+
 // Three lines of these letters, with a few spaces and hyphens between them. With less than 260 for
 // `least_leading`, even a short tail can reach the next line's tall letters.
 pub fn any_card(letters: Str, size: Int, seed: u64, least_leading: Int = 300) -> List<Printed> {

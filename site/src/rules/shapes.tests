@@ -103,3 +103,16 @@ pub fn shuffled<T>(take items: List<T>, swaps: [(u8, u8)]) -> List<T> {
   for (a, b) in swaps { items.swap(a % items.size, b % items.size) }
   items
 }
+
+// The words "it il", with each dot and crossbar drawn as soon as its stem, or before it.
+pub fn it_il() -> List<Stroke> {
+  [
+    line(500, 1000, 500, 1400),
+    tap(500, 850),
+    line(600, 950, 850, 950),
+    line(700, 700, 700, 1400),
+    line(2000, 1000, 2000, 1400),
+    tap(2000, 850),
+    line(2200, 700, 2200, 1400),
+  ]
+}

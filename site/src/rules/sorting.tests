@@ -1,8 +1,13 @@
-import ./pressing { marks_among, order, order_after, pressed, redrawn }
-import ./printing { HandSize, any_card, strokes_of }
+// The order that Write words left to right gives. That it puts no mark ahead of its stem is in
+// overtaking.tests, and that it keeps lines apart is in guessing/lines.tests.
+import ./pressing { Button, order, order_after, pressed, redrawn, rewritten }
+import ./printing { AnySize, Hand, HandSize, Slant, any_card, middling, print, resized, strokes_of }
 import ./reading { Reading }
 import ./sample
-import ./shapes { Edit, card_frame, edited, line, shuffled, tap, through, track_of, uprights }
+import ./shapes {
+  Edit, capital_p, card_frame, edited, line, moved, short_upright, shuffled, tap, through, track_of,
+  uprights,
+}
 import ./standing { standings_of }
 import ./stroke { Placement, Stroke }
 
@@ -72,6 +77,36 @@ test "the sample is in order, and a letter or a full stop of it can be redrawn" 
   expect mended.clips.map(clip => mended.strokes[clip.stroke]) == lettering.strokes
 }
 
+test "a bar across two uprights waits for one that has been redrawn" {
+  h = uprights([1000, 1350]) + [line(1000, 1200, 1350, 1200)] + uprights([1550])
+  expect order(pressed(redrawn(track_of(h), each(1, 2)), :sort)).filter(number => number != 1)
+    == [4, 2, 3]
+}
+
+test "a redrawn letter goes back past a tail beside it, and a late dot goes back to its word" {
+  redrawn =
+    uprights([1000]) + [line(1400, 1150, 1400, 1750)] + uprights([3000]) + [short_upright(1200)]
+  expect order_after(redrawn, :sort) == [1, 4, 2, 3]
+  late = [short_upright(1000)].list() + uprights([1200, 3000]) + [tap(1000, 950)]
+  expect order_after(late, each(Button.offer, Button.sort)) == [1, 2, 4, 3]
+}
+
+test "a redrawn letter and a late dot go back past a next line that's close below or much larger" {
+  (top, height) = each((1600, 600), (1800, 600), (1700, 1500))
+  below = [1000, 1200, 1400].list().map(x => line(x, top, x, top + height))
+  n = through([(1330, 1150), (1330, 1500), (1330, 1250), (1450, 1150), (1550, 1250), (1550, 1500)])
+  (i, dot, l) = (short_upright(1000), tap(1000, 950), short_upright(1170))
+  expect order_after([i, n].list() + below + [l, dot], :sort) == [1, 6, 2, 7, 3, 4, 5]
+  expect order_after([i, l, n].list() + below + [dot], :offer) == [1, 2, 3, 7, 4, 5, 6]
+}
+
+test "a slanted E's arms, and a tail that sweeps back, go by their leftmost points" {
+  arms = [900, 1200, 1500].list().map(y => line(1000 + (1500 - y) / 4, y, 1300 + (1500 - y) / 4, y))
+  expect order_after([line(1150, 900, 1000, 1500)] + arms, :sort) == [1, 4, 3, 2]
+  tail = through([(1400, 1150), (1400, 1700), (800, 1650)])
+  expect order_after(uprights([1000, 1200]) + [tail], :sort) == [3, 1, 2]
+}
+
 // It could be a mark of another word, as could all of its word that was drawn before it.
 fn is_early_and_doubtful(stroke: Size, reading: Reading) -> Bool {
   word = reading.words[stroke]
@@ -136,70 +171,66 @@ test "in any hand and order, after any edits, the letters go as a plain model ha
   for at in 0..after.clips.size { expect not reading.is_ahead_of_stem(after.clips, at) }
 }
 
-test "a bar across two uprights waits for one that has been redrawn" {
-  h = uprights([1000, 1350]) + [line(1000, 1200, 1350, 1200)] + uprights([1550])
-  expect order(pressed(redrawn(track_of(h), each(1, 2)), :sort)).filter(number => number != 1)
-    == [4, 2, 3]
-}
-
-test "a bar that's taken for a letter doesn't overtake its stem" {
-  bar = each(
-    line(970, 1100, 1200, 1100),  // It stands out as little as an arm.
-    line(880, 1190, 1120, 1010),  // It's steep.
-    through([(880, 1100), (940, 1040), (1060, 1160), (1120, 1100)]),  // It's wavy.
-  )
-  strokes = uprights([1350, 1000]) + [bar]
-  expect not marks_among(strokes).has(3)
-  expect order_after(strokes, :sort) == [2, 3, 1]
-}
-
-test "nor does one that's taken for the stem of the next letter's dot" {
-  strokes = [
-    line(1250, 1250, 1250, 1500),
-    tap(1250, 1000),
-    til()[0],
-    through([(970, 1100), (1260, 1040)]),
+fn om() -> List<Stroke> {
+  o = [
+    (1570, 1150), (1450, 1240), (1450, 1410), (1570, 1500), (1690, 1410), (1690, 1240),
+    (1570, 1150),
   ]
-  expect marks_among(strokes) == [2] and Reading(strokes).marks[1].map(dot => dot.stem + 1) == 4
-  expect order_after(strokes, :sort) == [3, 4, 1, 2]
+  first_arch = [(1790, 1150), (1790, 1500), (1790, 1250), (1890, 1150), (1980, 1240), (1980, 1500)]
+  second_arch = [(1980, 1250), (2090, 1150), (2170, 1240), (2170, 1500)]
+  [through(o), through(first_arch.list() + second_arch)]
 }
 
-test "a dot that's taken for part of the line above isn't gathered there, ahead of its stem" {
-  above: List<Stroke> = [line(1040, 700, 1040, 1000), line(1140, 700, 1140, 1150)]
-  below = [line(1060, 1330, 1060, 1500), line(1200, 1250, 1200, 1500), tap(1200, 1150)]
-  expect Reading(above + below).words == [0, 0, 1, 1, 0] and not marks_among(above + below).has(5)
-  expect order_after(above + below, :sort) == [1, 2, 3, 4, 5]
-  expect order(pressed(redrawn(track_of(above + below), 1), :sort)) == [5, 1, 2, 3, 4]
+test "a T or a P belongs to the name that it begins" {
+  t = uprights([1200]) + [line(950, 900, 1450, 900)]
+  date = [1200, 1400].list().map(x => line(x, 2200, x, 2700))
+  expect order_after(om() + date + t, :sort) == [5, 1, 2, 6, 3, 4]
+  expect order_after(moved(om(), -120) + date + capital_p(), :sort) == [5, 6, 1, 2, 3, 4]
+  expect order_after(t + om() + date, :offer) == [1, 3, 4, 2, 5, 6]
 }
 
-// So close an arm could be the next letter's bar. `size` is the height of a small letter.
-fn all_but_touch(arm: Stroke, letter: Stroke, size: Int) -> Bool {
-  arm.points.any(point => letter.points.any(other => point.distance(other) <= F64(size) / 4.0))
+// Under this, a space can be too narrow to count.
+type ClearSize = Int where 130 <= it <= 800
+
+// Much more of this, or of a `Slant`, would leave a gap in "At" that counts as a space.
+type Spacing = Int where 35 <= it <= 45
+
+fn any_char(choices: Str, choice: u8) -> Char {
+  var chars = List<Char>()
+  for char in choices.chars { chars.push(char) }
+  chars[choice % chars.size]
 }
 
-fn expect_no_needless_waiting(size: HandSize, seed: u64) {
-  card = any_card("adeghiklmnoprtvxyéôüAEFHKLMPT5", size, seed)
-  for number, stems in Reading(strokes_of(card)).possible_stems {
-    part = card[number]
-
-    // A hyphen could be a bar that stops short, and a line of nothing but rings could be dots.
-    is_in_rings = card.all(other => other.row != part.row or other.char is 'o' | 'ô' | '-')
-    if part.char == '-' or is_in_rings { continue }
-    expect stems.all(stem => {
-      card[stem].letter <= part.letter
-        or (part.kind is not none and card[stem].word == part.word)
-        or all_but_touch(part.stroke, card[stem].stroke, size)
-    })
+fn expect_whole_name(name: Str, size: AnySize, slant: Int, spacing: Int) {
+  // In the largest hands there's no room for a second line's tails.
+  lines: List<Text> = ["{name} an {name}", if size <= 500 { "Hall {name}" } else { "Hall" }]
+  card = resized(print(lines, Hand { size: middling, slant, spacing }), size)
+  words = Reading(strokes_of(card)).words
+  for at, part in card {
+    for other, word in words {
+      expect (word == words[at]) == (card[other].word == part.word)
+    }
   }
+
+  letter = each(0, 1, 2)
+  redrawn = card.filter(part => part.letter != letter) + card.filter(part => part.letter == letter)
+  written = rewritten(redrawn, :sort)
+  letters = written.filter(part => part.kind is none).map(part => part.letter)
+  expect letters == letters.sorted()
+    and written.map(part => part.word) == card.map(part => part.word)
 }
 
-test "on a card with room, no letter waits for a later one, and no mark for a later word" (
-  size: HandSize,
-  seed: u64,
+test "any capital is in its name and no other word, and any letter of it goes back if it's redrawn" (
+  size: ClearSize,
+  slant: Slant,
+  spacing: Spacing,
+  choices: (u8, u8),
 ) {
-  expect_no_needless_waiting(size, seed)
+  name = "{any_char("AEFHKLMPT", choices.0)}{any_char("aehilnoprty", choices.1)}ma"
+  expect_whole_name(name, size, slant, spacing)
 }
 
-test "nor does a small E, F or ü that's close to the letters beside it" {
-  expect_no_needless_waiting(60, each(3571628239430141103, 13652238170139453006, 655421))
+test "a name stays whole where a foot meets a bar, and where a large F's arms overshoot" {
+  expect_whole_name("Ltma", 194, 12, 45)
+  expect_whole_name("Fhma", 594, 1, 35)
 }

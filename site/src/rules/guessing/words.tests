@@ -47,7 +47,7 @@ test "a tall letter doesn't widen the spaces of joined-up writing" {
 }
 
 type LetterSize = Int where 100 <= it <= 200
-type Slant = Int where 0 <= it <= 20
+type SteeperSlant = Int where 0 <= it <= 20
 type Margin = Int where 150 <= it <= 300
 
 type Ornament = frame | heart | swash
@@ -74,7 +74,7 @@ fn ornament_round(kind: Ornament, lettering: Bounds, margin: Int) -> Stroke {
 
 test "in any hand, with or without an ornament, the words are those that the writer meant" (
   size: LetterSize,
-  slant: Slant,
+  slant: SteeperSlant,
   kind: Ornament,
   margin: Margin,
 ) {
