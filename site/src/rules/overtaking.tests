@@ -2,8 +2,8 @@
 // what the writer meant.
 import ./pressing { Button, marks_among, order, order_after, pressed, redrawn, rewritten }
 import ./printing {
-  AnySize, HandSize, Printed, any_card, clear_letters, every_letter, middling, resized, strokes_of,
-  with_hasty_marks,
+  AnySize, Hand, HandSize, Printed, Wobble, any_card, clear_letters, every_letter, middling, print,
+  resized, strokes_of, with_hasty_marks,
 }
 import ./reading { Reading }
 import ./sample
@@ -215,6 +215,19 @@ test "on a crowded card, neither button takes a mark ahead of a stroke of its le
   expect_no_overtaking(shuffled(card, swaps))
 }
 
+fn accent_among_tails() -> List<Printed> {
+  hand = Hand { size: 188, slant: 30, spacing: 40, leading: 237 }
+  wobble = Wobble {
+    drops: [10, 5, 4, 7, 8, 7, 4, 2, 6, 7, 8, 3, 0, 5, 2, 2, 10, 9, 8, 1, 9, 7],
+    slips: [
+      -4, 3, -3, 5, 1, -5, 0, -3, -1, 3, -4, -5, 0, -2, 5, -3, 3, 4, -4, 0, -3, 5, 3, 3, 2, -3, -4,
+      -2, -2, -4, -5, 0, -1, -5, -4,
+    ],
+  }
+
+  print(["ip glip g", "jiiôTj", "iip-Ajo"], hand, wobble: wobble)
+}
+
 test "no mark overtakes its letter where an accent among tails is taken for a dot's stem" {
-  expect_no_overtaking(any_card(crowding_letters, 188, 5755530793863694740, least_leading: 220))
+  expect_no_overtaking(accent_among_tails())
 }

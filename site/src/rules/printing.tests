@@ -47,24 +47,28 @@ table glyph(letter: Char) -> Str {
 }
 
 // `size` is the height of a small letter, in the card's units. The rest are percentages of that.
-pub data Hand { size: Int, slant: Int = 0, spacing: Int = 45, leading: Int = 333, wobble: Int = 0 }
+pub data Hand { size: Int, slant: Int = 0, spacing: Int = 45, leading: Int = 333 }
+
+// How far each letter or space drops below its line, and how far each stroke slips to the right,
+// in percent of a small letter's height.
+pub data Wobble { drops: List<Int>, slips: List<Int> }
 
 // `letter` and `word` count through the text, so the strokes of one have the same number.
 pub data Printed { stroke: Stroke, kind: Kind?, char: Char, row: Int, letter: Int, word: Int }
 
 pub fn strokes_of(card: [Printed]) -> List<Stroke> { card.map(part => part.stroke) }
 
-pub fn print(lines: [Text], hand: Hand, seed: u64 = 0) -> List<Printed> {
-  var printed = List<Printed>(), chance = random.new(seed), letter = 0, word = 0
+pub fn print(lines: [Text], hand: Hand, wobble: Wobble? = none) -> List<Printed> {
+  var printed = List<Printed>(), letter = 0, word = 0
   for row, text in lines {
     var left = 100
     for char in text.chars {
-      baseline = 250 + row * hand.leading + chance.below(2 * hand.wobble + 1)
+      baseline = 250 + row * hand.leading + (wobble?.drops[letter] else 0)
       var width = if char == ' ' { 60 } else { 0 }
       for part in glyph(char).split(',') {
         if part.is_empty() { continue }
         numbers = part.words().list().filter_map(each => each.to_int())
-        slip = chance.below(2 * hand.wobble + 1) - hand.wobble
+        slip = wobble?.slips[printed.size] else 0
         var corners = List<(Int, Int)>()
         for i in 0..numbers.size by 2 {
           (x, y) = (numbers[i], numbers[i + 1])
@@ -119,10 +123,23 @@ pub fn any_card(letters: Str, size: Int, seed: u64, least_leading: Int = 300) ->
     slant: chance.below(31),
     spacing: 35 + chance.below(21),
     leading: least_leading + chance.below(101),
-    wobble: chance.below(6),
   }
 
-  print(lines, hand, seed: seed)
+  print(lines, hand, wobble: any_wobble(lines, chance.below(6), seed))
+}
+
+fn any_wobble(lines: [Text], widest_slip: Int, seed: u64) -> Wobble {
+  var chance = random.new(seed), wobble = Wobble { drops: [], slips: [] }
+  for char in lines.join("").chars {
+    wobble.drops.push(chance.below(2 * widest_slip + 1))
+    for part in glyph(char).split(',') {
+      if not part.is_empty() {
+        wobble.slips.push(chance.below(2 * widest_slip + 1) - widest_slip)
+      }
+    }
+  }
+
+  wobble
 }
 
 // A card that's printed with small letters of this height can be `resized` to any of `AnySize`.

@@ -1,6 +1,6 @@
 // What the page takes each stroke for, before any button is pressed. Each guess has its own tests
 // in guessing/.
-import ./printing { HandSize, any_card, clear_letters, strokes_of }
+import ./printing { Hand, HandSize, Printed, Wobble, any_card, clear_letters, print, strokes_of }
 import ./shapes { it_il, line, tap, track_of }
 import ./stroke { Placement, Point }
 
@@ -50,8 +50,7 @@ fn all_but_touch(arm: Stroke, letter: Stroke, size: Int) -> Bool {
   arm.points.any(point => letter.points.any(other => point.distance(other) <= F64(size) / 4.0))
 }
 
-fn expect_no_needless_waiting(size: HandSize, seed: u64) {
-  card = any_card(clear_letters, size, seed)
+fn expect_no_needless_waiting(card: [Printed], size: HandSize) {
   for number, stems in Reading(strokes_of(card)).possible_stems {
     part = card[number]
 
@@ -70,9 +69,51 @@ test "on a card with room, no letter waits for a later one, and no mark for a la
   size: HandSize,
   seed: u64,
 ) {
-  expect_no_needless_waiting(size, seed)
+  expect_no_needless_waiting(any_card(clear_letters, size, seed), size)
+}
+
+fn slanted_e_and_f() -> List<Printed> {
+  hand = Hand { size: 60, slant: 28, spacing: 35, leading: 313 }
+  wobble = Wobble {
+    drops: [2, 7, 8, 1, 1, 4, 4, 6, 5, 6, 8, 8, 6, 1, 0, 8],
+    slips: [
+      4, -4, 4, -3, 1, 4, 3, 4, -2, 0, 3, -2, 4, 4, -3, 4, 3, -4, -2, -4, -3, 4, -3, 4, -4, 1, 1, 2,
+      2, 1,
+    ],
+  }
+
+  print(["5 Pk 5", "gPxEl5F", "Pak"], hand, wobble: wobble)
+}
+
+fn slanted_u_and_f() -> List<Printed> {
+  hand = Hand { size: 60, slant: 26, spacing: 35, leading: 362 }
+  wobble = Wobble {
+    drops: [9, 3, 0, 3, 9, 4, 2, 0, 8, 7, 3, 10, 2, 9, 9, 9, 2, 6, 9, 1, 4],
+    slips: [
+      2, 5, -2, 4, -4, 5, -5, 3, -1, -5, 3, 4, 1, -3, 5, 4, 2, -1, 1, -2, 3, -5, 5, 4, -5, 1, 4, -4,
+      -5, 1, 0, -2, 1, 2,
+    ],
+  }
+
+  print(["ünL-P-Hr H", "Mi FL", "réoleL"], hand, wobble: wobble)
+}
+
+fn capitals_side_by_side() -> List<Printed> {
+  hand = Hand { size: 60, slant: 11, spacing: 35, leading: 305 }
+  wobble = Wobble {
+    drops: [3, 0, 2, 0, 1, 3, 1, 1, 4, 2, 4, 2, 1, 4, 0, 0, 2, 2, 3, 3],
+    slips: [
+      2, 1, -1, -2, 2, -1, 1, 2, -1, 0, -2, 1, 1, 2, -2, -1, 2, 1, 0, 1, -2, 2, -1, -2, 2, 2, 2, 1,
+      1, -1, 2, 2, 1, 1,
+    ],
+  }
+
+  print(["M üd oül", "lm EFéaM", "EEag"], hand, wobble: wobble)
 }
 
 test "a small E, F or ü doesn't wait for the letters that are close beside it" {
-  expect_no_needless_waiting(60, each(3571628239430141103, 13652238170139453006, 655421))
+  expect_no_needless_waiting(
+    each(slanted_e_and_f(), slanted_u_and_f(), capitals_side_by_side()),
+    60,
+  )
 }

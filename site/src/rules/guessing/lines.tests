@@ -89,8 +89,8 @@ test "lines that were written one after the other stay so" (
 }
 
 test "lines stay apart where a hyphen is taken for a dot of the next line" {
-  card = any_card(every_letter, middling, 15717610353823747251, least_leading: 260)
-  expect_lines_to_stay(card, 100, false)
+  hand = Hand { size: middling, slant: 17, spacing: 43, leading: 286 }
+  expect_lines_to_stay(print(["oKoH z-j", "zPt5A k", "FtH"], hand), 100, false)
 }
 
 type Leading = Int where 200 <= it <= 400
