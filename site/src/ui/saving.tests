@@ -1,10 +1,25 @@
 import test_tabs { css, wait }
 import ../files/svg_viewer { shown }
-import ./person { blank_card, draw, open_with_taps }
+import ./person { blank_card, clips, draw, draw_uprights, open_with_taps }
 
 with test_tabs
 
 test "an empty card can't be saved" { expect blank_card().is_disabled("Save animation") }
+
+test "README.md's example gives its file" {
+  tab = blank_card()
+  draw_uprights(tab, [1500])
+  draw(tab, [(1250, 900), (1750, 900)])
+  draw(tab, [(1850, 1150), (1850, 1500)])
+  draw(tab, [(1850, 980)])
+  draw(tab, [(2020, 1500), (2020, 1150), (2210, 1400), (2400, 1150), (2400, 1500)])
+  tab.click("Save them for each word’s end")
+  expect clips(tab) == ["Stroke 1", "Stroke 3", "Stroke 5", "Crossbar 2", "Dot 4"]
+  tab.click("Save animation")
+  tab.type("Title", "Tim and Ann")
+  tab.click("Download")
+  expect tab.downloads().map(file => file.name) == ["Tim-and-Ann.gif"]
+}
 
 test "the preview plays, rests and starts again" {
   tab = open_with_taps()
