@@ -3,9 +3,9 @@ import ./bounds { Bounds }
 import ./guessing/figures { Figure, figures_of }
 import ./guessing/marks { Mark }
 import ./guessing/possible_stems
+import ./guessing/words
 import ./stroke { Stroke }
 import ./track { Clip }
-import ./guessing/words
 
 // Each list has an entry for each stroke. Any stroke could be a dot or a bar of its
 // `possible_stems`, whatever it was taken for.
@@ -27,6 +27,8 @@ pub type Reading {
 
 pub fn Reading.new(strokes: [Stroke]) -> Reading {
   claim result.marks.size == strokes.size
+
+  // Sorting's claim about leftmost points rests on this.
   claim every number, stroke in strokes {
     result.figures[number].box == Bounds.around(stroke.points)
   }

@@ -1,7 +1,7 @@
 // Where each stroke stands in the lettering, whatever the order of the track.
-import ./reading { Reading }
 import ./guessing/bars
 import ./guessing/lines
+import ./reading { Reading }
 
 // What sorting keeps together. A stroke whose line can't be told is `alone`, and so passes nothing.
 pub type Group = word(Size) | alone(stroke: Size)

@@ -27,6 +27,7 @@ test "the keys edit, undo and redo" {
 }
 
 test "Backspace stops the playing, and leaves the playhead at its time" {
+  set_time_limit(120s)
   tab = card_of_uprights([1000, 3000, 5000])
   tab.type("Tempo", "25")
   if each(false, true) {

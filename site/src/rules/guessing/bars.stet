@@ -5,8 +5,8 @@
 //   taking an arm for a bar would break up its letter.
 // - `stems_touched` gives a stroke its place when a word is sorted. It takes in arms and untidy
 //   bars, but they have to all but touch, or a letter would be sorted as part of its neighbor.
-// - `possible_stems` only keeps a stroke from being moved ahead. A false alarm costs little there,
-//   so the bar may float or stop short, by a share of the stem's height.
+// - `possible_stems` keeps a stroke from being moved ahead of them. A false alarm costs little
+//   there, so the bar may float or stop short, by a share of the stem's height.
 import ../bounds { Bounds, largest_tap, speck }
 import ./figures { Figure }
 import ./uprights

@@ -1,9 +1,9 @@
 // Recognizes dots and crossbars by their shapes and places, whatever order they were drawn in.
 import ../bounds { Bounds, largest_tap, speck }
-import ./small_letters
 import ../stroke { Point }
 import ./bars
 import ./figures { Figure }
+import ./small_letters
 
 // This is large enough to take in an accent, or a dot that's drawn as a little ring.
 const largest_dot = 170

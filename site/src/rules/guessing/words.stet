@@ -1,9 +1,9 @@
 // Groups strokes into words by where they are on the card.
 import ../bounds { Bounds, speck }
+import ../stroke { Stroke }
 import ./bars
 import ./figures { Figure }
 import ./marks { Mark, highest_dot }
-import ../stroke { Stroke }
 
 // Strokes this close together are in one word, however small the letters are.
 const narrowest_space = 110
